@@ -1,0 +1,49 @@
+// The paths that can be purged. One that ends in a slash is a folder, and any other is a file.
+//
+// Every rule compares paths as text, so each has only one spelling. Nothing is decoded or expanded.
+
+pub const max_bytes = 4096  // This is Linux's PATH_MAX.
+
+pub type Target = Text where is_target(it), "must be an absolute path with no empty, . or .. part"
+
+pub type Folder = Text
+  where is_target(it) and is_folder(it),
+    "must be an absolute path that ends in a slash, with no empty, . or .. part"
+
+pub fn is_target(path: Str) -> Bool {
+  path.size <= max_bytes
+    and path.starts_with("/")
+    and path.bytes.all(byte => byte >= ' ' and byte != 0x7f)
+    and not (path.contains("//") or path.contains("/./") or path.contains("/../"))
+    and not (path.ends_with("/.") or path.ends_with("/.."))
+}
+
+pub fn is_folder(path: Str) -> Bool { path.ends_with("/") }
+
+// Says whether a purge of `wide` removes everything that `path` names.
+pub fn covers(wide: Str, path: Str) -> Bool {
+  wide == path or (is_folder(wide) and path.starts_with(wide))
+}
+
+pub fn overlaps(one: Str, other: Str) -> Bool { covers(one, other) or covers(other, one) }
+
+// Returns the folder that `path` is directly in, or none for "/".
+pub fn parent(path: Str) -> Str? {
+  claim if result is some(folder) {
+    is_folder(folder) and covers(folder, path) and folder.size < path.size
+  }
+
+  if path.is_empty() { return none }
+  slash = try path.bytes[..path.size - 1].find_last('/')
+  path[..slash + 1]
+}
+
+// This is why work can be merged again and again, and still cover each of its requests.
+pub proof fn covering_is_transitive(outer: Str, middle: Str, inner: Str) {
+  claim if covers(outer, middle) and covers(middle, inner) { covers(outer, inner) }
+}
+
+// Two purges that remove the same path are never side by side: one of them contains the other.
+pub proof fn purges_of_one_path_overlap(one: Str, other: Str, path: Str) {
+  claim if covers(one, path) and covers(other, path) { overlaps(one, other) }
+}

@@ -1,0 +1,39 @@
+test is_target {
+  "/"                 => true
+  "/acme/"            => true
+  "/acme/a b/é.css"   => true
+  "/acme/.well-known" => true
+  "/acme/.../..a"     => true
+  ""                  => false
+  "acme/a"            => false
+  "/acme//a"          => false
+  "/acme/./a"         => false
+  "/acme/../bolt/"    => false
+  "/acme/."           => false
+  "/acme/.."          => false
+  "/acme/a\n/bolt/"   => false
+}
+
+test "a path may be as long as Linux allows" {
+  expect is_target("/" + "a".repeat(4095)) and not is_target("/" + "a".repeat(4096))
+}
+
+test covers {
+  "/a/b", "/a/b"  => true
+  "/a/", "/a/"    => true
+  "/a/", "/a/b/c" => true
+  "/", "/a"       => true
+  "/a/", "/ab/c"  => false
+  "/a/", "/a"     => false
+  "/a", "/a/b"    => false
+  "/a", "/ab"     => false
+  "/a/b/", "/a/"  => false
+}
+
+test parent {
+  "/a/b/c" => "/a/b/"
+  "/a/b/"  => "/a/"
+  "/a/é"   => "/a/"
+  "/a"     => "/"
+  "/"      => none
+}
