@@ -1,0 +1,137 @@
+// Who owns which files, who may purge them, and where a purge may be widened.
+import json { Json }
+import ./targets { Folder, covers, overlaps }
+
+pub type Crowd = Int where it >= 2
+pub type Quota = Int where it >= 1
+
+pub data Customer is Json {
+  name: Text,
+  root: Folder,                    // It owns everything here, apart from other customers' roots.
+  users: List<u32>,                // The Linux users who may purge its files.
+  widen_at: Crowd? = none,         // This many waiting siblings become one purge of their folder.
+  protected: List<Folder> = [],    // Widening never touches these.
+  max_waiting: Quota = 1_000_000,  // How many of its requests may be waiting for an answer.
+}
+
+pub type Customers { pub readonly all: List<Customer> }
+  claim every i in 0..@all.size {
+    every j in 0..i { @all[i].root != @all[j].root }
+  }
+
+pub type Mistake = shared_root(Text) | stray_protection(customer: Text, folder: Text)
+
+pub Mistake is Shown {
+  fn text(self) -> LogLine {
+    match self {
+      :shared_root(root) => "two customers have the root {root}"
+      :stray_protection(customer, folder) =>
+        "{customer} protects {folder}, which is outside its root"
+    }
+  }
+}
+
+pub fn Customers.new(take all: List<Customer>) -> Customers {
+  claim if succeeds { identical(result.all, old all) }
+
+  for at, customer in all {
+    if all[..at].any(earlier => earlier.root == customer.root) {
+      fail Mistake.shared_root(customer.root)
+    }
+
+    // This is probably a typing mistake, which would leave the intended folder unprotected.
+    if customer.protected.first_where(folder => not covers(customer.root, folder)) is some(stray) {
+      fail Mistake.stray_protection(customer.name, stray)
+    }
+  }
+
+  Customers { all }
+}
+
+// A path belongs to the customer with the innermost root that it's in.
+pub spec fn Customers.owns(self, customer: Int, path: Str) -> Bool {
+  0 <= customer < @all.size and covers(@all[customer].root, path) and every other in @all {
+    if covers(other.root, path) { other.root.size <= @all[customer].root.size }
+  }
+}
+
+// Returns the position in `all` of the customer who owns the path.
+fn Customers.owner(self, path: Str) -> Size? {
+  claim if result is some(owner) { @owns(owner, path) }
+  claim (result is none) == every customer in @all { not covers(customer.root, path) }
+
+  var innermost: Size? = none
+  for at, customer in @all {
+    invariant match innermost {
+      some(found) => found < at and covers(@all[found].root, path) and every other in @all[..at] {
+        if covers(other.root, path) { other.root.size <= @all[found].root.size }
+      }
+      none => every other in @all[..at] { not covers(other.root, path) }
+    }
+
+    if not covers(customer.root, path) { continue }
+    if innermost is some(found) and @all[found].root.size >= customer.root.size { continue }
+    innermost = at
+  }
+
+  innermost
+}
+
+fn Customers.has_root_inside(self, target: Str) -> Bool {
+  targets.is_folder(target)
+    and @all.any(customer => customer.root != target and covers(target, customer.root))
+}
+
+pub type Denial = not_yours | has_other_customer
+
+// Returns the customer for whom this user may purge the target.
+pub fn Customers.authorize(self, user: u32, target: Str) -> Size fails Denial {
+  claim if succeeds { @owns(result, target) and @all[result].users.has(user) }
+  claim if succeeds { @is_within_one_customer(target) }
+
+  owner = @owner(target) else fail Denial.not_yours
+  if not @all[owner].users.has(user) { fail Denial.not_yours }
+  if @has_root_inside(target) { fail Denial.has_other_customer }
+  owner
+}
+
+pub spec fn Customers.is_within_one_customer(self, target: Str) -> Bool {
+  every customer in @all { customer.root == target or not covers(target, customer.root) }
+}
+
+// Whether the daemon may ever purge this folder when nobody has asked for all of it.
+pub spec fn Customers.permits_widening(self, folder: Str) -> Bool {
+  @is_within_one_customer(folder)
+    and any owner in 0..@all.size { @owns(owner, folder) and @all[owner].widen_at is not none }
+    and every customer in @all {
+      every protected in customer.protected { not overlaps(protected, folder) }
+    }
+}
+
+// Says whether this many purges that are waiting directly in a folder should become one.
+pub fn Customers.should_widen(self, folder: Str, siblings: Int) -> Bool {
+  claim if result { @permits_widening(folder) }
+
+  owner = @owner(folder) else return false
+  crowd = @all[owner].widen_at else return false
+  siblings >= crowd
+    and not @has_root_inside(folder)
+    and @all.all(customer => customer.protected.all(protected => not overlaps(protected, folder)))
+}
+
+// Everything that such a purge removes belongs to the target's owner, and to nobody else.
+pub proof fn other_customers_are_spared(customers: Customers, target: Str, owner: Int, path: Str) {
+  require customers.is_within_one_customer(target), customers.owns(owner, target)
+  require covers(target, path)
+
+  claim every customer: Int { customers.owns(customer, path) == (customer == owner) }
+}
+
+// Nothing that a widened purge removes is in anybody's protected folder.
+pub proof fn protected_files_are_spared(customers: Customers, folder: Str, path: Str) {
+  require customers.permits_widening(folder), covers(folder, path)
+
+  claim every customer in customers.all {
+    every protected in customer.protected { not covers(protected, path) }
+  }
+}

@@ -1,0 +1,16 @@
+// The customers that the tests share.
+import json
+import ./customers { Customer, Customers }
+
+// Acme permits widening, but not of its videos. Bolt doesn't permit it. Cove's files are inside
+// Acme's.
+pub const customers_json = `
+  [
+    {"name": "acme", "root": "/acme/", "users": [0, 1], "widen_at": 3,
+     "protected": ["/acme/media/video/"]},
+    {"name": "bolt", "root": "/bolt/", "users": [0, 2]},
+    {"name": "cove", "root": "/acme/hosted/cove/", "users": [3], "widen_at": 2}
+  ]
+  `
+
+pub fn customers() -> Customers { Customers(json.decode_strict<List<Customer>>(customers_json)) }
