@@ -1,0 +1,50 @@
+// A job is one purge that's waiting to run, with the requests that it will satisfy.
+import ./targets { Target, covers }
+
+// Requests and runs take their numbers from one counter, so a higher number came later.
+pub type Number = Int
+
+pub data Request {
+  number: Number,
+  path: Target,
+  deadline: MonotonicTime,
+}
+
+pub type Job {
+  pub readonly target: Target,
+  pub readonly deadline: MonotonicTime,
+  pub readonly requests: List<Request>,
+}
+  // It covers all of its requests.
+  claim every request in @requests { covers(@target, request.path) }
+
+  // It has the earliest of their deadlines.
+  claim every request in @requests { @deadline <= request.deadline }
+  claim any request in @requests { @deadline == request.deadline }
+
+pub fn Job.of(take request: Request) -> Job {
+  claim result.target == (old request).path and result.requests == [old request]
+  claim every each: Request { result.copies_of(each) == if each == old request { 1 } else { 0 } }
+
+  Job { target: request.path, deadline: request.deadline, requests: [request] }
+}
+
+pub fn Job.absorb(edit self, take other: Job) {
+  proved require covers(@target, other.target)
+  claim @target == old @target and @requests == old @requests + (old other).requests
+  claim every each: Request {
+    @copies_of(each) == (old self).copies_of(each) + (old other).copies_of(each)
+  }
+
+  @deadline = min(@deadline, other.deadline)
+  @requests.append(take other.requests)
+}
+
+pub fn Job.widen(edit self, take folder: Target) {
+  proved require covers(folder, @target)
+  claim @target == old folder and @requests == old @requests
+
+  @target = folder
+}
+
+pub spec fn Job.copies_of(self, request: Request) -> Int { @requests.count(each => each == request) }
