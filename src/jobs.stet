@@ -48,3 +48,6 @@ pub fn Job.widen(edit self, take folder: Target) {
 }
 
 pub spec fn Job.copies_of(self, request: Request) -> Int { @requests.count(each => each == request) }
+
+// Whether one of its requests asked for the whole target, so that nothing extra is purged.
+pub spec fn Job.is_requested(self) -> Bool { any request in @requests { request.path == @target } }

@@ -3,13 +3,17 @@
 // Jobs are kept in the order of their paths, which is a depth-first walk of the tree, so a folder's
 // subtree is one range of keys. A folder with no job takes no room, however deep a path goes.
 import sorted { SortedMap }
+import ./customers { Customers }
 import ./jobs { Job, Request }
-import ./targets { covers }
+import ./targets { Target, covers }
 
 pub type Tree {
+  pub readonly customers: Customers,
   pub readonly jobs: SortedMap<Text, Job> = SortedMap.new(),
   by_deadline: SortedMap<(MonotonicTime, Text), ()> = SortedMap.new(),
+  children: Map<Text, Int> = Map(),  // How many jobs are directly in each folder that has any.
 }
+  claim every entry in @jobs.entries() { is_justified(entry.value, @customers) }
   claim @jobs.is_valid() and @by_deadline.is_valid()
   claim every entry in @jobs.entries() { entry.value.target == entry.key }
   claim every entry in @jobs.entries() { @by_deadline.has((entry.value.deadline, entry.key)) }
@@ -17,14 +21,20 @@ pub type Tree {
     @jobs.get(entry.key.1) is some(job) and job.deadline == entry.key.0
   }
 
-pub fn Tree.new() -> Tree { Tree {} }
+pub fn Tree.new(take known: Customers) -> Tree { Tree { customers: known } }
+
+// Either somebody asked for exactly this purge, or it's one that the daemon may widen to.
+pub spec fn is_justified(job: Job, known: Customers) -> Bool {
+  job.is_requested() or known.permits_widening(job.target)
+}
 
 // How many times the request is in the tree.
 pub spec fn Tree.copies_of(self, request: Request) -> Int {
   @jobs.entries().sum(entry => entry.value.copies_of(request))
 }
 
-// Adds a request to the job that covers it, or else as a new job that absorbs those below it.
+// Adds a request to the job that covers it, or else as a new job that absorbs those below it. A new
+// job may crowd its folder, and once that's widened, it may crowd the folder above.
 pub fn Tree.add(edit self, take request: Request) {
   claim every each: Request {
     @copies_of(each) == (old self).copies_of(each) + if each == old request { 1 } else { 0 }
@@ -38,11 +48,23 @@ pub fn Tree.add(edit self, take request: Request) {
   }
 
   @absorb_subtree(edit job)
+  while @crowded_parent(job.target) is some(folder) {
+    invariant is_justified(job, @customers) and not @jobs.has(job.target)
+    invariant every each: Request {
+      @copies_of(each) + job.copies_of(each)
+        == (old self).copies_of(each) + if each == old request { 1 } else { 0 }
+    }
+
+    job.widen(folder)
+    @absorb_subtree(edit job)
+  }
+
   @insert(job)
 }
 
 // Removes the job with the earliest deadline.
 pub fn Tree.take_most_urgent(edit self) -> Job? {
+  claim if result is some(job) { is_justified(job, @customers) }
   claim (result is none) == (old @jobs).is_empty()
   claim if result is some(job) {
     every entry in (old @jobs).entries() { job.deadline <= entry.value.deadline }
@@ -57,7 +79,17 @@ pub fn Tree.take_most_urgent(edit self) -> Job? {
   @remove(target)
 }
 
+// Returns the folder to widen to, if one more job at `path` would be too many for it.
+fn Tree.crowded_parent(self, path: Str) -> Target? {
+  claim if result is some(folder) { covers(folder, path) and @customers.permits_widening(folder) }
+
+  folder = try targets.parent(path)
+  siblings = (@children.get(folder) else 0) + 1
+  if @customers.should_widen(folder, siblings) { folder } else { none }
+}
+
 fn Tree.absorb_subtree(edit self, edit job: Job) {
+  claim if (old job).is_requested() { job.is_requested() }
   claim job.target == (old job).target and not @jobs.has(job.target)
   claim every each: Request {
     @copies_of(each) + job.copies_of(each) == (old self).copies_of(each) + (old job).copies_of(each)
@@ -90,23 +122,29 @@ fn Tree.first_within(self, target: Str) -> Text? {
 }
 
 fn Tree.insert(edit self, take job: Job) {
-  proved require not @jobs.has(job.target)
+  proved require not @jobs.has(job.target), is_justified(job, @customers)
   claim every each: Request {
     @copies_of(each) == (old self).copies_of(each) + (old job).copies_of(each)
   }
 
+  if targets.parent(job.target) is some(folder) { @children.increment(folder) }
   _ = @by_deadline.put((job.deadline, job.target), ())
   _ = @jobs.put(job.target, job)
 }
 
 fn Tree.remove(edit self, target: Text) -> Job {
   proved require @jobs.has(target)
-  claim result.target == target and not @jobs.has(target)
+  claim result.target == target and not @jobs.has(target) and is_justified(result, @customers)
   claim every each: Request {
     @copies_of(each) + result.copies_of(each) == (old self).copies_of(each)
   }
 
   job = @jobs.remove(target) else panic("the caller found this job")
   _ = @by_deadline.remove((job.deadline, target))
+  if targets.parent(target) is some(folder) {
+    @children[folder] -= 1
+    if @children[folder] == 0 { @children.swap_remove(folder) }
+  }
+
   job
 }
