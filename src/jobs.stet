@@ -4,8 +4,13 @@ import ./targets { Target, covers }
 // Requests and runs take their numbers from one counter, so a higher number came later.
 pub type Number = Int
 
+// Where a request came from, so that its answer can go back there.
+pub data Origin { caller: Int, line: Int }
+
 pub data Request {
   number: Number,
+  origin: Origin,
+  customer: Size,
   path: Target,
   deadline: MonotonicTime,
 }

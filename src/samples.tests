@@ -1,4 +1,4 @@
-// The customers that the tests share.
+// The customers and the clock that the tests share.
 import json
 import ./customers { Customer, Customers }
 
@@ -14,3 +14,5 @@ pub const customers_json = `
   `
 
 pub fn customers() -> Customers { Customers(json.decode_strict<List<Customer>>(customers_json)) }
+
+pub fn at(seconds: Int) -> MonotonicTime { MonotonicTime.distant_past() + seconds * 1s }

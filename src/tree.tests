@@ -1,11 +1,14 @@
-import ./samples
+import ./jobs { Origin }
+import ./samples { at }
 
-fn at(seconds: Int) -> MonotonicTime { MonotonicTime.distant_past() + seconds * 1s }
+fn request_for(path: Str, number: Int, due: Int) -> Request {
+  Request { number, origin: Origin { caller: 1, line: number }, customer: 0, path, deadline: at(due) }
+}
 
 // Adds requests, each with a deadline, and returns the jobs in the order in which they would run.
 fn condense(requests: [(Text, Int)]) -> Text {
   var tree = Tree(samples.customers()), runs = List<Text>()
-  for number, (path, due) in requests { tree.add(Request { number, path, deadline: at(due) }) }
+  for number, (path, due) in requests { tree.add(request_for(path, number, due)) }
   while tree.take_most_urgent() is some(job) {
     runs.push("{job.target} by {(job.deadline - at(0)).seconds()} for {job.requests.size}")
   }
@@ -139,7 +142,7 @@ test "the tree agrees with a plain list" (steps: List<Step>) {
 
     for path in paths {
       number += 1
-      tree.add(Request { number, path, deadline: at(due) })
+      tree.add(request_for(path, number, due))
       add_to_model(edit model, path, due, number)
     }
   }
