@@ -1,0 +1,67 @@
+// What's said on the socket: one JSON object on each line, in both directions.
+import json { Json }
+import ./condenser { Answer }
+import ./jobs { Number }
+import ./targets { Target, covers }
+
+// This leaves room for the longest path, even if JSON spells each of its bytes with six.
+pub const max_line_bytes = 8 * targets.max_bytes
+
+pub type Milliseconds = Int where it >= 0
+
+pub data Ask is Json { path: Target, within_ms: Milliseconds = 60_000 }
+
+// Each line that a caller sends gets one receipt, failure or refusal, which has that line's number.
+pub type Message = receipt(Receipt) | failed(Failure) | refused(Refusal) | closing(Closing)
+
+pub Message is Json { tag = :member("type") }
+
+pub data Receipt {
+  line: Int,
+  path: Text,
+  request: Text,
+  run: Text,
+  purged: Text,
+  began: Moment,
+  ended: Moment,
+  late: Bool,
+}
+
+pub data Failure { line: Int, path: Text, run: Text, reason: Text }
+pub data Refusal { line: Int, code: RefusalCode, reason: Text }
+pub type RefusalCode = invalid | denied | busy
+
+// The daemon is ending the connection, so lines that have no answer yet won't get one.
+pub data Closing { reason: Text }
+
+pub fn Message.line(self) -> Text { json.encode(self) + "\n" }
+
+// Numbers start again at each launch, so a name also has that launch's random id.
+pub fn name(launch: Str, number: Number) -> Text { "{launch}-{number}" }
+
+pub fn message_for(answer: Answer, launch: Str) -> Message {
+  claim (result is :receipt(_)) == (answer.run.report.outcome is :purged)
+  claim if result is :receipt(receipt) {
+    (receipt.line, receipt.path) == (answer.request.origin.line, answer.request.path)
+      and covers(receipt.purged, receipt.path)
+      and receipt.purged == answer.run.target
+      and receipt.run == name(launch, answer.run.number)
+  }
+
+  Answer { request, run } = answer
+  line = request.origin.line
+  match run.report.outcome {
+    :purged => :receipt(Receipt {
+      line,
+      path: request.path,
+      request: name(launch, request.number),
+      run: name(launch, run.number),
+      purged: run.target,
+      began: run.report.began,
+      ended: run.report.ended,
+      late: run.report.ended_at > request.deadline,
+    })
+    :failed(reason) =>
+      :failed(Failure { line, path: request.path, run: name(launch, run.number), reason })
+  }
+}

@@ -1,0 +1,48 @@
+import ./condenser { Condenser, Outcome, Report }
+import ./jobs { Origin }
+import ./samples { at }
+
+// Runs a folder's purge for a file that's due at 10 s, and returns what its caller is told.
+fn told(outcome: Outcome, ended_at: Int) -> Text {
+  var state = Condenser(samples.customers())
+  state.admit(Origin { caller: 1, line: 7 }, user: 0, path: "/bolt/a", deadline: at(10))
+  state.admit(Origin { caller: 2, line: 1 }, user: 0, path: "/bolt/", deadline: at(99))
+  run = state.begin_run() else panic("nothing is pending")
+  report = Report {
+    outcome,
+    began: Moment.epoch(),
+    ended: Moment.epoch() + 2s,
+    ended_at: at(ended_at),
+  }
+
+  answers = state.end_run(take run, report)
+  message_for(answers.first_where(answer => answer.request.number == 1) else panic("lost"), "ab")
+    .line()
+}
+
+test "a receipt names the run and what it purged" {
+  expect told(:purged, 10)
+    == `{"type":"receipt","line":7,"path":"/bolt/a","request":"ab-1","run":"ab-3","purged":"/bolt/",`
+      + `"began":"1970-01-01T00:00:00.000Z","ended":"1970-01-01T00:00:02.000Z","late":false}`
+      + "\n"
+}
+
+test "a receipt admits to a missed deadline" { expect told(:purged, 11).contains(`"late":true`) }
+
+test "a run that failed gives no receipt" {
+  expect told(:failed("it timed out"), 1)
+    == `{"type":"failed","line":7,"path":"/bolt/a","run":"ab-3","reason":"it timed out"}` + "\n"
+}
+
+test "a request has a plain path, and may have a deadline" {
+  expect json.decode_strict<Ask>(`{"path":"/a/"}`) == Ask { path: "/a/", within_ms: 60_000 }
+  expect json.decode_strict<Ask>(`{"path":"/a","within_ms":0}`) == Ask { path: "/a", within_ms: 0 }
+  for line in [
+    `{"path":"/a/../b"}`,
+    `{"path":"/a","within_ms":-1}`,
+    `{"path":"/a","within":1}`,
+    "",
+  ] {
+    expect json.decode_strict<Ask>(line) fails _
+  }
+}
