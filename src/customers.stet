@@ -82,7 +82,10 @@ fn Customers.has_root_inside(self, target: Str) -> Bool {
     and @all.any(customer => customer.root != target and covers(target, customer.root))
 }
 
-pub type Denial = not_yours | has_other_customer
+pub table Denial     | reason: Str {
+  not_yours          | "the path doesn't belong to a customer of this user's"
+  has_other_customer | "another customer's files are inside the folder"
+}
 
 // Returns the customer for whom this user may purge the target.
 pub fn Customers.authorize(self, user: u32, target: Str) -> Size fails Denial {

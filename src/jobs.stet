@@ -29,7 +29,9 @@ pub type Job {
 
 pub fn Job.of(take request: Request) -> Job {
   claim result.target == (old request).path and result.requests == [old request]
-  claim every each: Request { result.copies_of(each) == if each == old request { 1 } else { 0 } }
+  claim every each: Request {
+    result.copies_of(each) == if each == old request { 1 } else { 0 }
+  }
 
   Job { target: request.path, deadline: request.deadline, requests: [request] }
 }
@@ -52,7 +54,11 @@ pub fn Job.widen(edit self, take folder: Target) {
   @target = folder
 }
 
-pub spec fn Job.copies_of(self, request: Request) -> Int { @requests.count(each => each == request) }
+pub spec fn Job.copies_of(self, request: Request) -> Int {
+  @requests.count(each => each == request)
+}
 
 // Whether one of its requests asked for the whole target, so that nothing extra is purged.
-pub spec fn Job.is_requested(self) -> Bool { any request in @requests { request.path == @target } }
+pub spec fn Job.is_requested(self) -> Bool {
+  any request in @requests { request.path == @target }
+}

@@ -13,6 +13,8 @@ pub const customers_json = `
   ]
   `
 
-pub fn customers() -> Customers { Customers(json.decode_strict<List<Customer>>(customers_json)) }
+pub fn customers() -> Customers {
+  Customers(json.decode_strict<List<Customer>>(customers_json))
+}
 
 pub fn at(seconds: Int) -> MonotonicTime { MonotonicTime.distant_past() + seconds * 1s }

@@ -2,7 +2,13 @@ import ./jobs { Origin }
 import ./samples { at }
 
 fn request_for(path: Str, number: Int, due: Int) -> Request {
-  Request { number, origin: Origin { caller: 1, line: number }, customer: 0, path, deadline: at(due) }
+  Request {
+    number,
+    origin: Origin { caller: 1, line: number },
+    customer: 0,
+    path,
+    deadline: at(due),
+  }
 }
 
 // Adds requests, each with a deadline, and returns the jobs in the order in which they would run.

@@ -1,0 +1,34 @@
+// Runs the operator's purge command.
+import cli
+import exec
+import ./condenser { Outcome }
+
+pub data Purger { program: cli.Setting, timeout: Duration }
+
+// Runs `PROGRAM TARGET`, with the run's name in PURGE_RUN. A target begins with a slash, so it
+// can't pass for an option.
+pub fn Purger.purge(self, target: Str, run_name: Str) -> Outcome {
+  claim exec.run.calls.size == 1
+  claim if result is :purged {
+    last exec.run returned ended and ended.status is :exited(0) and ended.complete
+  }
+
+  options = exec.Start {
+    output: :inherit,
+    error: :inherit,
+    // Nothing that the command starts may outlive it, or the purge wouldn't be over when it exits.
+    group: :tree(0s),
+    settings: [exec.any_env("PURGE_RUN", run_name)],
+    // The operator chose the program, and may configure it through any variable.
+    overrides: exec.any_environment(),
+  }
+
+  command: Command = "{@program.setting()} {exec.any_argument(target)}"
+  ended = exec.run(command, options, timeout: @timeout) catch e { return :failed("{e.reason}") }
+  match ended.status {
+    :exited(0) => :purged
+    :exited(code) => :failed("it exited with {code}")
+    :killed(signal) => :failed("it was killed by signal {signal}")
+    else => panic("exec.run fails unless the command ended by itself")
+  }
+}

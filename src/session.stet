@@ -1,0 +1,110 @@
+// One caller's connection. It may send any number of requests without waiting for their answers.
+import json
+import net
+import sockets
+import server/config
+import server/listener { Connection, EndReason }
+import ./condenser { OverQuota }
+import ./customers { Denial }
+import ./desk { Desk }
+import ./jobs { Origin }
+import ./protocol { Ask, Closing, Message, Refusal }
+
+// A caller may write this much before it reads anything, and neither side waits for the other.
+const max_unread_bytes = 64 << 20
+
+pub const options: listener.Options = listener.Options {
+  // A purge can take any time, and a Unix socket always reports that its caller has gone.
+  idle_timeout: forever,
+  read_timeout: 60s,
+  files_per_connection: 0,
+}
+
+// However the session ends, dropping this frees its outbox.
+unique type Caller { id: Int } cleanup Desk.leave(id)
+
+type Session { caller: Caller, user: u32, lines_read: Int = 0, owed: Int = 0 }
+
+pub fn serve(edit connection: Connection, launch: Str) {
+  // The kernel says who is calling, so there's nothing for a caller to forge.
+  :known(peer) = Sockets.peer_credentials(connection.socket) else fail EndReason.aborted
+  var session = Session { caller: Caller { id: Desk.join() }, user: u32(peer.user) }
+  caller = session.caller.id
+  loop {
+    session.send_answers(edit connection, launch)
+    session.read_request(edit connection) catch :closed { break }
+  }
+
+  // The caller has finished sending, but may still be listening.
+  while session.owed > 0 {
+    _ = connection.wait_for(desk.answered(caller), forever, () => Desk.has_answers(caller))
+    session.send_answers(edit connection, launch)
+  }
+}
+
+fn Session.send_answers(edit self, edit connection: Connection, launch: Str) {
+  while Desk.has_answers(@caller.id) {
+    answers = Desk.take_answers(@caller.id)
+    @owed -= answers.size
+    send(
+      edit connection,
+      answers.map(answer => protocol.message_for(answer, launch).line()).join(""),
+    )
+  }
+}
+
+// Handles the next line, or returns early if there's an answer to send.
+fn Session.read_request(edit self, edit connection: Connection) {
+  caller = @caller.id
+  connection.mark_idle()
+  line = connection.read_line_or(
+    protocol.max_line_bytes,
+    desk.answered(caller),
+    () => Desk.has_answers(caller),
+  ) else return
+
+  @lines_read += 1
+  @submit(line) catch refusal { send(edit connection, Message.refused(refusal).line()) }
+}
+
+fn Session.submit(edit self, text: [u8]) fails Refusal {
+  line = @lines_read
+  ask = json.decode_strict<Ask>(text) catch e {
+    fail Refusal { line, code: :invalid, reason: "{e}" }
+  }
+
+  if not config.has_memory_for_growth() {
+    fail Refusal { line, code: :busy, reason: "the daemon is short of memory" }
+  }
+
+  deadline = Clock.monotonic() + Duration.from_ms(ask.within_ms)
+  Desk.admit(Origin { caller: @caller.id, line }, @user, ask.path, deadline) catch e {
+    fail match e {
+      Denial(denial) => Refusal { line, code: :denied, reason: denial.reason }
+      OverQuota(_) => Refusal {
+        line,
+        code: :busy,
+        reason: "the customer has too many requests waiting",
+      }
+    }
+  }
+
+  @owed += 1
+}
+
+fn send(edit connection: Connection, lines: Str) {
+  connection.send_while_reading(lines, max_unread_bytes)
+  connection.mark_idle()
+}
+
+pub fn say_goodbye(socket: net.Conn, ending: EndReason) {
+  reason = match ending {
+    :full => "the daemon has too many callers"
+    :draining => "the daemon is stopping"
+    :idle => "a line took too long to arrive"
+    :too_long => "a line is too long"
+    :stopped(_) | :closed | :aborted => return
+  }
+
+  _ = Net.write(socket, Message.closing(Closing { reason }).line())
+}
