@@ -5,23 +5,36 @@ import ./jobs { Job, Number, Origin, Request }
 import ./targets { Target, covers }
 import ./tree { Tree, is_justified }
 
+pub type Tries = Int where it >= 1
+pub data Retries { tries: Tries, pause: Duration }
+
+// A job that has left the tree. No request can join it, so one that arrives while the command is
+// running waits for a run of its own.
+pub type Run { pub readonly number: Number, pub readonly job: Job }
+  claim every request in @job.requests { request.number < @number }
+
+// A request whose run failed. It stays out of the tree for a while, where it holds up nothing else.
+pub data Paused { until: MonotonicTime, request: Request }
+
 pub type Condenser {
+  pub readonly retries: Retries,
   pub readonly pending: Tree,
+  pub readonly running: Run? = none,
+  pub readonly paused: Deque<Paused> = Deque(),  // Every pause is as long, so these are in order.
   pub readonly next_number: Number = 1,
-  unanswered: List<Int>,  // How many requests each customer has waiting or running.
+  unanswered: List<Int>,  // How many requests each customer has pending, running or paused.
 }
   claim every request: Request {
     if @pending.copies_of(request) > 0 { @has_admitted(request) }
   }
+  claim if @running is some(run) {
+    every request in run.job.requests { @has_admitted(request) }
+  }
+  claim every each in @paused { @has_admitted(each.request) }
 
 spec fn Condenser.has_admitted(self, request: Request) -> Bool {
   request.number < @next_number and @pending.customers.is_within_one_customer(request.path)
 }
-
-// A job that has left the tree. No request can join it, so one that arrives while the command is
-// running waits for a run of its own.
-pub unique type Run { pub readonly number: Number, pub readonly job: Job }
-  claim every request in @job.requests { request.number < @number }
 
 pub type Outcome = purged | failed(reason: Text)
 
@@ -36,8 +49,8 @@ pub type Answer { pub readonly request: Request, pub readonly run: Frozen<Finish
 
 pub data OverQuota {}
 
-pub fn Condenser.new(take known: Customers) -> Condenser {
-  Condenser { unanswered: List.filled(known.all.size, 0), pending: Tree(known) }
+pub fn Condenser.new(take known: Customers, retries: Retries) -> Condenser {
+  Condenser { retries, unanswered: List.filled(known.all.size, 0), pending: Tree(known) }
 }
 
 pub fn Condenser.admit(
@@ -48,6 +61,11 @@ pub fn Condenser.admit(
   deadline: MonotonicTime,
 ) {
   claim if fails { identical(self, old self) }
+  claim identical(@running, old @running) and identical(@paused, old @paused)
+  claim every request: Request {
+    @pending.copies_of(request) >= (old @pending).copies_of(request)
+  }
+
   claim if succeeds {
     any request: Request {
       request.number == old @next_number
@@ -65,30 +83,86 @@ pub fn Condenser.admit(
   @next_number += 1
 }
 
+pub data Order { number: Number, target: Target, request_count: Size }
+
 // Takes the most urgent job out of the tree. Start its command after this call, and not before.
-pub fn Condenser.begin_run(edit self) -> Run? {
+pub fn Condenser.begin_run(edit self) -> Order? {
+  require @running is none
   claim (result is none) == (old @pending).jobs.is_empty()
-  claim if result is some(run) { run.number == old @next_number and run.number < @next_number }
-  claim if result is some(run) { is_justified(run.job, @pending.customers) }
-  claim if result is some(run) { @pending.customers.is_within_one_customer(run.job.target) }
-
-  job = try @pending.take_most_urgent()
-  run = Run { number: @next_number, job }
-  @next_number += 1
-  run
-}
-
-pub fn Condenser.end_run(edit self, take run: Run, take report: Report) -> List<Answer> {
-  claim every answer in result {
-    answer.run.number == (old run).number
-      and answer.run.target == (old run).job.target
-      and answer.run.report == old report
+  claim if result is some(order) {
+    @running is some(run)
+      and (order.number, order.target) == (run.number, run.job.target)
+      and old @next_number == run.number < @next_number
+      and is_justified(run.job, @pending.customers)
+      and @pending.customers.is_within_one_customer(order.target)
   }
 
-  claim result.map(answer => answer.request) == (old run).job.requests
+  claim every request: Request {
+    (old @pending).copies_of(request)
+      == @pending.copies_of(request)
+        + if @running is some(run) { run.job.copies_of(request) } else { 0 }
+  }
 
-  Run { number, job } = take run
+  job = try @pending.take_most_urgent()
+  order = Order { number: @next_number, target: job.target, request_count: job.requests.size }
+  @running = Run { number: @next_number, job }
+  @next_number += 1
+  order
+}
+
+// Answers the run's requests, apart from those that will be tried again. Each counts its own tries,
+// so one that joined a failing job late still gets all of them.
+pub fn Condenser.end_run(edit self, take report: Report) -> List<Answer> {
+  require @running is not none
+  claim @running is none and identical(@pending, old @pending)
+  claim if old @running is some(run) {
+    every answer in result {
+      (answer.run.number, answer.run.target) == (run.number, run.job.target)
+        and answer.run.report == old report
+        and run.job.requests.has(answer.request)
+    }
+  }
+
+  // Each request is either answered or paused, and a success answers them all.
+  claim if old @running is some(run) {
+    every number: Number {
+      result.count(answer => answer.request.number == number)
+          + @paused.count(each => each.request.number == number)
+        == run.job.requests.count(request => request.number == number)
+          + (old @paused).count(each => each.request.number == number)
+    }
+  }
+
+  claim if (old report).outcome is :purged { identical(@paused, old @paused) }
+
+  Run { number, job } = @running.take() else panic("a run has begun")
   finished = Frozen.of(FinishedRun { number, target: job.target, report })
-  for request in job.requests { @unanswered[request.customer] -= 1 }
-  job.requests.map(request => Answer { request, run: finished })
+  var answers = List<Answer>()
+  for request in job.requests {
+    if finished.report.outcome is :purged or request.failed_runs >= @retries.tries - 1 {
+      @unanswered[request.customer] -= 1
+      answers.push(Answer { request, run: finished })
+    } else {
+      @paused.push_back(Paused {
+        until: finished.report.ended_at + @retries.pause,
+        request: Request { ..request, failed_runs: request.failed_runs + 1 },
+      })
+    }
+  }
+
+  answers
+}
+
+// Puts the requests whose pause is over back in the tree, with the deadlines that they had.
+pub fn Condenser.resume(edit self, now: MonotonicTime) {
+  claim identical(@running, old @running)
+  claim every request: Request {
+    @pending.copies_of(request) + @paused.count(each => each.request == request)
+      == (old @pending).copies_of(request) + (old @paused).count(each => each.request == request)
+  }
+
+  while @paused.first() is some(next) and next.until <= now {
+    @pending.add(next.request)
+    _ = @paused.pop_front()
+  }
 }

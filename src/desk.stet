@@ -1,7 +1,7 @@
 // The state that the callers' sessions share with the task that runs purges. No method waits, so
 // each happens all at once.
 import tasks
-import ./condenser { Answer, Condenser, OverQuota, Report, Run }
+import ./condenser { Answer, Condenser, Order, OverQuota, Report }
 import ./customers { Denial }
 import ./jobs { Origin }
 import ./targets { Target }
@@ -17,6 +17,7 @@ pub shared port Desk = State {
   leave,
   admit,
   has_work,
+  next_retry,
   begin_run,
   end_run,
   has_answers,
@@ -51,10 +52,15 @@ fn State.admit(edit self, origin: Origin, user: u32, path: Target, deadline: Mon
 
 fn State.has_work(self) -> Bool { not @condenser.pending.jobs.is_empty() }
 
-fn State.begin_run(edit self) -> Run? { @condenser.begin_run() }
+fn State.next_retry(self) -> MonotonicTime? { @condenser.paused.first()?.until }
 
-fn State.end_run(edit self, take run: Run, take report: Report) {
-  answers = @condenser.end_run(take run, report)
+fn State.begin_run(edit self, now: MonotonicTime) -> Order? {
+  @condenser.resume(now)
+  @condenser.begin_run()
+}
+
+fn State.end_run(edit self, take report: Report) {
+  answers = @condenser.end_run(report)
   for answer in take answers {
     caller = answer.request.origin.caller
     edit outbox = @outboxes.get(caller) else continue

@@ -13,6 +13,7 @@ pub data Request {
   customer: Size,
   path: Target,
   deadline: MonotonicTime,
+  failed_runs: Int = 0,
 }
 
 pub type Job {

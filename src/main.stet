@@ -6,7 +6,7 @@ import net
 import settings
 import sockets
 import server/listener
-import ./condenser { Condenser }
+import ./condenser { Condenser, Retries, Tries }
 import ./customers { Customer, Customers }
 import ./desk { Desk }
 import ./purger { Purger }
@@ -22,12 +22,18 @@ data Serve {
   customers: cli.File,     // a JSON list of the customers
   run: cli.Setting,        // the purge command, which is given one path
   timeout: Timeout = 10m,  // the time limit for each run
+  tries: Tries = 5,        // how many runs may fail before a request does
+  pause: Pause = 10s,      // how long a request waits between its tries
 }
 
 type Timeout = Duration where it > 0s
+type Pause = Duration where it >= 0s
 
 Command is cli.Cli
-Serve is cli.Cli { run as "--run PROGRAM", timeout as "--timeout DURATION" }
+
+Serve is cli.Cli {
+  run as "--run PROGRAM", timeout as "--timeout DURATION", pause as "--pause DURATION"
+}
 
 fn load_customers(file: Path) -> Customers {
   Customers(settings.json_file<List<Customer>>(file)) catch customers.Mistake(mistake) {
@@ -38,6 +44,7 @@ fn load_customers(file: Path) -> Customers {
 fn serve(options: Serve) {
   known = load_customers(options.customers.path())
   command = Purger { program: options.run, timeout: options.timeout }
+  retries = Retries { tries: options.tries, pause: options.pause }
   launch = codec.hex(Random.bytes(8))
 
   // Any user may connect, since each request is checked against the caller's user id.
@@ -47,7 +54,7 @@ fn serve(options: Serve) {
   }
 
   Console.line("listening on {options.socket}")
-  with Desk = desk.State(Condenser(known)) {
+  with Desk = desk.State(Condenser(known, retries)) {
     listener.serve_on(
       socket,
       session.options,

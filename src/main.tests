@@ -109,6 +109,17 @@ test "a command that fails, hangs or can't start gives no receipt" {
     ann.ask(["/bolt/a", "/bolt/b", "/bolt/c"])
     expect ann.hear(3)
       == "1 failed: it exited with 3, 2 failed: it timed out, 3 failed: it can't be run"
+    expect Exec.calls.size == 15
+  })
+}
+
+test "other work goes on while a failed request waits for its next try" {
+  with_daemon("--pause 1m", _ => {
+    Exec.register_once("evict", Script { code: 1 })
+    var ann = Caller()
+    ann.ask(["/bolt/a", "/bolt/b"])
+    expect ann.hear() == "2 /bolt/b" and ann.hear() == "1 /bolt/a late"
+    expect purged() == "/bolt/a /bolt/b /bolt/a"
   })
 }
 

@@ -1,13 +1,13 @@
-import ./condenser { Condenser, Outcome, Report }
+import ./condenser { Condenser, Outcome, Report, Retries }
 import ./jobs { Origin }
 import ./samples { at }
 
 // Runs a folder's purge for a file that's due at 10 s, and returns what its caller is told.
 fn told(outcome: Outcome, ended_at: Int) -> Text {
-  var state = Condenser(samples.customers())
+  var state = Condenser(samples.customers(), Retries { tries: 1, pause: 0s })
   state.admit(Origin { caller: 1, line: 7 }, user: 0, path: "/bolt/a", deadline: at(10))
   state.admit(Origin { caller: 2, line: 1 }, user: 0, path: "/bolt/", deadline: at(99))
-  run = state.begin_run() else panic("nothing is pending")
+  _ = state.begin_run()
   report = Report {
     outcome,
     began: Moment.epoch(),
@@ -15,7 +15,7 @@ fn told(outcome: Outcome, ended_at: Int) -> Text {
     ended_at: at(ended_at),
   }
 
-  answers = state.end_run(take run, report)
+  answers = state.end_run(report)
   message_for(answers.first_where(answer => answer.request.number == 1) else panic("lost"), "ab")
     .line()
 }

@@ -1,33 +1,41 @@
 // Feeds the purge command, one run at a time. Requests condense while it's busy.
 import tasks
-import ./condenser { Report, Run }
+import ./condenser { Report }
 import ./desk { Desk }
 import ./protocol
 import ./purger { Purger }
 
 // Runs until it's canceled.
 pub fn feed(command: Purger, launch: Str) {
-  while not tasks.is_canceled() and desk.work_added.wait_until(forever, () => Desk.has_work()) {
-    if Desk.begin_run() is some(run) { carry_out(take run, command, launch) }
+  while not tasks.is_canceled() {
+    run_next(command, launch)
+    patience = if Desk.next_retry() is some(time) { time - Clock.monotonic() } else { forever }
+    _ = desk.work_added.wait_until(patience, () => Desk.has_work())
   }
 }
 
-fn carry_out(take run: Run, command: Purger, launch: Str) {
-  // A run is reported with the outcome of a command that was started for it, on its target.
-  claim before Desk.end_run(ended, report) {
-    last Purger.purge(_, target, _) returned outcome
-      and target == ended.job.target
-      and outcome == report.outcome
+fn run_next(command: Purger, launch: Str) {
+  // The command starts once its job has left the tree, and it's given that job's target.
+  claim before Purger.purge(_, target, _) {
+    last Desk.begin_run returned some(order) and order.target == target
   }
 
-  name = protocol.name(launch, run.number)
+  // The run is reported with that command's outcome.
+  claim before Desk.end_run(report) {
+    last Purger.purge returned outcome and outcome == report.outcome
+  }
+
+  claim Desk.begin_run.calls.size == 1 and Desk.end_run.calls.size <= 1
+
+  order = Desk.begin_run(Clock.monotonic()) else return
+  name = protocol.name(launch, order.number)
   began = Clock.now()
-  outcome = command.purge(run.job.target, name)
-  count = run.job.requests.size.with_noun("request", "requests")
+  outcome = command.purge(order.target, name)
+  count = order.request_count.with_noun("request", "requests")
   match outcome {
-    :purged => Log.line("run {name} purged {run.job.target} for {count}")
-    :failed(reason) => Log.line("run {name} didn't purge {run.job.target} for {count}: {reason}")
+    :purged => Log.line("run {name} purged {order.target} for {count}")
+    :failed(reason) => Log.line("run {name} didn't purge {order.target} for {count}: {reason}")
   }
 
-  Desk.end_run(take run, Report { outcome, began, ended: Clock.now(), ended_at: Clock.monotonic() })
+  Desk.end_run(Report { outcome, began, ended: Clock.now(), ended_at: Clock.monotonic() })
 }
