@@ -5,3 +5,4 @@ limits src/main.stet
   may read $--customers
   may listen on $--socket
   may run $--run *
+  may connect to $--socket

@@ -1,4 +1,5 @@
 // condenser serve --socket FILE --customers FILE --run PROGRAM
+// condenser purge --socket FILE PATH...
 import cli
 import codec
 import error
@@ -6,16 +7,20 @@ import net
 import settings
 import sockets
 import server/listener
+import ./client
 import ./condenser { Condenser, Retries, Tries }
 import ./customers { Customer, Customers }
 import ./desk { Desk }
+import ./protocol { Ask }
 import ./purger { Purger }
 import ./runner
 import ./session
+import ./targets { Target }
 
 // Condenses purge requests into fewer commands, and gives each caller a receipt.
 type Command =
-  | serve(Serve)  // run the daemon
+  | serve(Serve)                // run the daemon
+  | purge(paths: Paths, Purge)  // ask the daemon to purge some paths, and print the receipts
 
 data Serve {
   socket: cli.File,        // the Unix socket to listen on
@@ -23,17 +28,25 @@ data Serve {
   run: cli.Setting,        // the purge command, which is given one path
   timeout: Timeout = 10m,  // the time limit for each run
   tries: Tries = 5,        // how many runs may fail before a request does
-  pause: Pause = 10s,      // how long a request waits between its tries
+  pause: Delay = 10s,      // how long a request waits between its tries
 }
 
+data Purge {
+  socket: cli.File,                           // the daemon's socket
+  within: Delay = protocol.default_deadline,  // how soon the purges should be over
+}
+
+type Paths = List<Target> where it.size > 0
 type Timeout = Duration where it > 0s
-type Pause = Duration where it >= 0s
+type Delay = Duration where it >= 0s
 
 Command is cli.Cli
 
 Serve is cli.Cli {
   run as "--run PROGRAM", timeout as "--timeout DURATION", pause as "--pause DURATION"
 }
+
+Purge is cli.Cli { within as "--within DURATION" }
 
 fn load_customers(file: Path) -> Customers {
   Customers(settings.json_file<List<Customer>>(file)) catch customers.Mistake(mistake) {
@@ -69,6 +82,10 @@ fn serve(options: Serve) {
 fn main() -> u8 {
   match cli.read<Command>("condenser") {
     :serve(options) => serve(options)
+    :purge(paths, options) => {
+      asks = paths.map(path => Ask { path, within_ms: options.within.ms() })
+      if not client.purge(options.socket.path(), asks) { return 1 }
+    }
   }
 
   0

@@ -166,3 +166,30 @@ test "a mistake in the customers stops the daemon from starting" {
     expect ended.exit_code == 2 and ended.stderr.contains(complaint)
   })
 }
+
+fn purge(paths: Str) -> scenarios.CommandResult { run_command("purge --socket purge.sock {paths}") }
+
+test "the client prints each receipt, and succeeds only if every path has one" {
+  with_daemon("--tries 1", _ => {
+    good = purge("/bolt/a /bolt/b")
+    expect (good.exit_code, good.stdout.count(`"type":"receipt"`), good.stderr) == (0, 2, "")
+    expect purge("--within 5s /bolt/a").stdout.contains(`"late":true`)
+
+    Exec.register("evict", Script { code: 3 }, ["/bolt/b"])
+    mixed = purge("/bolt/a /bolt/b /nobody/c")
+    expect mixed.exit_code == 1 and mixed.stdout.lines().size == 1
+    expect mixed.stderr.contains("/bolt/b: run ") and mixed.stderr.contains("/nobody/c: refused: ")
+    expect purge("/bolt/../a").exit_code == 2
+  })
+}
+
+test "the client names the paths that a dying daemon leaves unanswered" {
+  with_daemon(scene: daemon => {
+    publisher = start_command("purge --socket purge.sock /bolt/a /bolt/b")
+    wait(15s)
+    daemon.signal(each(:term, :kill))
+    expect publisher.wait_for_exit(5s) == 1 and publisher.stdout().contains(`"path":"/bolt/a"`)
+    expect publisher.stderr().ends_with("condenser: /bolt/b: no answer\n")
+    expect purge("/bolt/a").exit_code == 1
+  })
+}

@@ -7,9 +7,11 @@ import ./targets { Target, covers }
 // This leaves room for the longest path, even if JSON spells each of its bytes with six.
 pub const max_line_bytes = 8 * targets.max_bytes
 
+pub const default_deadline = 1m
+
 pub type Milliseconds = Int where it >= 0
 
-pub data Ask is Json { path: Target, within_ms: Milliseconds = 60_000 }
+pub data Ask is Json { path: Target, within_ms: Milliseconds = default_deadline.ms() }
 
 // Each line that a caller sends gets one receipt, failure or refusal, which has that line's number.
 pub type Message = receipt(Receipt) | failed(Failure) | refused(Refusal) | closing(Closing)

@@ -27,7 +27,56 @@ cat > customers.json <<END
  {"name": "bolt", "root": "/bolt/", "users": [$(($(id -u) + 1))]}]
 END
 
-start_daemon
+# The command notes its run and its path. While the file `hold` exists, it doesn't finish.
+cat > evict <<'END'
+#!/bin/sh
+echo $$ > pid
+printf '%s %s\n' "$PURGE_RUN" "$1" >> runs
+case $1 in
+  /acme/hangs) sleep 60 ;;
+  /acme/unfinished) sleep 60 & ;;
+esac
+while [ -e hold ]; do sleep 0.05; done
+END
+chmod +x evict
+
+purge() { "$PROGRAM" purge --socket purge.sock "$@"; }
+is_gone() { ! kill -0 "$1" 2> /dev/null; }
+
+expect_no_receipt() {
+  if purge "$1" > out 2> err; then fail "$1 succeeded"; fi
+  [ ! -s out ] || fail "$1 got a receipt"
+  grep -qF "$2" err || fail "expected '$2' for $1, but got: $(cat err)"
+}
+
+start_daemon --timeout 2s --tries 1
 [ "$(stat -c %a purge.sock)" = 666 ] || fail "other users can't reach the socket"
+
+# A path reaches the command as it's written, and the receipt, the command and the log agree.
+odd='/acme/a b/$(touch oops) * é'
+purge "$odd" > out
+run=$(sed 's/.*"run":"\([^"]*\)".*/\1/' out)
+[ "$(cat runs)" = "$run $odd" ] || fail "the command got: $(cat runs)"
+grep -q "run $run purged" log || fail "the run isn't in the log"
+
+expect_no_receipt /bolt/a "doesn't belong"
+expect_no_receipt /acme/hangs "timed out"
+expect_no_receipt /acme/unfinished "failed"
+
+# A daemon that's killed takes its command with it, and gives no receipt.
+touch hold
+purge /acme/interrupted > out 2> err &
+caller=$!
+eventually grep -q interrupted runs
+kill -KILL "$daemon"
+if wait "$caller"; then fail "an interrupted purge succeeded"; fi
+eventually is_gone "$(cat pid)"
+rm hold
+
+# The next daemon replaces the stale socket, and doesn't reuse a run's name.
+start_daemon
+purge /acme/a > out
+[ -z "$(cut -d ' ' -f 1 runs | sort | uniq -d)" ] || fail "two runs have the same name"
+
 kill -TERM "$daemon"
 wait "$daemon" || fail "the daemon didn't stop cleanly"

@@ -1,0 +1,50 @@
+// Asks a running daemon for purges, and waits for the answers.
+import io
+import json
+import net
+import streams
+import system
+import tasks
+import ./protocol { Ask, Message }
+
+// Prints each receipt, and explains each path that gets none. Returns true if they all got one.
+pub fn purge(socket: Path, asks: [Ask]) -> Bool {
+  daemon = net.connect_at(socket)
+  var unanswered = Set.of(List.filled_by(asks.size, at => at + 1)), receipts = 0
+  _ = tasks.all(
+    () => each_message(daemon, message => match message {
+      :receipt(receipt) => {
+        if unanswered.swap_remove(receipt.line) { receipts += 1 }
+        io.write_stdout(message.line())
+      }
+      :failed(failure) => {
+        unanswered.swap_remove(failure.line)
+        complain("{failure.path}: run {failure.run} failed: {failure.reason}")
+      }
+      :refused(refusal) => {
+        unanswered.swap_remove(refusal.line)
+        complain("{asks[refusal.line - 1].path}: refused: {refusal.reason}")
+      }
+      :closing(closing) => complain(closing.reason)
+    }),
+    () => send(daemon, asks),
+  ) catch e {
+    complain("{e}")
+  }
+
+  for line in unanswered.keys().sorted() { complain("{asks[line - 1].path}: no answer") }
+  receipts == asks.size
+}
+
+fn send(daemon: net.Conn, asks: [Ask]) {
+  // If the daemon has hung up, the reader says why, and which paths that leaves unanswered.
+  daemon.add(asks.map(ask => json.encode(ask) + "\n").join("")) catch _ {}
+  Net.shutdown(daemon)
+}
+
+fn each_message(daemon: net.Conn, handle: fn(Message) fails io.Error) {
+  var lines = streams.LineReader.new(protocol.max_line_bytes)
+  while daemon.next_line(edit lines) { handle(json.decode<Message>(lines.line())) }
+}
+
+fn complain(problem: Str) { io.print_error("condenser: {problem}") }
