@@ -25,6 +25,7 @@ pub fn purge(socket: Path, asks: [Ask]) -> Bool {
         unanswered.swap_remove(refusal.line)
         complain("{asks[refusal.line - 1].path}: refused: {refusal.reason}")
       }
+      :waiting(_) => {}
       :closing(closing) => complain(closing.reason)
     }),
     () => send(daemon, asks),

@@ -46,6 +46,7 @@ fn Caller.hear(edit self, count: Size = 1) -> Text {
         "{receipt.line} {receipt.purged}{if receipt.late { " late" } else { "" }}"
       :failed(failure) => "{failure.line} failed: {failure.reason}"
       :refused(refusal) => "{refusal.line} {refusal.code}"
+      :waiting(waiting) => "waiting for {waiting.unanswered}"
       :closing(closing) => copy closing.reason
     })
   }
@@ -130,7 +131,9 @@ test "a caller that has finished sending gets its receipts, and one that leaves 
     wait(1s)
     Net.close(bo.socket)
     ann.ask(["/bolt/c"])
+    ann.socket.add(`{"path":"/bolt/cut-short"}`)
     Net.shutdown(ann.socket)
+    expect ann.hear(2) == "2 invalid, waiting for 1"
     expect ann.hear() == "1 /bolt/c" and ann.hear() == "closed"
     expect purged() == "/bolt/a /bolt/b /bolt/c"
   })
@@ -142,6 +145,7 @@ test "SIGTERM stops the command, and tells the callers that no receipt is coming
     ann.ask(["/bolt/a"])
     bo.ask(["/bolt/b"])
     Net.shutdown(bo.socket)
+    expect bo.hear() == "waiting for 1"
     wait(1s)
     daemon.signal(:term)
     expect ann.hear() == "the daemon is stopping" and bo.hear() == "the daemon is stopping"

@@ -14,7 +14,12 @@ pub type Milliseconds = Int where it >= 0
 pub data Ask is Json { path: Target, within_ms: Milliseconds = default_deadline.ms() }
 
 // Each line that a caller sends gets one receipt, failure or refusal, which has that line's number.
-pub type Message = receipt(Receipt) | failed(Failure) | refused(Refusal) | closing(Closing)
+pub type Message =
+  | receipt(Receipt)
+  | failed(Failure)
+  | refused(Refusal)
+  | waiting(Waiting)
+  | closing(Closing)
 
 pub Message is Json { tag = :member("type") }
 
@@ -32,6 +37,9 @@ pub data Receipt {
 pub data Failure { line: Int, path: Text, run: Text, reason: Text }
 pub data Refusal { line: Int, code: RefusalCode, reason: Text }
 pub type RefusalCode = invalid | denied | busy
+
+// This is sent now and then to a caller that has finished sending, to see if it's still there.
+pub data Waiting { unanswered: Int }
 
 // The daemon is ending the connection, so lines that have no answer yet won't get one.
 pub data Closing { reason: Text }

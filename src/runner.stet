@@ -31,10 +31,11 @@ fn run_next(command: Purger, launch: Str) {
   name = protocol.name(launch, order.number)
   began = Clock.now()
   outcome = command.purge(order.target, name)
-  count = order.request_count.with_noun("request", "requests")
+  count = order.request_count
   match outcome {
-    :purged => Log.line("run {name} purged {order.target} for {count}")
-    :failed(reason) => Log.line("run {name} didn't purge {order.target} for {count}: {reason}")
+    :purged => Log.line("run {name} purged {order.target} (requests: {count})")
+    :failed(reason) =>
+      Log.line("run {name} didn't purge {order.target} (requests: {count}): {reason}")
   }
 
   Desk.end_run(Report { outcome, began, ended: Clock.now(), ended_at: Clock.monotonic() })

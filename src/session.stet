@@ -8,10 +8,11 @@ import ./condenser { OverQuota }
 import ./customers { Denial }
 import ./desk { Desk }
 import ./jobs { Origin }
-import ./protocol { Ask, Closing, Message, Refusal }
+import ./protocol { Ask, Closing, Message, Refusal, Waiting }
 
 // A caller may write this much before it reads anything, and neither side waits for the other.
 const max_unread_bytes = 64 << 20
+const notice_interval = 30s
 
 pub const options: listener.Options = listener.Options {
   // A purge can take any time, and a Unix socket always reports that its caller has gone.
@@ -29,16 +30,37 @@ pub fn serve(edit connection: Connection, launch: Str) {
   // The kernel says who is calling, so there's nothing for a caller to forge.
   :known(peer) = Sockets.peer_credentials(connection.socket) else fail EndReason.aborted
   var session = Session { caller: Caller { id: Desk.join() }, user: u32(peer.user) }
-  caller = session.caller.id
   loop {
     session.send_answers(edit connection, launch)
     session.read_request(edit connection) catch :closed { break }
   }
 
-  // The caller has finished sending, but may still be listening.
-  while session.owed > 0 {
-    _ = connection.wait_for(desk.answered(caller), forever, () => Desk.has_answers(caller))
-    session.send_answers(edit connection, launch)
+  session.finish(edit connection, launch)
+}
+
+// The caller has finished sending. Only a write shows whether it's still listening, and without one
+// a caller that has gone would keep its place until its purge was over.
+fn Session.finish(edit self, edit connection: Connection, launch: Str) {
+  if connection.buffered_size() > 0 {
+    reason = "the line doesn't end with a newline"
+    send(
+      edit connection,
+      Message.refused(Refusal { line: @lines_read + 1, code: :invalid, reason }).line(),
+    )
+  }
+
+  caller = @caller.id
+  var next_notice = Clock.monotonic()
+  while @owed > 0 {
+    if listener.is_draining() { fail EndReason.draining }
+    if Clock.monotonic() >= next_notice {
+      send(edit connection, Message.waiting(Waiting { unanswered: @owed }).line())
+      next_notice = Clock.monotonic() + notice_interval
+    }
+
+    // A shutdown doesn't end this wait, so it's short.
+    _ = connection.wait_for(desk.answered(caller), 1s, () => Desk.has_answers(caller))
+    @send_answers(edit connection, launch)
   }
 }
 
