@@ -82,6 +82,10 @@ fn Customers.has_root_inside(self, target: Str) -> Bool {
     and @all.any(customer => customer.root != target and covers(target, customer.root))
 }
 
+pub fn Customers.has_user(self, user: u32) -> Bool {
+  @all.any(customer => customer.users.has(user))
+}
+
 pub table Denial     | reason: Str {
   not_yours          | "the path doesn't belong to a customer of this user's"
   has_other_customer | "another customer's files are inside the folder"

@@ -35,7 +35,9 @@ pub fn State.new(take condenser: Condenser) -> State { State { condenser } }
 // This is woken when the caller has an answer to take.
 pub fn answered(caller: Int) -> tasks.Notify { answer_added.derive(caller) }
 
-fn State.join(edit self) -> Int {
+// Returns an id for the caller, or none if its user can't purge anything.
+fn State.join(edit self, user: u32) -> Int? {
+  if not @condenser.pending.customers.has_user(user) { return none }
   @last_caller += 1
   @outboxes[@last_caller] = Deque()
   @last_caller

@@ -12,8 +12,12 @@ with scenarios
 const serve_arguments = "serve --socket purge.sock --customers customers.json --run evict"
 
 // Starts the daemon, with a purge command that takes 10 s.
-fn with_daemon(flags: Str = "", scene: fn(scenarios.HostProcess)) {
-  scenarios.run(main, autostart: false, files: [("customers.json", samples.customers_json)], () => {
+fn with_daemon(
+  flags: Str = "",
+  config: Str = samples.customers_json,
+  scene: fn(scenarios.HostProcess),
+) {
+  scenarios.run(main, autostart: false, files: [("customers.json", config)], () => {
     Exec.register("evict", Script { steps: [:sleep(10s)] })
     daemon = start_command("{serve_arguments} {flags}")
     scenarios.wait_for(5s, () => daemon.stdout() == "listening on purge.sock\n")
@@ -101,8 +105,15 @@ test "a bad request is refused, and the connection carries on" {
   })
 }
 
+test "a user that no customer lists is turned away" {
+  with_daemon(config: samples.customers_json.replace("[0, ", "["), scene: _ => {
+    var stranger = Caller()
+    expect stranger.hear() == "user 0 isn't listed for any customer" and stranger.hear() == "closed"
+  })
+}
+
 test "a command that fails, hangs or can't start gives no receipt" {
-  with_daemon("--timeout 1m", _ => {
+  with_daemon("--timeout 1m", scene: _ => {
     Exec.register("evict", Script { code: 3 }, ["/bolt/a"])
     Exec.register("evict", Script { steps: [:sleep(24h)], ignores_signals: true }, ["/bolt/b"])
     Exec.register("evict", Script { runnable: false }, ["/bolt/c"])
@@ -115,7 +126,7 @@ test "a command that fails, hangs or can't start gives no receipt" {
 }
 
 test "other work goes on while a failed request waits for its next try" {
-  with_daemon("--pause 1m", _ => {
+  with_daemon("--pause 1m", scene: _ => {
     Exec.register_once("evict", Script { code: 1 })
     var ann = Caller()
     ann.ask(["/bolt/a", "/bolt/b"])
@@ -174,7 +185,7 @@ test "a mistake in the customers stops the daemon from starting" {
 fn purge(paths: Str) -> scenarios.CommandResult { run_command("purge --socket purge.sock {paths}") }
 
 test "the client prints each receipt, and succeeds only if every path has one" {
-  with_daemon("--tries 1", _ => {
+  with_daemon("--tries 1", scene: _ => {
     good = purge("/bolt/a /bolt/b")
     expect (good.exit_code, good.stdout.count(`"type":"receipt"`), good.stderr) == (0, 2, "")
     expect purge("--within 5s /bolt/a").stdout.contains(`"late":true`)

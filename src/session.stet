@@ -29,7 +29,15 @@ type Session { caller: Caller, user: u32, lines_read: Int = 0, owed: Int = 0 }
 pub fn serve(edit connection: Connection, launch: Str) {
   // The kernel says who is calling, so there's nothing for a caller to forge.
   :known(peer) = Sockets.peer_credentials(connection.socket) else fail EndReason.aborted
-  var session = Session { caller: Caller { id: Desk.join() }, user: u32(peer.user) }
+  user = u32(peer.user)
+
+  // Anyone can connect, so a stranger mustn't get to hold a socket or any memory.
+  id = Desk.join(user) else {
+    reason = "user {user} isn't listed for any customer"
+    return send(edit connection, Message.closing(Closing { reason }).line())
+  }
+
+  var session = Session { caller: Caller { id }, user }
   loop {
     session.send_answers(edit connection, launch)
     session.read_request(edit connection) catch :closed { break }
