@@ -3,7 +3,6 @@ import io
 import json
 import net
 import streams
-import system
 import tasks
 import ./protocol { Ask, Message }
 
@@ -14,8 +13,8 @@ pub fn purge(socket: Path, asks: [Ask]) -> Bool {
   _ = tasks.all(
     () => each_message(daemon, message => match message {
       :receipt(receipt) => {
-        if unanswered.swap_remove(receipt.line) { receipts += 1 }
         io.write_stdout(message.line())
+        if unanswered.swap_remove(receipt.line) { receipts += 1 }
       }
       :failed(failure) => {
         unanswered.swap_remove(failure.line)

@@ -208,3 +208,11 @@ test "the client names the paths that a dying daemon leaves unanswered" {
     expect purge("/bolt/a").exit_code == 1
   })
 }
+
+test "the client fails if it can't print a receipt" {
+  with_daemon(scene: _ => {
+    publisher = start_command("purge --socket purge.sock /bolt/a")
+    publisher.close_output()
+    expect publisher.wait_for_exit(1m) == 1
+  })
+}
