@@ -100,8 +100,8 @@ test "a bad request is refused, and the connection carries on" {
     expect ann.hear(6) == "1 invalid, 2 invalid, 3 denied, 4 denied, 5 denied, 6 /bolt/a"
     expect purged() == "/bolt/a"
 
-    ann.socket.add("x".repeat(40_000))
-    expect ann.hear() == "a line is too long" and ann.hear() == "closed"
+    ann.ask(["/bolt/b", "/bolt/" + "x".repeat(40_000), "/bolt/c"])
+    expect ann.hear(3) == "7 /bolt/b, 8 invalid, 9 /bolt/c"
   })
 }
 

@@ -50,11 +50,7 @@ pub fn serve(edit connection: Connection, launch: Str) {
 // a caller that has gone would keep its place until its purge was over.
 fn Session.finish(edit self, edit connection: Connection, launch: Str) {
   if connection.buffered_size() > 0 {
-    reason = "the line doesn't end with a newline"
-    send(
-      edit connection,
-      Message.refused(Refusal { line: @lines_read + 1, code: :invalid, reason }).line(),
-    )
+    @refuse_unread_line(edit connection, "the line doesn't end with a newline")
   }
 
   caller = @caller.id
@@ -87,14 +83,26 @@ fn Session.send_answers(edit self, edit connection: Connection, launch: Str) {
 fn Session.read_request(edit self, edit connection: Connection) {
   caller = @caller.id
   connection.mark_idle()
-  line = connection.read_line_or(
+  arrived = connection.read_line_or(
     protocol.max_line_bytes,
     desk.answered(caller),
     () => Desk.has_answers(caller),
-  ) else return
+  ) catch :too_long {
+    connection.skip_line()
+    return @refuse_unread_line(edit connection, "the line is too long")
+  }
 
+  line = arrived else return
   @lines_read += 1
   @submit(line) catch refusal { send(edit connection, Message.refused(refusal).line()) }
+}
+
+fn Session.refuse_unread_line(edit self, edit connection: Connection, reason: Str) {
+  @lines_read += 1
+  send(
+    edit connection,
+    Message.refused(Refusal { line: @lines_read, code: :invalid, reason }).line(),
+  )
 }
 
 fn Session.submit(edit self, text: [u8]) fails Refusal {
@@ -132,8 +140,7 @@ pub fn say_goodbye(socket: net.Conn, ending: EndReason) {
     :full => "the daemon has too many callers"
     :draining => "the daemon is stopping"
     :idle => "a line took too long to arrive"
-    :too_long => "a line is too long"
-    :stopped(_) | :closed | :aborted => return
+    :too_long | :stopped(_) | :closed | :aborted => return
   }
 
   _ = Net.write(socket, Message.closing(Closing { reason }).line())
