@@ -83,6 +83,9 @@ pub fn Condenser.admit(
   @next_number += 1
 }
 
+pub fn Condenser.unanswered_count(self) -> Int { @unanswered.sum() }
+
+// What the purge command is to do in a run.
 pub data Order { number: Number, target: Target, request_count: Size }
 
 // Takes the most urgent job out of the tree. Start its command after this call, and not before.

@@ -16,6 +16,7 @@ pub shared port Desk = State {
   join,
   leave,
   admit,
+  unanswered_count,
   has_work,
   next_retry,
   begin_run,
@@ -51,6 +52,8 @@ fn State.admit(edit self, origin: Origin, user: u32, path: Target, deadline: Mon
   @condenser.admit(origin, user, path, deadline)
   work_added.wake_all()
 }
+
+fn State.unanswered_count(self) -> Int { @condenser.unanswered_count() }
 
 fn State.has_work(self) -> Bool { not @condenser.pending.jobs.is_empty() }
 

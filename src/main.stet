@@ -76,6 +76,8 @@ fn serve(options: Serve) {
       session.say_goodbye,
       background: () => runner.feed(command, launch),
     )
+
+    Log.line("stopped (unanswered requests: {Desk.unanswered_count()})")
   }
 }
 

@@ -161,6 +161,7 @@ test "SIGTERM stops the command, and tells the callers that no receipt is coming
     daemon.signal(:term)
     expect ann.hear() == "the daemon is stopping" and bo.hear() == "the daemon is stopping"
     expect daemon.wait_for_exit(5s) == 0 and Exec.signals.has(:term) and Exec.calls.size == 1
+    expect daemon.stderr().contains("unanswered requests: 2")
   })
 }
 

@@ -24,7 +24,12 @@ pub fn Purger.purge(self, target: Str, run_name: Str) -> Outcome {
   }
 
   command: Command = "{@program.setting()} {exec.any_argument(target)}"
-  ended = exec.run(command, options, timeout: @timeout) catch e { return :failed("{e.reason}") }
+  ended = exec.run(command, options, timeout: @timeout) catch e {
+    return :failed(
+      if e.reason is :output_incomplete { "it left a process running" } else { "{e.reason}" }
+    )
+  }
+
   match ended.status {
     :exited(0) => :purged
     :exited(code) => :failed("it exited with {code}")

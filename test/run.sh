@@ -59,9 +59,14 @@ run=$(sed 's/.*"run":"\([^"]*\)".*/\1/' out)
 [ "$(cat runs)" = "$run $odd" ] || fail "the command got: $(cat runs)"
 grep -q "run $run purged" log || fail "the run isn't in the log"
 
+# The longest path fits in a request and in its receipt, however JSON escapes it.
+for character in '"' '<'; do
+  purge "/acme/$(printf '%4090s' | tr ' ' "$character")" > out
+done
+
 expect_no_receipt /bolt/a "doesn't belong"
 expect_no_receipt /acme/hangs "timed out"
-expect_no_receipt /acme/unfinished "failed"
+expect_no_receipt /acme/unfinished "left a process running"
 
 # A daemon that's killed takes its command with it, and gives no receipt.
 touch hold
