@@ -102,6 +102,13 @@ test "a bad request is refused, and the connection carries on" {
 
     ann.ask(["/bolt/b", "/bolt/" + "x".repeat(40_000), "/bolt/c"])
     expect ann.hear(3) == "7 /bolt/b, 8 invalid, 9 /bolt/c"
+
+    ann.socket.add("x".repeat(40_000))
+    Net.shutdown(ann.socket)
+    expect ann.hear() == "10 invalid"
+
+    // The listener resets a connection whose input ended in the middle of a read.
+    expect ann.next() fails error.Error { cause: :gone, .. }
   })
 }
 

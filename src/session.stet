@@ -88,8 +88,8 @@ fn Session.read_request(edit self, edit connection: Connection) {
     desk.answered(caller),
     () => Desk.has_answers(caller),
   ) catch :too_long {
-    connection.skip_line()
-    return @refuse_unread_line(edit connection, "the line is too long")
+    @refuse_unread_line(edit connection, "the line is too long")
+    return connection.skip_line()
   }
 
   line = arrived else return
