@@ -31,6 +31,8 @@ pub type Condenser {
     every request in run.job.requests { @has_admitted(request) }
   }
   claim every each in @paused { @has_admitted(each.request) }
+  claim every method { @next_number >= old @next_number }
+  claim every method { identical(@pending.customers, old @pending.customers) }
 
 spec fn Condenser.has_admitted(self, request: Request) -> Bool {
   request.number < @next_number and @pending.customers.is_within_one_customer(request.path)
@@ -50,6 +52,8 @@ pub type Answer { pub readonly request: Request, pub readonly run: Frozen<Finish
 pub data OverQuota {}
 
 pub fn Condenser.new(take known: Customers, retries: Retries) -> Condenser {
+  claim identical(result.pending.customers, old known)
+
   Condenser { retries, unanswered: List.filled(known.all.size, 0), pending: Tree(known) }
 }
 
@@ -100,6 +104,11 @@ pub fn Condenser.begin_run(edit self) -> Order? {
       and @pending.customers.is_within_one_customer(order.target)
   }
 
+  claim if @running is some(run) {
+    every entry in (old @pending).jobs.entries() { run.job.deadline <= entry.value.deadline }
+  }
+
+  claim identical(@paused, old @paused)
   claim every request: Request {
     (old @pending).copies_of(request)
       == @pending.copies_of(request)

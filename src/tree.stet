@@ -20,8 +20,13 @@ pub type Tree {
   claim every entry in @by_deadline.entries() {
     @jobs.get(entry.key.1) is some(job) and job.deadline == entry.key.0
   }
+  claim every method { identical(@customers, old @customers) }
 
-pub fn Tree.new(take known: Customers) -> Tree { Tree { customers: known } }
+pub fn Tree.new(take known: Customers) -> Tree {
+  claim identical(result.customers, old known)
+
+  Tree { customers: known }
+}
 
 // Either somebody asked for exactly this purge, or it's one that the daemon may widen to.
 pub spec fn is_justified(job: Job, known: Customers) -> Bool {
