@@ -29,6 +29,7 @@ data Serve {
   timeout: Timeout = 10m,  // the time limit for each run
   tries: Tries = 5,        // how many runs may fail before a request does
   pause: Delay = 10s,      // how long a request waits between its tries
+  gather: Delay = 100ms,   // how long an idle daemon waits for the rest of a burst
 }
 
 data Purge {
@@ -43,7 +44,10 @@ type Delay = Duration where it >= 0s
 Command is cli.Cli
 
 Serve is cli.Cli {
-  run as "--run PROGRAM", timeout as "--timeout DURATION", pause as "--pause DURATION"
+  run as "--run PROGRAM"
+  timeout as "--timeout DURATION"
+  pause as "--pause DURATION"
+  gather as "--gather DURATION"
 }
 
 Purge is cli.Cli { within as "--within DURATION" }
@@ -74,7 +78,7 @@ fn serve(options: Serve) {
       () => Net.accept(socket),
       connection => session.serve(edit connection, launch),
       session.say_goodbye,
-      background: () => runner.feed(command, launch),
+      background: () => runner.feed(command, options.gather, launch),
     )
 
     Log.line("stopped (unanswered requests: {Desk.unanswered_count()})")

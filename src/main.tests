@@ -77,6 +77,18 @@ test "requests that arrive during a run are condensed, and don't count it" {
   })
 }
 
+test "a burst that reaches an idle daemon is condensed from its first request" {
+  with_daemon("--gather 3s", scene: _ => {
+    var ann = Caller()
+    for path in ["/acme/css/a", "/acme/css/b", "/acme/css/c"] {
+      ann.ask([path])
+      wait(1s)
+    }
+
+    expect ann.hear(3) == "1 /acme/css/, 2 /acme/css/, 3 /acme/css/" and purged() == "/acme/css/"
+  })
+}
+
 test "the earliest deadline runs first, and a missed one is reported" {
   with_daemon(scene: _ => {
     var ann = Caller()

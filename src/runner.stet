@@ -6,11 +6,17 @@ import ./protocol
 import ./purger { Purger }
 
 // Runs until it's canceled.
-pub fn feed(command: Purger, launch: Str) {
+pub fn feed(command: Purger, gather: Duration, launch: Str) {
   while not tasks.is_canceled() {
+    if not Desk.has_work() {
+      patience = if Desk.next_retry() is some(time) { time - Clock.monotonic() } else { forever }
+      _ = desk.work_added.wait_until(patience, () => Desk.has_work())
+
+      // Without this wait, the first request of a burst would always run alone.
+      if tasks.sleep(gather) is not :woke { return }
+    }
+
     run_next(command, launch)
-    patience = if Desk.next_retry() is some(time) { time - Clock.monotonic() } else { forever }
-    _ = desk.work_added.wait_until(patience, () => Desk.has_work())
   }
 }
 
