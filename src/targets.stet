@@ -4,7 +4,9 @@
 
 pub const max_bytes = 4096  // This is Linux's PATH_MAX.
 
-pub type Target = Text where is_target(it), "must be an absolute path with no empty, . or .. part"
+pub type Target = Text
+  where is_target(it),
+    "must be an absolute path of at most 4,096 bytes, with no control character or empty, . or .. part"
 
 pub type Folder = Text
   where is_target(it) and is_folder(it),
