@@ -18,3 +18,20 @@
 3. Widening never touches a protected folder, and only happens if I permit it.
 4. Merging never makes my request less urgent: merged work has the earliest deadline of its parts.
 5. My request is never forgotten. While the daemon runs and I'm connected, I get exactly one answer.
+
+## Other rules
+- An idle daemon waits for `--gather` before its first run, whatever the deadlines. With a backlog,
+  each run starts as soon as the last has ended.
+- A job for a subfolder counts as one sibling, so widening can climb as far as the customer's root.
+- Jobs with the same deadline run in the order of their paths.
+- A receipt is `late` if its run ended after that request's own deadline.
+- A request that's pausing between tries isn't in the tree, so a run that begins meanwhile doesn't
+  satisfy it.
+- A request that was admitted is still purged if its caller leaves. Lines that the daemon hadn't read
+  yet may be dropped.
+- The socket is open to every user, and one whom no customer lists is turned away, even root.
+- A request is refused as `busy` if the daemon is short of memory.
+- SIGTERM or Ctrl-C stops the running command and drops what's waiting. The callers are told, and
+  the log says how many requests went unanswered.
+- The customers are read once, at the start. A shared root, an unknown field or a protected folder
+  outside its customer's root stops the daemon from starting.
