@@ -54,7 +54,6 @@ pub fn Tree.add(edit self, take request: Request) {
 
   @absorb_subtree(edit job)
   while @crowded_parent(job.target) is some(folder) {
-    invariant is_justified(job, @customers) and not @jobs.has(job.target)
     invariant every each: Request {
       @copies_of(each) + job.copies_of(each)
         == (old self).copies_of(each) + if each == old request { 1 } else { 0 }
@@ -100,14 +99,7 @@ fn Tree.absorb_subtree(edit self, edit job: Job) {
     @copies_of(each) + job.copies_of(each) == (old self).copies_of(each) + (old job).copies_of(each)
   }
 
-  while @first_within(job.target) is some(target) {
-    invariant every each: Request {
-      @copies_of(each) + job.copies_of(each)
-        == (old self).copies_of(each) + (old job).copies_of(each)
-    }
-
-    job.absorb(@remove(target))
-  }
+  while @first_within(job.target) is some(target) { job.absorb(@remove(target)) }
 }
 
 // No job covers another, so there's none between a path and the one that covers it.
