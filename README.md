@@ -84,8 +84,9 @@ These all rest on the definition of "covers" in src/targets.stet, which is check
   tree is compared with a plain list.
 - That valid requests are accepted, quotas, and the number and timing of retries.
 - Everything between the proved rules and the system: reading the customers and the requests, the
-  caller's user id, the command's arguments, and getting each answer to its caller. Simulations check
-  receipts against the command's own diary, with publishers asking at once, and with faults.
+  caller's user id, the command's arguments, passing runs and their outcomes between tasks
+  (src/desk.stet), and getting each answer to its caller. Simulations check receipts against the
+  command's own diary, with publishers asking at once, and with faults.
 - Real sockets, processes and signals (test/run.sh), and a million waiting requests (test/flood.py).
   With short paths, those took about 10 s and 320 MB.
 
