@@ -1,4 +1,5 @@
 // Asks a running daemon for purges, and waits for the answers.
+import error
 import io
 import json
 import net
@@ -13,15 +14,16 @@ pub fn purge(socket: Path, asks: [Ask]) -> Bool {
   _ = tasks.all(
     () => each_message(daemon, message => match message {
       :receipt(receipt) => {
+        cross_off(edit unanswered, receipt.line)
         io.write_stdout(message.line())
-        if unanswered.swap_remove(receipt.line) { receipts += 1 }
+        receipts += 1
       }
       :failed(failure) => {
-        unanswered.swap_remove(failure.line)
+        cross_off(edit unanswered, failure.line)
         complain("{failure.path}: run {failure.run} failed: {failure.reason}")
       }
       :refused(refusal) => {
-        unanswered.swap_remove(refusal.line)
+        cross_off(edit unanswered, refusal.line)
         complain("{asks[refusal.line - 1].path}: refused: {refusal.reason}")
       }
       :waiting(_) => {}
@@ -36,13 +38,17 @@ pub fn purge(socket: Path, asks: [Ask]) -> Bool {
   receipts == asks.size
 }
 
+fn cross_off(edit unanswered: Set<Int>, line: Int) {
+  error.check(unanswered.swap_remove(line), "the daemon answered line {line}, which wasn't waiting")
+}
+
 fn send(daemon: net.Conn, asks: [Ask]) {
   // If the daemon has hung up, the reader says why, and which paths that leaves unanswered.
   daemon.add(asks.map(ask => json.encode(ask) + "\n").join("")) catch _ {}
   Net.shutdown(daemon)
 }
 
-fn each_message(daemon: net.Conn, handle: fn(Message) fails io.Error) {
+fn each_message<E>(daemon: net.Conn, handle: fn(Message) fails E) {
   var lines = streams.LineReader.new(protocol.max_line_bytes)
   while daemon.next_line(edit lines) { handle(json.decode<Message>(lines.line())) }
 }

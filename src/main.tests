@@ -236,3 +236,13 @@ test "the client fails if it can't print a receipt" {
     expect publisher.wait_for_exit(1m) == 1
   })
 }
+
+test "the client rejects an answer to a line that it never sent" {
+  scenarios.run(main, autostart: false, () => {
+    impostor = main_host().run_function(() => net.listen_at("purge.sock"))
+    publisher = start_command("purge --socket purge.sock /bolt/a")
+    :ok(socket) = impostor.next_client() else panic("the client didn't connect")
+    socket.add(`{"type":"refused","line":2,"code":"invalid","reason":"no"}` + "\n")
+    expect publisher.wait_for_exit(5s) == 1 and publisher.stderr().contains("answered line 2")
+  })
+}
