@@ -117,10 +117,35 @@ test "a bad request is refused, and the connection carries on" {
 
     ann.socket.add("x".repeat(40_000))
     Net.shutdown(ann.socket)
-    expect ann.hear() == "10 invalid"
+    expect ann.hear() == "10 invalid" and ann.hear() == "closed"
+  })
+}
 
-    // The listener resets a connection whose input ended in the middle of a read.
-    expect ann.next() fails error.Error { cause: :gone, .. }
+test "an overlong line that never ends doesn't cost a caller its earlier receipts" {
+  with_daemon(scene: _ => {
+    var ann = Caller()
+    ann.ask(["/bolt/a"])
+    ann.socket.add("x".repeat(100_000))
+    expect ann.hear() == "2 invalid"
+    if each(false, true) {
+      Net.shutdown(ann.socket)
+      expect ann.hear() == "waiting for 1"
+    }
+
+    expect ann.hear() == "1 /bolt/a"
+  })
+}
+
+test "no part of an overlong line passes for a request" {
+  request = `{"path":"/bolt/a"}`
+  limit = protocol.max_line_bytes
+  size = each(limit, limit + 1, limit + request.size, 3 * limit + request.size)
+  with_daemon(scene: _ => {
+    var ann = Caller()
+    ann.socket.add(request.pad_start(size) + "\n")
+    ann.ask(["/bolt/b"])
+    expect ann.hear(2)
+      == if size == limit { "1 /bolt/a, 2 /bolt/b" } else { "1 invalid, 2 /bolt/b" }
   })
 }
 

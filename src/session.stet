@@ -24,7 +24,13 @@ pub const options: listener.Options = listener.Options {
 // However the session ends, dropping this frees its outbox.
 unique type Caller { id: Int } cleanup Desk.leave(id)
 
-type Session { caller: Caller, user: u32, lines_read: Int = 0, owed: Int = 0 }
+type Session {
+  caller: Caller,
+  user: u32,
+  lines_read: Int = 0,
+  owed: Int = 0,
+  is_dropping_line: Bool = false,  // The next input is the rest of a line that was too long.
+}
 
 pub fn serve(edit connection: Connection, launch: Str) {
   // The kernel says who is calling, so there's nothing for a caller to forge.
@@ -49,7 +55,7 @@ pub fn serve(edit connection: Connection, launch: Str) {
 // The caller has finished sending. Only a write shows whether it's still listening, and without one
 // a caller that has gone would keep its place until its purge was over.
 fn Session.finish(edit self, edit connection: Connection, launch: Str) {
-  if connection.buffered_size() > 0 {
+  if connection.buffered_size() > 0 and not @is_dropping_line {
     @refuse_unread_line(edit connection, "the line doesn't end with a newline")
   }
 
@@ -88,11 +94,20 @@ fn Session.read_request(edit self, edit connection: Connection) {
     desk.answered(caller),
     () => Desk.has_answers(caller),
   ) catch :too_long {
-    @refuse_unread_line(edit connection, "the line is too long")
-    return connection.skip_line()
+    if not @is_dropping_line { @refuse_unread_line(edit connection, "the line is too long") }
+
+    // It's dropped a piece at a time. `skip_line` would hold back answers until the line ended, and
+    // lose them if it never did.
+    @is_dropping_line = true
+    return connection.skip(protocol.max_line_bytes)
   }
 
   line = arrived else return
+  if @is_dropping_line {
+    @is_dropping_line = false
+    return
+  }
+
   @lines_read += 1
   @submit(line) catch refusal { send(edit connection, Message.refused(refusal).line()) }
 }
