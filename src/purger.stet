@@ -2,12 +2,22 @@
 import cli
 import exec
 import ./condenser { Outcome }
+import ./targets { Target }
 
 pub data Purger { program: cli.Setting, timeout: Duration }
 
 // Runs `PROGRAM TARGET`, with the run's name in PURGE_RUN. A target begins with a slash, so it
 // can't pass for an option.
-pub fn Purger.purge(self, target: Str, run_name: Str) -> Outcome {
+pub fn Purger.purge(self, target: Target, run_name: Str) -> Outcome {
+  claim before exec.run(command, _, _, _, _, _) { has_only_argument(command, target) }
+  claim before exec.run(_, options, timeout, _, _, _) {
+    options.settings is [variable]
+      and variable.name == "PURGE_RUN"
+      and variable.value == run_name
+      and options.group is :tree(_)
+      and timeout == @timeout
+  }
+
   claim exec.run.calls.size == 1
   claim if result is :purged {
     last exec.run returned ended and ended.status is :exited(0) and ended.complete
@@ -23,8 +33,7 @@ pub fn Purger.purge(self, target: Str, run_name: Str) -> Outcome {
     overrides: exec.any_environment(),
   }
 
-  command: Command = "{@program.setting()} {exec.any_argument(target)}"
-  ended = exec.run(command, options, timeout: @timeout) catch e {
+  ended = exec.run(@command_for(target), options, timeout: @timeout) catch e {
     return :failed(
       if e.reason is :output_incomplete { "it left a process running" } else { "{e.reason}" }
     )
@@ -36,4 +45,17 @@ pub fn Purger.purge(self, target: Str, run_name: Str) -> Outcome {
     :killed(signal) => :failed("it was killed by signal {signal}")
     else => panic("exec.run fails unless the command ended by itself")
   }
+}
+
+// A Command that has no words was rejected, as when the program's name is empty, and never starts.
+// The limits in package.stet say which program it may be.
+spec fn has_only_argument(command: Command, argument: Str) -> Bool {
+  words = command.words()
+  words.size == 0 or (words.size == 2 and words[1] == argument)
+}
+
+fn Purger.command_for(self, target: Target) -> Command {
+  claim has_only_argument(result, target)
+
+  "{@program.setting()} {exec.any_argument(target)}"
 }

@@ -21,9 +21,11 @@ pub fn feed(command: Purger, gather: Duration, launch: Str) {
 }
 
 fn run_next(command: Purger, launch: Str) {
-  // The command starts once its job has left the tree, and it's given that job's target.
-  claim before Purger.purge(_, target, _) {
-    last Desk.begin_run returned some(order) and order.target == target
+  // The command starts once its job has left the tree, and it's given that run's target and name.
+  claim before Purger.purge(_, target, run_name) {
+    last Desk.begin_run returned some(order)
+      and order.target == target
+      and run_name == protocol.name(launch, order.number)
   }
 
   // The run is reported with that command's outcome.
@@ -32,6 +34,9 @@ fn run_next(command: Purger, launch: Str) {
   }
 
   claim Desk.begin_run.calls.size == 1 and Desk.end_run.calls.size <= 1
+
+  // A run that has begun is always ended, or its requests would never be answered.
+  claim after Desk.begin_run returned some(_) { Desk.end_run called }
 
   order = Desk.begin_run(Clock.monotonic()) else return
   name = protocol.name(launch, order.number)
