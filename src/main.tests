@@ -77,6 +77,19 @@ test "requests that arrive during a run are condensed, and don't count it" {
   })
 }
 
+test "a receipt has the times of its run, and a run's number that's above its request's" {
+  with_daemon("--gather 3s", scene: _ => {
+    var ann = Caller()
+    asked = Clock.now()
+    ann.ask(["/bolt/a"])
+    some(:receipt(receipt)) = ann.next() else panic("there's no receipt")
+    expect ((receipt.began - asked).seconds(), (receipt.ended - asked).seconds()) == (3, 13)
+
+    (launch, _) = receipt.run.cut('-')
+    expect (receipt.request, receipt.run) == ("{launch}-1", "{launch}-2")
+  })
+}
+
 test "a burst that reaches an idle daemon is condensed from its first request" {
   with_daemon("--gather 3s", scene: _ => {
     var ann = Caller()

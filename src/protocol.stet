@@ -47,7 +47,13 @@ pub data Closing { reason: Text }
 pub fn Message.line(self) -> Text { json.encode(self) + "\n" }
 
 // Numbers start again at each launch, so a name also has that launch's random id.
-pub fn name(launch: Str, number: Number) -> Text { "{launch}-{number}" }
+pub fn name(launch: Str, number: Number) -> Text {
+  // A caller can read the number back, so no two numbers share a name.
+  claim result.starts_with(launch) and result[launch.size] == '-'
+  claim result[launch.size + 1..].to_int() == number
+
+  "{launch}-{number}"
+}
 
 pub fn message_for(answer: Answer, launch: Str) -> Message {
   claim (result is :receipt(_)) == (answer.run.report.outcome is :purged)
@@ -55,7 +61,22 @@ pub fn message_for(answer: Answer, launch: Str) -> Message {
     (receipt.line, receipt.path) == (answer.request.origin.line, answer.request.path)
       and covers(receipt.purged, receipt.path)
       and receipt.purged == answer.run.target
+      and (receipt.began, receipt.ended) == (answer.run.report.began, answer.run.report.ended)
+      and receipt.late == (answer.request.deadline < answer.run.report.ended_at)
+  }
+
+  // A caller compares these two names to see that the run began after its request arrived.
+  claim if result is :receipt(receipt) {
+    receipt.request == name(launch, answer.request.number)
       and receipt.run == name(launch, answer.run.number)
+      and answer.request.number < answer.run.number
+  }
+
+  claim if answer.run.report.outcome is :failed(reason) {
+    result is :failed(failure)
+      and (failure.line, failure.path) == (answer.request.origin.line, answer.request.path)
+      and failure.run == name(launch, answer.run.number)
+      and failure.reason == reason
   }
 
   Answer { request, run } = answer

@@ -46,3 +46,9 @@ test "a request has a plain path, and may have a deadline" {
     expect json.decode_strict<Ask>(line) fails _
   }
 }
+
+test "a message takes one line and reads back the same, whatever text it holds" (text: Text) {
+  message = Message.failed(Failure { line: 1, path: text, run: "ab-2", reason: "one\n{text}\r\n" })
+  expect message.line().count("\n") == 1 and message.line().ends_with("}\n")
+  expect json.decode<Message>(message.line()) == message
+}
