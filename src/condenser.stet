@@ -8,6 +8,11 @@ import ./tree { Tree, is_justified }
 pub type Tries = Int where it >= 1
 pub data Retries { tries: Tries, pause: Duration }
 
+// Whether a run that ends this way is the request's last.
+pub spec fn Retries.is_final(self, request: Request, outcome: Outcome) -> Bool {
+  outcome is :purged or request.failed_runs + 1 >= @tries
+}
+
 // A job that has left the tree. No request can join it, so one that arrives while the command is
 // running waits for a run of its own.
 pub type Run { pub readonly number: Number, pub readonly job: Job }
@@ -31,11 +36,15 @@ pub type Condenser {
     every request in run.job.requests { @has_admitted(request) }
   }
   claim every each in @paused { @has_admitted(each.request) }
-  claim every method { @next_number >= old @next_number }
+  claim every method {
+    @next_number >= old @next_number and @retries == old @retries
+  }
   claim every method { identical(@pending.customers, old @pending.customers) }
 
 spec fn Condenser.has_admitted(self, request: Request) -> Bool {
-  request.number < @next_number and @pending.customers.is_within_one_customer(request.path)
+  request.number < @next_number
+    and 0 <= request.failed_runs < @retries.tries
+    and @pending.customers.is_within_one_customer(request.path)
 }
 
 pub type Outcome = purged | failed(reason: Text)
@@ -52,7 +61,7 @@ pub type Answer { pub readonly request: Request, pub readonly run: Frozen<Finish
 pub data OverQuota {}
 
 pub fn Condenser.new(take known: Customers, retries: Retries) -> Condenser {
-  claim identical(result.pending.customers, old known)
+  claim identical(result.pending.customers, old known) and result.retries == retries
 
   Condenser { retries, unanswered: List.filled(known.all.size, 0), pending: Tree(known) }
 }
@@ -73,6 +82,7 @@ pub fn Condenser.admit(
   claim if succeeds {
     any request: Request {
       request.number == old @next_number
+        and request.failed_runs == 0
         and (request.origin, request.path, request.deadline) == (origin, path, deadline)
         and @pending.customers.owns(request.customer, path)
         and @pending.customers.all[request.customer].users.has(user)
@@ -147,6 +157,24 @@ pub fn Condenser.end_run(edit self, take report: Report) -> List<Answer> {
 
   claim if (old report).outcome is :purged { identical(@paused, old @paused) }
 
+  // A request is only given up on after its last try.
+  claim if old @running is some(run) {
+    result.map(answer => answer.request)
+      == run.job.requests.filter(request => @retries.is_final(request, (old report).outcome))
+  }
+
+  // The others join the end of the paused ones, and only their count of failed runs changes.
+  claim if old @running is some(run) {
+    @paused.items()
+      == (old @paused).items()
+        + run.job.requests
+          .filter(request => not @retries.is_final(request, (old report).outcome))
+          .map(request => Paused {
+            until: (old report).ended_at + @retries.pause,
+            request: Request { ..request, failed_runs: request.failed_runs + 1 },
+          })
+  }
+
   Run { number, job } = @running.take() else panic("a run has begun")
   finished = Frozen.of(FinishedRun { number, target: job.target, report })
   var answers = List<Answer>()
@@ -172,6 +200,12 @@ pub fn Condenser.resume(edit self, now: MonotonicTime) {
     @pending.copies_of(request) + @paused.count(each => each.request == request)
       == (old @pending).copies_of(request) + (old @paused).count(each => each.request == request)
   }
+
+  // They leave from the front, none before its time, until the first one that isn't due.
+  spec waited = (old @paused).items()
+  claim @paused.size <= waited.size and @paused.items() == waited[waited.size - @paused.size..]
+  claim every at in 0..waited.size - @paused.size { waited[at].until <= now }
+  claim if @paused.first() is some(next) { next.until > now }
 
   while @paused.first() is some(next) and next.until <= now {
     @pending.add(next.request)

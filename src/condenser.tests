@@ -38,6 +38,19 @@ test "a request is tried again after a pause, with its first deadline" {
   expect condenser.begin() == "/bolt/z" and condenser.end(:purged) == [1]
 }
 
+test "a request gets exactly its number of tries" {
+  tries = each(1, 2, 5)
+  var condenser = Condenser(samples.customers(), Retries { tries, pause: 0s })
+  condenser.ask(1, "/bolt/a")
+  for attempt in 1..=tries {
+    expect condenser.begin() == "/bolt/a"
+    expect condenser.end(:failed("no")).size == if attempt == tries { 1 } else { 0 }
+    condenser.resume(at(0))
+  }
+
+  expect condenser.begin() is none and condenser.unanswered_count() == 0
+}
+
 test "a folder that keeps failing doesn't use up the tries of a file that joined it" {
   var condenser = Condenser(samples.customers(), retries)
   condenser.ask(1, "/bolt/")
