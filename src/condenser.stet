@@ -1,7 +1,7 @@
 // The life of a request: it's admitted to the tree, leaves it in a run, and is answered when that
 // run ends. Nothing here reads a clock or starts a program.
-import ./customers { Customers }
-import ./jobs { Job, Number, Origin, Request }
+import ./customers { Customers, Denial }
+import ./jobs { Group, Job, Number, Origin, Request }
 import ./targets { Target, covers }
 import ./tree { Tree, is_justified }
 
@@ -30,12 +30,19 @@ pub type Condenser {
   unanswered: List<Int>,  // How many requests each customer has pending, running or paused.
 }
   claim every request: Request {
-    if @pending.copies_of(request) > 0 { @has_admitted(request) }
+    if @pending.count(:copies(request)) > 0 { @has_admitted(request) }
   }
   claim if @running is some(run) {
     every request in run.job.requests { @has_admitted(request) }
   }
   claim every each in @paused { @has_admitted(each.request) }
+
+  // If a count drifted, its customer could be refused as busy for good.
+  claim @unanswered.size == @pending.customers.all.size and every customer, count in @unanswered {
+    count == @count(:of_customer(customer))
+      and count <= @pending.customers.all[customer].max_waiting
+  }
+
   claim every method {
     @next_number >= old @next_number and @retries == old @retries
   }
@@ -44,7 +51,15 @@ pub type Condenser {
 spec fn Condenser.has_admitted(self, request: Request) -> Bool {
   request.number < @next_number
     and 0 <= request.failed_runs < @retries.tries
+    and @pending.customers.owns(request.customer, request.path)
     and @pending.customers.is_within_one_customer(request.path)
+}
+
+// How many of the group's requests are pending, running or paused.
+pub spec fn Condenser.count(self, group: Group) -> Int {
+  @pending.count(group)
+    + (if @running is some(run) { run.job.count(group) } else { 0 })
+    + @paused.count(each => group.has(each.request))
 }
 
 pub type Outcome = purged | failed(reason: Text)
@@ -62,6 +77,7 @@ pub data OverQuota {}
 
 pub fn Condenser.new(take known: Customers, retries: Retries) -> Condenser {
   claim identical(result.pending.customers, old known) and result.retries == retries
+  claim every group: Group { result.count(group) == 0 }
 
   Condenser { retries, unanswered: List.filled(known.all.size, 0), pending: Tree(known) }
 }
@@ -75,18 +91,28 @@ pub fn Condenser.admit(
 ) {
   claim if fails { identical(self, old self) }
   claim identical(@running, old @running) and identical(@paused, old @paused)
-  claim every request: Request {
-    @pending.copies_of(request) >= (old @pending).copies_of(request)
+
+  // A request is admitted if its user may purge the path and its customer has room.
+  spec known = old @pending.customers
+  claim (fails Denial) == not known.may_purge(user, path)
+  claim every owner in 0..known.all.size {
+    if known.may_purge(user, path) and known.owns(owner, path) {
+      succeeds == ((old self).count(:of_customer(owner)) < known.all[owner].max_waiting)
+    }
   }
 
+  // Then it's in the tree as it was asked, and nothing else has come or gone.
   claim if succeeds {
     any request: Request {
       request.number == old @next_number
         and request.failed_runs == 0
         and (request.origin, request.path, request.deadline) == (origin, path, deadline)
-        and @pending.customers.owns(request.customer, path)
-        and @pending.customers.all[request.customer].users.has(user)
-        and @pending.copies_of(request) == 1
+        and known.owns(request.customer, path)
+        and known.all[request.customer].users.has(user)
+        and @pending.count(:copies(request)) == 1
+        and every group: Group {
+          @pending.count(group) == (old @pending).count(group) + Int(group.has(request))
+        }
     }
   }
 
@@ -119,11 +145,7 @@ pub fn Condenser.begin_run(edit self) -> Order? {
   }
 
   claim identical(@paused, old @paused)
-  claim every request: Request {
-    (old @pending).copies_of(request)
-      == @pending.copies_of(request)
-        + if @running is some(run) { run.job.copies_of(request) } else { 0 }
-  }
+  claim every group: Group { @count(group) == (old self).count(group) }
 
   job = try @pending.take_most_urgent()
   order = Order { number: @next_number, target: job.target, request_count: job.requests.size }
@@ -176,9 +198,18 @@ pub fn Condenser.end_run(edit self, take report: Report) -> List<Answer> {
   }
 
   Run { number, job } = @running.take() else panic("a run has begun")
+  spec requests = job.requests
   finished = Frozen.of(FinishedRun { number, target: job.target, report })
   var answers = List<Answer>()
-  for request in job.requests {
+  for at, request in job.requests {
+    invariant every customer, count in @unanswered {
+      count <= (old @unanswered)[customer]
+        and count
+          == @pending.count(:of_customer(customer))
+            + requests[at..].count(each => Group.of_customer(customer).has(each))
+            + @paused.count(each => Group.of_customer(customer).has(each.request))
+    }
+
     if finished.report.outcome is :purged or request.failed_runs >= @retries.tries - 1 {
       @unanswered[request.customer] -= 1
       answers.push(Answer { request, run: finished })
@@ -196,10 +227,7 @@ pub fn Condenser.end_run(edit self, take report: Report) -> List<Answer> {
 // Puts the requests whose pause is over back in the tree, with the deadlines that they had.
 pub fn Condenser.resume(edit self, now: MonotonicTime) {
   claim identical(@running, old @running)
-  claim every request: Request {
-    @pending.copies_of(request) + @paused.count(each => each.request == request)
-      == (old @pending).copies_of(request) + (old @paused).count(each => each.request == request)
-  }
+  claim every group: Group { @count(group) == (old self).count(group) }
 
   // They leave from the front, none before its time, until the first one that isn't due.
   spec waited = (old @paused).items()

@@ -91,10 +91,15 @@ pub table Denial     | reason: Str {
   has_other_customer | "another customer's files are inside the folder"
 }
 
+pub spec fn Customers.may_purge(self, user: u32, target: Str) -> Bool {
+  @is_within_one_customer(target)
+    and any owner in 0..@all.size { @owns(owner, target) and @all[owner].users.has(user) }
+}
+
 // Returns the customer for whom this user may purge the target.
 pub fn Customers.authorize(self, user: u32, target: Str) -> Size fails Denial {
   claim if succeeds { @owns(result, target) and @all[result].users.has(user) }
-  claim if succeeds { @is_within_one_customer(target) }
+  claim succeeds == @may_purge(user, target)
 
   owner = @owner(target) else fail Denial.not_yours
   if not @all[owner].users.has(user) { fail Denial.not_yours }

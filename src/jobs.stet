@@ -16,6 +16,17 @@ pub data Request {
   failed_runs: Int = 0,
 }
 
+// The ways in which claims count requests.
+pub spec type Group = copies(Request) | of_customer(Int) | from(Origin)
+
+pub spec fn Group.has(self, request: Request) -> Bool {
+  match self {
+    :copies(original) => request == original
+    :of_customer(customer) => request.customer == customer
+    :from(origin) => request.origin == origin
+  }
+}
+
 pub type Job {
   pub readonly target: Target,
   pub readonly deadline: MonotonicTime,
@@ -30,9 +41,7 @@ pub type Job {
 
 pub fn Job.of(take request: Request) -> Job {
   claim result.target == (old request).path and result.requests == [old request]
-  claim every each: Request {
-    result.copies_of(each) == if each == old request { 1 } else { 0 }
-  }
+  claim every group: Group { result.count(group) == Int(group.has(old request)) }
 
   Job { target: request.path, deadline: request.deadline, requests: [request] }
 }
@@ -40,8 +49,8 @@ pub fn Job.of(take request: Request) -> Job {
 pub fn Job.absorb(edit self, take other: Job) {
   proved require covers(@target, other.target)
   claim @target == old @target and @requests == old @requests + (old other).requests
-  claim every each: Request {
-    @copies_of(each) == (old self).copies_of(each) + (old other).copies_of(each)
+  claim every group: Group {
+    @count(group) == (old self).count(group) + (old other).count(group)
   }
 
   @deadline = min(@deadline, other.deadline)
@@ -55,9 +64,7 @@ pub fn Job.widen(edit self, take folder: Target) {
   @target = folder
 }
 
-pub spec fn Job.copies_of(self, request: Request) -> Int {
-  @requests.count(each => each == request)
-}
+pub spec fn Job.count(self, group: Group) -> Int { @requests.count(request => group.has(request)) }
 
 // Whether one of its requests asked for the whole target, so that nothing extra is purged.
 pub spec fn Job.is_requested(self) -> Bool {

@@ -169,6 +169,23 @@ test "a user that no customer lists is turned away" {
   })
 }
 
+test "a customer is busy while its quota is used, however those requests end" {
+  config = samples.customers_json.replace(`"root": "/bolt/"`, `"root": "/bolt/", "max_waiting": 2`)
+  with_daemon("--tries 2", config, _ => {
+    Exec.register("evict", Script { code: 3 }, ["/bolt/fails"])
+    var ann = Caller(), bo = Caller()
+    bo.ask(["/bolt/fails", "/bolt/a"])
+    wait(1s)
+    if each(false, true) { Net.close(bo.socket) }
+    ann.ask(["/bolt/b", "/acme/a"])
+    expect ann.hear(2) == "1 busy, 2 /acme/a"
+
+    wait(1m)
+    ann.ask(["/bolt/b", "/bolt/c", "/bolt/d"])
+    expect ann.hear(3) == "3 /bolt/b, 4 /bolt/c, 5 busy"
+  })
+}
+
 test "a command that fails, hangs or can't start gives no receipt" {
   with_daemon("--timeout 1m", scene: _ => {
     Exec.register("evict", Script { code: 3 }, ["/bolt/a"])

@@ -4,7 +4,7 @@
 // subtree is one range of keys. A folder with no job takes no room, however deep a path goes.
 import sorted { SortedMap }
 import ./customers { Customers }
-import ./jobs { Job, Request }
+import ./jobs { Group, Job, Request }
 import ./targets { Target, covers }
 
 pub type Tree {
@@ -23,7 +23,7 @@ pub type Tree {
   claim every method { identical(@customers, old @customers) }
 
 pub fn Tree.new(take known: Customers) -> Tree {
-  claim identical(result.customers, old known)
+  claim identical(result.customers, old known) and result.jobs.is_empty()
 
   Tree { customers: known }
 }
@@ -33,16 +33,16 @@ pub spec fn is_justified(job: Job, known: Customers) -> Bool {
   job.is_requested() or known.permits_widening(job.target)
 }
 
-// How many times the request is in the tree.
-pub spec fn Tree.copies_of(self, request: Request) -> Int {
-  @jobs.entries().sum(entry => entry.value.copies_of(request))
+// How many of the group's requests are in the tree.
+pub spec fn Tree.count(self, group: Group) -> Int {
+  @jobs.entries().sum(entry => entry.value.count(group))
 }
 
 // Adds a request to the job that covers it, or else as a new job that absorbs those below it. A new
 // job may crowd its folder, and once that's widened, it may crowd the folder above.
 pub fn Tree.add(edit self, take request: Request) {
-  claim every each: Request {
-    @copies_of(each) == (old self).copies_of(each) + if each == old request { 1 } else { 0 }
+  claim every group: Group {
+    @count(group) == (old self).count(group) + Int(group.has(old request))
   }
 
   var job = Job.of(request)
@@ -54,9 +54,8 @@ pub fn Tree.add(edit self, take request: Request) {
 
   @absorb_subtree(edit job)
   while @crowded_parent(job.target) is some(folder) {
-    invariant every each: Request {
-      @copies_of(each) + job.copies_of(each)
-        == (old self).copies_of(each) + if each == old request { 1 } else { 0 }
+    invariant every group: Group {
+      @count(group) + job.count(group) == (old self).count(group) + Int(group.has(old request))
     }
 
     job.widen(folder)
@@ -74,9 +73,9 @@ pub fn Tree.take_most_urgent(edit self) -> Job? {
     every entry in (old @jobs).entries() { job.deadline <= entry.value.deadline }
   }
 
-  claim every each: Request {
-    (old self).copies_of(each)
-      == @copies_of(each) + if result is some(job) { job.copies_of(each) } else { 0 }
+  claim every group: Group {
+    (old self).count(group)
+      == @count(group) + if result is some(job) { job.count(group) } else { 0 }
   }
 
   target = (try @by_deadline.first()).key.1
@@ -95,8 +94,8 @@ fn Tree.crowded_parent(self, path: Str) -> Target? {
 fn Tree.absorb_subtree(edit self, edit job: Job) {
   claim if (old job).is_requested() { job.is_requested() }
   claim job.target == (old job).target and not @jobs.has(job.target)
-  claim every each: Request {
-    @copies_of(each) + job.copies_of(each) == (old self).copies_of(each) + (old job).copies_of(each)
+  claim every group: Group {
+    @count(group) + job.count(group) == (old self).count(group) + (old job).count(group)
   }
 
   while @first_within(job.target) is some(target) { job.absorb(@remove(target)) }
@@ -120,8 +119,8 @@ fn Tree.first_within(self, target: Str) -> Text? {
 
 fn Tree.insert(edit self, take job: Job) {
   proved require not @jobs.has(job.target), is_justified(job, @customers)
-  claim every each: Request {
-    @copies_of(each) == (old self).copies_of(each) + (old job).copies_of(each)
+  claim every group: Group {
+    @count(group) == (old self).count(group) + (old job).count(group)
   }
 
   if targets.parent(job.target) is some(folder) { @children.increment(folder) }
@@ -132,8 +131,8 @@ fn Tree.insert(edit self, take job: Job) {
 fn Tree.remove(edit self, target: Text) -> Job {
   proved require @jobs.has(target)
   claim result.target == target and not @jobs.has(target) and is_justified(result, @customers)
-  claim every each: Request {
-    @copies_of(each) + result.copies_of(each) == (old self).copies_of(each)
+  claim every group: Group {
+    @count(group) + result.count(group) == (old self).count(group)
   }
 
   job = @jobs.remove(target) else panic("the caller found this job")
