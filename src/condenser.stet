@@ -140,6 +140,11 @@ pub fn Condenser.begin_run(edit self) -> Order? {
       and @pending.customers.is_within_one_customer(order.target)
   }
 
+  // Whoever's request it runs for, a purge only removes that customer's files.
+  claim if @running is some(run) {
+    every request in run.job.requests { @pending.customers.owns(request.customer, run.job.target) }
+  }
+
   claim if @running is some(run) {
     every entry in (old @pending).jobs.entries() { run.job.deadline <= entry.value.deadline }
   }

@@ -123,6 +123,11 @@ pub spec fn Customers.permits_widening(self, folder: Str) -> Bool {
 // Says whether this many purges that are waiting directly in a folder should become one.
 pub fn Customers.should_widen(self, folder: Str, siblings: Int) -> Bool {
   claim if result { @permits_widening(folder) }
+  claim every owner in 0..@all.size {
+    if @owns(owner, folder) and @permits_widening(folder) {
+      result == (@all[owner].widen_at is some(crowd) and siblings >= crowd)
+    }
+  }
 
   owner = @owner(folder) else return false
   crowd = @all[owner].widen_at else return false

@@ -35,6 +35,11 @@ pub fn parent(path: Str) -> Str? {
     is_folder(folder) and covers(folder, path) and folder.size < path.size
   }
 
+  // It's the innermost one.
+  claim every outer: Text {
+    if covers(outer, path) and outer != path { result is some(folder) and covers(outer, folder) }
+  }
+
   if path.is_empty() { return none }
   slash = try path.bytes[..path.size - 1].find_last('/')
   path[..slash + 1]
@@ -48,4 +53,12 @@ pub proof fn covering_is_transitive(outer: Str, middle: Str, inner: Str) {
 // Two purges that remove the same path are never side by side: one of them contains the other.
 pub proof fn purges_of_one_path_overlap(one: Str, other: Str, path: Str) {
   claim if covers(one, path) and covers(other, path) { overlaps(one, other) }
+}
+
+// A folder's purge stops at its own name, so one of /acme/ can't reach /acme-old/.
+pub proof fn only_whole_names_are_covered(wide: Str, path: Str) {
+  claim covers(wide, path)
+    == (wide.size <= path.size
+      and path.bytes[..wide.size] == wide.bytes
+      and (wide.size == path.size or (wide.size > 0 and path[wide.size - 1] == '/')))
 }

@@ -73,6 +73,13 @@ pub fn Tree.take_most_urgent(edit self) -> Job? {
     every entry in (old @jobs).entries() { job.deadline <= entry.value.deadline }
   }
 
+  // However it was merged, no request is passed over for a job that's due after it.
+  claim if result is some(job) {
+    every request: Request {
+      if (old self).count(:copies(request)) > 0 { job.deadline <= request.deadline }
+    }
+  }
+
   claim every group: Group {
     (old self).count(group)
       == @count(group) + if result is some(job) { job.count(group) } else { 0 }
