@@ -182,6 +182,11 @@ pub fn Condenser.end_run(edit self, take report: Report) -> List<Answer> {
     }
   }
 
+  claim every origin: Origin {
+    @count(:from(origin)) + result.count(answer => answer.request.origin == origin)
+      == (old self).count(:from(origin))
+  }
+
   claim if (old report).outcome is :purged { identical(@paused, old @paused) }
 
   // A request is only given up on after its last try.
@@ -213,6 +218,14 @@ pub fn Condenser.end_run(edit self, take report: Report) -> List<Answer> {
           == @pending.count(:of_customer(customer))
             + requests[at..].count(each => Group.of_customer(customer).has(each))
             + @paused.count(each => Group.of_customer(customer).has(each.request))
+    }
+
+    invariant every origin: Origin {
+      answers.count(answer => answer.request.origin == origin)
+          + requests[at..].count(each => Group.from(origin).has(each))
+          + @paused.count(each => Group.from(origin).has(each.request))
+        == requests.count(each => Group.from(origin).has(each))
+          + (old @paused).count(each => Group.from(origin).has(each.request))
     }
 
     if finished.report.outcome is :purged or request.failed_runs >= @retries.tries - 1 {

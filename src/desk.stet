@@ -30,14 +30,39 @@ pub type State {
   outboxes: Map<Int, Deque<Answer>> = Map(),
   last_caller: Int = 0,
 }
+  claim every method { @last_caller >= old @last_caller }
 
-pub fn State.new(take condenser: Condenser) -> State { State { condenser } }
+  // An answer only waits for the caller that asked.
+  claim every caller, outbox in @outboxes {
+    caller <= @last_caller and every answer in outbox { answer.request.origin.caller == caller }
+  }
+
+  // An id is never used again, so nobody inherits the requests of a caller that has left.
+  claim every origin: Origin {
+    if origin.caller > @last_caller { @condenser.count(:from(origin)) == 0 }
+  }
+
+// How many answers the line has coming. `admit` adds one, and `take_answers` hands it over.
+spec fn State.owed(self, origin: Origin) -> Int {
+  outbox = @outboxes.get(origin.caller) else return 0
+  @condenser.count(:from(origin)) + outbox.count(answer => answer.request.origin == origin)
+}
+
+pub fn State.new(take condenser: Condenser) -> State {
+  proved require every origin: Origin { condenser.count(:from(origin)) == 0 }
+
+  State { condenser }
+}
 
 // This is woken when the caller has an answer to take.
 pub fn answered(caller: Int) -> tasks.Notify { answer_added.derive(caller) }
 
 // Returns an id for the caller, or none if its user can't purge anything.
 fn State.join(edit self, user: u32) -> Int? {
+  claim (result is not none) == @condenser.pending.customers.has_user(user)
+  claim if result is some(caller) { caller > old @last_caller and @outboxes.has(caller) }
+  claim every origin: Origin { @owed(origin) == (old self).owed(origin) }
+
   if not @condenser.pending.customers.has_user(user) { return none }
   @last_caller += 1
   @outboxes[@last_caller] = Deque()
@@ -45,10 +70,24 @@ fn State.join(edit self, user: u32) -> Int? {
 }
 
 // The caller's requests are still purged, though nobody hears of it.
-fn State.leave(edit self, caller: Int) { @outboxes.swap_remove(caller) }
+fn State.leave(edit self, caller: Int) {
+  claim identical(@condenser, old @condenser)
+  claim every origin: Origin {
+    origin.caller == caller or @owed(origin) == (old self).owed(origin)
+  }
+
+  @outboxes.swap_remove(caller)
+}
 
 fn State.admit(edit self, origin: Origin, user: u32, path: Target, deadline: MonotonicTime)
     fails Denial | OverQuota {
+  require @outboxes.has(origin.caller)
+  claim Condenser.admit(_, origin, user, path, deadline) called and Condenser.admit.calls.size == 1
+  claim succeeds == Condenser.admit returned _
+  claim every each: Origin {
+    @owed(each) == (old self).owed(each) + Int(succeeds and each == origin)
+  }
+
   @condenser.admit(origin, user, path, deadline)
   work_added.wake_all()
 }
@@ -60,13 +99,31 @@ fn State.has_work(self) -> Bool { not @condenser.pending.jobs.is_empty() }
 fn State.next_retry(self) -> MonotonicTime? { @condenser.paused.first()?.until }
 
 fn State.begin_run(edit self, now: MonotonicTime) -> Order? {
+  claim before Condenser.begin_run { Condenser.resume(_, now) called }
+  claim last Condenser.begin_run returned order and result == order
+  claim every origin: Origin { @owed(origin) == (old self).owed(origin) }
+
   @condenser.resume(now)
   @condenser.begin_run()
 }
 
 fn State.end_run(edit self, take report: Report) {
+  claim before Condenser.end_run(_, passed) { passed == old report }
+  claim Condenser.end_run.calls.size == 1
+  claim every origin: Origin { @owed(origin) == (old self).owed(origin) }
+
   answers = @condenser.end_run(report)
-  for answer in take answers {
+  spec to_deliver = answers
+  for at, answer in take answers {
+    invariant every origin: Origin {
+      @outboxes.has(origin.caller) == (old @outboxes).has(origin.caller)
+        and if @outboxes.has(origin.caller) {
+          @outboxes[origin.caller].count(each => each.request.origin == origin)
+            == (old @outboxes)[origin.caller].count(each => each.request.origin == origin)
+              + to_deliver[..at].count(each => each.request.origin == origin)
+        }
+    }
+
     caller = answer.request.origin.caller
     edit outbox = @outboxes.get(caller) else continue
     if outbox.is_empty() { answered(caller).wake_all() }
@@ -77,6 +134,13 @@ fn State.end_run(edit self, take report: Report) {
 fn State.has_answers(self, caller: Int) -> Bool { not @outboxes[caller].is_empty() }
 
 fn State.take_answers(edit self, caller: Int) -> List<Answer> {
+  claim every answer in result { answer.request.origin.caller == caller }
+  claim result.is_empty() == not (old self).has_answers(caller)
+  claim every origin: Origin {
+    @owed(origin) + result.count(answer => answer.request.origin == origin)
+      == (old self).owed(origin)
+  }
+
   edit outbox = @outboxes[caller]
   var answers = List<Answer>()
   while answers.size < answers_per_write and outbox.pop_front() is some(answer) {

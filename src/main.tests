@@ -224,6 +224,23 @@ test "a caller that has finished sending gets its receipts, and one that leaves 
   })
 }
 
+test "a newcomer doesn't get the answers of a caller that has left" {
+  with_daemon(scene: _ => {
+    var ann = Caller(), bo = Caller()
+    ann.ask(["/bolt/a/ann"])
+    bo.ask(["/bolt/b", "/bolt/a/"])
+    wait(1s)
+    Net.close(bo.socket)
+    wait(1s)
+    var cy = Caller()
+    cy.ask(["/bolt/c"])
+    expect ann.hear() == "1 /bolt/a/" and cy.hear() == "1 /bolt/c"
+    Net.shutdown(ann.socket)
+    Net.shutdown(cy.socket)
+    expect ann.hear() == "closed" and cy.hear() == "closed"
+  })
+}
+
 test "SIGTERM stops the command, and tells the callers that no receipt is coming" {
   with_daemon(scene: daemon => {
     var ann = Caller(), bo = Caller()
