@@ -17,6 +17,14 @@ import ./runner
 import ./session
 import ./targets { Target }
 
+// The claims on these functions cover the whole program, since there's no way around them.
+claim never uses programs except [runner.run_next]
+claim never uses Desk.begin_run except [runner.run_next]
+claim never uses Desk.end_run except [runner.run_next]
+claim never uses Desk.admit except [session.serve]
+claim never uses Desk.take_answers except [session.serve]
+claim never uses Desk.leave except [session.serve]
+
 // Condenses purge requests into fewer commands, and gives each caller a receipt.
 type Command =
   | serve(Serve)                // run the daemon

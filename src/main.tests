@@ -31,6 +31,14 @@ fn Caller.new() -> Caller {
   Caller { socket: main_host().run_function(() => net.connect_at("purge.sock")) }
 }
 
+// Everything in a scene runs as root, so this has the kernel name another user as the caller.
+fn Caller.of_user(user: Int) -> Caller {
+  Sockets.peer_credentials.answer_next(:known(sockets.Credentials { process: 1, user, group: 0 }))
+  caller = Caller()
+  wait(1s)
+  caller
+}
+
 fn Caller.ask(self, paths: [Str], within: Duration = 1m) {
   asks = paths.map(path => json.object().put("path", path).put("within_ms", within.ms()).finish())
   @socket.add(asks.join("\n") + "\n")
@@ -159,6 +167,34 @@ test "no part of an overlong line passes for a request" {
     ann.ask(["/bolt/b"])
     expect ann.hear(2)
       == if size == limit { "1 /bolt/a, 2 /bolt/b" } else { "1 invalid, 2 /bolt/b" }
+  })
+}
+
+test "each request is checked against its own caller's user, and not the daemon's" {
+  with_daemon(scene: _ => {
+    var acme = Caller.of_user(1), bolt = Caller.of_user(2), cove = Caller.of_user(3)
+    paths: [Str] = ["/acme/a", "/bolt/a", "/acme/hosted/cove/a"]
+    acme.ask(paths)
+    bolt.ask(paths)
+    cove.ask(paths)
+    expect acme.hear(3) == "1 /acme/a, 2 denied, 3 denied"
+    expect bolt.hear(3) == "1 denied, 2 /bolt/a, 3 denied"
+    expect cove.hear(3) == "1 denied, 2 denied, 3 /acme/hosted/cove/a"
+  })
+}
+
+test "a stranger is turned away, though the daemon's own user is listed" {
+  with_daemon(scene: _ => {
+    var stranger = Caller.of_user(4_294_967_294)
+    expect stranger.hear() == "user 4294967294 isn't listed for any customer"
+    expect stranger.hear() == "closed"
+  })
+}
+
+test "a caller whom the kernel can't name purges nothing" {
+  with_daemon(scene: _ => {
+    Sockets.peer_credentials.answer_next(:unknown)
+    expect purge("/bolt/a").exit_code == 1 and purged() == ""
   })
 }
 

@@ -4,7 +4,7 @@ import net
 import sockets
 import server/config
 import server/listener { Connection, EndReason }
-import ./condenser { OverQuota }
+import ./condenser { Answer, OverQuota }
 import ./customers { Denial }
 import ./desk { Desk }
 import ./jobs { Origin }
@@ -33,6 +33,19 @@ type Session {
 }
 
 pub fn serve(edit connection: Connection, launch: Str) {
+  // Each request is checked against the user at the other end of this connection.
+  claim before Sockets.peer_credentials(socket) { socket == (old connection).socket }
+  claim before Desk.join(user) { is_peer(user) }
+  claim before Desk.admit(origin, user, _, _) { is_peer(user) and has_joined_as(origin.caller) }
+
+  // It gets its own answers, and leaves other callers' alone.
+  claim before Desk.take_answers(caller) { has_joined_as(caller) }
+  claim if succeeds {
+    after Desk.join returned some(id) {
+      every Desk.leave(caller) returned _ { caller == id }
+    }
+  }
+
   // The kernel says who is calling, so there's nothing for a caller to forge.
   :known(peer) = Sockets.peer_credentials(connection.socket) else fail EndReason.aborted
   user = u32(peer.user)
@@ -51,6 +64,12 @@ pub fn serve(edit connection: Connection, launch: Str) {
 
   session.finish(edit connection, launch)
 }
+
+spec fn is_peer(user: u32) -> Bool {
+  last Sockets.peer_credentials returned :known(peer) and peer.user == user
+}
+
+spec fn has_joined_as(caller: Int) -> Bool { last Desk.join returned some(id) and id == caller }
 
 // The caller has finished sending. Only a write shows whether it's still listening, and without one
 // a caller that has gone would keep its place until its purge was over.
@@ -75,14 +94,22 @@ fn Session.finish(edit self, edit connection: Connection, launch: Str) {
 }
 
 fn Session.send_answers(edit self, edit connection: Connection, launch: Str) {
+  // Whatever it takes from the desk is sent once, unless the connection fails.
+  claim before send(_, lines) {
+    last Desk.take_answers returned answers and lines == lines_for(answers, launch)
+  }
+
+  claim if succeeds { send.calls.size == Desk.take_answers.calls.size }
+
   while Desk.has_answers(@caller.id) {
     answers = Desk.take_answers(@caller.id)
     @owed -= answers.size
-    send(
-      edit connection,
-      answers.map(answer => protocol.message_for(answer, launch).line()).join(""),
-    )
+    send(edit connection, lines_for(answers, launch))
   }
+}
+
+fn lines_for(answers: [Answer], launch: Str) -> Text {
+  answers.map(answer => protocol.message_for(answer, launch).line()).join("")
 }
 
 // Handles the next line, or returns early if there's an answer to send.
@@ -121,6 +148,19 @@ fn Session.refuse_unread_line(edit self, edit connection: Connection, reason: St
 }
 
 fn Session.submit(edit self, text: [u8]) fails Refusal {
+  // The line is either admitted as it was asked, or refused under its own number.
+  claim before Desk.admit(origin, _, path, deadline) {
+    origin.line == old @lines_read
+      and last json.decode_strict<Ask>(decoded) returned ask
+      and decoded == text
+      and last Clock.monotonic returned now
+      and (path, deadline) == (ask.path, now + Duration.from_ms(ask.within_ms))
+  }
+
+  claim Desk.admit.calls.size <= 1 and succeeds == Desk.admit returned _
+  claim if fails Refusal { line: refused, .. } { refused == old @lines_read }
+  claim identical(self, Session { ..old self, owed: old @owed + Int(succeeds) })
+
   line = @lines_read
   ask = json.decode_strict<Ask>(text) catch e {
     fail Refusal { line, code: :invalid, reason: "{e}" }
