@@ -20,6 +20,11 @@ pub type Tree {
   claim every entry in @by_deadline.entries() {
     @jobs.get(entry.key.1) is some(job) and job.deadline == entry.key.0
   }
+  // Whatever could be absorbed has been.
+  claim every one in @jobs.entries() {
+    every other in @jobs.entries() { one.key == other.key or not covers(one.key, other.key) }
+  }
+
   claim every method { identical(@customers, old @customers) }
 
 pub fn Tree.new(take known: Customers) -> Tree {
@@ -54,6 +59,7 @@ pub fn Tree.add(edit self, take request: Request) {
 
   @absorb_subtree(edit job)
   while @crowded_parent(job.target) is some(folder) {
+    invariant not @has_job_over(job.target) and not @has_job_within(job.target)
     invariant every group: Group {
       @count(group) + job.count(group) == (old self).count(group) + Int(group.has(old request))
     }
@@ -101,6 +107,8 @@ fn Tree.crowded_parent(self, path: Str) -> Target? {
 fn Tree.absorb_subtree(edit self, edit job: Job) {
   claim if (old job).is_requested() { job.is_requested() }
   claim job.target == (old job).target and not @jobs.has(job.target)
+  claim not @has_job_within(job.target)
+  claim every entry in @jobs.entries() { (old @jobs).has(entry.key) }
   claim every group: Group {
     @count(group) + job.count(group) == (old self).count(group) + (old job).count(group)
   }
@@ -108,23 +116,57 @@ fn Tree.absorb_subtree(edit self, edit job: Job) {
   while @first_within(job.target) is some(target) { job.absorb(@remove(target)) }
 }
 
+spec fn Tree.has_job_within(self, target: Str) -> Bool {
+  any entry in @jobs.entries() { covers(target, entry.key) }
+}
+
+spec fn Tree.has_job_over(self, path: Str) -> Bool {
+  any entry in @jobs.entries() { covers(entry.key, path) }
+}
+
 // No job covers another, so there's none between a path and the one that covers it.
 fn Tree.covering(self, path: Str) -> Text? {
   claim if result is some(target) { @jobs.has(target) and covers(target, path) }
+  claim if result is none { not @has_job_over(path) }
+
+  prove every entry in @jobs.entries() {
+    if covers(entry.key, path) { entry.key <= path }
+  } by {
+    targets.covered_paths_are_adjacent(entry.key, path, path)
+  }
 
   nearest = try @jobs.iter().at_most(path).descending().next()
+  prove every entry in @jobs.entries() {
+    if covers(entry.key, path) { covers(entry.key, nearest.key) }
+  } by {
+    targets.covered_paths_are_adjacent(entry.key, nearest.key, path)
+  }
+
   if covers(nearest.key, path) { nearest.key } else { none }
 }
 
 fn Tree.first_within(self, target: Str) -> Text? {
   claim if result is some(path) { @jobs.has(path) and covers(target, path) }
-  claim if result is none { not @jobs.has(target) }
+  claim if result is none { not @jobs.has(target) and not @has_job_within(target) }
+
+  prove every entry in @jobs.entries() {
+    if covers(target, entry.key) { target <= entry.key }
+  } by {
+    targets.covered_paths_are_adjacent(target, target, entry.key)
+  }
 
   nearest = try @jobs.iter().at_least(target).next()
+  prove every entry in @jobs.entries() {
+    if covers(target, entry.key) { covers(target, nearest.key) }
+  } by {
+    targets.covered_paths_are_adjacent(target, nearest.key, entry.key)
+  }
+
   if covers(target, nearest.key) { nearest.key } else { none }
 }
 
 fn Tree.insert(edit self, take job: Job) {
+  proved require not @has_job_over(job.target), not @has_job_within(job.target)
   proved require not @jobs.has(job.target), is_justified(job, @customers)
   claim every group: Group {
     @count(group) == (old self).count(group) + (old job).count(group)
@@ -138,6 +180,8 @@ fn Tree.insert(edit self, take job: Job) {
 fn Tree.remove(edit self, target: Text) -> Job {
   proved require @jobs.has(target)
   claim result.target == target and not @jobs.has(target) and is_justified(result, @customers)
+  claim not @has_job_over(target) and not @has_job_within(target)
+  claim every entry in @jobs.entries() { (old @jobs).has(entry.key) }
   claim every group: Group {
     @count(group) + result.count(group) == (old self).count(group)
   }
