@@ -25,6 +25,12 @@ pub type Tree {
     every other in @jobs.entries() { one.key == other.key or not covers(one.key, other.key) }
   }
 
+  // Whatever should be widened has been, going by a true count of each folder's jobs.
+  claim every folder: Text { (@children.get(folder) else 0) == @jobs_directly_in(folder) }
+  claim every folder: Text {
+    not @customers.should_widen(folder, @children.get(folder) else 0)
+  }
+
   claim every method { identical(@customers, old @customers) }
 
 pub fn Tree.new(take known: Customers) -> Tree {
@@ -41,6 +47,10 @@ pub spec fn is_justified(job: Job, known: Customers) -> Bool {
 // How many of the group's requests are in the tree.
 pub spec fn Tree.count(self, group: Group) -> Int {
   @jobs.entries().sum(entry => entry.value.count(group))
+}
+
+spec fn Tree.jobs_directly_in(self, folder: Str) -> Int {
+  @jobs.entries().count(entry => targets.parent(entry.key) == folder)
 }
 
 // Adds a request to the job that covers it, or else as a new job that absorbs those below it. A new
@@ -95,9 +105,16 @@ pub fn Tree.take_most_urgent(edit self) -> Job? {
   @remove(target)
 }
 
+// Whether one more job at `path` would leave its folder as it is.
+spec fn Tree.has_room_for(self, path: Str) -> Bool {
+  folder = targets.parent(path) else return true
+  not @customers.should_widen(folder, (@children.get(folder) else 0) + 1)
+}
+
 // Returns the folder to widen to, if one more job at `path` would be too many for it.
 fn Tree.crowded_parent(self, path: Str) -> Target? {
   claim if result is some(folder) { covers(folder, path) and @customers.permits_widening(folder) }
+  claim (result is none) == @has_room_for(path)
 
   folder = try targets.parent(path)
   siblings = (@children.get(folder) else 0) + 1
@@ -167,6 +184,7 @@ fn Tree.first_within(self, target: Str) -> Text? {
 
 fn Tree.insert(edit self, take job: Job) {
   proved require not @has_job_over(job.target), not @has_job_within(job.target)
+  proved require @has_room_for(job.target)
   proved require not @jobs.has(job.target), is_justified(job, @customers)
   claim every group: Group {
     @count(group) == (old self).count(group) + (old job).count(group)
@@ -180,7 +198,7 @@ fn Tree.insert(edit self, take job: Job) {
 fn Tree.remove(edit self, target: Text) -> Job {
   proved require @jobs.has(target)
   claim result.target == target and not @jobs.has(target) and is_justified(result, @customers)
-  claim not @has_job_over(target) and not @has_job_within(target)
+  claim not @has_job_over(target) and not @has_job_within(target) and @has_room_for(target)
   claim every entry in @jobs.entries() { (old @jobs).has(entry.key) }
   claim every group: Group {
     @count(group) + result.count(group) == (old self).count(group)
