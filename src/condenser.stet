@@ -1,5 +1,7 @@
 // The life of a request: it's admitted to the tree, leaves it in a run, and is answered when that
 // run ends. Nothing here reads a clock or starts a program.
+must only panic explicitly
+
 import ./customers { Customers, Denial }
 import ./jobs { Group, Job, Number, Origin, Request }
 import ./targets { Target, covers }
@@ -123,7 +125,7 @@ pub fn Condenser.admit(
   @next_number += 1
 }
 
-pub fn Condenser.unanswered_count(self) -> Int { @unanswered.sum() }
+pub fn Condenser.unanswered_count(self) -> i128 { @unanswered.sum(count => i128(count)) }
 
 // What the purge command is to do in a run.
 pub data Order { number: Number, target: Target, request_count: Size }

@@ -1,4 +1,6 @@
 // Who owns which files, who may purge them, and where a purge may be widened.
+must only panic explicitly
+
 import json { Json }
 import ./targets { Folder, covers, overlaps }
 

@@ -92,7 +92,7 @@ fn State.admit(edit self, origin: Origin, user: u32, path: Target, deadline: Mon
   work_added.wake_all()
 }
 
-fn State.unanswered_count(self) -> Int { @condenser.unanswered_count() }
+fn State.unanswered_count(self) -> i128 { @condenser.unanswered_count() }
 
 fn State.has_work(self) -> Bool { not @condenser.pending.jobs.is_empty() }
 

@@ -1,4 +1,6 @@
 // A job is one purge that's waiting to run, with the requests that it will satisfy.
+must only panic explicitly
+
 import ./targets { Target, covers }
 
 // Requests and runs take their numbers from one counter, so a higher number came later.

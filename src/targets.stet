@@ -1,6 +1,7 @@
 // The paths that can be purged. One that ends in a slash is a folder, and any other is a file.
 //
 // Every rule compares paths as text, so each has only one spelling. Nothing is decoded or expanded.
+must only panic explicitly
 
 pub const max_bytes = 4096  // This is Linux's PATH_MAX.
 

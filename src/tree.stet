@@ -2,6 +2,8 @@
 //
 // Jobs are kept in the order of their paths, which is a depth-first walk of the tree, so a folder's
 // subtree is one range of keys. A folder with no job takes no room, however deep a path goes.
+must only panic explicitly
+
 import sorted { SortedMap }
 import ./customers { Customers }
 import ./jobs { Group, Job, Request }
