@@ -235,6 +235,32 @@ test "a command that fails, hangs or can't start gives no receipt" {
   })
 }
 
+test "runs keep to --gather, --timeout, --pause and --tries, and to their defaults" {
+  // Each failed try takes the timeout, and is followed by the pause and by gathering again.
+  (flags, tries, expected) = each(
+    ("", 5, 100ms + 5 * 10m + 4 * (10s + 100ms)),
+    ("--gather 2s --timeout 30s --pause 7s --tries 3", 3, 2s + 3 * 30s + 2 * (7s + 2s)),
+  )
+  with_daemon(flags, scene: _ => {
+    Exec.register("evict", Script { steps: [:sleep(24h)] }, ["/bolt/a"])
+    var ann = Caller()
+    asked = Clock.monotonic()
+    ann.ask(["/bolt/a"])
+    expect ann.hear() == "1 failed: it timed out" and Exec.calls.size == tries
+    expect (Clock.monotonic() - asked).ms() / 100 == expected.ms() / 100
+  })
+}
+
+test "a backlog runs without gaps, and each request is late or not by its own deadline" {
+  with_daemon("--gather 3s", scene: _ => {
+    var ann = Caller()
+    ann.ask(["/bolt/a"], within: 0s)
+    ann.ask(["/bolt/b"], within: 22.9s)
+    ann.ask(["/bolt/b"], within: 23.1s)
+    expect ann.hear(3) == "1 /bolt/a late, 2 /bolt/b late, 3 /bolt/b"
+  })
+}
+
 test "other work goes on while a failed request waits for its next try" {
   with_daemon("--pause 1m", scene: _ => {
     Exec.register_once("evict", Script { code: 1 })
@@ -257,6 +283,40 @@ test "a caller that has finished sending gets its receipts, and one that leaves 
     expect ann.hear(2) == "2 invalid, waiting for 1"
     expect ann.hear() == "1 /bolt/c" and ann.hear() == "closed"
     expect purged() == "/bolt/a /bolt/b /bolt/c"
+  })
+}
+
+test "a caller may be silent for as long as its purge takes" {
+  with_daemon("--timeout 48h", scene: _ => {
+    Exec.register("evict", Script { steps: [:sleep(24h)] }, ["/bolt/a"])
+    var ann = Caller()
+    ann.ask(["/bolt/a"])
+    wait(24h)
+    expect ann.hear() == "1 /bolt/a late"
+  })
+}
+
+test "a caller that has finished sending hears every 30 s how many answers are to come" {
+  with_daemon(scene: _ => {
+    Exec.register("evict", Script { steps: [:sleep(55s)] }, ["/bolt/b"])
+    var ann = Caller()
+    ann.ask(["/bolt/a", "/bolt/b"])
+    Net.shutdown(ann.socket)
+    for expected in [
+      "waiting for 2", "1 /bolt/a", "waiting for 1", "waiting for 1", "2 /bolt/b late", "closed",
+    ] {
+      expect ann.hear() == expected
+    }
+  })
+}
+
+test "a caller that stalls in the middle of a line is told why its connection ends" {
+  with_daemon(scene: _ => {
+    var ann = Caller()
+    ann.ask(["/bolt/a"])
+    ann.socket.add(`{"path":`)
+    expect ann.hear() == "1 /bolt/a"
+    expect ann.hear() == "a line took too long to arrive" and ann.hear() == "closed"
   })
 }
 
@@ -345,12 +405,18 @@ test "the client fails if it can't print a receipt" {
   })
 }
 
-test "the client rejects an answer to a line that it never sent" {
+test "the client rejects an answer to a line that it never sent, and a second one to a line" {
+  receipt = `{"type":"receipt","line":1,"path":"/bolt/a","request":"ab-1","run":"ab-2",`
+    + `"purged":"/bolt/a","began":"2027-01-07T10:00:00Z","ended":"2027-01-07T10:00:01Z","late":false}`
+  (answers, complaint) = each(
+    (`{"type":"refused","line":3,"code":"invalid","reason":"no"}` + "\n", "answered line 3"),
+    ("{receipt}\n{receipt}\n", "answered line 1"),
+  )
   scenarios.run(main, autostart: false, () => {
     impostor = main_host().run_function(() => net.listen_at("purge.sock"))
-    publisher = start_command("purge --socket purge.sock /bolt/a")
+    publisher = start_command("purge --socket purge.sock /bolt/a /bolt/b")
     :ok(socket) = impostor.next_client() else panic("the client didn't connect")
-    socket.add(`{"type":"refused","line":2,"code":"invalid","reason":"no"}` + "\n")
-    expect publisher.wait_for_exit(5s) == 1 and publisher.stderr().contains("answered line 2")
+    socket.add(answers)
+    expect publisher.wait_for_exit(5s) == 1 and publisher.stderr().contains(complaint)
   })
 }

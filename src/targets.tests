@@ -14,6 +14,11 @@ test is_target {
   "/acme/a\n/bolt/"   => false
 }
 
+test "a path has no ASCII control character, and may have any other" {
+  byte = u8(each(0..128))
+  expect is_target("/a{Char(byte)}b") == (byte is ' '..='~')
+}
+
 test "a path may be as long as Linux allows" {
   expect is_target("/" + "a".repeat(4095)) and not is_target("/" + "a".repeat(4096))
 }

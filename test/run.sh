@@ -34,6 +34,7 @@ echo $$ > pid
 printf '%s %s\n' "$PURGE_RUN" "$1" >> runs
 case $1 in
   /acme/hangs) sleep 60 ;;
+  /acme/killed) kill -KILL $$ ;;
   /acme/unfinished) sleep 60 & ;;
 esac
 while [ -e hold ]; do sleep 0.05; done
@@ -66,6 +67,7 @@ done
 
 expect_no_receipt /bolt/a "doesn't belong"
 expect_no_receipt /acme/hangs "timed out"
+expect_no_receipt /acme/killed "killed by signal"
 expect_no_receipt /acme/unfinished "left a process running"
 
 # A daemon that's killed takes its command with it, and gives no receipt.
