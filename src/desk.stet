@@ -17,6 +17,7 @@ pub shared port Desk = State {
   leave,
   admit,
   unanswered_count,
+  reserved_memory,
   has_work,
   next_retry,
   begin_run,
@@ -29,6 +30,7 @@ pub type State {
   condenser: Condenser,
   outboxes: Map<Int, Deque<Answer>> = Map(),
   last_caller: Int = 0,
+  reserved_bytes: Int = 0,  // The sum of `memory_to_finish` for the unanswered requests.
 }
   claim every method { @last_caller >= old @last_caller }
 
@@ -53,6 +55,11 @@ pub fn State.new(take condenser: Condenser) -> State {
 
   State { condenser }
 }
+
+// About how much more memory a request may take after it's admitted. It passes through the paused
+// requests, its run's answers and an outbox, each of which may have twice the room that it needs.
+// And a retry may give it a job of its own, for which the tree keeps four copies of its path.
+fn memory_to_finish(path: Str) -> Int { 768 + 4 * path.size }
 
 // This is woken when the caller has an answer to take.
 pub fn answered(caller: Int) -> tasks.Notify { answer_added.derive(caller) }
@@ -89,10 +96,14 @@ fn State.admit(edit self, origin: Origin, user: u32, path: Target, deadline: Mon
   }
 
   @condenser.admit(origin, user, path, deadline)
+  @reserved_bytes += memory_to_finish(path)
   work_added.wake_all()
 }
 
 fn State.unanswered_count(self) -> i128 { @condenser.unanswered_count() }
+
+// How much memory has to stay free, or the requests that were admitted might not get their answers.
+fn State.reserved_memory(self) -> Int { @reserved_bytes }
 
 fn State.has_work(self) -> Bool { not @condenser.pending.jobs.is_empty() }
 
@@ -113,6 +124,7 @@ fn State.end_run(edit self, take report: Report) {
   claim every origin: Origin { @owed(origin) == (old self).owed(origin) }
 
   answers = @condenser.end_run(report)
+  @reserved_bytes -= answers.sum(answer => memory_to_finish(answer.request.path))
   spec to_deliver = answers
   for at, answer in take answers {
     invariant every origin: Origin {

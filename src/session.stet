@@ -166,7 +166,7 @@ fn Session.submit(edit self, text: [u8]) fails Refusal {
     fail Refusal { line, code: :invalid, reason: "{e}" }
   }
 
-  if not config.has_memory_for_growth() {
+  if not config.has_memory_for_growth(Desk.reserved_memory()) {
     fail Refusal { line, code: :busy, reason: "the daemon is short of memory" }
   }
 

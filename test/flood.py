@@ -13,6 +13,11 @@ CUSTOMERS = [
     {"name": "acme", "root": "/acme/", "users": [os.getuid()], "widen_at": 8},
     {"name": "bolt", "root": "/bolt/", "users": [os.getuid()]},
 ]
+EVICT = """#!/bin/sh
+echo "$1" >> runs
+while [ -e hold ]; do sleep 0.05; done
+if [ "$1" = /bolt/ ] && [ -e fail-once ]; then rm fail-once; exit 1; fi
+"""
 hold = Path("hold")
 
 
@@ -39,15 +44,17 @@ def runs():
 
 
 @contextmanager
-def busy_daemon():
+def busy_daemon(**environment):
     """Starts a daemon, whose first run lasts until `hold` is removed."""
     Path("customers.json").write_text(json.dumps(CUSTOMERS))
     Path("runs").write_text("")
-    Path("evict").write_text('#!/bin/sh\necho "$1" >> runs\nwhile [ -e hold ]; do sleep 0.05; done\n')
+    Path("evict").write_text(EVICT)
     Path("evict").chmod(0o755)
     hold.touch()
-    arguments = "serve --socket purge.sock --customers customers.json --run ./evict".split()
-    daemon = subprocess.Popen([os.environ["PROGRAM"], *arguments], stdout=subprocess.PIPE)
+    arguments = "serve --socket purge.sock --customers customers.json --run ./evict --pause 0s".split()
+    daemon = subprocess.Popen(
+        [os.environ["PROGRAM"], *arguments], stdout=subprocess.PIPE, env=os.environ | environment
+    )
     try:
         daemon.stdout.readline()
         with connect() as first:
@@ -90,6 +97,35 @@ def a_caller_may_write_everything_before_it_reads():
         assert sum(b'"receipt"' in line for line in caller.makefile("rb")) == 200_000
 
 
+def a_shortage_of_memory_loses_no_request(limit, padding):
+    """Asks until the daemon is short of memory. All that it admitted must survive a failed run."""
+    Path("fail-once").touch()
+    with busy_daemon(STET_MEMORY=limit), connect() as caller:
+        answers = map(json.loads, caller.makefile("rb"))
+        ask(caller, ["/bolt/"])
+        lines_sent, admitted = 1, {1}
+
+        # A path that's denied ends each batch, so its refusal shows that the batch was read.
+        is_short = False
+        while not is_short:
+            ask(caller, [f"/bolt/{lines_sent}/{n}{padding}" for n in range(99)] + ["/nobody/a"])
+            admitted.update(range(lines_sent + 1, lines_sent + 101))
+            lines_sent += 100
+            while lines_sent in admitted:
+                refusal = next(answers)
+                admitted.remove(refusal["line"])
+                is_short = is_short or refusal["reason"] == "the daemon is short of memory"
+
+        assert len(admitted) > 1000
+        hold.unlink()
+        while admitted:
+            receipt = next(answers)
+            assert receipt["type"] == "receipt", receipt
+            admitted.remove(receipt["line"])
+        ask(caller, ["/bolt/a"])
+        assert next(answers)["type"] == "receipt"
+
+
 # Widening condenses a whole site's files.
 flood([f"/acme/{n % 100}/{n}" for n in range(100_000)], "", "invalid", "/acme/")
 
@@ -102,3 +138,5 @@ flood(deep + ["/bolt/"], deep[0] + "a", "invalid", "/bolt/")
 
 callers_that_leave_free_their_sockets()
 a_caller_may_write_everything_before_it_reads()
+for limit, padding in [("100M", 0), ("200M", 200), ("48M", 4000)]:
+    a_shortage_of_memory_loses_no_request(limit, "x" * padding)
