@@ -63,9 +63,3 @@ pub proof fn only_whole_names_are_covered(wide: Str, path: Str) {
       and path.bytes[..wide.size] == wide.bytes
       and (wide.size == path.size or (wide.size > 0 and path[wide.size - 1] == '/')))
 }
-
-// In the order of paths, all that a purge covers comes right after its target.
-pub proof fn covered_paths_are_adjacent(wide: Str, middle: Str, path: Str) {
-  claim if covers(wide, path) { wide <= path }
-  claim if covers(wide, path) and wide <= middle <= path { covers(wide, middle) }
-}

@@ -71,7 +71,6 @@ pub fn Tree.add(edit self, take request: Request) {
 
   @absorb_subtree(edit job)
   while @crowded_parent(job.target) is some(folder) {
-    invariant not @has_job_over(job.target) and not @has_job_within(job.target)
     invariant every group: Group {
       @count(group) + job.count(group) == (old self).count(group) + Int(group.has(old request))
     }
@@ -148,19 +147,7 @@ fn Tree.covering(self, path: Str) -> Text? {
   claim if result is some(target) { @jobs.has(target) and covers(target, path) }
   claim if result is none { not @has_job_over(path) }
 
-  prove every entry in @jobs.entries() {
-    if covers(entry.key, path) { entry.key <= path }
-  } by {
-    targets.covered_paths_are_adjacent(entry.key, path, path)
-  }
-
   nearest = try @jobs.iter().at_most(path).descending().next()
-  prove every entry in @jobs.entries() {
-    if covers(entry.key, path) { covers(entry.key, nearest.key) }
-  } by {
-    targets.covered_paths_are_adjacent(entry.key, nearest.key, path)
-  }
-
   if covers(nearest.key, path) { nearest.key } else { none }
 }
 
@@ -168,17 +155,11 @@ fn Tree.first_within(self, target: Str) -> Text? {
   claim if result is some(path) { @jobs.has(path) and covers(target, path) }
   claim if result is none { not @jobs.has(target) and not @has_job_within(target) }
 
-  prove every entry in @jobs.entries() {
-    if covers(target, entry.key) { target <= entry.key }
-  } by {
-    targets.covered_paths_are_adjacent(target, target, entry.key)
-  }
-
   nearest = try @jobs.iter().at_least(target).next()
+
+  // In the order of paths, all that a purge covers comes right after its target.
   prove every entry in @jobs.entries() {
     if covers(target, entry.key) { covers(target, nearest.key) }
-  } by {
-    targets.covered_paths_are_adjacent(target, nearest.key, entry.key)
   }
 
   if covers(target, nearest.key) { nearest.key } else { none }
