@@ -78,7 +78,7 @@ fn State.join(edit self, user: u32) -> Int? {
 
 // The caller's requests are still purged, though nobody hears of it.
 fn State.leave(edit self, caller: Int) {
-  claim identical(@condenser, old @condenser)
+  claim identical(@condenser, old @condenser) and not @outboxes.has(caller)
   claim every origin: Origin {
     origin.caller == caller or @owed(origin) == (old self).owed(origin)
   }

@@ -100,6 +100,9 @@ fn Session.send_answers(edit self, edit connection: Connection, launch: Str) {
   }
 
   claim if succeeds { send.calls.size == Desk.take_answers.calls.size }
+  claim if succeeds {
+    last Desk.has_answers(caller) returned false and caller == @caller.id
+  }
 
   while Desk.has_answers(@caller.id) {
     answers = Desk.take_answers(@caller.id)
