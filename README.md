@@ -34,11 +34,13 @@ that didn't get one.
 | `max_waiting` | How many of its requests may be unanswered at once. The default is 1,000,000 |
 
 A path that ends in a slash is a folder, and any other is one file. It starts with a slash, has at
-most 4,096 bytes, and has no control character and no empty, `.` or `..` part.
+most 4,096 bytes, and has no ASCII control character and no empty, `.` or `..` part.
 
 ## The purge command
 It's run as `PROGRAM PATH`, one run at a time, with the run's name in `PURGE_RUN`. It has to take the
-path literally, with no URL decoding or wildcards, or a caller could reach other customers' files.
+path literally, with no URL decoding or wildcards, and must never take one with no final slash for a
+folder. Otherwise a caller could reach other customers' files.
+
 A run succeeds if it exits with 0 within `--timeout` (10m) and leaves no process behind. After a
 failure, each request waits for `--pause` (10s), and gets `--tries` (5) runs in all. An idle daemon
 waits for `--gather` (100ms) before it starts a run, so that a burst can merge. It logs every run by
@@ -66,28 +68,54 @@ the request arrived, whatever the clock says.
 | `closing` | `reason` | The connection is ending, and no more answers will come |
 
 ## What's proved
+**Receipts**
 - A receipt is only made for a run that was reported as a success, that covers the request's path,
   and whose job left the queue after the request was admitted. The command is started after that,
-  and success means that it exited with 0.
-- A request is only admitted from a user of the path's owner. Everything that a run covers belongs
-  to one customer.
+  with the run's path as its only argument and the run's name in `PURGE_RUN`. Success means that it
+  exited with 0. Nothing else starts a program.
+- Every field of a `receipt` and of a `failed` answer comes from that request and that run's report.
+  The number in a receipt's `run` is higher than the one in its `request`.
+
+**Customers**
+- A request is checked against the user id that the kernel gave for its connection.
+- Once it has been read, and unless memory is short, it's admitted exactly when that user is listed
+  for the path's owner, no other customer is inside the path, and the owner is under `max_waiting`.
+  The count for that is always the owner's waiting, running and paused requests.
+- Everything that a run covers belongs to the customer of each of its requests.
 - A run's path is either one that was asked for, or a folder whose owner permits widening and that
   shares nothing with any protected folder.
-- A job has the earliest deadline of its requests, and no job in the tree is due before the one
-  that's chosen to run.
-- Merging, widening, starting a run and pausing for a retry neither lose nor duplicate a request.
 
-These all rest on the definition of "covers" in src/targets.stet, which is checked by examples.
+**Condensing**
+- No waiting job covers another, and no folder that may be widened has `widen_at` jobs directly in it.
+- A job has the earliest deadline of its requests, and no request in the tree is due before the job
+  that's chosen to run.
+- Merging, widening, starting a run and pausing for a retry neither lose nor duplicate a request. A
+  paused request keeps its path, its deadline and its caller, and is only failed on its last try.
+
+**Answers**
+- An admitted line is owed exactly one answer, until its own connection's session takes that or
+  ends. No other session is given it, even one that connects later.
+- What a session takes, it passes on to be sent once, unless its connection fails.
+
+The proofs are about each step, and don't say that the next step ever comes. They take the kernel,
+the libraries and the command at their word. "Covers" means the same path, or one inside a folder,
+going by whole names (src/targets.stet).
 
 ## What's only tested
-- That covered requests are always absorbed, and that widening happens at exactly `widen_at`. The
-  tree is compared with a plain list.
-- That valid requests are accepted, quotas, and the number and timing of retries.
-- Everything between the proved rules and the system: reading the customers and the requests, the
-  caller's user id, the command's arguments, passing runs and their outcomes between tasks
-  (src/desk.stet), and getting each answer to its caller. Simulations check receipts against the
-  command's own diary, with publishers asking at once, and with faults.
+- That every request does get its answer in the end: the tasks wake each other, and a session stays
+  until it owes nothing. Simulations check receipts against the command's own diary, with publishers
+  asking at once, and with faults.
+- That nothing is widened before `widen_at`. The tree is compared with a plain list.
+- Reading the options and the customers, splitting and numbering a caller's lines, refusals, turning
+  answers into JSON and writing them to the socket, and the `purge` client.
+- The clock: a receipt's times, and the timing of `--gather`, `--pause` and `--timeout`.
+- Callers with other user ids, in simulation alone. The scripts run as one user.
 - Real sockets, processes and signals (test/run.sh), and a million waiting requests (test/flood.py).
   With short paths, those took about 10 s and 320 MB.
+- That what was admitted is still answered when memory is short (test/flood.py). The room that's kept
+  for it is an estimate, so admitting a million takes a memory limit of about 1.6 GB. The limit is
+  `STET_MEMORY`, or else the container's or the machine's.
 
-A path's spelling is checked at run time, as it's read.
+## What's checked at run time
+A path's spelling is checked as it's read. Guards check that each run ends before the next begins,
+and that a session still has its outbox when it asks for a purge or takes an answer.
