@@ -97,33 +97,62 @@ def a_caller_may_write_everything_before_it_reads():
         assert sum(b'"receipt"' in line for line in caller.makefile("rb")) == 200_000
 
 
+class Publisher:
+    """A caller that keeps track of which of its lines were admitted."""
+
+    def __init__(self):
+        self.socket = connect()
+        self.answers = map(json.loads, self.socket.makefile("rb"))
+        self.lines_sent = 0
+        self.admitted = set()
+
+    def ask(self, paths):
+        """Returns false if memory was short. No run may end meanwhile."""
+        # A path that's denied ends the batch, so its refusal shows that the batch was read.
+        ask(self.socket, [*paths, "/nobody/a"])
+        self.admitted.update(range(self.lines_sent + 1, self.lines_sent + len(paths) + 2))
+        self.lines_sent += len(paths) + 1
+        has_room = True
+        while self.lines_sent in self.admitted:
+            refusal = next(self.answers)
+            self.admitted.remove(refusal["line"])
+            has_room = has_room and refusal["reason"] != "the daemon is short of memory"
+        return has_room
+
+    def fill_memory(self, pattern):
+        """Asks for numbered paths until memory is short, and returns how many are waiting."""
+        while self.ask([pattern.format(self.lines_sent + n) for n in range(99)]):
+            pass
+        return len(self.admitted)
+
+    def expect_receipts(self):
+        while self.admitted:
+            receipt = next(self.answers)
+            assert receipt["type"] == "receipt", receipt
+            self.admitted.remove(receipt["line"])
+
+
 def a_shortage_of_memory_loses_no_request(limit, padding):
     """Asks until the daemon is short of memory. All that it admitted must survive a failed run."""
     Path("fail-once").touch()
-    with busy_daemon(STET_MEMORY=limit), connect() as caller:
-        answers = map(json.loads, caller.makefile("rb"))
-        ask(caller, ["/bolt/"])
-        lines_sent, admitted = 1, {1}
-
-        # A path that's denied ends each batch, so its refusal shows that the batch was read.
-        is_short = False
-        while not is_short:
-            ask(caller, [f"/bolt/{lines_sent}/{n}{padding}" for n in range(99)] + ["/nobody/a"])
-            admitted.update(range(lines_sent + 1, lines_sent + 101))
-            lines_sent += 100
-            while lines_sent in admitted:
-                refusal = next(answers)
-                admitted.remove(refusal["line"])
-                is_short = is_short or refusal["reason"] == "the daemon is short of memory"
-
-        assert len(admitted) > 1000
+    with busy_daemon(STET_MEMORY=limit):
+        publisher = Publisher()
+        publisher.ask(["/bolt/"])
+        assert publisher.fill_memory("/bolt/a/{}" + padding) > 1000
         hold.unlink()
-        while admitted:
-            receipt = next(answers)
-            assert receipt["type"] == "receipt", receipt
-            admitted.remove(receipt["line"])
-        ask(caller, ["/bolt/a"])
-        assert next(answers)["type"] == "receipt"
+        publisher.expect_receipts()
+        ask(publisher.socket, ["/bolt/a"])
+        assert next(publisher.answers)["type"] == "receipt"
+
+
+def callers_that_stay_connected_leave_room_for_others():
+    with busy_daemon(STET_MEMORY="40M"):
+        publishers = [Publisher() for _ in range(20)]
+        for at, publisher in enumerate(publishers):
+            hold.touch()
+            assert publisher.ask(["/bolt/a"] * 10_000), f"memory is short after {at} callers"
+            hold.unlink()
+            publisher.expect_receipts()
 
 
 # Widening condenses a whole site's files.
@@ -140,3 +169,4 @@ callers_that_leave_free_their_sockets()
 a_caller_may_write_everything_before_it_reads()
 for limit, padding in [("100M", 0), ("200M", 200), ("48M", 4000)]:
     a_shortage_of_memory_loses_no_request(limit, "x" * padding)
+callers_that_stay_connected_leave_room_for_others()
