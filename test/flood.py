@@ -155,6 +155,34 @@ def callers_that_stay_connected_leave_room_for_others():
             publisher.expect_receipts()
 
 
+def answered_requests_leave_no_memory_behind(pattern, has_failed_run):
+    """However a flood went, the daemon then has as much room as before, but for a small margin."""
+    with busy_daemon(STET_MEMORY="40M"):
+        publisher = Publisher()
+
+        def measure_room(pattern):
+            hold.touch()
+            room = publisher.fill_memory(pattern)
+            hold.unlink()
+            publisher.expect_receipts()
+            return room
+
+        before = measure_room("/bolt/a")
+        if has_failed_run:
+            Path("fail-once").touch()
+
+        # The folder comes last, so until then the paths may have jobs of their own.
+        hold.touch()
+        publisher.ask(["/acme/first"])
+        publisher.ask([pattern.format(n) for n in range(before // 2)] + ["/bolt/"])
+        assert len(publisher.admitted) == before // 2 + 2
+        hold.unlink()
+        publisher.expect_receipts()
+
+        after = measure_room("/bolt/a")
+        assert after > 0.99 * before, f"room for {before} requests, and then for {after}"
+
+
 # Widening condenses a whole site's files.
 flood([f"/acme/{n % 100}/{n}" for n in range(100_000)], "", "invalid", "/acme/")
 
@@ -170,3 +198,6 @@ a_caller_may_write_everything_before_it_reads()
 for limit, padding in [("100M", 0), ("200M", 200), ("48M", 4000)]:
     a_shortage_of_memory_loses_no_request(limit, "x" * padding)
 callers_that_stay_connected_leave_room_for_others()
+for pattern in ["/bolt/a", "/bolt/a/{}", "/bolt/{}/a"]:
+    for has_failed_run in [False, True]:
+        answered_requests_leave_no_memory_behind(pattern, has_failed_run)
