@@ -259,4 +259,6 @@ pub fn Condenser.resume(edit self, now: MonotonicTime) {
     @pending.add(next.request)
     _ = @paused.pop_front()
   }
+
+  if @paused.is_empty() { @paused.shrink_to_fit() }
 }

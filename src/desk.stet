@@ -159,5 +159,7 @@ fn State.take_answers(edit self, caller: Int) -> List<Answer> {
     answers.push(answer)
   }
 
+  // A caller may stay connected for good, and mustn't keep the room that its largest burst took.
+  if outbox.is_empty() { outbox.shrink_to_fit() }
   answers
 }

@@ -103,7 +103,11 @@ pub fn Tree.take_most_urgent(edit self) -> Job? {
   }
 
   target = (try @by_deadline.first()).key.1
-  @remove(target)
+  job = @remove(target)
+
+  // An empty Map still holds the room that a flood took, which would count against the next one.
+  if @children.is_empty() { @children = Map() }
+  job
 }
 
 // Whether one more job at `path` would leave its folder as it is.

@@ -43,6 +43,15 @@ def runs():
     return Path("runs").read_text().splitlines()
 
 
+def hold_up_runs():
+    """Has an idle daemon start a run that lasts until `hold` is removed."""
+    hold.touch()
+    count = len(runs())
+    with connect() as caller:
+        ask(caller, ["/acme/first"])
+        eventually(lambda: len(runs()) > count)
+
+
 @contextmanager
 def busy_daemon(**environment):
     """Starts a daemon, whose first run lasts until `hold` is removed."""
@@ -50,16 +59,13 @@ def busy_daemon(**environment):
     Path("runs").write_text("")
     Path("evict").write_text(EVICT)
     Path("evict").chmod(0o755)
-    hold.touch()
     arguments = "serve --socket purge.sock --customers customers.json --run ./evict --pause 0s".split()
     daemon = subprocess.Popen(
         [os.environ["PROGRAM"], *arguments], stdout=subprocess.PIPE, env=os.environ | environment
     )
     try:
         daemon.stdout.readline()
-        with connect() as first:
-            ask(first, ["/acme/first"])
-            eventually(runs)
+        hold_up_runs()
         yield daemon
     finally:
         daemon.terminate()
@@ -157,29 +163,25 @@ def callers_that_stay_connected_leave_room_for_others():
 
 def answered_requests_leave_no_memory_behind(pattern, has_failed_run):
     """However a flood went, the daemon then has as much room as before, but for a small margin."""
-    with busy_daemon(STET_MEMORY="40M"):
+    # The memory in use varies by about a megabyte at any size, so a small limit would hide a leak.
+    with busy_daemon(STET_MEMORY="400M"):
         publisher = Publisher()
 
-        def measure_room(pattern):
-            hold.touch()
-            room = publisher.fill_memory(pattern)
+        def finish():
             hold.unlink()
             publisher.expect_receipts()
-            return room
+            hold_up_runs()
 
-        before = measure_room("/bolt/a")
-        if has_failed_run:
-            Path("fail-once").touch()
+        before = publisher.fill_memory("/bolt/a")
+        finish()
 
         # The folder comes last, so until then the paths may have jobs of their own.
-        hold.touch()
-        publisher.ask(["/acme/first"])
-        publisher.ask([pattern.format(n) for n in range(before // 2)] + ["/bolt/"])
-        assert len(publisher.admitted) == before // 2 + 2
-        hold.unlink()
-        publisher.expect_receipts()
+        assert publisher.ask([pattern.format(n) for n in range(before // 2)] + ["/bolt/"])
+        if has_failed_run:
+            Path("fail-once").touch()
+        finish()
 
-        after = measure_room("/bolt/a")
+        after = publisher.fill_memory("/bolt/a")
         assert after > 0.99 * before, f"room for {before} requests, and then for {after}"
 
 
