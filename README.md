@@ -112,7 +112,7 @@ going by whole names (src/targets.stet).
 - Callers with other user ids, in simulation alone. The scripts run as one user.
 - Real sockets, processes and signals (test/run.sh), and a million waiting requests (test/flood.py).
   With short paths, those took about 10 s and 320 MB.
-- That what was admitted is still answered when memory is short (test/flood.py). The room that's kept
+- That what was admitted is still answered when memory is short (test/memory.py). The room that's kept
   for it is an estimate, so admitting a million takes a memory limit of about 1.6 GB. The limit is
   `STET_MEMORY`, or else the container's or the machine's.
 

@@ -1,0 +1,98 @@
+#!/usr/bin/env python3
+"""Tries the built daemon at the limit of its memory."""
+import json
+import sys
+from pathlib import Path
+
+sys.dont_write_bytecode = True
+from harness import ask, busy_daemon, connect, hold, hold_up_runs
+
+
+class Publisher:
+    """A caller that keeps track of which of its lines were admitted."""
+
+    def __init__(self):
+        self.socket = connect()
+        self.answers = map(json.loads, self.socket.makefile("rb"))
+        self.lines_sent = 0
+        self.admitted = set()
+
+    def ask(self, paths):
+        """Returns false if memory was short. No run may end meanwhile."""
+        # A path that's denied ends the batch, so its refusal shows that the batch was read.
+        ask(self.socket, [*paths, "/nobody/a"])
+        self.admitted.update(range(self.lines_sent + 1, self.lines_sent + len(paths) + 2))
+        self.lines_sent += len(paths) + 1
+        has_room = True
+        while self.lines_sent in self.admitted:
+            refusal = next(self.answers)
+            self.admitted.remove(refusal["line"])
+            has_room = has_room and refusal["reason"] != "the daemon is short of memory"
+        return has_room
+
+    def fill_memory(self, pattern):
+        """Asks for numbered paths until memory is short, and returns how many are waiting."""
+        while self.ask([pattern.format(self.lines_sent + n) for n in range(99)]):
+            pass
+        return len(self.admitted)
+
+    def expect_receipts(self):
+        while self.admitted:
+            receipt = next(self.answers)
+            assert receipt["type"] == "receipt", receipt
+            self.admitted.remove(receipt["line"])
+
+
+def a_shortage_of_memory_loses_no_request(limit, padding):
+    """Asks until the daemon is short of memory. All that it admitted must survive a failed run."""
+    Path("fail-once").touch()
+    with busy_daemon(STET_MEMORY=limit):
+        publisher = Publisher()
+        publisher.ask(["/bolt/"])
+        assert publisher.fill_memory("/bolt/a/{}" + padding) > 1000
+        hold.unlink()
+        publisher.expect_receipts()
+        ask(publisher.socket, ["/bolt/a"])
+        assert next(publisher.answers)["type"] == "receipt"
+
+
+def callers_that_stay_connected_leave_room_for_others():
+    with busy_daemon(STET_MEMORY="40M"):
+        publishers = [Publisher() for _ in range(20)]
+        for at, publisher in enumerate(publishers):
+            hold.touch()
+            assert publisher.ask(["/bolt/a"] * 10_000), f"memory is short after {at} callers"
+            hold.unlink()
+            publisher.expect_receipts()
+
+
+def answered_requests_leave_no_memory_behind(pattern, has_failed_run):
+    """However a flood went, the daemon then has as much room as before, but for a small margin."""
+    # The memory in use varies by about a megabyte at any size, so a small limit would hide a leak.
+    with busy_daemon(STET_MEMORY="400M"):
+        publisher = Publisher()
+
+        def finish():
+            hold.unlink()
+            publisher.expect_receipts()
+            hold_up_runs()
+
+        before = publisher.fill_memory("/bolt/a")
+        finish()
+
+        # The folder comes last, so until then the paths may have jobs of their own.
+        assert publisher.ask([pattern.format(n) for n in range(before // 2)] + ["/bolt/"])
+        if has_failed_run:
+            Path("fail-once").touch()
+        finish()
+
+        after = publisher.fill_memory("/bolt/a")
+        assert after > 0.99 * before, f"room for {before} requests, and then for {after}"
+
+
+for limit, padding in [("100M", 0), ("200M", 200), ("48M", 4000)]:
+    a_shortage_of_memory_loses_no_request(limit, "x" * padding)
+callers_that_stay_connected_leave_room_for_others()
+for pattern in ["/bolt/a", "/bolt/a/{}", "/bolt/{}/a"]:
+    for has_failed_run in [False, True]:
+        answered_requests_leave_no_memory_behind(pattern, has_failed_run)
