@@ -142,6 +142,14 @@ test "a bad request is refused, and the connection carries on" {
   })
 }
 
+test "a path is refused if the command would be given other bytes for it" {
+  with_daemon(scene: _ => {
+    var ann = Caller()
+    ann.ask(["/bolt/\u{10feff}", "/bolt/caf\u{10fec3}\u{10fea9}", "/bolt/café"])
+    expect ann.hear(3) == "1 invalid, 2 invalid, 3 /bolt/café"
+  })
+}
+
 test "an overlong line that never ends doesn't cost a caller its earlier receipts" {
   with_daemon(scene: _ => {
     var ann = Caller()
