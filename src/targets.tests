@@ -1,3 +1,5 @@
+import system
+
 test is_target {
   "/"                 => true
   "/acme/"            => true
@@ -14,9 +16,17 @@ test is_target {
   "/acme/a\n/bolt/"   => false
 }
 
-test "a path has no ASCII control character, and may have any other" {
+test "a path has no ASCII control character, and may have any other ASCII one" {
   byte = u8(each(0..128))
   expect is_target("/a{Char(byte)}b") == (byte is ' '..='~')
+}
+
+test "a path may have any other character, if the command gets the same bytes for it" {
+  for code in 0x80..=0x10ffff {
+    character = Char.of(u32(code)) else continue
+    path = "/a{character}b"
+    expect is_target(path) == (system.raw_name_bytes(path)[..] == path.bytes)
+  }
 }
 
 test "a path may be as long as Linux allows" {
