@@ -34,7 +34,9 @@ that didn't get one.
 | `max_waiting` | How many of its requests may be unanswered at once. The default is 1,000,000 |
 
 A path that ends in a slash is a folder, and any other is one file. It starts with a slash, has at
-most 4,096 bytes, and has no ASCII control character and no empty, `.` or `..` part.
+most 4,096 bytes of UTF-8, and has no ASCII control character and no empty, `.` or `..` part. The
+private-use characters U+10FE80 to U+10FEFF are refused too. To purge a file whose name can't be
+written this way, purge its folder.
 
 ## The purge command
 It's run as `PROGRAM PATH`, one run at a time, with the run's name in `PURGE_RUN`. It has to take the

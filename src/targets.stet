@@ -7,7 +7,7 @@ pub const max_bytes = 4096  // This is Linux's PATH_MAX.
 
 pub type Target = Text
   where is_target(it),
-    "must be an absolute path of at most 4,096 bytes, with no control character or empty, . or .. part"
+    "must be an absolute path of at most 4,096 bytes of UTF-8, with no control character or empty, . or .. part"
 
 pub type Folder = Text
   where is_target(it) and is_folder(it),
@@ -19,6 +19,13 @@ pub fn is_target(path: Str) -> Bool {
     and path.bytes.all(byte => byte >= ' ' and byte != 0x7f)
     and not (path.contains("//") or path.contains("/./") or path.contains("/../"))
     and not (path.ends_with("/.") or path.ends_with("/.."))
+    and not has_escaped_byte(path)
+}
+
+// U+10FE80 to U+10FEFF stand for the bytes of a name that isn't UTF-8 (`system.decode_file_name`),
+// so the command would be given a different path. These are the first three bytes of each.
+fn has_escaped_byte(path: Str) -> Bool {
+  path.bytes.contains([0xf4, 0x8f, 0xba]) or path.bytes.contains([0xf4, 0x8f, 0xbb])
 }
 
 pub fn is_folder(path: Str) -> Bool { path.ends_with("/") }

@@ -65,6 +65,7 @@ for character in '"' '<'; do
   purge "/acme/$(printf '%4090s' | tr ' ' "$character")" > out
 done
 
+expect_no_receipt "$(printf '/acme/caf\351')" "of UTF-8"
 expect_no_receipt /bolt/a "doesn't belong"
 expect_no_receipt /acme/hangs "timed out"
 expect_no_receipt /acme/killed "killed by signal"
