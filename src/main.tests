@@ -328,6 +328,17 @@ test "a caller that stalls in the middle of a line is told why its connection en
   })
 }
 
+test "a caller that stalls in the middle of a line still gets the receipt for a slow purge" {
+  with_daemon(scene: _ => {
+    Exec.register("evict", Script { steps: [:sleep(5m)] }, ["/bolt/a"])
+    var ann = Caller()
+    ann.ask(["/bolt/a"])
+    ann.socket.add(`{"path":`)
+    expect ann.hear() == "1 /bolt/a late"
+    expect ann.hear() == "a line took too long to arrive" and ann.hear() == "closed"
+  })
+}
+
 test "a newcomer doesn't get the answers of a caller that has left" {
   with_daemon(scene: _ => {
     var ann = Caller(), bo = Caller()
