@@ -339,6 +339,34 @@ test "a caller that stalls in the middle of a line still gets the receipt for a 
   })
 }
 
+table Scrap | text: Str                | repeats: Size {
+  request   | `{"path":"/bolt/b"}`     | 1
+  half      | `{"path":`               | 1
+  newline   | "\n"                     | 1
+  http      | "GET / HTTP/1.1\r\n\r\n" | 1
+  overlong  | "x"                      | 40_000
+}
+
+type Minutes = Int where 0 <= it <= 3
+type Scraps = List<(Scrap, Minutes)> where it.size <= 6
+
+test "nothing that a caller sends later costs it a receipt" (scraps: Scraps, is_done: Bool) {
+  with_daemon("--timeout 1h", scene: _ => {
+    Exec.register("evict", Script { steps: [:sleep(20m)] }, ["/bolt/a"])
+    var ann = Caller()
+    ann.ask(["/bolt/a"])
+    for (scrap, minutes) in scraps {
+      ann.socket.add(scrap.text.repeat(scrap.repeats))
+      wait(minutes * 1m)
+    }
+
+    if is_done { Net.shutdown(ann.socket) }
+    var heard = ann.hear()
+    while not heard.starts_with("1 ") and heard != "closed" { heard = ann.hear() }
+    expect heard == "1 /bolt/a late"
+  })
+}
+
 test "a newcomer doesn't get the answers of a caller that has left" {
   with_daemon(scene: _ => {
     var ann = Caller(), bo = Caller()
