@@ -29,8 +29,9 @@
   satisfy it.
 - A request that was admitted is still purged if its caller leaves. Lines that the daemon hadn't read
   yet may be dropped.
-- A connection is ended if it stalls for 60 s in the middle of a line, or reads nothing for 60 s while
-  the daemon is writing to it. One that begins with an HTTP request is closed without an answer.
+- A connection is ended if it has stalled for 60 s in the middle of a line and is owed no answer, or
+  if it reads nothing for 60 s while the daemon is writing to it. One that begins with an HTTP
+  request is closed without an answer.
 - A line of more than 32 KiB is refused as `invalid`, and all of it is dropped.
 - The socket is open to every user, and one whom no customer lists is turned away, even root.
 - A request is refused as `busy` if the daemon is short of memory. That counts the room that it keeps

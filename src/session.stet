@@ -13,11 +13,12 @@ import ./protocol { Ask, Closing, Message, Refusal, Waiting }
 // A caller may write this much before it reads anything, and neither side waits for the other.
 const max_unread_bytes = 64 << 20
 const notice_interval = 30s
+const stall_limit = 60s  // How long a caller that's owed nothing may stop in the middle of a line.
 
 pub const options: listener.Options = listener.Options {
   // A purge can take any time, and a Unix socket always reports that its caller has gone.
   idle_timeout: forever,
-  read_timeout: 60s,
+  read_timeout: stall_limit,
   files_per_connection: 0,
 }
 
@@ -119,6 +120,7 @@ fn lines_for(answers: [Answer], launch: Str) -> Text {
 fn Session.read_request(edit self, edit connection: Connection) {
   caller = @caller.id
   connection.mark_idle()
+  connection.read_timeout = if @owed > 0 { forever } else { stall_limit }
   arrived = connection.read_line_or(
     protocol.max_line_bytes,
     desk.answered(caller),
