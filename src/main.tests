@@ -399,6 +399,29 @@ test "SIGTERM stops the command, and tells the callers that no receipt is coming
   })
 }
 
+test "a request whose last try is stopped by SIGTERM is counted as unanswered" {
+  with_daemon("--tries 1", scene: daemon => {
+    ann = Caller()
+    ann.ask(["/bolt/a"])
+    wait(1s)
+    daemon.signal(:term)
+    expect daemon.wait_for_exit(5s) == 0 and daemon.stderr().contains("unanswered requests: 1")
+  })
+}
+
+test "no run begins after SIGTERM, while a caller is still being seen off" {
+  with_daemon(scene: daemon => {
+    Exec.register("evict", Script { steps: [:sleep(400ms)] }, ["/bolt/a"])
+    var ann = Caller(), bo = Caller()
+    ann.ask(["/bolt/a"])
+    bo.ask(["/bolt/b"])
+    Net.shutdown(bo.socket)
+    wait(200ms)
+    daemon.signal(:term)
+    expect daemon.wait_for_exit(5s) == 0 and purged() == "/bolt/a"
+  })
+}
+
 test "a second daemon can't take the socket" {
   with_daemon(scene: _ => { expect run_command(serve_arguments).exit_code == 1 })
 }
