@@ -422,6 +422,25 @@ test "no run begins after SIGTERM, while a caller is still being seen off" {
   })
 }
 
+test "whenever SIGTERM comes, no more runs begin, and the log counts all that wasn't purged" {
+  tries = each(1, 2)
+  delay = 30ms + each(0..8) * 200ms
+  is_half_closed = each(false, true)
+  with_daemon("--tries {tries}", scene: daemon => {
+    Exec.register("evict", Script { steps: [:sleep(400ms)] })
+    ann = Caller()
+    ann.ask(["/bolt/a", "/bolt/b", "/bolt/c"])
+    if is_half_closed { Net.shutdown(ann.socket) }
+    wait(delay)
+    begun = Exec.calls.size
+    daemon.signal(:term)
+    expect daemon.wait_for_exit(5s) == 0 and Exec.calls.size == begun
+
+    log = daemon.stderr()
+    expect log.contains("unanswered requests: {3 - log.count(" purged ")})")
+  })
+}
+
 test "a second daemon can't take the socket" {
   with_daemon(scene: _ => { expect run_command(serve_arguments).exit_code == 1 })
 }
