@@ -36,7 +36,7 @@
 - The socket is open to every user, and one whom no customer lists is turned away, even root.
 - A request is refused as `busy` if the daemon is short of memory. That counts the room that it keeps
   free to retry and answer what it has admitted, which is about 800 bytes for a short path.
-- SIGTERM or Ctrl-C stops the running command and drops what's waiting. The callers are told, and
-  the log says how many requests went unanswered.
+- After SIGTERM or Ctrl-C, no run begins. The callers are told, and then the running command is
+  stopped and what's waiting is dropped. The log counts those requests as unanswered.
 - The customers are read once, at the start. A shared root, an unknown field or a protected folder
   outside its customer's root stops the daemon from starting.

@@ -3,6 +3,7 @@ import exec { Script }
 import json
 import streams
 import tasks
+import unix
 import server/scenarios { main_host, run_command, start_command, wait }
 import ./protocol { Message }
 import ./samples
@@ -422,7 +423,8 @@ test "no run begins after SIGTERM, while a caller is still being seen off" {
   })
 }
 
-test "whenever SIGTERM comes, no more runs begin, and the log counts all that wasn't purged" {
+test "whenever it's told to stop, no more runs begin, and the log counts all that wasn't purged" {
+  signal = each(unix.SignalKind.term, :int)
   tries = each(1, 2)
   delay = 30ms + each(0..8) * 200ms
   is_half_closed = each(false, true)
@@ -433,7 +435,7 @@ test "whenever SIGTERM comes, no more runs begin, and the log counts all that wa
     if is_half_closed { Net.shutdown(ann.socket) }
     wait(delay)
     begun = Exec.calls.size
-    daemon.signal(:term)
+    daemon.signal(signal)
     expect daemon.wait_for_exit(5s) == 0 and Exec.calls.size == begun
 
     log = daemon.stderr()

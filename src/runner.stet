@@ -1,11 +1,12 @@
 // Feeds the purge command, one run at a time. Requests condense while it's busy.
 import tasks
+import server/listener
 import ./condenser { Report }
 import ./desk { Desk }
 import ./protocol
 import ./purger { Purger }
 
-// Runs until it's canceled.
+// Runs until the daemon is told to stop.
 pub fn feed(command: Purger, gather: Duration, launch: Str) {
   while not tasks.is_canceled() {
     if not Desk.has_work() {
@@ -16,6 +17,8 @@ pub fn feed(command: Purger, gather: Duration, launch: Str) {
       if tasks.sleep(gather) is not :woke { return }
     }
 
+    // This task isn't canceled until the callers have been seen off, which can take seconds.
+    if listener.is_stopping() { return }
     run_next(command, launch)
   }
 }
@@ -35,8 +38,11 @@ fn run_next(command: Purger, launch: Str) {
 
   claim Desk.begin_run.calls.size == 1 and Desk.end_run.calls.size <= 1
 
-  // A run that has begun is always ended, or its requests would never be answered.
-  claim after Desk.begin_run returned some(_) { Desk.end_run called }
+  // A run that has begun is ended, or its requests would never be answered.
+  claim after Desk.begin_run returned some(_) {
+    Desk.end_run called
+      or (listener.is_stopping returned true and last Purger.purge returned :failed(_))
+  }
 
   order = Desk.begin_run(Clock.monotonic()) else return
   name = protocol.name(launch, order.number)
@@ -49,5 +55,7 @@ fn run_next(command: Purger, launch: Str) {
       Log.line("run {name} didn't purge {order.target} (requests: {count}): {reason}")
   }
 
+  // The shutdown may be what stopped it, so it isn't a failed try, and its requests go unanswered.
+  if outcome is :failed(_) and listener.is_stopping() { return }
   Desk.end_run(Report { outcome, began, ended: Clock.now(), ended_at: Clock.monotonic() })
 }
