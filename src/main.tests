@@ -200,6 +200,13 @@ test "a stranger is turned away, though the daemon's own user is listed" {
   })
 }
 
+test "a stranger can't keep its connection by going on sending" {
+  with_daemon(scene: _ => {
+    stranger = Caller.of_user(99)
+    expect stranger.socket.add("x") fails _
+  })
+}
+
 test "a caller whom the kernel can't name purges nothing" {
   with_daemon(scene: _ => {
     Sockets.peer_credentials.answer_next(:unknown)
