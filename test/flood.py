@@ -2,11 +2,13 @@
 """Floods the built daemon, $PROGRAM, with the largest loads that its default limits allow."""
 import json
 import os
+import resource
 import socket
 import sys
+from contextlib import ExitStack, suppress
 
 sys.dont_write_bytecode = True
-from harness import ask, busy_daemon, connect, eventually, hold, runs
+from harness import ask, busy_daemon, connect, eventually, hold, idle_daemon, runs
 
 QUOTA = 1_000_000
 
@@ -34,6 +36,24 @@ def callers_that_leave_free_their_sockets():
         eventually(lambda: len(os.listdir(f"/proc/{daemon.pid}/fd")) < 50)
 
 
+def strangers_take_no_room(chatter):
+    """More strangers connect than the daemon has room for, and it never says that it's full."""
+    customers = [{"name": "acme", "root": "/acme/", "users": [os.getuid() + 1]}]
+
+    def allow_few_files():
+        resource.setrlimit(resource.RLIMIT_NOFILE, (256, 256))
+
+    with idle_daemon(customers, preexec_fn=allow_few_files), ExitStack() as stack:
+        strangers = []
+        for _ in range(300):
+            strangers.append(stack.enter_context(connect()))
+            for stranger in strangers:
+                with suppress(ConnectionError):
+                    stranger.send(chatter)
+            reply = strangers[-1].recv(200)
+            assert b"isn't listed" in reply, (len(strangers), reply)
+
+
 def a_caller_may_write_everything_before_it_reads():
     with busy_daemon(), connect() as caller:
         hold.unlink()
@@ -54,3 +74,5 @@ flood(deep + ["/bolt/"], deep[0] + "a", "invalid", "/bolt/")
 
 callers_that_leave_free_their_sockets()
 a_caller_may_write_everything_before_it_reads()
+for chatter in [b"", b"x", b'{"path":"/acme/a"}\n', b"GET / HTTP/1.1\r\n"]:
+    strangers_take_no_room(chatter)

@@ -51,20 +51,25 @@ def hold_up_runs():
 
 
 @contextmanager
-def busy_daemon(**environment):
-    """Starts a daemon, whose first run lasts until `hold` is removed."""
-    Path("customers.json").write_text(json.dumps(CUSTOMERS))
+def idle_daemon(customers=CUSTOMERS, **options):
+    """Starts a daemon. The options are Popen's."""
+    Path("customers.json").write_text(json.dumps(customers))
     Path("runs").write_text("")
     Path("evict").write_text(EVICT)
     Path("evict").chmod(0o755)
     arguments = "serve --socket purge.sock --customers customers.json --run ./evict --pause 0s".split()
-    daemon = subprocess.Popen(
-        [os.environ["PROGRAM"], *arguments], stdout=subprocess.PIPE, env=os.environ | environment
-    )
+    daemon = subprocess.Popen([os.environ["PROGRAM"], *arguments], stdout=subprocess.PIPE, **options)
     try:
         daemon.stdout.readline()
-        hold_up_runs()
         yield daemon
     finally:
         daemon.terminate()
         assert daemon.wait(20) == 0
+
+
+@contextmanager
+def busy_daemon(customers=CUSTOMERS, **environment):
+    """Starts a daemon, whose first run lasts until `hold` is removed."""
+    with idle_daemon(customers, env=os.environ | environment) as daemon:
+        hold_up_runs()
+        yield daemon
