@@ -54,7 +54,8 @@ pub fn serve(edit connection: Connection, launch: Str) {
   // Anyone can connect, so a stranger mustn't get to hold a socket or any memory.
   id = Desk.join(user) else {
     reason = "user {user} isn't listed for any customer"
-    return send(edit connection, Message.closing(Closing { reason }).line())
+    send(edit connection, Message.closing(Closing { reason }).line())
+    return Net.close(connection.socket)  // The listener would wait for as long as it kept sending.
   }
 
   var session = Session { caller: Caller { id }, user }
