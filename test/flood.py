@@ -6,9 +6,10 @@ import resource
 import socket
 import sys
 from contextlib import ExitStack, suppress
+from pathlib import Path
 
 sys.dont_write_bytecode = True
-from harness import ask, busy_daemon, connect, eventually, hold, idle_daemon, runs
+from harness import CUSTOMERS, ask, busy_daemon, connect, eventually, hold, idle_daemon, runs
 
 QUOTA = 1_000_000
 
@@ -62,6 +63,22 @@ def a_caller_may_write_everything_before_it_reads():
         assert sum(b'"receipt"' in line for line in caller.makefile("rb")) == 200_000
 
 
+def seconds_to_admit(paths, customers):
+    """Returns the daemon's processor time, from its start until it has admitted the paths."""
+    with busy_daemon(customers) as daemon, connect() as caller:
+        ask(caller, [*paths, ""])
+        assert json.loads(caller.recv(200))["code"] == "invalid"
+        user, system = Path(f"/proc/{daemon.pid}/stat").read_text().split()[13:15]
+        return (int(user) + int(system)) / os.sysconf("SC_CLK_TCK")
+
+
+def other_customers_cost_a_request_little(pattern, others):
+    paths = [pattern.format(n=n, group=n // 8) for n in range(200_000)]
+    alone = seconds_to_admit(paths, CUSTOMERS)
+    among_others = seconds_to_admit(paths, CUSTOMERS + others)
+    assert among_others < 3 * alone + 1, f"{pattern} took {among_others} s, and {alone} s alone"
+
+
 # Widening condenses a whole site's files.
 flood([f"/acme/{n % 100}/{n}" for n in range(100_000)], "", "invalid", "/acme/")
 
@@ -76,3 +93,6 @@ callers_that_leave_free_their_sockets()
 a_caller_may_write_everything_before_it_reads()
 for chatter in [b"", b"x", b'{"path":"/acme/a"}\n', b"GET / HTTP/1.1\r\n"]:
     strangers_take_no_room(chatter)
+
+many_roots = [{"name": f"c{n}", "root": f"/c{n}/", "users": []} for n in range(50_000)]
+other_customers_cost_a_request_little("/bolt/{n}", many_roots)
