@@ -95,4 +95,8 @@ for chatter in [b"", b"x", b'{"path":"/acme/a"}\n', b"GET / HTTP/1.1\r\n"]:
     strangers_take_no_room(chatter)
 
 many_roots = [{"name": f"c{n}", "root": f"/c{n}/", "users": []} for n in range(50_000)]
-other_customers_cost_a_request_little("/bolt/{n}", many_roots)
+many_protected = [{**many_roots[0], "protected": [f"/c0/{n}/" for n in range(50_000)]}]
+for others in [many_roots, many_protected]:
+    # These are files, folders, and files that are widened.
+    for pattern in ["/bolt/{n}", "/bolt/{n}/", "/acme/{group}/x/{n}"]:
+        other_customers_cost_a_request_little(pattern, others)
