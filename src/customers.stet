@@ -2,6 +2,7 @@
 must only panic explicitly
 
 import json { Json }
+import ./folder_index { FolderIndex }
 import ./targets { Folder, covers, overlaps }
 
 pub type Crowd = Int where it >= 2
@@ -16,10 +17,12 @@ pub data Customer is Json {
   max_waiting: Quota = 1_000_000,  // How many of its requests may be waiting for an answer.
 }
 
-pub type Customers { pub readonly all: List<Customer> }
+pub type Customers { pub readonly all: List<Customer>, roots: FolderIndex, protected: FolderIndex }
   claim every i in 0..@all.size {
     every j in 0..i { @all[i].root != @all[j].root }
   }
+  claim @roots.folders == @all.map(customer => customer.root)
+  claim @protected.folders == @all.flat_map(customer => customer.protected)
 
 pub type Mistake = shared_root(Text) | stray_protection(customer: Text, folder: Text)
 
@@ -36,18 +39,20 @@ pub Mistake is Shown {
 pub fn Customers.new(take all: List<Customer>) -> Customers {
   claim if succeeds { identical(result.all, old all) }
 
-  for at, customer in all {
-    if all[..at].any(earlier => earlier.root == customer.root) {
-      fail Mistake.shared_root(customer.root)
-    }
+  var roots = FolderIndex(), protected = FolderIndex()
+  for customer in all {
+    if roots.has(customer.root) { fail Mistake.shared_root(customer.root) }
+    roots.add(customer.root)
 
     // This is probably a typing mistake, which would leave the intended folder unprotected.
     if customer.protected.first_where(folder => not covers(customer.root, folder)) is some(stray) {
       fail Mistake.stray_protection(customer.name, stray)
     }
+
+    for folder in customer.protected { protected.add(folder) }
   }
 
-  Customers { all }
+  Customers { all, roots, protected }
 }
 
 // A path belongs to the customer with the innermost root that it's in.
@@ -62,26 +67,7 @@ fn Customers.owner(self, path: Str) -> Size? {
   claim if result is some(owner) { @owns(owner, path) }
   claim (result is none) == every customer in @all { not covers(customer.root, path) }
 
-  var innermost: Size? = none
-  for at, customer in @all {
-    invariant match innermost {
-      some(found) => found < at and covers(@all[found].root, path) and every other in @all[..at] {
-        if covers(other.root, path) { other.root.size <= @all[found].root.size }
-      }
-      none => every other in @all[..at] { not covers(other.root, path) }
-    }
-
-    if not covers(customer.root, path) { continue }
-    if innermost is some(found) and @all[found].root.size >= customer.root.size { continue }
-    innermost = at
-  }
-
-  innermost
-}
-
-fn Customers.has_root_inside(self, target: Str) -> Bool {
-  targets.is_folder(target)
-    and @all.any(customer => customer.root != target and covers(target, customer.root))
+  @roots.innermost_over(path)
 }
 
 pub fn Customers.has_user(self, user: u32) -> Bool {
@@ -105,7 +91,7 @@ pub fn Customers.authorize(self, user: u32, target: Str) -> Size fails Denial {
 
   owner = @owner(target) else fail Denial.not_yours
   if not @all[owner].users.has(user) { fail Denial.not_yours }
-  if @has_root_inside(target) { fail Denial.has_other_customer }
+  if @roots.has_inside(target) { fail Denial.has_other_customer }
   owner
 }
 
@@ -134,8 +120,9 @@ pub fn Customers.should_widen(self, folder: Str, siblings: Int) -> Bool {
   owner = @owner(folder) else return false
   crowd = @all[owner].widen_at else return false
   siblings >= crowd
-    and not @has_root_inside(folder)
-    and @all.all(customer => customer.protected.all(protected => not overlaps(protected, folder)))
+    and not @roots.has_inside(folder)
+    and not @protected.has_inside(folder)
+    and @protected.innermost_over(folder) is none
 }
 
 // Everything that such a purge removes belongs to the target's owner, and to nobody else.
