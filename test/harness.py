@@ -51,14 +51,16 @@ def hold_up_runs():
 
 
 @contextmanager
-def idle_daemon(customers=CUSTOMERS, **options):
+def idle_daemon(customers=CUSTOMERS, evict=EVICT, flags="", **options):
     """Starts a daemon. The options are Popen's."""
     Path("customers.json").write_text(json.dumps(customers))
     Path("runs").write_text("")
-    Path("evict").write_text(EVICT)
+    Path("evict").write_text(evict)
     Path("evict").chmod(0o755)
-    arguments = "serve --socket purge.sock --customers customers.json --run ./evict --pause 0s".split()
-    daemon = subprocess.Popen([os.environ["PROGRAM"], *arguments], stdout=subprocess.PIPE, **options)
+    arguments = f"serve --socket purge.sock --customers customers.json --run ./evict --pause 0s {flags}"
+    daemon = subprocess.Popen(
+        [os.environ["PROGRAM"], *arguments.split()], stdout=subprocess.PIPE, **options
+    )
     try:
         daemon.stdout.readline()
         yield daemon

@@ -1,11 +1,12 @@
 #!/usr/bin/env python3
 """Tries the built daemon at the limit of its memory."""
 import json
+import os
 import sys
 from pathlib import Path
 
 sys.dont_write_bytecode = True
-from harness import ask, busy_daemon, connect, hold, hold_up_runs
+from harness import ask, busy_daemon, connect, eventually, hold, hold_up_runs, idle_daemon, runs
 
 
 class Publisher:
@@ -56,6 +57,34 @@ def a_shortage_of_memory_loses_no_request(limit, padding):
         assert next(publisher.answers)["type"] == "receipt"
 
 
+def a_failed_folder_may_split_at_the_limit():
+    """Memory fills while one job absorbs every request, and then each needs a job of its own."""
+    evict = """#!/bin/sh
+echo "$1" >> runs
+case $1 in
+  /bolt/) until [ -e fail ]; do sleep 0.05; done; exit 1 ;;
+  /acme/first) while [ -e hold ]; do sleep 0.05; done ;;
+esac
+"""
+    hold.touch()
+    environment = os.environ | {"STET_MEMORY": "48M"}
+    with idle_daemon(evict=evict, flags="--tries 2", env=environment), connect() as other:
+        ask(other, ["/bolt/"])
+        eventually(runs)
+
+        # This runs between the folder's two tries. The blank line's refusal shows that it was read.
+        other.sendall(b'{"path":"/acme/first","within_ms":0}\n\n')
+        assert json.loads(other.recv(200))["code"] == "invalid"
+        Path("fail").touch()
+        eventually(lambda: runs() == ["/bolt/", "/acme/first"])
+
+        publisher = Publisher()
+        count = publisher.fill_memory("/bolt/{}" + "x" * 4000 + "/a")
+        hold.unlink()
+        publisher.expect_receipts()
+        assert count > 1000 and len(runs()) == 3 + count
+
+
 def callers_that_stay_connected_leave_room_for_others():
     with busy_daemon(STET_MEMORY="40M"):
         publishers = [Publisher() for _ in range(20)]
@@ -66,33 +95,38 @@ def callers_that_stay_connected_leave_room_for_others():
             publisher.expect_receipts()
 
 
-def answered_requests_leave_no_memory_behind(pattern, has_failed_run):
+# The memory in use varies by about a megabyte at any size, so a small limit would hide a leak.
+LARGE_LIMIT = "400M"
+
+
+def room_in_a_new_daemon():
+    with busy_daemon(STET_MEMORY=LARGE_LIMIT):
+        return Publisher().fill_memory("/bolt/a")
+
+
+def answered_requests_leave_no_memory_behind(before, pattern, has_failed_run):
     """However a flood went, the daemon then has as much room as before, but for a small margin."""
-    # The memory in use varies by about a megabyte at any size, so a small limit would hide a leak.
-    with busy_daemon(STET_MEMORY="400M"):
+    with busy_daemon(STET_MEMORY=LARGE_LIMIT):
         publisher = Publisher()
-
-        def finish():
-            hold.unlink()
-            publisher.expect_receipts()
-            hold_up_runs()
-
-        before = publisher.fill_memory("/bolt/a")
-        finish()
 
         # The folder comes last, so until then the paths may have jobs of their own.
         assert publisher.ask([pattern.format(n) for n in range(before // 2)] + ["/bolt/"])
         if has_failed_run:
             Path("fail-once").touch()
-        finish()
+        hold.unlink()
+        publisher.expect_receipts()
 
+        hold_up_runs()
         after = publisher.fill_memory("/bolt/a")
         assert after > 0.99 * before, f"room for {before} requests, and then for {after}"
 
 
 for limit, padding in [("100M", 0), ("200M", 200), ("48M", 4000)]:
     a_shortage_of_memory_loses_no_request(limit, "x" * padding)
+a_failed_folder_may_split_at_the_limit()
 callers_that_stay_connected_leave_room_for_others()
+
+room = room_in_a_new_daemon()
 for pattern in ["/bolt/a", "/bolt/a/{}", "/bolt/{}/a"]:
     for has_failed_run in [False, True]:
-        answered_requests_leave_no_memory_behind(pattern, has_failed_run)
+        answered_requests_leave_no_memory_behind(room, pattern, has_failed_run)
