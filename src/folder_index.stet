@@ -7,9 +7,10 @@ import ./targets { covers }
 pub type FolderIndex {
   pub readonly folders: List<Text> = [],
   positions: SortedMap<Text, Size> = SortedMap.new(),
+  longest: Size = 0,
 }
   claim @positions.is_valid()
-  claim every folder in @folders { @positions.has(folder) }
+  claim every folder in @folders { @positions.has(folder) and folder.size <= @longest }
   claim every entry in @positions.entries() {
     entry.value < @folders.size and @folders[entry.value] == entry.key
   }
@@ -24,6 +25,7 @@ pub fn FolderIndex.add(edit self, folder: Text) {
   claim @folders == old @folders + [folder]
 
   _ = @positions.put(folder, @folders.size)
+  @longest = max(@longest, folder.size)
   @folders.push(folder)
 }
 
@@ -47,7 +49,8 @@ pub fn FolderIndex.innermost_over(self, path: Str) -> Size? {
     invariant every folder in @folders { covers(folder, path) == covers(folder, outer) }
     invariant covers(outer, path)
 
-    if @positions.get(outer) is some(at) { return at }
+    // A path may be 2,000 folders deep, and most of those are too long to be worth looking up.
+    if outer.size <= @longest and @positions.get(outer) is some(at) { return at }
     outer = try targets.parent(outer)
   }
 }

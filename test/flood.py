@@ -79,6 +79,12 @@ def other_customers_cost_a_request_little(pattern, others):
     assert among_others < 3 * alone + 1, f"{pattern} took {among_others} s, and {alone} s alone"
 
 
+def a_deep_path_costs_little_more_than_a_long_one():
+    long = seconds_to_admit([f"/acme/{n}" + "/" + "a" * 3999 for n in range(20_000)], CUSTOMERS)
+    deep = seconds_to_admit([f"/acme/{n}" + "/a" * 2000 for n in range(20_000)], CUSTOMERS)
+    assert deep < 3 * long + 1, f"deep paths took {deep} s, and long ones {long} s"
+
+
 # Widening condenses a whole site's files.
 flood([f"/acme/{n % 100}/{n}" for n in range(100_000)], "", "invalid", "/acme/")
 
@@ -94,6 +100,7 @@ a_caller_may_write_everything_before_it_reads()
 for chatter in [b"", b"x", b'{"path":"/acme/a"}\n', b"GET / HTTP/1.1\r\n"]:
     strangers_take_no_room(chatter)
 
+a_deep_path_costs_little_more_than_a_long_one()
 many_roots = [{"name": f"c{n}", "root": f"/c{n}/", "users": []} for n in range(50_000)]
 many_protected = [{**many_roots[0], "protected": [f"/c0/{n}/" for n in range(50_000)]}]
 for others in [many_roots, many_protected]:
