@@ -23,16 +23,19 @@ pub type Message =
 
 pub Message is Json { tag = :member("type") }
 
-pub data Receipt {
-  line: Int,
-  path: Text,
-  request: Text,
-  run: Text,
-  purged: Text,
-  began: Moment,
-  ended: Moment,
-  late: Bool,
+// Other modules can decode one, but can't build one that skips the claims on `message_for`.
+pub type Receipt {
+  pub readonly line: Int,
+  pub readonly path: Text,
+  pub readonly request: Text,
+  pub readonly run: Text,
+  pub readonly purged: Text,
+  pub readonly began: Moment,
+  pub readonly ended: Moment,
+  pub readonly late: Bool,
 }
+
+pub Receipt is Json
 
 pub data Failure { line: Int, path: Text, run: Text, reason: Text }
 pub data Refusal { line: Int, code: RefusalCode, reason: Text }

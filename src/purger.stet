@@ -19,9 +19,8 @@ pub fn Purger.purge(self, target: Target, run_name: Str) -> Outcome {
   }
 
   claim exec.run.calls.size == 1
-  claim if result is :purged {
-    last exec.run returned ended and ended.status is :exited(0) and ended.complete
-  }
+  claim (result is :purged)
+    == (last exec.run returned ended and ended.status is :exited(0) and ended.complete)
 
   options = exec.Start {
     output: :inherit,
