@@ -10,6 +10,23 @@
   name a protected folder, a path in it or a folder around it.
 - **May a publisher purge a folder that has another customer's root inside it?** No. The spec only
   forbids widening into it, but the harm is the same.
+- **Should a publisher be refused a file that's named like a folder around another customer?** It
+  isn't. With cove at /acme/hosted/cove/, acme may purge the file /acme/hosted. A command that breaks
+  README.md's rule, such as `rm -rf "$ROOT$1"`, then removes cove's files. Refusing such names would
+  stop that, but acme couldn't purge a real file of that name.
+- **If a widened purge keeps failing, should its requests be tried alone?** They aren't. They pause
+  together and are widened again, so three files can fail because their folder is too big to purge
+  in time. Trying them alone would save them, at the cost of a run for each.
+- **Should a run satisfy a request that's pausing between tries?** It doesn't, so a request can fail
+  though its folder was purged meanwhile. Counting that run would mean searching the paused requests.
+- **Should each customer have its own share of memory and connections?** They're shared. One listed
+  user can hold every connection, or fill memory within `max_waiting` if its paths are long, and the
+  others are then turned away.
+- **Should a caller that has stopped reading keep its answers?** It loses them after 60 s. That
+  includes `purge` piped to a pager, and a caller that writes over 64 MiB before it reads. Keeping them
+  would let a stuck caller hold memory for good.
+- **May the purge command use sudo?** It can't, since it runs with no_new_privs. Allowing it would
+  start runs that the daemon can't kill at `--timeout`.
 
 ## Rules that must always hold
 1. My receipt names a purge that succeeded, that began after my request arrived, and that covers my
@@ -25,18 +42,18 @@
 - A job for a subfolder counts as one sibling, so widening can climb as far as the customer's root.
 - Jobs with the same deadline run in the order of their paths.
 - A receipt is `late` if its run ended after that request's own deadline.
-- A request that's pausing between tries isn't in the tree, so a run that begins meanwhile doesn't
-  satisfy it.
 - A request that was admitted is still purged if its caller leaves. Lines that the daemon hadn't read
   yet may be dropped.
 - A connection is ended if it has stalled for 60 s in the middle of a line and is owed no answer, or
   if it reads nothing for 60 s while the daemon is writing to it. One that begins with an HTTP
   request is closed without an answer.
 - A line of more than 32 KiB is refused as `invalid`, and all of it is dropped.
-- The socket is open to every user, and one whom no customer lists is turned away, even root.
+- The socket is open to every user, and one whom no customer lists is told so and cut off at once,
+  even root.
 - A request is refused as `busy` if the daemon is short of memory. That counts the room that it keeps
   free to retry and answer what it has admitted, which is about 800 bytes for a short path.
 - After SIGTERM or Ctrl-C, no run begins. The callers are told, and then the running command is
   stopped and what's waiting is dropped. The log counts those requests as unanswered.
+- The log cuts a very long path short, and a receipt has all of it.
 - The customers are read once, at the start. A shared root, an unknown field or a protected folder
   outside its customer's root stops the daemon from starting.

@@ -41,7 +41,8 @@ written this way, purge its folder.
 ## The purge command
 It's run as `PROGRAM PATH`, one run at a time, with the run's name in `PURGE_RUN`. It has to take the
 path literally, with no URL decoding or wildcards, and must never take one with no final slash for a
-folder. Otherwise a caller could reach other customers' files.
+folder. Otherwise a caller could reach other customers' files. It has the daemon's rights, and can't
+gain more with sudo.
 
 A run succeeds if it exits with 0 within `--timeout` (10m) and leaves no process behind. After a
 failure, each request waits for `--pause` (10s), and gets `--tries` (5) runs in all. An idle daemon
@@ -49,8 +50,11 @@ waits for `--gather` (100ms) before it starts a run, so that a burst can merge. 
 name on standard error.
 
 ## The socket
-Send one JSON object on each line, as many as you like. `within_ms` sets the deadline, and is 60,000
-if it's left out.
+Keep it in a folder that only the daemon's user can write, since `purge` believes whoever listens
+there.
+
+Send one JSON object on each line, as many as you like, and read the answers as they come. `within_ms`
+sets the deadline, and is 60,000 if it's left out.
 
     {"path":"/acme/css/a","within_ms":30000}
 
@@ -73,8 +77,8 @@ the request arrived, whatever the clock says.
 **Receipts**
 - A receipt is only made for a run that was reported as a success, that covers the request's path,
   and whose job left the queue after the request was admitted. The command is started after that,
-  with the run's path as its only argument and the run's name in `PURGE_RUN`. Success means that it
-  exited with 0. Nothing else starts a program.
+  with the run's path as its only argument and the run's name in `PURGE_RUN`. A run is a success exactly
+  when it exits with 0, in time and leaving nothing behind. Nothing else starts a program.
 - Every field of a `receipt` and of a `failed` answer comes from that request and that run's report.
   The number in a receipt's `run` is higher than the one in its `request`.
 
@@ -107,16 +111,20 @@ going by whole names (src/targets.stet).
 - That every request does get its answer in the end: the tasks wake each other, and a session stays
   until it owes nothing. Simulations check receipts against the command's own diary, with publishers
   asking at once, and with faults.
+- That the rules for spelling a path leave it only one spelling, which reaches the command unchanged.
+  The proofs compare paths as text, so they rely on this.
 - That nothing is widened before `widen_at`. The tree is compared with a plain list.
 - Reading the options and the customers, splitting and numbering a caller's lines, refusals, turning
   answers into JSON and writing them to the socket, and the `purge` client.
 - The clock: a receipt's times, and the timing of `--gather`, `--pause` and `--timeout`.
+- Shutting down, and that strangers can't take up the daemon's connections.
 - Callers with other user ids, in simulation alone. The scripts run as one user.
 - Real sockets, processes and signals (test/run.sh), and a million waiting requests (test/flood.py).
-  With short paths, those took about 10 s and 320 MB.
+  With short paths, those took about 10 s and 320 MB. Having 50,000 customers adds little to that.
 - That what was admitted is still answered when memory is short (test/memory.py). The room that's kept
   for it is an estimate, so admitting a million takes a memory limit of about 1.6 GB. The limit is
-  `STET_MEMORY`, or else the container's or the machine's.
+  `STET_MEMORY`, or else the container's or the machine's. Once a flood has been answered, its room
+  is free again.
 
 ## What's checked at run time
 A path's spelling is checked as it's read. Guards check that each run ends before the next begins,
