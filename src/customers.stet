@@ -40,7 +40,12 @@ pub fn Customers.new(take all: List<Customer>) -> Customers {
   claim if succeeds { identical(result.all, old all) }
 
   var roots = FolderIndex(), protected = FolderIndex()
-  for customer in all {
+  for at, customer in all {
+    invariant roots.folders == all[..at].map(each => each.root)
+    invariant every i in 0..at {
+      every j in 0..i { all[i].root != all[j].root }
+    }
+
     if roots.has(customer.root) { fail Mistake.shared_root(customer.root) }
     roots.add(customer.root)
 

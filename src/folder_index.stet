@@ -47,7 +47,6 @@ pub fn FolderIndex.innermost_over(self, path: Str) -> Size? {
   var outer = path
   loop {
     invariant every folder in @folders { covers(folder, path) == covers(folder, outer) }
-    invariant covers(outer, path)
 
     // A path may be 2,000 folders deep, and most of those are too long to be worth looking up.
     if outer.size <= @longest and @positions.get(outer) is some(at) { return at }

@@ -117,11 +117,12 @@ spec fn Tree.has_room_for(self, path: Str) -> Bool {
 }
 
 // Returns the folder to widen to, if one more job at `path` would be too many for it.
-fn Tree.crowded_parent(self, path: Str) -> Target? {
+fn Tree.crowded_parent(self, path: Target) -> Target? {
   claim if result is some(folder) { covers(folder, path) and @customers.permits_widening(folder) }
   claim (result is none) == @has_room_for(path)
 
   folder = try targets.parent(path)
+  proof targets.folders_around_a_target_are_targets(folder, path)
   siblings = (@children.get(folder) else 0) + 1
   if @customers.should_widen(folder, siblings) { folder } else { none }
 }
