@@ -42,6 +42,7 @@ pub fn Customers.new(take all: List<Customer>) -> Customers {
   var roots = FolderIndex(), protected = FolderIndex()
   for at, customer in all {
     invariant roots.folders == all[..at].map(each => each.root)
+    invariant protected.folders == all[..at].flat_map(each => each.protected)
     invariant every i in 0..at {
       every j in 0..i { all[i].root != all[j].root }
     }
@@ -54,7 +55,12 @@ pub fn Customers.new(take all: List<Customer>) -> Customers {
       fail Mistake.stray_protection(customer.name, stray)
     }
 
-    for folder in customer.protected { protected.add(folder) }
+    spec earlier = protected.folders
+    for added, folder in customer.protected {
+      invariant protected.folders == earlier + customer.protected[..added]
+
+      protected.add(folder)
+    }
   }
 
   Customers { all, roots, protected }

@@ -53,14 +53,6 @@ pub fn parent(path: Str) -> Str? {
   path[..slash + 1]
 }
 
-// This is why work can be widened to a folder without checking its spelling again.
-pub proof fn folders_around_a_target_are_targets(folder: Str, path: Str) {
-  require is_target(path), is_folder(folder), covers(folder, path)
-  claim is_target(folder)
-
-  prove not has_escaped_byte(folder)
-}
-
 // This is why work can be merged again and again, and still cover each of its requests.
 pub proof fn covering_is_transitive(outer: Str, middle: Str, inner: Str) {
   claim if covers(outer, middle) and covers(middle, inner) { covers(outer, inner) }

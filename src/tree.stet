@@ -122,7 +122,6 @@ fn Tree.crowded_parent(self, path: Target) -> Target? {
   claim (result is none) == @has_room_for(path)
 
   folder = try targets.parent(path)
-  proof targets.folders_around_a_target_are_targets(folder, path)
   siblings = (@children.get(folder) else 0) + 1
   if @customers.should_widen(folder, siblings) { folder } else { none }
 }
