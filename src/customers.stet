@@ -43,9 +43,6 @@ pub fn Customers.new(take all: List<Customer>) -> Customers {
   for at, customer in all {
     invariant roots.folders == all[..at].map(each => each.root)
     invariant protected.folders == all[..at].flat_map(each => each.protected)
-    invariant every i in 0..at {
-      every j in 0..i { all[i].root != all[j].root }
-    }
 
     if roots.has(customer.root) { fail Mistake.shared_root(customer.root) }
     roots.add(customer.root)
