@@ -287,6 +287,119 @@ test "other work goes on while a failed request waits for its next try" {
   })
 }
 
+// Here it's bolt that permits widening. Root is listed for every customer.
+const widening_bolt = `
+  [
+    {"name": "acme", "root": "/acme/", "users": [0, 1]},
+    {"name": "bolt", "root": "/bolt/", "users": [0, 2], "widen_at": 3},
+    {"name": "cove", "root": "/acme/hosted/cove/", "users": [0, 3]}
+  ]
+  `
+
+// Starts the daemon, with a purge command that takes 1 s, and only succeeds for files.
+fn with_failing_folders(flags: Str, scene: fn(scenarios.HostProcess)) {
+  with_daemon(flags, widening_bolt, daemon => {
+    Exec.register("evict", Script { steps: [:sleep(1s)] })
+    for folder in ["/bolt/", "/bolt/img/", "/bolt/x/"] {
+      Exec.register("evict", Script { steps: [:sleep(1s)], code: 1 }, [folder])
+    }
+
+    scene(daemon)
+  })
+}
+
+test "files are purged though their widened folder keeps timing out" {
+  with_daemon("--timeout 1m", widening_bolt, _ => {
+    Exec.register("evict", Script { steps: [:sleep(24h)] }, ["/bolt/"])
+    var ann = Caller()
+    ann.ask(["/bolt/index.html", "/bolt/feed.xml", "/bolt/sitemap.xml"], within: 1h)
+    expect ann.hear(3) == "1 /bolt/index.html, 2 /bolt/feed.xml, 3 /bolt/sitemap.xml"
+    expect purged().starts_with("/bolt/ ".repeat(5)) and Exec.calls.size == 8
+  })
+}
+
+test "each path gets one last run, by its earliest deadline, and that run answers its requests" {
+  do_files_fail = each(false, true)
+  with_failing_folders("--tries 2", daemon => {
+    if do_files_fail { Exec.register("evict", Script { code: 1 }) }
+    var ann = Caller(), runs = Map<Int, Text>()
+    asks = [("/bolt/a", 30s), ("/bolt/b", 20s), ("/bolt/c", 10s), ("/bolt/a", 15s)]
+    for (path, within) in asks { ann.ask([path], within) }
+    for _ in asks {
+      match ann.next() {
+        some(:receipt(receipt)) if not do_files_fail => {
+          expect receipt.purged == asks[receipt.line - 1].0
+          runs[receipt.line] = receipt.run
+        }
+        some(:failed(failure)) if do_files_fail => runs[failure.line] = failure.run
+        else => panic("that's the wrong kind of answer")
+      }
+    }
+
+    wait(1h)
+    Net.shutdown(ann.socket)
+    expect ann.hear() == "closed" and purged() == "/bolt/ /bolt/ /bolt/c /bolt/a /bolt/b"
+    expect runs[1] == runs[4]
+    verb = if do_files_fail { "didn't purge" } else { "purged" }
+    for at, (path, _) in asks {
+      expect daemon.stderr().contains("run {runs[at + 1]} {verb} {path} ")
+    }
+  })
+}
+
+test "a folder's own request fails at once, and a file that it absorbed runs after the pause" {
+  with_failing_folders("--tries 1 --pause 20s", _ => {
+    var ann = Caller()
+    asked = Clock.monotonic()
+    ann.ask(["/bolt/img/", "/bolt/img/logo.png"])
+    expect ann.hear() == "1 failed: it exited with 1" and (Clock.monotonic() - asked).seconds() == 1
+    expect ann.hear() == "2 /bolt/img/logo.png" and (Clock.monotonic() - asked).seconds() == 22
+    expect purged() == "/bolt/img/ /bolt/img/logo.png"
+  })
+}
+
+test "100 paths get last runs, however many requests name them" {
+  with_failing_folders("--tries 1", _ => {
+    var ann = Caller()
+    for n in 0..200 { ann.ask(["/bolt/x/{n % 100}"], within: 1h) }
+    expect ann.hear(200)
+      == List.filled_by(200, n => "{n + 1} /bolt/x/{n % 100}").sorted().join(", ")
+    expect Exec.calls.size == 101
+  })
+}
+
+test "101 paths fail with their folder" {
+  with_failing_folders("--tries 1", _ => {
+    var ann = Caller()
+    for n in 0..101 { ann.ask(["/bolt/x/{n}"]) }
+    expect ann.hear(101).count("failed: it exited with 1") == 101
+    wait(1h)
+    expect purged() == "/bolt/x/"
+  })
+}
+
+test "last runs aren't counted as siblings" {
+  with_failing_folders("--tries 1", _ => {
+    var ann = Caller()
+    ann.ask(["/bolt/a", "/bolt/b", "/bolt/c"])
+    scenarios.wait_for(1m, () => purged() == "/bolt/ /bolt/a")
+    ann.ask(["/bolt/d", "/bolt/e"])
+    expect ann.hear(5) == "1 /bolt/a, 2 /bolt/b, 3 /bolt/c, 4 /bolt/d, 5 /bolt/e"
+    expect purged() == "/bolt/ /bolt/a /bolt/b /bolt/c /bolt/d /bolt/e"
+  })
+}
+
+test "a folder that's more urgent goes before last runs, and doesn't absorb them" {
+  with_failing_folders("--tries 1", _ => {
+    var ann = Caller()
+    ann.ask(["/bolt/a", "/bolt/b", "/bolt/c"])
+    scenarios.wait_for(1m, () => purged() == "/bolt/ /bolt/a")
+    ann.ask(["/bolt/"], within: 0s)
+    expect ann.hear(4) == "1 /bolt/a, 2 /bolt/b, 3 /bolt/c, 4 failed: it exited with 1"
+    expect purged() == "/bolt/ /bolt/a /bolt/ /bolt/b /bolt/c"
+  })
+}
+
 test "a caller that has finished sending gets its receipts, and one that leaves does no harm" {
   with_daemon(scene: _ => {
     var ann = Caller(), bo = Caller()
