@@ -15,6 +15,20 @@ pub spec fn Retries.is_final(self, request: Request, outcome: Outcome) -> Bool {
   outcome is :purged or request.failed_runs + 1 >= @tries
 }
 
+// Whether the job's failure would use up the request's tries, though it asked for less.
+spec fn Retries.is_stranded(self, request: Request, job: Job) -> Bool {
+  request.failed_runs + 1 >= @tries and request.path != job.target
+}
+
+// How many different paths the job's stranded requests have. Each is counted where it first comes.
+spec fn Retries.stranded_paths(self, job: Job) -> Int {
+  range_list(0, job.requests.size).count(at => {
+    @is_stranded(job.requests[at], job) and not any earlier in job.requests[..at] {
+      @is_stranded(earlier, job) and earlier.path == job.requests[at].path
+    }
+  })
+}
+
 // A job that has left the tree. No request can join it, so one that arrives while the command is
 // running waits for a run of its own.
 pub type Run { pub readonly number: Number, pub readonly job: Job }
@@ -190,6 +204,13 @@ pub fn Condenser.end_run(edit self, take report: Report) -> List<Answer> {
   }
 
   claim if (old report).outcome is :purged { identical(@paused, old @paused) }
+
+  // Only a run of exactly its path fails a request, unless over 100 paths would need their own.
+  claim if old @running is some(run) and (old report).outcome is :failed(_) {
+    every answer in result {
+      answer.request.path == run.job.target or @retries.stranded_paths(run.job) > 100
+    }
+  }
 
   // A request is only given up on after its last try.
   claim if old @running is some(run) {

@@ -80,3 +80,66 @@ test "a customer's quota counts its own requests until they're answered" {
   expect condenser.end(:purged) == [1, 2]
   for line in 5..=6 { expect condenser.ask(line, "/acme/a") succeeds }
 }
+
+// Three of the files in /acme/css/ are widened, and either folder absorbs what's in it.
+table Asked | path: Str {
+  a         | "/acme/css/a"
+  b         | "/acme/css/b"
+  c         | "/acme/css/c"
+  css       | "/acme/css/"
+  old_css   | "/acme/css/old/"
+  old_file  | "/acme/css/old/a"
+}
+
+type Due = Int where 0 <= it <= 2
+type FewTries = Int where 1 <= it <= 3
+type Step = ask(Asked, Due) | begin | end_well | end_badly | wait
+
+// Takes the steps, and then fails every run until nothing is left. Returns the answers, each with
+// the number of runs that its request was in.
+fn answers_after(steps: [Step], tries: Tries) -> List<(Answer, Int)> {
+  var condenser = Condenser(samples.customers(), Retries { tries, pause: 1s })
+  var now = 0, runs = Map<Int, Int>(), answers = List<(Answer, Int)>()
+  for line in 0..1000 {
+    step = steps.get(line) else [Step.wait, :begin, :end_badly][line % 3]
+    match step {
+      :ask(asked, due) => condenser.admit(Origin { caller: 1, line }, 0, asked.path, at(due))
+      :wait => now += 1
+      :begin if condenser.running is none => {
+        condenser.resume(at(now))
+        _ = condenser.begin_run()
+      }
+      :end_well | :end_badly if condenser.running is some(run) => {
+        for request in run.job.requests { runs.increment(request.number) }
+        outcome: Outcome = if step is :end_well { :purged } else { :failed("no") }
+        report = Report { outcome, began: Moment.epoch(), ended: Moment.epoch(), ended_at: at(now) }
+        for answer in condenser.end_run(report) {
+          answers.push((answer, runs[answer.request.number]))
+        }
+      }
+      else => {}
+    }
+  }
+
+  answers
+}
+
+type Steps = List<Step> where it.size <= 60
+
+test "each request gets one answer in a bounded number of runs, and only its own path fails it" (
+  steps: Steps,
+  tries: FewTries,
+) {
+  answers = answers_after(steps, tries)
+  for line, step in steps {
+    expect answers.count(((answer, _)) => answer.request.origin.line == line)
+      == Int(step is :ask(_, _))
+  }
+
+  for (answer, runs) in answers {
+    expect runs <= tries + 1
+    if answer.run.report.outcome is :failed(_) {
+      expect answer.run.target == answer.request.path and runs >= tries
+    }
+  }
+}
