@@ -14,9 +14,6 @@
   isn't. With cove at /acme/hosted/cove/, acme may purge the file /acme/hosted. A command that breaks
   README.md's rule, such as `rm -rf "$ROOT$1"`, then removes cove's files. Refusing such names would
   stop that, but acme couldn't purge a real file of that name.
-- **If a widened purge keeps failing, should its requests be tried alone?** They aren't. They pause
-  together and are widened again, so three files can fail because their folder is too big to purge
-  in time. Trying them alone would save them, at the cost of a run for each.
 - **Should a run satisfy a request that's pausing between tries?** It doesn't, so a request can fail
   though its folder was purged meanwhile. Counting that run would mean searching the paused requests.
 - **Should each customer have its own share of memory and connections?** They're shared. One listed
@@ -35,12 +32,17 @@
 3. Widening never touches a protected folder, and only happens if I permit it.
 4. Merging never makes my request less urgent: merged work has the earliest deadline of its parts.
 5. My request is never forgotten. While the daemon runs and I'm connected, I get exactly one answer.
+6. Only a run of exactly my path fails my request, unless more than 100 paths would have needed a run
+   of their own.
+7. My request is in at most `--tries` runs and one more.
 
 ## Other rules
 - An idle daemon waits for `--gather` before its first run, whatever the deadlines. With a backlog,
   each run starts as soon as the last has ended.
 - A job for a subfolder counts as one sibling, so widening can climb as far as the customer's root.
-- Jobs with the same deadline run in the order of their paths.
+- Jobs with the same deadline run in the order of their paths. If the path is the same too, a last
+  run goes first, and of two last runs, the one whose wider run failed first.
+- Requests for one path only share a last run if they come from the same failed run.
 - A receipt is `late` if its run ended after that request's own deadline.
 - A request that was admitted is still purged if its caller leaves. Lines that the daemon hadn't read
   yet may be dropped.

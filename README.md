@@ -45,9 +45,15 @@ folder. Otherwise a caller could reach other customers' files. It has the daemon
 gain more with sudo.
 
 A run succeeds if it exits with 0 within `--timeout` (10m) and leaves no process behind. After a
-failure, each request waits for `--pause` (10s), and gets `--tries` (5) runs in all. An idle daemon
+failure, each request waits for `--pause` (10s), and gets `--tries` (5) tries in all. An idle daemon
 waits for `--gather` (100ms) before it starts a run, so that a burst can merge. It logs every run by
 name on standard error.
+
+If a request's last try fails in a run that was wider than it asked for, it gets a **last run** after
+the pause, on exactly its path. That run stands alone: it's never widened or absorbed, absorbs nothing,
+isn't counted as a sibling, and no later request joins it. It takes its turn by its earliest deadline,
+and its requests count towards `max_waiting` until they're answered. If a failed run would need more
+than 100 last runs, it gets none, and those requests fail with it.
 
 ## The socket
 Keep it in a folder that only the daemon's user can write, since `purge` believes whoever listens
@@ -68,7 +74,7 @@ the request arrived, whatever the clock says.
 
 | Other `type` | Fields | Meaning |
 |-|-|-|
-| `failed` | `line`, `path`, `run`, `reason` | Its last try failed |
+| `failed` | `line`, `path`, `run`, `reason` | Its last try failed, and so did its last run, if it had one |
 | `refused` | `line`, `code`, `reason` | It wasn't queued. The code is `invalid`, `denied` or `busy` |
 | `waiting` | `unanswered` | You've closed your sending side, and answers are still to come |
 | `closing` | `reason` | The connection is ending, and no more answers will come |

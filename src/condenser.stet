@@ -1,18 +1,25 @@
 // The life of a request: it's admitted to the tree, leaves it in a run, and is answered when that
-// run ends. Nothing here reads a clock or starts a program.
+// run ends. If the run fails, the request pauses, and then goes back to the tree or to a last run
+// of its own path. Nothing here reads a clock or starts a program.
 must only panic explicitly
 
 import ./customers { Customers, Denial }
 import ./jobs { Group, Job, Number, Origin, Request }
+import ./last_runs { LastRuns }
 import ./targets { Target, covers }
 import ./tree { Tree, is_justified }
 
 pub type Tries = Int where it >= 1
 pub data Retries { tries: Tries, pause: Duration }
 
-// Whether a run that ends this way is the request's last.
-pub spec fn Retries.is_final(self, request: Request, outcome: Outcome) -> Bool {
-  outcome is :purged or request.failed_runs + 1 >= @tries
+// A failed run leads to at most this many last runs, so an outage can't turn it into thousands.
+const max_last_runs = 100
+
+// Whether the request is answered when the job's run ends this way.
+spec fn Retries.is_final(self, request: Request, job: Job, outcome: Outcome) -> Bool {
+  outcome is :purged
+    or (request.failed_runs + 1 >= @tries
+      and (request.path == job.target or @stranded_paths(job) > max_last_runs))
 }
 
 // Whether the job's failure would use up the request's tries, though it asked for less.
@@ -29,27 +36,50 @@ spec fn Retries.stranded_paths(self, job: Job) -> Int {
   })
 }
 
+fn Retries.strands_too_many(self, job: Job) -> Bool {
+  claim result == (@stranded_paths(job) > max_last_runs)
+
+  var paths = Set<Str>()
+  for request in job.requests {
+    if request.failed_runs >= @tries - 1 and request.path != job.target { paths.add(request.path) }
+    if paths.size > max_last_runs { return true }
+  }
+
+  false
+}
+
 // A job that has left the tree. No request can join it, so one that arrives while the command is
 // running waits for a run of its own.
 pub type Run { pub readonly number: Number, pub readonly job: Job }
   claim every request in @job.requests { request.number < @number }
 
 // A request whose run failed. It stays out of the tree for a while, where it holds up nothing else.
-pub data Paused { until: MonotonicTime, request: Request }
+pub data Paused { until: MonotonicTime, request: Request, failed_run: Number }
 
 pub type Condenser {
   pub readonly retries: Retries,
   pub readonly pending: Tree,
+  pub readonly last_runs: LastRuns = LastRuns(),  // These are pending too, but not in the tree.
   pub readonly running: Run? = none,
   pub readonly paused: Deque<Paused> = Deque(),  // Every pause is as long, so these are in order.
   pub readonly next_number: Number = 1,
   unanswered: List<Int>,  // How many requests each customer has pending, running or paused.
 }
   claim every request: Request {
-    if @pending.count(:copies(request)) > 0 { @has_admitted(request) }
+    if @pending.count(:copies(request)) > 0 {
+      @has_admitted(request) and request.failed_runs < @retries.tries
+    }
+  }
+  claim every request: Request {
+    if @last_runs.count(:copies(request)) > 0 {
+      @has_admitted(request) and request.failed_runs == @retries.tries
+    }
   }
   claim if @running is some(run) {
-    every request in run.job.requests { @has_admitted(request) }
+    every request in run.job.requests {
+      @has_admitted(request)
+        and (request.failed_runs < @retries.tries or request.path == run.job.target)
+    }
   }
   claim every each in @paused { @has_admitted(each.request) }
 
@@ -66,7 +96,7 @@ pub type Condenser {
 
 spec fn Condenser.has_admitted(self, request: Request) -> Bool {
   request.number < @next_number
-    and 0 <= request.failed_runs < @retries.tries
+    and 0 <= request.failed_runs <= @retries.tries
     and @pending.customers.owns(request.customer, request.path)
     and @pending.customers.is_within_one_customer(request.path)
 }
@@ -74,6 +104,7 @@ spec fn Condenser.has_admitted(self, request: Request) -> Bool {
 // How many of the group's requests are pending, running or paused.
 pub spec fn Condenser.count(self, group: Group) -> Int {
   @pending.count(group)
+    + @last_runs.count(group)
     + (if @running is some(run) { run.job.count(group) } else { 0 })
     + @paused.count(each => group.has(each.request))
 }
@@ -107,6 +138,7 @@ pub fn Condenser.admit(
 ) {
   claim if fails { identical(self, old self) }
   claim identical(@running, old @running) and identical(@paused, old @paused)
+  claim identical(@last_runs, old @last_runs)
 
   // A request is admitted if its user may purge the path and its customer has room.
   spec known = old @pending.customers
@@ -144,10 +176,21 @@ pub fn Condenser.unanswered_count(self) -> i128 { @unanswered.sum(count => i128(
 // What the purge command is to do in a run.
 pub data Order { number: Number, target: Target, request_count: Size }
 
-// Takes the most urgent job out of the tree. Start its command after this call, and not before.
+pub fn Condenser.has_work(self) -> Bool {
+  not (@pending.jobs.is_empty() and @last_runs.jobs.is_empty())
+}
+
+// Jobs go by deadline and then by path. If both are the same, the last run has waited longer.
+fn Condenser.is_last_run_next(self) -> Bool {
+  last_run = @last_runs.next_up() else return false
+  other = @pending.next_up() else return true
+  last_run <= other
+}
+
+// Takes the most urgent of the pending jobs. Start its command after this call, and not before.
 pub fn Condenser.begin_run(edit self) -> Order? {
   require @running is none
-  claim (result is none) == (old @pending).jobs.is_empty()
+  claim (result is none) == ((old @pending).jobs.is_empty() and (old @last_runs).jobs.is_empty())
   claim if result is some(order) {
     @running is some(run)
       and (order.number, order.target) == (run.number, run.job.target)
@@ -165,10 +208,29 @@ pub fn Condenser.begin_run(edit self) -> Order? {
     every entry in (old @pending).jobs.entries() { run.job.deadline <= entry.value.deadline }
   }
 
+  claim if @running is some(run) {
+    every entry in (old @last_runs).jobs.entries() { run.job.deadline <= entry.value.deadline }
+  }
+
+  // A request that has had all its tries only runs on exactly its path, with others like it.
+  claim if @running is some(run) {
+    every request in run.job.requests {
+      if request.failed_runs >= @retries.tries {
+        run.job.is_exact()
+          and every other in run.job.requests { other.failed_runs == @retries.tries }
+      }
+    }
+  }
+
   claim identical(@paused, old @paused)
   claim every group: Group { @count(group) == (old self).count(group) }
 
-  job = try @pending.take_most_urgent()
+  job = try if @is_last_run_next() {
+    @last_runs.take_most_urgent()
+  } else {
+    @pending.take_most_urgent()
+  }
+
   order = Order { number: @next_number, target: job.target, request_count: job.requests.size }
   @running = Run { number: @next_number, job }
   @next_number += 1
@@ -180,6 +242,7 @@ pub fn Condenser.begin_run(edit self) -> Order? {
 pub fn Condenser.end_run(edit self, take report: Report) -> List<Answer> {
   require @running is not none
   claim @running is none and identical(@pending, old @pending)
+  claim identical(@last_runs, old @last_runs)
   claim if old @running is some(run) {
     every answer in result {
       (answer.run.number, answer.run.target) == (run.number, run.job.target)
@@ -212,10 +275,11 @@ pub fn Condenser.end_run(edit self, take report: Report) -> List<Answer> {
     }
   }
 
-  // A request is only given up on after its last try.
+  // A request is only given up on after its last try, and after a last run if it's owed one.
   claim if old @running is some(run) {
-    result.map(answer => answer.request)
-      == run.job.requests.filter(request => @retries.is_final(request, (old report).outcome))
+    result.map(answer => answer.request) == run.job.requests.filter(
+      request => @retries.is_final(request, run.job, (old report).outcome)
+    )
   }
 
   // The others join the end of the paused ones, and only their count of failed runs changes.
@@ -223,22 +287,26 @@ pub fn Condenser.end_run(edit self, take report: Report) -> List<Answer> {
     @paused.items()
       == (old @paused).items()
         + run.job.requests
-          .filter(request => not @retries.is_final(request, (old report).outcome))
+          .filter(request => not @retries.is_final(request, run.job, (old report).outcome))
           .map(request => Paused {
             until: (old report).ended_at + @retries.pause,
             request: Request { ..request, failed_runs: request.failed_runs + 1 },
+            failed_run: run.number,
           })
   }
 
   Run { number, job } = @running.take() else panic("a run has begun")
   spec requests = job.requests
   finished = Frozen.of(FinishedRun { number, target: job.target, report })
+  is_purged = finished.report.outcome is :purged
+  strands_too_many = not is_purged and @retries.strands_too_many(job)
   var answers = List<Answer>()
   for at, request in job.requests {
     invariant every customer, count in @unanswered {
       count <= (old @unanswered)[customer]
         and count
           == @pending.count(:of_customer(customer))
+            + @last_runs.count(:of_customer(customer))
             + requests[at..].count(each => Group.of_customer(customer).has(each))
             + @paused.count(each => Group.of_customer(customer).has(each.request))
     }
@@ -251,13 +319,15 @@ pub fn Condenser.end_run(edit self, take report: Report) -> List<Answer> {
           + (old @paused).count(each => Group.from(origin).has(each.request))
     }
 
-    if finished.report.outcome is :purged or request.failed_runs >= @retries.tries - 1 {
+    is_out_of_tries = request.failed_runs >= @retries.tries - 1
+    if is_purged or (is_out_of_tries and (request.path == job.target or strands_too_many)) {
       @unanswered[request.customer] -= 1
       answers.push(Answer { request, run: finished })
     } else {
       @paused.push_back(Paused {
         until: finished.report.ended_at + @retries.pause,
         request: Request { ..request, failed_runs: request.failed_runs + 1 },
+        failed_run: number,
       })
     }
   }
@@ -265,7 +335,8 @@ pub fn Condenser.end_run(edit self, take report: Report) -> List<Answer> {
   answers
 }
 
-// Puts the requests whose pause is over back in the tree, with the deadlines that they had.
+// Makes the requests whose pause is over pending again, with the deadlines that they had. A failed
+// run's requests all come back in one call, so none of them misses its path's last run.
 pub fn Condenser.resume(edit self, now: MonotonicTime) {
   claim identical(@running, old @running)
   claim every group: Group { @count(group) == (old self).count(group) }
@@ -277,7 +348,12 @@ pub fn Condenser.resume(edit self, now: MonotonicTime) {
   claim if @paused.first() is some(next) { next.until > now }
 
   while @paused.first() is some(next) and next.until <= now {
-    @pending.add(next.request)
+    if next.request.failed_runs < @retries.tries {
+      @pending.add(next.request)
+    } else {
+      @last_runs.add(next.request, next.failed_run)
+    }
+
     _ = @paused.pop_front()
   }
 

@@ -105,7 +105,7 @@ fn State.unanswered_count(self) -> i128 { @condenser.unanswered_count() }
 // How much memory has to stay free, or the requests that were admitted might not get their answers.
 fn State.reserved_memory(self) -> Int { @reserved_bytes }
 
-fn State.has_work(self) -> Bool { not @condenser.pending.jobs.is_empty() }
+fn State.has_work(self) -> Bool { @condenser.has_work() }
 
 fn State.next_retry(self) -> MonotonicTime? { @condenser.paused.first()?.until }
 

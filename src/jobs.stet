@@ -72,3 +72,8 @@ pub spec fn Job.count(self, group: Group) -> Int { @requests.count(request => gr
 pub spec fn Job.is_requested(self) -> Bool {
   any request in @requests { request.path == @target }
 }
+
+// Whether all of its requests asked for the whole target.
+pub spec fn Job.is_exact(self) -> Bool {
+  every request in @requests { request.path == @target }
+}

@@ -35,7 +35,7 @@ data Serve {
   customers: cli.File,     // a JSON list of the customers
   run: cli.Setting,        // the purge command, which is given one path
   timeout: Timeout = 10m,  // the time limit for each run
-  tries: Tries = 5,        // how many runs may fail before a request does
+  tries: Tries = 5,        // how many runs a request gets, before any last run of its own path
   pause: Delay = 10s,      // how long a request waits between its tries
   gather: Delay = 100ms,   // how long an idle daemon waits for the rest of a burst
 }

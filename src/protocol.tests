@@ -2,7 +2,8 @@ import ./condenser { Condenser, Outcome, Report, Retries }
 import ./jobs { Origin }
 import ./samples { at }
 
-// Runs a folder's purge for a file that's due at 10 s, and returns what its caller is told.
+// Runs a folder's purge for a file that's due at 10 s, and the file's own if that fails. Returns
+// what its caller is told.
 fn told(outcome: Outcome, ended_at: Int) -> Text {
   var state = Condenser(samples.customers(), Retries { tries: 1, pause: 0s })
   state.admit(Origin { caller: 1, line: 7 }, user: 0, path: "/bolt/a", deadline: at(10))
@@ -15,7 +16,9 @@ fn told(outcome: Outcome, ended_at: Int) -> Text {
     ended_at: at(ended_at),
   }
 
-  answers = state.end_run(report)
+  var answers = state.end_run(report)
+  state.resume(at(ended_at))
+  if state.begin_run() is not none { answers.append(state.end_run(report)) }
   message_for(answers.first_where(answer => answer.request.number == 1) else panic("lost"), "ab")
     .line()
 }
@@ -31,7 +34,7 @@ test "a receipt admits to a missed deadline" { expect told(:purged, 11).contains
 
 test "a run that failed gives no receipt" {
   expect told(:failed("it timed out"), 1)
-    == `{"type":"failed","line":7,"path":"/bolt/a","run":"ab-3","reason":"it timed out"}` + "\n"
+    == `{"type":"failed","line":7,"path":"/bolt/a","run":"ab-4","reason":"it timed out"}` + "\n"
 }
 
 test "a request has a plain path, and may have a deadline" {

@@ -82,6 +82,14 @@ pub fn Tree.add(edit self, take request: Request) {
   @insert(job)
 }
 
+// Returns the deadline and the path of the job that `take_most_urgent` would remove.
+pub fn Tree.next_up(self) -> (MonotonicTime, Str)? {
+  claim (result is none) == @jobs.is_empty()
+
+  first = try @by_deadline.first()
+  (first.key.0, first.key.1)
+}
+
 // Removes the job with the earliest deadline.
 pub fn Tree.take_most_urgent(edit self) -> Job? {
   claim if result is some(job) { is_justified(job, @customers) }
