@@ -95,13 +95,17 @@ type Due = Int where 0 <= it <= 2
 type FewTries = Int where 1 <= it <= 3
 type Step = ask(Asked, Due) | begin | end_well | end_badly | wait
 
-// Takes the steps, and then fails every run until nothing is left. Returns the answers, each with
-// the number of runs that its request was in.
+// After the steps that were drawn, every run fails, until nothing is left.
+fn step_at(steps: [Step], line: Int) -> Step {
+  steps.get(line) else [Step.wait, :begin, :end_badly][line % 3]
+}
+
+// Returns the answers, each with the number of runs that its request was in.
 fn answers_after(steps: [Step], tries: Tries) -> List<(Answer, Int)> {
   var condenser = Condenser(samples.customers(), Retries { tries, pause: 1s })
   var now = 0, runs = Map<Int, Int>(), answers = List<(Answer, Int)>()
   for line in 0..1000 {
-    step = steps.get(line) else [Step.wait, :begin, :end_badly][line % 3]
+    step = step_at(steps, line)
     match step {
       :ask(asked, due) => condenser.admit(Origin { caller: 1, line }, 0, asked.path, at(due))
       :wait => now += 1
@@ -141,5 +145,126 @@ test "each request gets one answer in a bounded number of runs, and only its own
     if answer.run.report.outcome is :failed(_) {
       expect answer.run.target == answer.request.path and runs >= tries
     }
+  }
+}
+
+// The model keeps pauses and last runs in plain lists. For the other jobs it has a real tree, which
+// has a model of its own.
+data Purge { deadline: MonotonicTime, target: Text, requests: List<Request> }
+type Retry = in_tree(Request) | alone(Purge)
+
+type Model {
+  tries: Int,
+  tree: Tree,
+  pausing: List<(Int, Retry)> = [],
+  alone: List<Purge> = [],
+  running: Purge? = none,
+}
+
+fn purge_of(target: Text, requests: List<Request>) -> Purge {
+  Purge { deadline: requests.map(request => request.deadline).sorted()[0], target, requests }
+}
+
+fn Model.begin(edit self, now: Int) {
+  for (_, retry) in @pausing.filter(((until, _)) => until <= now) {
+    match retry {
+      :in_tree(request) => @tree.add(request)
+      :alone(purge) => @alone.push(purge)
+    }
+  }
+
+  @pausing.retain(((until, _)) => until > now)
+  var rest = copy @tree
+  from_tree = rest.take_most_urgent().map(job => purge_of(job.target, job.requests))
+  var choices = copy @alone
+  if from_tree is some(purge) { choices.push(purge) }
+  first = choices.find_min_by(purge => (purge.deadline, purge.target[..])) else return
+  @running = choices[first]
+  if first < @alone.size { _ = @alone.remove(first) } else { @tree = rest }
+}
+
+// Returns the lines of the requests that are answered.
+fn Model.end(edit self, outcome: Outcome, now: Int) -> List<Int> {
+  run = @running.take() else panic("a run has begun")
+  var answered = List<Int>(), narrower = Map<Text, List<Request>>()
+  for request in run.requests {
+    tried = Request { ..request, failed_runs: request.failed_runs + 1 }
+    if outcome is :failed(_) and tried.failed_runs < @tries {
+      @pausing.push((now + 1, :in_tree(tried)))
+    } else if outcome is :failed(_) and request.path != run.target {
+      narrower.get_or_insert(request.path, []).push(tried)
+    } else {
+      answered.push(request.origin.line)
+    }
+  }
+
+  for path, requests in narrower { @pausing.push((now + 1, :alone(purge_of(path, requests)))) }
+  answered.sorted()
+}
+
+test "runs and answers agree with plain lists" (steps: Steps, tries: FewTries) {
+  var condenser = Condenser(samples.customers(), Retries { tries, pause: 1s })
+  var model = Model { tries, tree: Tree(samples.customers()) }, now = 0, unanswered = 0
+  for line in 0..1000 {
+    step = step_at(steps, line)
+    match step {
+      :ask(asked, due) => {
+        origin = Origin { caller: 1, line }
+        number = condenser.next_number
+        condenser.admit(origin, 0, asked.path, at(due))
+        model.tree.add(Request { number, origin, customer: 0, path: asked.path, deadline: at(due) })
+        unanswered += 1
+      }
+      :wait => now += 1
+      :begin if model.running is none => {
+        condenser.resume(at(now))
+        model.begin(now)
+        expect condenser.has_work() == (model.running is not none)
+        expect condenser.begin() == model.running?.target
+        expect condenser.running?.job.requests == model.running?.requests
+      }
+      :end_well | :end_badly if model.running is not none => {
+        outcome: Outcome = if step is :end_well { :purged } else { :failed("no") }
+        answered = model.end(outcome, now)
+        expect condenser.end(outcome, now) == answered
+        unanswered -= answered.size
+      }
+      else => {}
+    }
+
+    expect condenser.unanswered_count() == unanswered
+  }
+
+  expect unanswered == 0
+}
+
+test "only the paths that would need a last run count towards the limit of 100" {
+  count = each(100, 101)
+  var condenser = Condenser(samples.customers(), retries)
+  condenser.ask(0, "/bolt/")
+  for line in 1..=count { condenser.ask(line, "/bolt/{line}") }
+  expect condenser.begin() == "/bolt/" and condenser.end(:failed("no")) == []
+
+  // These have a try left when the folder fails again.
+  for line in 201..=400 { condenser.ask(line, "/bolt/{line}") }
+  condenser.resume(at(10))
+  expect condenser.begin() == "/bolt/"
+  expect condenser.end(:failed("no")) == List.filled_by(if count == 100 { 1 } else { 102 }, n => n)
+}
+
+test "a last run has only its own requests, which count towards the quota until it ends" {
+  bolt = Customer { name: "bolt", root: "/bolt/", users: [0], max_waiting: 3 }
+  var condenser = Condenser(Customers([bolt]), Retries { tries: 1, pause: 10s })
+  for line in [1, 3] {
+    condenser.ask(line, "/bolt/a")
+    condenser.ask(line + 1, "/bolt/")
+    expect condenser.begin() == "/bolt/" and condenser.end(:failed("no")) == [line + 1]
+  }
+
+  condenser.resume(at(10))
+  condenser.ask(5, "/bolt/a")
+  expect condenser.ask(6, "/bolt/b") fails OverQuota {}
+  for line in [1, 3, 5] {
+    expect condenser.begin() == "/bolt/a" and condenser.end(:purged) == [line]
   }
 }

@@ -85,6 +85,24 @@ esac
         assert count > 1000 and len(runs()) == 3 + count
 
 
+def last_runs_may_begin_at_the_limit(pattern):
+    """Memory fills with groups of 100 files, whose widened folders all fail their only try."""
+    evict = """#!/bin/sh
+echo "$1" >> runs
+while [ -e hold ]; do sleep 0.05; done
+case $1 in */) exit 1 ;; esac
+"""
+    environment = os.environ | {"STET_MEMORY": "48M"}
+    with idle_daemon(evict=evict, flags="--tries 1", env=environment):
+        hold_up_runs()
+        publisher = Publisher()
+        while publisher.ask([pattern.format(batch=publisher.lines_sent, n=n) for n in range(100)]):
+            pass
+        assert len(publisher.admitted) > 1000
+        hold.unlink()
+        publisher.expect_receipts()
+
+
 def callers_that_stay_connected_leave_room_for_others():
     with busy_daemon(STET_MEMORY="40M"):
         publishers = [Publisher() for _ in range(20)]
@@ -124,6 +142,11 @@ def answered_requests_leave_no_memory_behind(before, pattern, has_failed_run):
 for limit, padding in [("100M", 0), ("200M", 200), ("48M", 4000)]:
     a_shortage_of_memory_loses_no_request(limit, "x" * padding)
 a_failed_folder_may_split_at_the_limit()
+
+# All the requests share 100 last runs, or else each needs its own.
+for pattern in ["/acme/x/{n}", "/acme/{batch}/x/{n}" + "x" * 4000]:
+    last_runs_may_begin_at_the_limit(pattern)
+
 callers_that_stay_connected_leave_room_for_others()
 
 room = room_in_a_new_daemon()
