@@ -400,6 +400,33 @@ test "a folder that's more urgent goes before last runs, and doesn't absorb them
   })
 }
 
+test "a file is refused if one more slash would take in another customer's root" {
+  user = each(1, 0)
+  with_daemon(config: widening_bolt, scene: _ => {
+    var acme = Caller.of_user(user)
+    acme.ask(["/acme/hosted", "/acme/hosted/cove"])
+    for _ in 0..2 {
+      expect acme.next() is some(:refused(refusal))
+        and refusal.code is :denied
+        and refusal.reason.contains("with a slash added")
+    }
+
+    wait(1m)
+    expect purged() == ""
+  })
+}
+
+test "files that are only named much like another customer's folders are purged" {
+  with_daemon(config: widening_bolt, scene: _ => {
+    var acme = Caller.of_user(1), cove = Caller.of_user(3)
+    acme.ask(["/acme/host", "/acme/hosted.html", "/acme/hosted/readme", "/acme/hosted/cov"])
+    cove.ask(["/acme/hosted/cove/"])
+    expect acme.hear(4)
+      == "1 /acme/host, 2 /acme/hosted.html, 3 /acme/hosted/readme, 4 /acme/hosted/cov"
+    expect cove.hear() == "1 /acme/hosted/cove/"
+  })
+}
+
 test "a caller that has finished sending gets its receipts, and one that leaves does no harm" {
   with_daemon(scene: _ => {
     var ann = Caller(), bo = Caller()
