@@ -3,7 +3,7 @@ must only panic explicitly
 
 import json { Json }
 import ./folder_index { FolderIndex }
-import ./targets { Folder, covers, overlaps }
+import ./targets { Folder, covers, overlaps, reaches }
 
 pub type Crowd = Int where it >= 2
 pub type Quota = Int where it >= 1
@@ -104,7 +104,9 @@ pub fn Customers.authorize(self, user: u32, target: Str) -> Size fails Denial {
 }
 
 pub spec fn Customers.is_within_one_customer(self, target: Str) -> Bool {
-  every customer in @all { customer.root == target or not covers(target, customer.root) }
+  every customer in @all {
+    customer.root == target or not reaches(target, customer.root)
+  }
 }
 
 // Whether the daemon may ever purge this folder when nobody has asked for all of it.
@@ -133,10 +135,10 @@ pub fn Customers.should_widen(self, folder: Str, siblings: Int) -> Bool {
     and @protected.innermost_over(folder) is none
 }
 
-// Everything that such a purge removes belongs to the target's owner, and to nobody else.
+// Everything that such a purge could remove belongs to the target's owner, and to nobody else.
 pub proof fn other_customers_are_spared(customers: Customers, target: Str, owner: Int, path: Str) {
   require customers.is_within_one_customer(target), customers.owns(owner, target)
-  require covers(target, path)
+  require reaches(target, path)
 
   claim every customer: Int { customers.owns(customer, path) == (customer == owner) }
 }

@@ -44,3 +44,32 @@ test "a shared root and a protected folder outside the root are mistakes" {
     "/video/",
   )
 }
+
+// In the order of paths, "a.b" comes between "a" and "a/", and "a0" right after all of "a/".
+table Name | text: Str {
+  a        | "a"
+  dotted   | "a.b"
+  numbered | "a0"
+}
+
+type Names = List<Name> where 1 <= it.size <= 3
+
+fn file_at(names: Names) -> Text { "/" + names.map(name => name.text).join("/") }
+
+test "a path is allowed exactly when `rm -rf` on it would spare every other customer" (
+  others: List<Names>,
+  names: Names,
+  is_folder: Bool,
+) {
+  roots = Set.of(others.map(other => file_at(other) + "/")).keys()
+  host = Customer { name: "host", root: "/", users: [1] }
+  known = Customers([host] + roots.map(root => Customer { name: root, root, users: [2] }))
+  removed = file_at(names) + "/"
+  is_harmful = roots.any(root => root.starts_with(removed) or removed.starts_with(root))
+  path = if is_folder { removed } else { file_at(names) }
+  if is_harmful {
+    expect known.authorize(1, path) fails _
+  } else {
+    expect known.authorize(1, path) == 0
+  }
+}

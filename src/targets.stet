@@ -35,6 +35,13 @@ pub fn covers(wide: Str, path: Str) -> Bool {
   wide == path or (is_folder(wide) and path.starts_with(wide))
 }
 
+// Whether a purge of `target` could remove `path`. A command such as `rm -rf` takes a file's name
+// for the folder of that name, as if it had a slash added.
+pub spec fn reaches(target: Str, path: Str) -> Bool {
+  covers(target, path)
+    or (not is_folder(target) and (target.bytes + ['/']).is_prefix_of(path.bytes))
+}
+
 pub fn overlaps(one: Str, other: Str) -> Bool { covers(one, other) or covers(other, one) }
 
 // Returns the folder that `path` is directly in, or none for "/".
