@@ -10,10 +10,6 @@
   name a protected folder, a path in it or a folder around it.
 - **May a publisher purge a folder that has another customer's root inside it?** No. The spec only
   forbids widening into it, but the harm is the same.
-- **Should a publisher be refused a file that's named like a folder around another customer?** It
-  isn't. With cove at /acme/hosted/cove/, acme may purge the file /acme/hosted. A command that breaks
-  README.md's rule, such as `rm -rf "$ROOT$1"`, then removes cove's files. Refusing such names would
-  stop that, but acme couldn't purge a real file of that name.
 - **Should a run satisfy a request that's pausing between tries?** It doesn't, so a request can fail
   though its folder was purged meanwhile. Counting that run would mean searching the paused requests.
 - **Should each customer have its own share of memory and connections?** They're shared. One listed
@@ -28,7 +24,8 @@
 ## Rules that must always hold
 1. My receipt names a purge that succeeded, that began after my request arrived, and that covers my
    path.
-2. Nobody else's request purges my files, whether it's widened or not.
+2. Nobody else's request purges my files, whether it's widened or not. No run's path reaches them,
+   even with a slash added.
 3. Widening never touches a protected folder, and only happens if I permit it.
 4. Merging never makes my request less urgent: merged work has the earliest deadline of its parts.
 5. My request is never forgotten. While the daemon runs and I'm connected, I get exactly one answer.
@@ -43,6 +40,7 @@
 - Jobs with the same deadline run in the order of their paths. If the path is the same too, a last
   run goes first, and of two last runs, the one whose wider run failed first.
 - Requests for one path only share a last run if they come from the same failed run.
+- A user who isn't listed for a path's owner is only told that, whatever is inside the path.
 - A receipt is `late` if its run ended after that request's own deadline.
 - A request that was admitted is still purged if its caller leaves. Lines that the daemon hadn't read
   yet may be dropped.

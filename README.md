@@ -38,11 +38,16 @@ most 4,096 bytes of UTF-8, and has no ASCII control character and no empty, `.` 
 private-use characters U+10FE80 to U+10FEFF are refused too. To purge a file whose name can't be
 written this way, purge its folder.
 
+A file is refused as `denied` if its path, with a slash added, is another customer's root or a folder
+around one. With a customer at /acme/hosted/cove/, those are /acme/hosted and /acme/hosted/cove. **A
+real file of such a name can't be purged through the daemon,** since its folder is refused too.
+
 ## The purge command
 It's run as `PROGRAM PATH`, one run at a time, with the run's name in `PURGE_RUN`. It has to take the
-path literally, with no URL decoding or wildcards, and must never take one with no final slash for a
-folder. Otherwise a caller could reach other customers' files. It has the daemon's rights, and can't
-gain more with sudo.
+path literally, with no URL decoding or wildcards, or a caller could reach other customers' files. If
+it takes a path with no final slash for a folder, as `rm -rf "$ROOT$1"` does, it may remove more than
+was asked, but only of that customer's files. It has the daemon's rights, and can't gain more with
+sudo.
 
 A run succeeds if it exits with 0 within `--timeout` (10m) and leaves no process behind. After a
 failure, each request waits for `--pause` (10s), and gets `--tries` (5) tries in all. An idle daemon

@@ -3,7 +3,7 @@ must only panic explicitly
 
 import json { Json }
 import ./folder_index { FolderIndex }
-import ./targets { Folder, covers, overlaps, reaches }
+import ./targets { Folder, covers, is_folder, overlaps, reaches }
 
 pub type Crowd = Int where it >= 2
 pub type Quota = Int where it >= 1
@@ -85,6 +85,7 @@ pub fn Customers.has_user(self, user: u32) -> Bool {
 pub table Denial     | reason: Str {
   not_yours          | "the path doesn't belong to a customer of this user's"
   has_other_customer | "another customer's files are inside the folder"
+  names_other_folder | "with a slash added, the path is another customer's root or a folder around one"
 }
 
 pub spec fn Customers.may_purge(self, user: u32, target: Str) -> Bool {
@@ -99,8 +100,19 @@ pub fn Customers.authorize(self, user: u32, target: Str) -> Size fails Denial {
 
   owner = @owner(target) else fail Denial.not_yours
   if not @all[owner].users.has(user) { fail Denial.not_yours }
-  if @roots.has_inside(target) { fail Denial.has_other_customer }
+  if @reaches_other_root(target) {
+    fail if is_folder(target) { Denial.has_other_customer } else { Denial.names_other_folder }
+  }
+
   owner
+}
+
+fn Customers.reaches_other_root(self, target: Str) -> Bool {
+  claim result == not @is_within_one_customer(target)
+
+  if is_folder(target) { return @roots.has_inside(target) }
+  folder = "{target}/"
+  @roots.has(folder) or @roots.has_inside(folder)
 }
 
 pub spec fn Customers.is_within_one_customer(self, target: Str) -> Bool {
@@ -130,7 +142,7 @@ pub fn Customers.should_widen(self, folder: Str, siblings: Int) -> Bool {
   owner = @owner(folder) else return false
   crowd = @all[owner].widen_at else return false
   siblings >= crowd
-    and not @roots.has_inside(folder)
+    and not @reaches_other_root(folder)
     and not @protected.has_inside(folder)
     and @protected.innermost_over(folder) is none
 }
