@@ -1,25 +1,7 @@
 # Notes
 
 ## Open questions about the spec
-- **Should waiting requests outlast a restart?** They don't. The receipt is the only promise, so a
-  caller whose connection ends without one has to ask again.
-- **What does a deadline promise?** The command is slow, so it can't be a guarantee. It decides what
-  runs next, and a receipt says if it was missed. Customers don't take turns, so one with a long
-  backlog of early deadlines delays the others.
-- **Does protection stop a publisher's own request?** No, it only stops widening. A publisher may
-  name a protected folder, a path in it or a folder around it.
-- **May a publisher purge a folder that has another customer's root inside it?** No. The spec only
-  forbids widening into it, but the harm is the same.
-- **Should a run satisfy a request that's pausing between tries?** It doesn't, so a request can fail
-  though its folder was purged meanwhile. Counting that run would mean searching the paused requests.
-- **Should each customer have its own share of memory and connections?** They're shared. One listed
-  user can hold every connection, or fill memory within `max_waiting` if its paths are long, and the
-  others are then turned away.
-- **Should a caller that has stopped reading keep its answers?** It loses them after 60 s. That
-  includes `purge` piped to a pager, and a caller that writes over 64 MiB before it reads. Keeping them
-  would let a stuck caller hold memory for good.
-- **May the purge command use sudo?** It can't, since it runs with no_new_privs. Allowing it would
-  start runs that the daemon can't kill at `--timeout`.
+None.
 
 ## Rules that must always hold
 1. My receipt names a purge that succeeded, that began after my request arrived, and that covers my
@@ -34,6 +16,20 @@
 7. My request is in at most `--tries` runs and one more.
 
 ## Other rules
+- For now, nothing outlasts a restart. The receipt is the only promise, so a caller whose connection
+  ends without one has to ask again.
+- A deadline only sets the order of the runs, and `late`. Customers don't take turns, so one with a
+  long backlog of early deadlines delays the others.
+- Customers share memory and connections. One listed user can hold every connection, or fill memory
+  within `max_waiting` if its paths are long, and the others are then turned away.
+- Protection only stops widening. A publisher may name a protected folder, a path in it or a folder
+  around it.
+- A folder that has another customer's root inside it is refused as `denied`.
+- A run doesn't satisfy a request that's pausing, so a request can fail though its folder was purged
+  meanwhile.
+- A caller that reads nothing for 60 s while the daemon is writing to it loses its connection and its
+  answers. That includes `purge` piped to a pager, and a caller that writes over 64 MiB before it reads.
+- The purge command can't use sudo, since it runs with no_new_privs.
 - An idle daemon waits for `--gather` before its first run, whatever the deadlines. With a backlog,
   each run starts as soon as the last has ended.
 - A job for a subfolder counts as one sibling, so widening can climb as far as the customer's root.
@@ -44,9 +40,8 @@
 - A receipt is `late` if its run ended after that request's own deadline.
 - A request that was admitted is still purged if its caller leaves. Lines that the daemon hadn't read
   yet may be dropped.
-- A connection is ended if it has stalled for 60 s in the middle of a line and is owed no answer, or
-  if it reads nothing for 60 s while the daemon is writing to it. One that begins with an HTTP
-  request is closed without an answer.
+- A connection is ended if it has stalled for 60 s in the middle of a line and is owed no answer. One
+  that begins with an HTTP request is closed without an answer.
 - A line of more than 32 KiB is refused as `invalid`, and all of it is dropped.
 - The socket is open to every user, and one whom no customer lists is told so and cut off at once,
   even root.
