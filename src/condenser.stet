@@ -27,20 +27,33 @@ spec fn Retries.is_stranded(self, request: Request, job: Job) -> Bool {
   request.failed_runs + 1 >= @tries and request.path != job.target
 }
 
-// How many different paths the job's stranded requests have. Each is counted where it first comes.
+// How many different paths the job's stranded requests have.
 spec fn Retries.stranded_paths(self, job: Job) -> Int {
-  range_list(0, job.requests.size).count(at => {
-    @is_stranded(job.requests[at], job) and not any earlier in job.requests[..at] {
-      @is_stranded(earlier, job) and earlier.path == job.requests[at].path
+  opaque
+  range_list(0, job.requests.size).count(at => @is_first_stranded(job, at))
+}
+
+// Whether the request at this position is stranded, and no earlier one with its path is.
+spec fn Retries.is_first_stranded(self, job: Job, at: Int) -> Bool {
+  job.requests.get(at) is some(request)
+    and @is_stranded(request, job)
+    and not any earlier in job.requests[..at] {
+      @is_stranded(earlier, job) and earlier.path == request.path
     }
-  })
 }
 
 fn Retries.strands_too_many(self, job: Job) -> Bool {
   claim result == (@stranded_paths(job) > max_last_runs)
 
   var paths = Set<Str>()
-  for request in job.requests {
+  for at, request in job.requests {
+    invariant paths.size <= max_last_runs
+    invariant paths.size == range_list(0, at).count(each => @is_first_stranded(job, each))
+    invariant every path: Text {
+      paths.has(path)
+        == any earlier in job.requests[..at] { @is_stranded(earlier, job) and earlier.path == path }
+    }
+
     if request.failed_runs >= @tries - 1 and request.path != job.target { paths.add(request.path) }
     if paths.size > max_last_runs { return true }
   }
@@ -231,6 +244,17 @@ pub fn Condenser.begin_run(edit self) -> Order? {
     @pending.take_most_urgent()
   }
 
+  prove every request in job.requests { job.count(:copies(request)) > 0 }
+  prove if (old self).is_last_run_next() {
+    every request in job.requests {
+      (old @last_runs).count(:copies(request)) > 0 and request.failed_runs == @retries.tries
+    }
+  } else {
+    every request in job.requests {
+      (old @pending).count(:copies(request)) > 0 and request.failed_runs < @retries.tries
+    }
+  }
+
   order = Order { number: @next_number, target: job.target, request_count: job.requests.size }
   @running = Run { number: @next_number, job }
   @next_number += 1
@@ -318,6 +342,26 @@ pub fn Condenser.end_run(edit self, take report: Report) -> List<Answer> {
         == requests.count(each => Group.from(origin).has(each))
           + (old @paused).count(each => Group.from(origin).has(each.request))
     }
+
+    invariant every each_number: Number {
+      answers.count(answer => answer.request.number == each_number)
+          + @paused.count(each => each.request.number == each_number)
+        == requests[..at].count(each => each.number == each_number)
+          + (old @paused).count(each => each.request.number == each_number)
+    }
+
+    invariant answers.map(answer => answer.request)
+      == requests[..at].filter(each => @retries.is_final(each, job, (old report).outcome))
+
+    invariant @paused.items()
+      == (old @paused).items()
+        + requests[..at]
+          .filter(each => not @retries.is_final(each, job, (old report).outcome))
+          .map(each => Paused {
+            until: (old report).ended_at + @retries.pause,
+            request: Request { ..each, failed_runs: each.failed_runs + 1 },
+            failed_run: number,
+          })
 
     is_out_of_tries = request.failed_runs >= @retries.tries - 1
     if is_purged or (is_out_of_tries and (request.path == job.target or strands_too_many)) {

@@ -39,21 +39,22 @@ pub fn LastRuns.add(edit self, take request: Request, failed_run: Number) {
   }
 
   var job = Job.of(request)
-  if take @jobs.remove((job.target, failed_run)) is some(earlier) {
-    _ = @by_deadline.remove((earlier.deadline, job.target, failed_run))
-
-    // The new request goes on the end, so that the earlier ones needn't be moved.
-    latest = replace(edit job, earlier)
-    job.absorb(latest)
+  if @jobs.has((job.target, failed_run)) {
+    var earlier = @remove(job.target, failed_run)
+    earlier.absorb(job)
+    return @insert(earlier, failed_run)
   }
 
-  _ = @by_deadline.put((job.deadline, job.target, failed_run), ())
-  _ = @jobs.put((job.target, failed_run), job)
+  @insert(job, failed_run)
 }
 
 // Returns the deadline and the path of the job that `take_most_urgent` would remove.
 pub fn LastRuns.next_up(self) -> (MonotonicTime, Str)? {
   claim (result is none) == @jobs.is_empty()
+  claim if result is some((deadline, _)) {
+    (any entry in @jobs.entries() { deadline == entry.value.deadline })
+      and every entry in @jobs.entries() { deadline <= entry.value.deadline }
+  }
 
   first = try @by_deadline.first()
   (first.key.0, first.key.1)
@@ -71,6 +72,28 @@ pub fn LastRuns.take_most_urgent(edit self) -> Job? {
       == @count(group) + if result is some(job) { job.count(group) } else { 0 }
   }
 
-  (_, path, failed_run) = (try @by_deadline.pop_first()).key
-  @jobs.remove((path, failed_run)) else panic("each deadline has its job")
+  (_, path, failed_run) = (try @by_deadline.first()).key
+  @remove(path, failed_run)
+}
+
+fn LastRuns.insert(edit self, take job: Job, failed_run: Number) {
+  proved require job.is_exact(), not @jobs.has((job.target, failed_run))
+  claim every group: Group {
+    @count(group) == (old self).count(group) + (old job).count(group)
+  }
+
+  _ = @by_deadline.put((job.deadline, job.target, failed_run), ())
+  _ = @jobs.put((job.target, failed_run), job)
+}
+
+fn LastRuns.remove(edit self, path: Text, failed_run: Number) -> Job {
+  proved require @jobs.has((path, failed_run))
+  claim result.target == path and result.is_exact() and not @jobs.has((path, failed_run))
+  claim every group: Group {
+    @count(group) + result.count(group) == (old self).count(group)
+  }
+
+  job = @jobs.remove((path, failed_run)) else panic("the caller found this job")
+  _ = @by_deadline.remove((job.deadline, path, failed_run))
+  job
 }

@@ -85,6 +85,10 @@ pub fn Tree.add(edit self, take request: Request) {
 // Returns the deadline and the path of the job that `take_most_urgent` would remove.
 pub fn Tree.next_up(self) -> (MonotonicTime, Str)? {
   claim (result is none) == @jobs.is_empty()
+  claim if result is some((deadline, _)) {
+    (any entry in @jobs.entries() { deadline == entry.value.deadline })
+      and every entry in @jobs.entries() { deadline <= entry.value.deadline }
+  }
 
   first = try @by_deadline.first()
   (first.key.0, first.key.1)
