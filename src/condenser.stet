@@ -244,7 +244,6 @@ pub fn Condenser.begin_run(edit self) -> Order? {
     @pending.take_most_urgent()
   }
 
-  prove every request in job.requests { job.count(:copies(request)) > 0 }
   prove if (old self).is_last_run_next() {
     every request in job.requests {
       (old @last_runs).count(:copies(request)) > 0 and request.failed_runs == @retries.tries

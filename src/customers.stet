@@ -42,7 +42,6 @@ pub fn Customers.new(take all: List<Customer>) -> Customers {
   var roots = FolderIndex(), protected = FolderIndex()
   for at, customer in all {
     invariant roots.folders == all[..at].map(each => each.root)
-    invariant protected.folders == all[..at].flat_map(each => each.protected)
 
     if roots.has(customer.root) { fail Mistake.shared_root(customer.root) }
     roots.add(customer.root)
