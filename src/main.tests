@@ -400,6 +400,24 @@ test "a folder that's more urgent goes before last runs, and doesn't absorb them
   })
 }
 
+test "callers that ask at the same time share last runs, and each hears only of its own" {
+  with_failing_folders("--tries 1", _ => {
+    results = simulate(only: [], () => {
+      tasks.map(["/bolt/a /bolt/b", "/bolt/b /bolt/c", "/bolt/"], paths => purge(paths))
+    })
+
+    expect results.map(result => result.exit_code) == [0, 0, 1]
+    for at, names in [["a", "b"], ["b", "c"]] {
+      expect results[at].stdout.lines().size == 2
+      for name in names {
+        expect results[at].stdout.contains(`"purged":"/bolt/` + "{name}\"")
+      }
+    }
+
+    expect Exec.calls.size == 4
+  })
+}
+
 test "a file is refused if one more slash would take in another customer's root" {
   user = each(1, 0)
   with_daemon(config: widening_bolt, scene: _ => {
