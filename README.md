@@ -96,18 +96,27 @@ the request arrived, whatever the clock says.
 **Customers**
 - A request is checked against the user id that the kernel gave for its connection.
 - Once it has been read, and unless memory is short, it's admitted exactly when that user is listed
-  for the path's owner, no other customer is inside the path, and the owner is under `max_waiting`.
-  The count for that is always the owner's waiting, running and paused requests.
-- Everything that a run covers belongs to the customer of each of its requests.
+  for the path's owner, no other customer is inside the path, even with a slash added, and the owner
+  is under `max_waiting`. The count for that is always the owner's waiting, running and paused
+  requests, with those in last runs.
+- Everything that a run covers, even with a slash added to its path, belongs to the customer of each
+  of its requests.
 - A run's path is either one that was asked for, or a folder whose owner permits widening and that
   shares nothing with any protected folder.
 
 **Condensing**
-- No waiting job covers another, and no folder that may be widened has `widen_at` jobs directly in it.
-- A job has the earliest deadline of its requests, and no request in the tree is due before the job
-  that's chosen to run.
+- Apart from last runs, no waiting job covers another, and no folder that may be widened has
+  `widen_at` jobs directly in it.
+- A job has the earliest deadline of its requests, and no waiting job, last runs included, is due
+  before the one that's chosen to run.
 - Merging, widening, starting a run and pausing for a retry neither lose nor duplicate a request. A
-  paused request keeps its path, its deadline and its caller, and is only failed on its last try.
+  paused request keeps its path, its deadline and its caller.
+
+**Failures**
+- A request is never failed before it has had `--tries` runs, and is in at most one more.
+- Only a run of exactly its path fails it, unless more than 100 paths would have needed a last run.
+  Then they all fail with the wider run.
+- A last run is on exactly the path of each of its requests, and has none that still has a try left.
 
 **Answers**
 - An admitted line is owed exactly one answer, until its own connection's session takes that or
@@ -125,13 +134,16 @@ going by whole names (src/targets.stet).
 - That the rules for spelling a path leave it only one spelling, which reaches the command unchanged.
   The proofs compare paths as text, so they rely on this.
 - That nothing is widened before `widen_at`. The tree is compared with a plain list.
+- That a failed run's requests for one path share one last run, which no other failed run's join, and
+  that jobs with the same deadline go by their paths. Runs and answers are compared with plain lists.
 - Reading the options and the customers, splitting and numbering a caller's lines, refusals, turning
   answers into JSON and writing them to the socket, and the `purge` client.
 - The clock: a receipt's times, and the timing of `--gather`, `--pause` and `--timeout`.
 - Shutting down, and that strangers can't take up the daemon's connections.
 - Callers with other user ids, in simulation alone. The scripts run as one user.
 - Real sockets, processes and signals (test/run.sh), and a million waiting requests (test/flood.py).
-  With short paths, those took about 10 s and 320 MB. Having 50,000 customers adds little to that.
+  With short paths, those took about 10 s and 320 MB. Having 50,000 customers adds little to that. In
+  test/last_runs.py, a million are in a folder that fails.
 - That what was admitted is still answered when memory is short (test/memory.py). The room that's kept
   for it is an estimate, so admitting a million takes a memory limit of about 1.6 GB. The limit is
   `STET_MEMORY`, or else the container's or the machine's. Once a flood has been answered, its room

@@ -61,7 +61,7 @@ fn Retries.strands_too_many(self, job: Job) -> Bool {
   false
 }
 
-// A job that has left the tree. No request can join it, so one that arrives while the command is
+// A job that is no longer pending. No request can join it, so one that arrives while the command is
 // running waits for a run of its own.
 pub type Run { pub readonly number: Number, pub readonly job: Job }
   claim every request in @job.requests { request.number < @number }
@@ -244,6 +244,7 @@ pub fn Condenser.begin_run(edit self) -> Order? {
     @pending.take_most_urgent()
   }
 
+  // Only last runs have requests that are out of tries.
   prove if (old self).is_last_run_next() {
     every request in job.requests {
       (old @last_runs).count(:copies(request)) > 0 and request.failed_runs == @retries.tries

@@ -38,7 +38,7 @@ pub fn LastRuns.add(edit self, take request: Request, failed_run: Number) {
     @count(group) == (old self).count(group) + Int(group.has(old request))
   }
 
-  var job = Job.of(request)
+  job = Job.of(request)
   if @jobs.has((job.target, failed_run)) {
     var earlier = @remove(job.target, failed_run)
     earlier.absorb(job)

@@ -24,7 +24,7 @@ pub fn feed(command: Purger, gather: Duration, launch: Str) {
 }
 
 fn run_next(command: Purger, launch: Str) {
-  // The command starts once its job has left the tree, and it's given that run's target and name.
+  // The command starts once its job has left the queue, and it's given that run's target and name.
   claim before Purger.purge(_, target, run_name) {
     last Desk.begin_run returned some(order)
       and order.target == target
