@@ -1,23 +1,39 @@
 # Notes
 
 ## Open questions about the spec
-None.
+- May a user whom no customer lists any more still collect its answers? For now it's cut off like any
+  stranger, so it only hears that its request was `denied` if it's listed for some customer again.
 
 ## Rules that must always hold
 1. My receipt names a purge that succeeded, that began after my request arrived, and that covers my
-   path.
+   path, across restarts too.
 2. Nobody else's request purges my files, whether it's widened or not. No run's path reaches them,
-   even with a slash added.
-3. Widening never touches a protected folder, and only happens if I permit it.
+   even with a slash added. After a restart, that goes by the customers as they now are.
+3. Widening never touches a protected folder, and only happens if I permit it. That too goes by the
+   customers as they now are.
 4. Merging never makes my request less urgent: merged work has the earliest deadline of its parts.
 5. My request is never forgotten. While the daemon runs and I'm connected, I get exactly one answer.
 6. Only a run of exactly my path fails my request, unless more than 100 paths would have needed a run
    of their own.
-7. My request is in at most `--tries` runs and one more.
+7. My request is in at most `--tries` runs and one more. A run whose end wasn't saved doesn't count,
+   and if a restart lowers `--tries`, I still get one more try, or the last run that I was owed.
+8. Once I'm told `accepted`, no stop, crash or power cut loses my request. It gets one answer, which
+   is saved before it's sent, and never changes.
+9. Nobody else can collect my answer, or tell my request's name from one that never existed.
+10. No name is used twice.
+11. Kept answers never get a purge refused.
 
 ## Other rules
-- For now, nothing outlasts a restart. The receipt is the only promise, so a caller whose connection
-  ends without one has to ask again.
+- Without `--state`, nothing outlasts a restart, and `--keep` does nothing. The receipt is then the
+  only promise, so a caller whose connection ends without one has to ask again.
+- A request whose `accepted` never arrived may have been saved all the same, and is then purged.
+- The names of one state folder all begin with the same id.
+- Time spent down is measured by the date. If that has gone back, none has passed.
+- A forgotten answer stays forgotten if `--keep` is raised. Collecting an answer doesn't make it newer.
+- Requests that a restart refuses count towards `--keep`, as the newest answers, in order of arrival.
+- Collecting never makes the daemon forget an answer. It's only refused as `busy` if the request is
+  unanswered and another line is already waiting to collect it.
+- A disk that's only slow holds up `accepted`, answers and runs for as long as it takes.
 - A deadline only sets the order of the runs, and `late`. Customers don't take turns, so one with a
   long backlog of early deadlines delays the others.
 - Customers share memory and connections. One listed user can hold every connection, or fill memory
@@ -48,7 +64,8 @@ None.
 - A request is refused as `busy` if the daemon is short of memory. That counts the room that it keeps
   free to retry and answer what it has admitted, which is about 800 bytes for a short path.
 - After SIGTERM or Ctrl-C, no run begins. The callers are told, and then the running command is
-  stopped and what's waiting is dropped. The log counts those requests as unanswered.
+  stopped. What's waiting is dropped, unless there's `--state`. The log counts those requests as
+  unanswered.
 - The log cuts a very long path short, and a receipt has all of it.
 - The customers are read once, at the start. A shared root, an unknown field or a protected folder
   outside its customer's root stops the daemon from starting.
