@@ -4,7 +4,7 @@
 must only panic explicitly
 
 import ./customers { Customers, Denial }
-import ./jobs { Group, Job, Number, Origin, Request }
+import ./jobs { Group, Job, Number, Origin, Request, SavedRequest }
 import ./last_runs { LastRuns }
 import ./targets { Target, covers }
 import ./tree { Tree, is_justified }
@@ -97,10 +97,8 @@ pub type Condenser {
   claim every each in @paused { @has_admitted(each.request) }
 
   // If a count drifted, its customer could be refused as busy for good.
-  claim @unanswered.size == @pending.customers.all.size and every customer, count in @unanswered {
-    count == @count(:of_customer(customer))
-      and count <= @pending.customers.all[customer].max_waiting
-  }
+  claim @unanswered.size == @pending.customers.all.size
+    and every customer, count in @unanswered { count == @count(:of_customer(customer)) }
 
   claim every method {
     @next_number >= old @next_number and @retries == old @retries
@@ -135,11 +133,21 @@ pub type Answer { pub readonly request: Request, pub readonly run: Frozen<Finish
 
 pub data OverQuota {}
 
-pub fn Condenser.new(take known: Customers, retries: Retries) -> Condenser {
+pub fn Condenser.new(
+  take known: Customers,
+  retries: Retries,
+  next_number: Number = 1,
+) -> Condenser {
   claim identical(result.pending.customers, old known) and result.retries == retries
+  claim result.next_number == next_number and result.running is none
   claim every group: Group { result.count(group) == 0 }
 
-  Condenser { retries, unanswered: List.filled(known.all.size, 0), pending: Tree(known) }
+  Condenser {
+    retries,
+    next_number,
+    unanswered: List.filled(known.all.size, 0),
+    pending: Tree(known),
+  }
 }
 
 pub fn Condenser.admit(
@@ -182,6 +190,52 @@ pub fn Condenser.admit(
   @unanswered[customer] += 1
   @pending.add(Request { number: @next_number, origin, customer, path, deadline })
   @next_number += 1
+}
+
+// Takes back a request from before a restart, with no pause, and whatever its customer's quota.
+pub fn Condenser.restore(edit self, saved: SavedRequest, epoch: MonotonicTime) {
+  require saved.number < @next_number
+  claim if fails { identical(self, old self) }
+  claim @next_number == old @next_number
+
+  // It's checked against the customers as they are now.
+  spec known = old @pending.customers
+  claim succeeds == known.may_purge(saved.user, saved.path)
+
+  // It gets just its last run if it was owed one, and otherwise the tries it has left, or else one.
+  claim if succeeds {
+    any request: Request {
+      (request.number, request.path) == (saved.number, saved.path)
+        and request.deadline == epoch + saved.deadline
+        and request.origin == jobs.nobody
+        and known.owns(request.customer, saved.path)
+        and @retries.tries - request.failed_runs
+          == (if saved.stranded_by is none {
+            max(@retries.tries - saved.failed_tries, 1)
+          } else {
+            0
+          })
+        and every group: Group {
+          @count(group) == (old self).count(group) + Int(group.has(request))
+        }
+    }
+  }
+
+  claim if saved.stranded_by is none {
+    identical(@last_runs, old @last_runs)
+  } else {
+    identical(@pending, old @pending)
+  }
+
+  SavedRequest { number, user, path, deadline, failed_tries, stranded_by } = saved
+  customer = @pending.customers.authorize(user, path)
+  @unanswered[customer] += 1
+  request = Request { number, origin: jobs.nobody, customer, path, deadline: epoch + deadline }
+  if stranded_by is some(failed_run) {
+    @last_runs.add(Request { ..request, failed_runs: @retries.tries }, failed_run)
+  } else {
+    @pending.add(Request { ..request, failed_runs: min(failed_tries, @retries.tries - 1) })
+  }
 }
 
 pub fn Condenser.unanswered_count(self) -> i128 { @unanswered.sum(count => i128(count)) }

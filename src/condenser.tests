@@ -268,3 +268,45 @@ test "a last run has only its own requests, which count towards the quota until 
     expect condenser.begin() == "/bolt/a" and condenser.end(:purged) == [line]
   }
 }
+
+fn saved(number: Number, path: Str) -> SavedRequest {
+  SavedRequest { number, user: 0, path, deadline: number * 1s }
+}
+
+test "a restored request gets the tries that it has left, and at least one" {
+  (failed_tries, tries, runs) = each((0, 3, 3), (1, 3, 2), (2, 3, 1), (3, 3, 1), (4, 1, 1))
+  var condenser = Condenser(samples.customers(), Retries { tries, pause: 0s }, next_number: 9)
+  condenser.restore(SavedRequest { ..saved(4, "/bolt/a"), failed_tries }, at(0))
+  for _ in 0..runs {
+    expect condenser.begin() == "/bolt/a"
+    _ = condenser.end(:failed("no"))
+    condenser.resume(at(0))
+  }
+
+  expect condenser.unanswered_count() == 0 and condenser.next_number == 9 + runs
+}
+
+test "restored requests get just the last runs that they were owed, shared as before" {
+  var condenser = Condenser(samples.customers(), Retries { tries: 5, pause: 0s }, next_number: 9)
+  for number, stranded_by in [7, 8, 7] {
+    request = SavedRequest { ..saved(number, "/bolt/a"), failed_tries: 1, stranded_by }
+    condenser.restore(request, at(0))
+  }
+
+  condenser.restore(saved(3, "/bolt/"), at(0))
+  for request_count in [2, 1] {
+    expect condenser.begin() == "/bolt/a" and condenser.end(:failed("no")).size == request_count
+  }
+
+  expect condenser.begin() == "/bolt/"
+}
+
+test "restored requests may exceed the quota, but need their user's permission" {
+  bolt = Customer { name: "bolt", root: "/bolt/", users: [0], max_waiting: 1 }
+  var condenser = Condenser(Customers([bolt]), retries, next_number: 9)
+  for number in 1..=2 { condenser.restore(saved(number, "/bolt/a"), at(0)) }
+  expect condenser.restore(SavedRequest { ..saved(3, "/bolt/"), user: 2 }, at(0)) fails :not_yours
+  expect condenser.ask(4, "/bolt/b") fails OverQuota {}
+  expect condenser.begin() == "/bolt/a" and condenser.end(:purged).size == 2
+  expect condenser.ask(5, "/bolt/b") succeeds
+}

@@ -9,6 +9,9 @@ pub type Number = Int
 // Where a request came from, so that its answer can go back there.
 pub data Origin { caller: Int, line: Int }
 
+// This is the origin of a request from before a restart. Real callers are numbered from 1.
+pub const nobody = Origin { caller: 0, line: 0 }
+
 pub data Request {
   number: Number,
   origin: Origin,
@@ -16,6 +19,18 @@ pub data Request {
   path: Target,
   deadline: MonotonicTime,
   failed_runs: Int = 0,
+}
+
+pub type Failures = Int where it >= 0
+
+// What outlasts a restart of a request. None of it depends on the customers or the options.
+pub data SavedRequest {
+  number: Number,
+  user: u32,
+  path: Target,
+  deadline: Duration,  // Saved times count from an epoch, since the steady clock starts afresh.
+  failed_tries: Failures = 0,
+  stranded_by: Number? = none,  // The wider run whose failure left it owed a last run.
 }
 
 // The ways in which claims count requests.
