@@ -1,0 +1,154 @@
+// What a state folder holds: the unanswered requests and the newest answers. It's built up from
+// entries, in the same way as they're saved and as they're read back after a restart.
+must only panic explicitly
+
+import bytes { Bytes }
+import sorted { SortedMap }
+import ./condenser { Outcome }
+import ./customers { Denial }
+import ./jobs { Number, SavedRequest }
+import ./targets { Target, covers }
+
+// Each entry is saved whole or not at all.
+pub type Entry =
+  | admitted(SavedRequest)
+  | began(run: Number)
+  | ended(Ending)
+  | denied(request: Number, denial: Denial)  // A restart found that its user had lost the right.
+  | mark(Mark)
+
+pub Entry is Bytes { is_saved = true }
+
+pub data SavedRun {
+  number: Number,
+  target: Target,
+  outcome: Outcome,
+  began: Moment,
+  ended: Moment,
+  ended_at: Duration,
+}
+
+// What became of a run's requests.
+pub data Ending {
+  run: SavedRun,
+  answered: List<Number>,
+  retried: List<Number> = [],
+  stranded: List<Number> = [],  // These are now owed a last run.
+}
+
+// Where the daemon stood, apart from its requests.
+pub data Mark {
+  launch: Text,  // Every name begins with the id of the folder's first launch.
+  next_number: Number,
+  kept_count: Size,  // Any older answers have been forgotten.
+  date: Moment,
+  since_epoch: Duration,  // The same instant as `date`, in the way that deadlines are saved.
+}
+
+pub type Verdict = ran(Frozen<SavedRun>) | denied(Denial)
+
+// The last word on a request, for its user to collect.
+pub type Kept { pub readonly request: SavedRequest, pub readonly verdict: Verdict }
+  claim if @verdict is :ran(run) {
+    covers(run.target, @request.path) and @request.number < run.number
+  }
+
+// An entry doesn't follow from those before it.
+pub data Mismatch {}
+
+pub type Ledger {
+  pub readonly waiting: SortedMap<Number, SavedRequest> = SortedMap.new(),
+  pub readonly kept: SortedMap<Number, Frozen<Kept>> = SortedMap.new(),
+  pub readonly by_age: Deque<Number> = Deque(),  // The kept answers, from the oldest.
+  pub readonly next_number: Number = 1,
+}
+
+pub fn Ledger.new() -> Ledger { Ledger {} }
+
+pub fn Ledger.apply(edit self, entry: Entry) fails Mismatch {
+  match entry {
+    :admitted(request) => {
+      if @waiting.has(request.number) or @kept.has(request.number) { fail Mismatch {} }
+      @use_number(request.number)
+      _ = @waiting.put(request.number, request)
+    }
+    :began(run) => @use_number(run)
+    :ended(ending) => @end_run(ending)
+    :denied(number, denial) => @answer(number, :denied(denial))
+    :mark(mark) => {
+      @next_number = max(@next_number, mark.next_number)
+      @keep_newest(mark.kept_count)
+    }
+  }
+}
+
+fn Ledger.use_number(edit self, number: Number) fails Mismatch {
+  @next_number = max(@next_number, number.checked_add(1) else fail Mismatch {})
+}
+
+fn Ledger.end_run(edit self, ending: Ending) fails Mismatch {
+  run = Frozen.of(ending.run)
+  for number in ending.answered.sorted() { @answer(number, :ran(run)) }
+  for number in ending.retried { @fail_try(number, stranded_by: none) }
+  for number in ending.stranded { @fail_try(number, stranded_by: run.number) }
+}
+
+fn Ledger.fail_try(edit self, number: Number, stranded_by: Number?) fails Mismatch {
+  edit request = @waiting.get(number) else fail Mismatch {}
+  request.failed_tries = request.failed_tries.checked_add(1) else fail Mismatch {}
+  request.stranded_by = stranded_by
+}
+
+fn Ledger.answer(edit self, number: Number, take verdict: Verdict) fails Mismatch {
+  request = @waiting.remove(number) else fail Mismatch {}
+  if verdict is :ran(run) and not (covers(run.target, request.path) and number < run.number) {
+    fail Mismatch {}
+  }
+
+  _ = @kept.put(number, Frozen.of(Kept { request, verdict }))
+  @by_age.push_back(number)
+}
+
+// Forgets all but this many answers.
+pub fn Ledger.keep_newest(edit self, count: Int) {
+  while @by_age.size > count and @by_age.pop_front() is some(oldest) { _ = @kept.remove(oldest) }
+  if @by_age.is_empty() { @by_age.shrink_to_fit() }
+}
+
+pub type Found = waiting | kept(Frozen<Kept>)
+
+// To any other user, a request doesn't exist.
+pub fn Ledger.find(self, user: u32, number: Number) -> Found? {
+  if @waiting.get(number) is some(request) and request.user == user { return :waiting }
+  kept = try @kept.get(number)
+  if kept.request.user == user { :kept(kept) } else { none }
+}
+
+// An answer can't be forgotten while it's being read back, so a large run's come in parts.
+const answers_per_entry = 1000
+
+// Passes on entries that make an empty ledger hold the same requests and answers as this one.
+pub fn Ledger.summarize(self, put: fn(Entry)) {
+  var answered = List<Number>()
+  for at, number in @by_age {
+    kept = @kept.get(number) else panic("only kept answers have an age")
+    put(:admitted(kept.request))
+    match kept.verdict {
+      :denied(denial) => put(:denied(number, denial))
+      :ran(run) => {
+        answered.push(number)
+        if answered.size == answers_per_entry or @run_at(at + 1) != run.number {
+          put(:ended(Ending { run: run.value, answered: replace(edit answered, []) }))
+        }
+      }
+    }
+  }
+
+  for (_, request) in @waiting.pairs() { put(:admitted(request)) }
+}
+
+// Returns the run that gave the answer at this place in `by_age`.
+fn Ledger.run_at(self, at: Int) -> Number? {
+  kept = try @kept.get(try @by_age.get(at))
+  if kept.verdict is :ran(run) { run.number } else { none }
+}

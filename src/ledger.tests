@@ -1,0 +1,114 @@
+fn request(number: Number, path: Str = "/bolt/a") -> SavedRequest {
+  SavedRequest { number, user: 2, path, deadline: number * 1s }
+}
+
+fn run(number: Number, target: Str = "/bolt/", outcome: Outcome = :purged) -> SavedRun {
+  date = Moment.epoch()
+  SavedRun { number, target, outcome, began: date, ended: date + 1s, ended_at: 5s }
+}
+
+fn ledger_with(count: Int) -> Ledger {
+  var ledger = Ledger()
+  for number in 1..=count { ledger.apply(:admitted(request(number))) }
+  ledger
+}
+
+test "a request and its answer are only found for its own user" {
+  var ledger = ledger_with(2)
+  ledger.apply(:ended(Ending { run: run(3), answered: [1] }))
+  expect ledger.find(2, 1) is some(:kept(kept)) and kept.request == request(1)
+  expect ledger.find(2, 2) is some(:waiting)
+  for number in 1..=2 { expect ledger.find(0, number) is none }
+  expect ledger.find(2, 3) is none
+}
+
+test "failed tries are counted, and a stranded request remembers its run" {
+  var ledger = ledger_with(2)
+  failed = Outcome.failed("no")
+  ledger.apply(:ended(Ending { run: run(3, outcome: failed), answered: [], retried: [1, 2] }))
+  ledger.apply(:ended(Ending {
+    run: run(4, outcome: failed),
+    answered: [],
+    retried: [1],
+    stranded: [2],
+  }))
+
+  expect ledger.waiting.values().map(each => (each.failed_tries, each.stranded_by))
+    == [(2, none), (2, 4)]
+}
+
+test "answers are forgotten by the order of their runs, and then of their requests" {
+  var ledger = ledger_with(5)
+  ledger.apply(:ended(Ending { run: run(6), answered: [4] }))
+  ledger.apply(:ended(Ending { run: run(7), answered: [3, 1, 2] }))
+  for (count, left) in [(4, "1 2 3 4 5"), (3, "1 2 3 5"), (1, "3 5"), (0, "5")] {
+    ledger.keep_newest(count)
+    expect [1, 2, 3, 4, 5].filter(n => ledger.find(2, n) is not none).map(n => "{n}").join(" ")
+      == left
+  }
+}
+
+test "an entry can't answer a request twice, or with a run that's too early or elsewhere" {
+  var ledger = ledger_with(3)
+  ledger.apply(:denied(1, :not_yours))
+  entry = each(
+    Entry.admitted(request(1)),
+    :admitted(request(2)),
+    :ended(Ending { run: run(4), answered: [1] }),
+    :ended(Ending { run: run(4), answered: [], retried: [1] }),
+    :ended(Ending { run: run(2), answered: [3] }),
+    :ended(Ending { run: run(4, "/bolt/b"), answered: [2] }),
+    :began(Int.max_value()),
+  )
+  expect ledger.apply(entry) fails Mismatch {}
+}
+
+fn Ledger.read_back(self) -> Ledger {
+  var again = Ledger()
+  @summarize(entry => {
+    decoded = bytes.try_decode<Entry>(bytes.encode(entry)) else panic("it can't be read")
+    again.apply(decoded) catch _ { panic("it doesn't follow") }
+  })
+
+  again
+}
+
+fn Ledger.holds_the_same_as(self, other: Ledger) -> Bool {
+  @waiting.values() == other.waiting.values()
+    and @kept.values() == other.kept.values()
+    and @by_age == other.by_age
+}
+
+type Few = Int where 0 <= it <= 3
+type Step = ask | run(Outcome, Few, Few) | deny | forget(Few)
+
+test "a summary rebuilds the ledger" (steps: List<Step>) {
+  var ledger = Ledger()
+  for step in steps {
+    number = ledger.next_number
+    waiting = ledger.waiting.keys().reversed()
+    match step {
+      :ask => ledger.apply(:admitted(request(number)))
+      :run(outcome, answered, stranded) => {
+        rest = waiting[min(answered, waiting.size)..]
+        ledger.apply(:began(number))
+        ledger.apply(:ended(Ending {
+          run: run(number, outcome: outcome),
+          answered: waiting.first_items(answered),
+          stranded: rest.first_items(stranded),
+        }))
+      }
+      :deny => if waiting.first() is some(newest) { ledger.apply(:denied(newest, :not_yours)) }
+      :forget(count) => ledger.keep_newest(count)
+    }
+  }
+
+  expect ledger.read_back().holds_the_same_as(ledger)
+}
+
+test "a summary rebuilds a run whose answers take several entries" {
+  count = each(1000, 2001)
+  var ledger = ledger_with(count)
+  ledger.apply(:ended(Ending { run: run(count + 1), answered: ledger.waiting.keys() }))
+  expect ledger.read_back().holds_the_same_as(ledger)
+}
