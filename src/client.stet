@@ -26,7 +26,7 @@ pub fn purge(socket: Path, asks: [Ask]) -> Bool {
         cross_off(edit unanswered, refusal.line)
         complain("{asks[refusal.line - 1].path}: refused: {refusal.reason}")
       }
-      :waiting(_) => {}
+      :accepted(_) | :waiting(_) => {}
       :closing(closing) => complain(closing.reason)
     }),
     () => send(daemon, asks),

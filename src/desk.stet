@@ -1,12 +1,15 @@
-// The state that the callers' sessions share with the task that runs purges. No method waits, so
-// each happens all at once.
+// The state that the callers' sessions share with the tasks that run purges and save them. No
+// method waits, so each happens all at once.
 import tasks
-import ./condenser { Answer, Condenser, Order, OverQuota, Report }
-import ./customers { Denial }
-import ./jobs { Origin }
+import ./condenser { Answer, Condenser, Order, OverQuota, Report, Retries }
+import ./customers { Customers, Denial }
+import ./jobs { Number, Origin, SavedRequest }
+import ./ledger { Ending, Entry, Ledger, Mark, Progress, SavedRun }
 import ./targets { Target }
 
 pub const work_added = tasks.Notify.new()
+pub const changed = tasks.Notify.new()
+pub const saved = tasks.Notify.new()
 const answer_added = tasks.Notify.new()
 
 // A run may answer a million requests, and a session sends them a few at a time.
@@ -24,36 +27,104 @@ pub shared port Desk = State {
   end_run,
   has_answers,
   take_answers,
+  has_unsaved,
+  begin_save,
+  end_save,
+  has_saved,
+  mark,
+  summarize,
+  entries_being_saved,
 }
+
+// What a session has to tell its caller.
+pub type Reply = accepted(origin: Origin, number: Number, path: Text) | answered(Answer)
+
+fn Reply.origin(self) -> Origin {
+  match self {
+    :accepted(origin, _, _) => origin
+    :answered(answer) => answer.request.origin
+  }
+}
+
+// Whether it's the answer to the line's own request.
+spec fn Reply.answers(self, origin: Origin) -> Bool {
+  self is :answered(answer) and answer.request.origin == origin
+}
+
+pub type Keep = Int where it >= 1
+
+// What only a daemon with a state folder has. Saved times count from `epoch`.
+pub data Saving { launch: Text, epoch: MonotonicTime, keep: Keep }
+
+// Changes that are saved together, and the replies that have to wait for that.
+data Batch { entries: List<Entry> = [], replies: List<Reply> = [] }
 
 pub type State {
   condenser: Condenser,
-  outboxes: Map<Int, Deque<Answer>> = Map(),
+  outboxes: Map<Int, Deque<Reply>> = Map(),
   last_caller: Int = 0,
   reserved_bytes: Int = 0,  // The sum of `memory_to_finish` for the unanswered requests.
+  saving: Saving? = none,
+  ledger: Ledger = Ledger(),  // A change only gets here once it's safe on disk.
+  unsaved: Batch = Batch {},
+  being_saved: Batch = Batch {},
 }
   claim every method { @last_caller >= old @last_caller }
 
   // An answer only waits for the caller that asked.
   claim every caller, outbox in @outboxes {
-    caller <= @last_caller and every answer in outbox { answer.request.origin.caller == caller }
+    caller <= @last_caller and every reply in outbox { reply.origin().caller == caller }
   }
 
   // An id is never used again, so nobody inherits the requests of a caller that has left.
   claim every origin: Origin {
-    if origin.caller > @last_caller { @condenser.count(:from(origin)) == 0 }
+    if origin.caller > @last_caller { @on_the_way(origin) == 0 }
   }
+
+// How many answers to the line have yet to reach an outbox.
+spec fn State.on_the_way(self, origin: Origin) -> Int {
+  @condenser.count(:from(origin))
+    + @unsaved.replies.count(reply => reply.answers(origin))
+    + @being_saved.replies.count(reply => reply.answers(origin))
+}
 
 // How many answers the line has coming. `admit` adds one, and `take_answers` hands it over.
 spec fn State.owed(self, origin: Origin) -> Int {
   outbox = @outboxes.get(origin.caller) else return 0
-  @condenser.count(:from(origin)) + outbox.count(answer => answer.request.origin == origin)
+  @on_the_way(origin) + outbox.count(reply => reply.answers(origin))
 }
 
 pub fn State.new(take condenser: Condenser) -> State {
   proved require every origin: Origin { condenser.count(:from(origin)) == 0 }
 
   State { condenser }
+}
+
+// Carries on from what a state folder held. A request that the customers no longer permit is
+// denied.
+pub fn State.restored(
+  take known: Customers,
+  retries: Retries,
+  take ledger: Ledger,
+  take saving: Saving,
+) -> State {
+  var condenser = Condenser(known, retries, ledger.next_number)
+  var denials = List<(Number, Denial)>(), reserved_bytes = 0
+  for (number, request) in ledger.waiting.pairs() {
+    condenser.restore(request, saving.epoch) catch denial {
+      denials.push((number, denial))
+      continue
+    }
+
+    reserved_bytes += memory_to_finish(request.path)
+  }
+
+  for (number, denial) in denials {
+    ledger.apply(:denied(number, denial)) catch _ { panic("the request is waiting") }
+  }
+
+  ledger.keep_newest(saving.keep)
+  State { condenser, reserved_bytes, saving, ledger }
 }
 
 // About how much more memory a request may take after it's admitted. It passes through the paused
@@ -95,8 +166,14 @@ fn State.admit(edit self, origin: Origin, user: u32, path: Target, deadline: Mon
     @owed(each) == (old self).owed(each) + Int(succeeds and each == origin)
   }
 
+  number = @condenser.next_number
   @condenser.admit(origin, user, path, deadline)
   @reserved_bytes += memory_to_finish(path)
+  if @saving is some(saving) {
+    @record(:admitted(SavedRequest { number, user, path, deadline: deadline - saving.epoch }))
+    @unsaved.replies.push(:accepted(origin, number, path))
+  }
+
   work_added.wake_all()
 }
 
@@ -115,7 +192,9 @@ fn State.begin_run(edit self, now: MonotonicTime) -> Order? {
   claim every origin: Origin { @owed(origin) == (old self).owed(origin) }
 
   @condenser.resume(now)
-  @condenser.begin_run()
+  order = try @condenser.begin_run()
+  if @saving is not none { @record(:began(order.number)) }
+  order
 }
 
 fn State.end_run(edit self, take report: Report) {
@@ -123,38 +202,60 @@ fn State.end_run(edit self, take report: Report) {
   claim Condenser.end_run.calls.size == 1
   claim every origin: Origin { @owed(origin) == (old self).owed(origin) }
 
+  run = @condenser.running else panic("a run has begun")
+  saved_run = @saving.map(saving => SavedRun {
+    number: run.number,
+    target: run.job.target,
+    outcome: report.outcome,
+    began: report.began,
+    ended: report.ended,
+    ended_at: report.ended_at - saving.epoch,
+  })
+
+  paused_before = @condenser.paused.size
   answers = @condenser.end_run(report)
   @reserved_bytes -= answers.sum(answer => memory_to_finish(answer.request.path))
-  spec to_deliver = answers
-  for at, answer in take answers {
-    invariant every origin: Origin {
-      @outboxes.has(origin.caller) == (old @outboxes).has(origin.caller)
-        and if @outboxes.has(origin.caller) {
-          @outboxes[origin.caller].count(each => each.request.origin == origin)
-            == (old @outboxes)[origin.caller].count(each => each.request.origin == origin)
-              + to_deliver[..at].count(each => each.request.origin == origin)
-        }
-    }
-
-    caller = answer.request.origin.caller
-    edit outbox = @outboxes.get(caller) else continue
-    if outbox.is_empty() { answered(caller).wake_all() }
-    outbox.push_back(answer)
+  if take saved_run is some(ended) {
+    @record(:ended(@ending(ended, answers, paused_before)))
+    for answer in take answers { @unsaved.replies.push(:answered(answer)) }
+  } else {
+    for answer in take answers { @deliver(:answered(answer)) }
   }
+}
+
+// The run's requests that weren't answered are the paused ones from `first_paused` on.
+fn State.ending(self, take run: SavedRun, answers: [Answer], first_paused: Size) -> Ending {
+  var ending = Ending { run, answered: answers.map(answer => answer.request.number) }
+  for at in first_paused..@condenser.paused.size {
+    request = @condenser.paused[at].request
+    if request.failed_runs < @condenser.retries.tries {
+      ending.retried.push(request.number)
+    } else {
+      ending.stranded.push(request.number)
+    }
+  }
+
+  ending
+}
+
+fn State.deliver(edit self, take reply: Reply) {
+  caller = reply.origin().caller
+  edit outbox = @outboxes.get(caller) else return
+  if outbox.is_empty() { answered(caller).wake_all() }
+  outbox.push_back(reply)
 }
 
 fn State.has_answers(self, caller: Int) -> Bool { not @outboxes[caller].is_empty() }
 
-fn State.take_answers(edit self, caller: Int) -> List<Answer> {
-  claim every answer in result { answer.request.origin.caller == caller }
+fn State.take_answers(edit self, caller: Int) -> List<Reply> {
+  claim every reply in result { reply.origin().caller == caller }
   claim result.is_empty() == not (old self).has_answers(caller)
   claim every origin: Origin {
-    @owed(origin) + result.count(answer => answer.request.origin == origin)
-      == (old self).owed(origin)
+    @owed(origin) + result.count(reply => reply.answers(origin)) == (old self).owed(origin)
   }
 
   edit outbox = @outboxes[caller]
-  var answers = List<Answer>()
+  var answers = List<Reply>()
   while answers.size < answers_per_write and outbox.pop_front() is some(answer) {
     answers.push(answer)
   }
@@ -163,3 +264,51 @@ fn State.take_answers(edit self, caller: Int) -> List<Answer> {
   if outbox.is_empty() { outbox.shrink_to_fit() }
   answers
 }
+
+fn State.record(edit self, take entry: Entry) {
+  if not @has_unsaved() { changed.wake_all() }
+  @unsaved.entries.push(entry)
+}
+
+fn State.has_unsaved(self) -> Bool { not @unsaved.entries.is_empty() }
+
+// Returns the entries to write. Call `end_save` once they're safe on disk.
+fn State.begin_save(edit self) -> List<Entry> {
+  Batch { entries, replies } = replace(edit @unsaved, Batch {})
+  @being_saved.entries.extend(entries)
+  @being_saved.replies.append(replies)
+  entries
+}
+
+fn State.end_save(edit self) {
+  saving = @saving else panic("only a daemon with a state folder saves")
+  Batch { entries, replies } = replace(edit @being_saved, Batch {})
+  for entry in entries {
+    @ledger.apply(entry) catch _ { panic("the ledger has each request that the condenser has") }
+  }
+
+  @ledger.keep_newest(saving.keep)
+  for reply in take replies { @deliver(reply) }
+  saved.wake_all()
+}
+
+// Whether a restart would know of the run's number, and of all that came before it.
+fn State.has_saved(self, run: Number) -> Bool { @saving is none or run < @ledger.next_number }
+
+fn State.mark(self, date: Moment, now: MonotonicTime) -> Mark {
+  saving = @saving else panic("only a daemon with a state folder saves")
+  Mark {
+    launch: saving.launch,
+    next_number: @ledger.next_number,
+    kept_count: @ledger.by_age.size,
+    date,
+    since_epoch: now - saving.epoch,
+  }
+}
+
+fn State.summarize(self, edit progress: Progress) -> List<Entry> {
+  @ledger.summarize(edit progress)
+}
+
+// These are in the journal already, but not yet in the ledger.
+fn State.entries_being_saved(self) -> List<Entry> { @being_saved.entries }

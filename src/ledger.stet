@@ -45,6 +45,12 @@ pub data Mark {
   since_epoch: Duration,  // The same instant as `date`, in the way that deadlines are saved.
 }
 
+// Returns the epoch by this launch's steady clock. Only the date can say how long the daemon was
+// down, and if that has gone back, no time has passed.
+pub fn Mark.epoch(self, date: Moment, now: MonotonicTime) -> MonotonicTime {
+  now - max(date - @date, 0s) - @since_epoch
+}
+
 pub type Verdict = ran(Frozen<SavedRun>) | denied(Denial)
 
 // The last word on a request, for its user to collect.
@@ -124,27 +130,51 @@ pub fn Ledger.find(self, user: u32, number: Number) -> Found? {
   if kept.request.user == user { :kept(kept) } else { none }
 }
 
-// An answer can't be forgotten while it's being read back, so a large run's come in parts.
-const answers_per_entry = 1000
+// A summary comes in parts, so that it needs little memory.
+const requests_per_part = 256
 
-// Passes on entries that make an empty ledger hold the same requests and answers as this one.
-pub fn Ledger.summarize(self, put: fn(Entry)) {
-  var answered = List<Number>()
-  for at, number in @by_age {
+// How far a summary has come.
+pub data Progress { answers: Size = 0, last_waiting: Number = Int.min_value() }
+
+// Returns the next of the entries that make an empty ledger hold the same requests and answers as
+// this one, or no more if that was all. The ledger mustn't change between the parts.
+pub fn Ledger.summarize(self, edit progress: Progress) -> List<Entry> {
+  if progress.answers < @by_age.size {
+    first = progress.answers
+    progress.answers = min(first + requests_per_part, @by_age.size)
+    return @summarize_answers(first, progress.answers)
+  }
+
+  var entries = List<Entry>()
+  for (number, request) in @waiting.iter().greater_than(progress.last_waiting).pairs() {
+    entries.push(:admitted(request))
+    progress.last_waiting = number
+    if entries.size == requests_per_part { break }
+  }
+
+  entries
+}
+
+fn Ledger.summarize_answers(self, first: Size, end: Size) -> List<Entry> {
+  proved require end <= @by_age.size
+
+  var entries = List<Entry>(), answered = List<Number>()
+  for at in first..end {
+    number = @by_age[at]
     kept = @kept.get(number) else panic("only kept answers have an age")
-    put(:admitted(kept.request))
+    entries.push(:admitted(kept.request))
     match kept.verdict {
-      :denied(denial) => put(:denied(number, denial))
+      :denied(denial) => entries.push(:denied(number, denial))
       :ran(run) => {
         answered.push(number)
-        if answered.size == answers_per_entry or @run_at(at + 1) != run.number {
-          put(:ended(Ending { run: run.value, answered: replace(edit answered, []) }))
+        if at + 1 == end or @run_at(at + 1) != run.number {
+          entries.push(:ended(Ending { run: run.value, answered: replace(edit answered, []) }))
         }
       }
     }
   }
 
-  for (_, request) in @waiting.pairs() { put(:admitted(request)) }
+  entries
 }
 
 // Returns the run that gave the answer at this place in `by_age`.

@@ -64,13 +64,14 @@ test "an entry can't answer a request twice, or with a run that's too early or e
 }
 
 fn Ledger.read_back(self) -> Ledger {
-  var again = Ledger()
-  @summarize(entry => {
-    decoded = bytes.try_decode<Entry>(bytes.encode(entry)) else panic("it can't be read")
-    again.apply(decoded) catch _ { panic("it doesn't follow") }
-  })
-
-  again
+  var again = Ledger(), progress = Progress {}
+  loop {
+    part = @summarize(edit progress)
+    if part.is_empty() { return again }
+    for entry in part {
+      again.apply(bytes.try_decode<Entry>(bytes.encode(entry)) else panic("it can't be read"))
+    }
+  }
 }
 
 fn Ledger.holds_the_same_as(self, other: Ledger) -> Bool {
@@ -106,9 +107,9 @@ test "a summary rebuilds the ledger" (steps: List<Step>) {
   expect ledger.read_back().holds_the_same_as(ledger)
 }
 
-test "a summary rebuilds a run whose answers take several entries" {
-  count = each(1000, 2001)
-  var ledger = ledger_with(count)
-  ledger.apply(:ended(Ending { run: run(count + 1), answered: ledger.waiting.keys() }))
+test "a summary rebuilds a ledger that takes several parts" {
+  count = each(requests_per_part, 2 * requests_per_part + 1)
+  var ledger = ledger_with(2 * count)
+  ledger.apply(:ended(Ending { run: run(9999), answered: List.filled_by(count, n => 2 * n + 1) }))
   expect ledger.read_back().holds_the_same_as(ledger)
 }

@@ -10,7 +10,8 @@ import server/listener
 import ./client
 import ./condenser { Condenser, Retries, Tries }
 import ./customers { Customer, Customers }
-import ./desk { Desk }
+import ./desk { Desk, Keep, Saving }
+import ./journal
 import ./protocol { Ask }
 import ./purger { Purger }
 import ./runner
@@ -38,6 +39,8 @@ data Serve {
   tries: Tries = 5,        // how many runs a request gets, before any last run of its own path
   pause: Delay = 10s,      // how long a request waits between its tries
   gather: Delay = 100ms,   // how long an idle daemon waits for the rest of a burst
+  state: cli.File?,        // the folder to save requests in, so that they outlast a restart
+  keep: Keep = 1_000_000,  // how many answers are kept for collecting
 }
 
 data Purge {
@@ -53,6 +56,7 @@ Command is cli.Cli
 
 Serve is cli.Cli {
   run as "--run PROGRAM"
+  state as "--state FOLDER"
   timeout as "--timeout DURATION"
   pause as "--pause DURATION"
   gather as "--gather DURATION"
@@ -68,29 +72,48 @@ fn load_customers(file: Path) -> Customers {
 
 fn serve(options: Serve) {
   known = load_customers(options.customers.path())
-  command = Purger { program: options.run, timeout: options.timeout }
   retries = Retries { tries: options.tries, pause: options.pause }
-  launch = codec.hex(Random.bytes(8))
+  new_launch = codec.hex(Random.bytes(8))
+  folder = options.state else {
+    socket = listen(options)
+    with Desk = desk.State(Condenser(known, retries)) { serve_callers(socket, options, new_launch) }
+    return
+  }
 
-  // Any user may connect, since each request is checked against the caller's user id.
+  var opened = journal.open(folder.path())
+  launch = opened.last_mark?.launch else new_launch
+  now = Clock.monotonic()
+  epoch = opened.last_mark.map(mark => mark.epoch(Clock.now(), now)) else now
+  saving = Saving { launch, epoch, keep: options.keep }
+  with Desk = desk.State.restored(known, retries, take opened.ledger, saving) {
+    socket = listen(options)
+    journal.save_during(edit opened.log, () => serve_callers(socket, options, launch))
+  }
+}
+
+// Any user may connect, since each request is checked against the caller's user id.
+fn listen(options: Serve) -> net.Conn {
   socket = net.listen_at(options.socket.path())
   if Sockets.set_permissions(socket, 0o666, none, none) is :failed(cause) {
     fail error.other("can't open the socket to other users: {cause}")
   }
 
-  Console.line("listening on {options.socket}")
-  with Desk = desk.State(Condenser(known, retries)) {
-    listener.serve_on(
-      socket,
-      session.options,
-      () => Net.accept(socket),
-      connection => session.serve(edit connection, launch),
-      session.say_goodbye,
-      background: () => runner.feed(command, options.gather, launch),
-    )
+  socket
+}
 
-    Log.line("stopped (unanswered requests: {Desk.unanswered_count()})")
-  }
+fn serve_callers(socket: net.Conn, options: Serve, launch: Str) {
+  command = Purger { program: options.run, timeout: options.timeout }
+  Console.line("listening on {options.socket}")
+  listener.serve_on(
+    socket,
+    session.options,
+    () => Net.accept(socket),
+    connection => session.serve(edit connection, launch),
+    session.say_goodbye,
+    background: () => runner.feed(command, options.gather, launch),
+  )
+
+  Log.line("stopped (unanswered requests: {Desk.unanswered_count()})")
 }
 
 fn main() -> u8 {

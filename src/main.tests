@@ -1,11 +1,9 @@
 // These tests run the real main with a simulated socket, purge command and clock.
 import exec { Script }
-import json
-import streams
 import tasks
 import unix
 import server/scenarios { main_host, run_command, start_command, wait }
-import ./protocol { Message }
+import ./callers { Caller, purged }
 import ./samples
 
 with scenarios
@@ -25,49 +23,6 @@ fn with_daemon(
     scene(daemon)
   })
 }
-
-type Caller { socket: net.Conn, lines: streams.LineReader = streams.LineReader.new(1 << 16) }
-
-fn Caller.new() -> Caller {
-  Caller { socket: main_host().run_function(() => net.connect_at("purge.sock")) }
-}
-
-// Everything in a scene runs as root, so this has the kernel name another user as the caller.
-fn Caller.of_user(user: Int) -> Caller {
-  Sockets.peer_credentials.answer_next(:known(sockets.Credentials { process: 1, user, group: 0 }))
-  caller = Caller()
-  wait(1s)
-  caller
-}
-
-fn Caller.ask(self, paths: [Str], within: Duration = 1m) {
-  asks = paths.map(path => json.object().put("path", path).put("within_ms", within.ms()).finish())
-  @socket.add(asks.join("\n") + "\n")
-}
-
-fn Caller.next(edit self) -> Message? {
-  if not tasks.limit_waits(1h, () => @socket.next_line(edit @lines)) { return none }
-  json.decode<Message>(@lines.line())
-}
-
-// Reads this many messages, and sums each one up.
-fn Caller.hear(edit self, count: Size = 1) -> Text {
-  var heard = List<Text>()
-  for _ in 0..count {
-    heard.push(match @next() else return "closed" {
-      :receipt(receipt) =>
-        "{receipt.line} {receipt.purged}{if receipt.late { " late" } else { "" }}"
-      :failed(failure) => "{failure.line} failed: {failure.reason}"
-      :refused(refusal) => "{refusal.line} {refusal.code}"
-      :waiting(waiting) => "waiting for {waiting.unanswered}"
-      :closing(closing) => copy closing.reason
-    })
-  }
-
-  heard.sorted().join(", ")
-}
-
-fn purged() -> Text { Exec.calls.map(call => call[1..].join(" ")).join(" ") }
 
 test "requests that arrive during a run are condensed, and don't count it" {
   with_daemon(scene: _ => {

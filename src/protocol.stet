@@ -14,7 +14,9 @@ pub type Milliseconds = Int where it >= 0
 pub data Ask is Json { path: Target, within_ms: Milliseconds = default_deadline.ms() }
 
 // Each line that a caller sends gets one receipt, failure or refusal, which has that line's number.
+// Before that, a daemon with a state folder says when the line's request is safe on disk.
 pub type Message =
+  | accepted(Acceptance)
   | receipt(Receipt)
   | failed(Failure)
   | refused(Refusal)
@@ -37,6 +39,7 @@ pub type Receipt {
 
 pub Receipt is Json
 
+pub data Acceptance { line: Int, path: Text, request: Text }
 pub data Failure { line: Int, path: Text, run: Text, reason: Text }
 pub data Refusal { line: Int, code: RefusalCode, reason: Text }
 pub type RefusalCode = invalid | denied | busy
@@ -49,7 +52,8 @@ pub data Closing { reason: Text }
 
 pub fn Message.line(self) -> Text { json.encode(self) + "\n" }
 
-// Numbers start again at each launch, so a name also has that launch's random id.
+// Numbers start again at each launch, so a name also has that launch's random id. With a state
+// folder, they go on rising, and the id stays that of the folder's first launch.
 pub fn name(launch: Str, number: Number) -> Text {
   // A caller can read the number back, so no two numbers share a name.
   claim result.starts_with(launch) and result[launch.size] == '-'

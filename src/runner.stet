@@ -31,6 +31,11 @@ fn run_next(command: Purger, launch: Str) {
       and run_name == protocol.name(launch, order.number)
   }
 
+  // A restart has to know of the run's number, and of how the run before it ended.
+  claim before Purger.purge(_, _, _) {
+    last Desk.begin_run returned some(order) and Desk.has_saved(order.number) returned true
+  }
+
   // The run is reported with that command's outcome.
   claim before Desk.end_run(report) {
     last Purger.purge returned outcome and outcome == report.outcome
@@ -41,10 +46,16 @@ fn run_next(command: Purger, launch: Str) {
   // A run that has begun is ended, or its requests would never be answered.
   claim after Desk.begin_run returned some(_) {
     Desk.end_run called
-      or (listener.is_stopping returned true and last Purger.purge returned :failed(_))
+      or (is_stopping returned true
+        and (Purger.purge never called or last Purger.purge returned :failed(_)))
   }
 
   order = Desk.begin_run(Clock.monotonic()) else return
+  while not Desk.has_saved(order.number) {
+    _ = desk.saved.wait_until(forever, () => Desk.has_saved(order.number))
+    if is_stopping() { return }
+  }
+
   name = protocol.name(launch, order.number)
   began = Clock.now()
   outcome = command.purge(order.target, name)
@@ -56,6 +67,9 @@ fn run_next(command: Purger, launch: Str) {
   }
 
   // The shutdown may be what stopped it, so it isn't a failed try, and its requests go unanswered.
-  if outcome is :failed(_) and listener.is_stopping() { return }
+  if outcome is :failed(_) and is_stopping() { return }
   Desk.end_run(Report { outcome, began, ended: Clock.now(), ended_at: Clock.monotonic() })
 }
+
+// A save that fails stops the daemon too, by canceling this task.
+fn is_stopping() -> Bool { listener.is_stopping() or tasks.is_canceled() }

@@ -4,11 +4,11 @@ import net
 import sockets
 import server/config
 import server/listener { Connection, EndReason }
-import ./condenser { Answer, OverQuota }
+import ./condenser { OverQuota }
 import ./customers { Denial }
-import ./desk { Desk }
+import ./desk { Desk, Reply }
 import ./jobs { Origin }
-import ./protocol { Ask, Closing, Message, Refusal, Waiting }
+import ./protocol { Acceptance, Ask, Closing, Message, Refusal, Waiting }
 
 // A caller may write this much before it reads anything, and neither side waits for the other.
 const max_unread_bytes = 64 << 20
@@ -108,13 +108,21 @@ fn Session.send_answers(edit self, edit connection: Connection, launch: Str) {
 
   while Desk.has_answers(@caller.id) {
     answers = Desk.take_answers(@caller.id)
-    @owed -= answers.size
+    @owed -= answers.count(reply => reply is not :accepted(_, _, _))
     send(edit connection, lines_for(answers, launch))
   }
 }
 
-fn lines_for(answers: [Answer], launch: Str) -> Text {
-  answers.map(answer => protocol.message_for(answer, launch).line()).join("")
+fn lines_for(replies: [Reply], launch: Str) -> Text {
+  replies.map(reply => message_for(reply, launch).line()).join("")
+}
+
+fn message_for(reply: Reply, launch: Str) -> Message {
+  match reply {
+    :accepted(origin, number, path) =>
+      :accepted(Acceptance { line: origin.line, path, request: protocol.name(launch, number) })
+    :answered(answer) => protocol.message_for(answer, launch)
+  }
 }
 
 // Handles the next line, or returns early if there's an answer to send.

@@ -1,0 +1,57 @@
+// What the scenes use to talk to the daemon, and to see what it ran.
+import json
+import net
+import sockets
+import streams
+import tasks
+import server/scenarios { main_host, wait }
+import ./protocol { Message }
+
+with scenarios
+
+pub type Caller {
+  pub socket: net.Conn,
+  lines: streams.LineReader = streams.LineReader.new(1 << 16),
+}
+
+pub fn Caller.new() -> Caller {
+  Caller { socket: main_host().run_function(() => net.connect_at("purge.sock")) }
+}
+
+// Everything in a scene runs as root, so this has the kernel name another user as the caller.
+pub fn Caller.of_user(user: Int) -> Caller {
+  Sockets.peer_credentials.answer_next(:known(sockets.Credentials { process: 1, user, group: 0 }))
+  caller = Caller()
+  wait(1s)
+  caller
+}
+
+pub fn Caller.ask(self, paths: [Str], within: Duration = 1m) {
+  asks = paths.map(path => json.object().put("path", path).put("within_ms", within.ms()).finish())
+  @socket.add(asks.join("\n") + "\n")
+}
+
+pub fn Caller.next(edit self) -> Message? {
+  if not tasks.limit_waits(1h, () => @socket.next_line(edit @lines)) { return none }
+  json.decode<Message>(@lines.line())
+}
+
+// Reads this many messages, and sums each one up.
+pub fn Caller.hear(edit self, count: Size = 1) -> Text {
+  var heard = List<Text>()
+  for _ in 0..count {
+    heard.push(match @next() else return "closed" {
+      :accepted(accepted) => "{accepted.line} accepted"
+      :receipt(receipt) =>
+        "{receipt.line} {receipt.purged}{if receipt.late { " late" } else { "" }}"
+      :failed(failure) => "{failure.line} failed: {failure.reason}"
+      :refused(refusal) => "{refusal.line} {refusal.code}"
+      :waiting(waiting) => "waiting for {waiting.unanswered}"
+      :closing(closing) => copy closing.reason
+    })
+  }
+
+  heard.sorted().join(", ")
+}
+
+pub fn purged() -> Text { Exec.calls.map(call => call[1..].join(" ")).join(" ") }

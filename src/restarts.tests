@@ -1,0 +1,239 @@
+// These tests run the real main with a state folder on a simulated disk, and restart it.
+import exec { Script }
+import server/scenarios { HostProcess, run_command, start_command, wait, wait_for }
+import ./callers { Caller, purged }
+import ./main
+
+with scenarios
+
+const customers = `
+  [
+    {"name": "acme", "root": "/acme/", "users": [0, 1]},
+    {"name": "bolt", "root": "/bolt/", "users": [0, 2], "widen_at": 3}
+  ]
+  `
+
+const serve_arguments = "serve --customers customers.json --run evict --state state"
+
+const succeeding = Script { steps: [:sleep(10ms)] }
+const failing = Script { steps: [:sleep(10ms)], code: 1 }
+const held = Script { steps: [:sleep(5m)] }
+
+fn start(flags: Str = "") -> HostProcess {
+  pause = if flags.contains("--pause") { "" } else { "--pause 0s" }
+  daemon = start_command("{serve_arguments} --socket purge.sock {pause} {flags}")
+  wait_for(1m, () => daemon.stdout() == "listening on purge.sock\n")
+  daemon
+}
+
+fn with_machine(scene: fn()) {
+  scenarios.run(main.main, autostart: false, files: [("customers.json", customers)], () => {
+    Exec.register("evict", succeeding)
+    scene()
+  })
+}
+
+// Has the next runs go this way, whatever their paths.
+fn next_runs(scripts: [Script]) {
+  for script in scripts { Exec.register_once("evict", script) }
+}
+
+type Stop = kill | term | power_loss
+
+fn stop(daemon: HostProcess, how: Stop = :kill) {
+  wait(1s)
+  match how {
+    :kill => daemon.signal(:kill)
+    :term => daemon.signal(:term)
+    :power_loss => scenarios.power_loss()
+  }
+
+  wait_for(10s, () => daemon.exit_code() is not none)
+}
+
+// Returns the paths that are run in the minute after a restart.
+fn runs_after_start(flags: Str = "") -> (HostProcess, Text) {
+  before = purged().size
+  daemon = start(flags)
+  wait(1m)
+  (daemon, purged()[before..].trim())
+}
+
+// Asks for the paths, and returns their requests' names.
+fn hand_over(paths: [Str], within: Duration = 1m) -> List<Text> {
+  var caller = Caller()
+  caller.ask(paths, within)
+  List.filled_by(paths.size, at => {
+    some(:accepted(accepted)) = caller.next() else panic("it wasn't accepted")
+    expect (accepted.line, accepted.path) == (at + 1, paths[at])
+    copy accepted.request
+  })
+}
+
+fn number_in(name: Str) -> Int { name.cut('-').1?.to_int() else panic("{name} isn't a name") }
+
+// The numbers of the runs that the daemon logged.
+fn run_numbers(daemon: HostProcess) -> List<Int> {
+  daemon.stderr()
+    .lines()
+    .filter_map(line => number_in(try line.cut_text("run ").1?.words().first()))
+}
+
+test "a request is accepted before it's answered, under the same name" {
+  with_machine(() => {
+    _ = start()
+    var ann = Caller()
+    ann.ask(["/acme/a", "/nobody/a"])
+    expect ann.hear() == "2 denied"
+    expect ann.next() is some(:accepted(accepted))
+      and ann.next() is some(:receipt(receipt))
+      and (accepted.line, accepted.path, accepted.request) == (1, receipt.path, receipt.request)
+    Net.shutdown(ann.socket)
+    expect ann.hear() == "closed"
+  })
+}
+
+test "accepted requests are purged once after a restart, by runs with higher numbers" {
+  how = each(Stop.all)
+  with_machine(() => {
+    next_runs([held])
+    first = start()
+    expect hand_over(["/acme/a", "/acme/b"]).map(name => number_in(name)) == [1, 2]
+    stop(first, how)
+    expect purged() == "/acme/a"
+
+    (second, runs) = runs_after_start()
+    expect runs == "/acme/a /acme/b" and run_numbers(second) == [4, 5]
+    stop(second, how)
+    expect runs_after_start().1 == "" and number_in(hand_over(["/acme/c"])[0]) == 6
+  })
+}
+
+test "requests are condensed afresh, and time spent down counts towards their deadlines" {
+  with_machine(() => {
+    next_runs([held])
+    daemon = start()
+    _ = hand_over(["/acme/hold"], within: 0s)
+    wait(1s)
+    for (path, within) in [
+      ("/acme/x", 1h),
+      ("/acme/y", 1s),
+      ("/bolt/a", 2h),
+      ("/bolt/b", 10m),
+      ("/bolt/c", 3h),
+    ] {
+      _ = hand_over([path], within)
+    }
+
+    stop(daemon)
+    wait(2s)
+    expect runs_after_start().1 == "/acme/hold /acme/y /bolt/ /acme/x"
+  })
+}
+
+test "a request keeps its failed tries, and gets one more even if --tries is now lower" {
+  tries = each(2, 1)
+  with_machine(() => {
+    next_runs([failing, held])
+    daemon = start("--tries 2")
+    _ = hand_over(["/acme/a"])
+    stop(daemon)
+    Exec.register("evict", failing)
+    expect runs_after_start("--tries {tries}").1 == "/acme/a"
+  })
+}
+
+test "a pause ends at a restart, and a lower --tries in between doesn't change the count" {
+  with_machine(() => {
+    next_runs([failing, failing, held])
+    first = start("--pause 20s")
+    _ = hand_over(["/acme/a"])
+    wait(21s)
+    stop(first)
+    (second, runs) = runs_after_start("--tries 1 --pause 1h")
+    expect runs == "/acme/a"
+    stop(second)
+    Exec.register("evict", failing)
+    expect runs_after_start("--tries 5").1 == "/acme/a /acme/a /acme/a"
+  })
+}
+
+test "a request that was owed a last run gets just that" {
+  with_machine(() => {
+    next_runs([failing, held])
+    daemon = start("--tries 1")
+    _ = hand_over(["/bolt/a", "/bolt/b", "/bolt/c"])
+    stop(daemon)
+    expect purged() == "/bolt/ /bolt/a"
+    expect runs_after_start("--tries 5").1 == "/bolt/a /bolt/b /bolt/c"
+  })
+}
+
+test "requests come back under the customers as they now are, and a denied one stays denied" {
+  with_machine(() => {
+    next_runs([held])
+    first = start()
+    _ = hand_over(["/acme/hold"])
+    wait(1s)
+    _ = hand_over(["/acme/shop/", "/acme/shop/x.html", "/bolt/a", "/bolt/b", "/bolt/c"])
+    stop(first)
+
+    cove =
+      `"protected": ["/bolt/video/"]}, {"name": "cove", "root": "/acme/shop/cove/", "users": []}`
+    scenarios.write_file("customers.json", customers.replace("3}", "3, {cove}"))
+    (second, runs) = runs_after_start()
+    expect runs == "/acme/hold /acme/shop/x.html /bolt/a /bolt/b /bolt/c"
+    stop(second)
+
+    scenarios.write_file("customers.json", customers)
+    expect runs_after_start().1 == ""
+  })
+}
+
+test "a second daemon can't use the folder, and the first goes on serving" {
+  with_machine(() => {
+    _ = start()
+    second = run_command("{serve_arguments} --socket other.sock")
+    expect second.exit_code == 1 and second.stderr.contains("another process is using")
+    expect run_command("purge --socket purge.sock /acme/a").exit_code == 0
+  })
+}
+
+test "if a save fails, the daemon says why and exits with 1, with nothing accepted or run" {
+  fault = each(scenarios.DiskFault.full, :error)
+  with_machine(() => {
+    daemon = start()
+    var ann = Caller()
+    scenarios.set_disk_fault(fault)
+    ann.ask(["/acme/a"])
+    expect daemon.wait_for_exit(1m) == 1 and daemon.stderr().contains("can't save to the state")
+    expect not ann.hear().contains("accepted") and purged() == ""
+  })
+}
+
+test "an answer that can't be saved isn't sent, and its request runs again" {
+  with_machine(() => {
+    next_runs([Script { steps: [:sleep(10s)] }])
+    daemon = start()
+    var ann = Caller()
+    ann.ask(["/acme/a"])
+    expect ann.hear() == "1 accepted"
+    wait(1s)
+    scenarios.set_disk_fault(:full)
+    expect daemon.wait_for_exit(1m) == 1 and not ann.hear().contains("/acme/a")
+    scenarios.set_disk_fault(:ok)
+    expect runs_after_start().1 == "/acme/a"
+  })
+}
+
+test "a slow disk only delays things" {
+  with_machine(() => {
+    _ = start()
+    var ann = Caller()
+    scenarios.set_disk_fault(:slow(45s))
+    asked = Clock.monotonic()
+    ann.ask(["/acme/a"])
+    expect ann.hear() == "1 accepted" and Clock.monotonic() - asked >= 45s
+    expect ann.hear() == "1 /acme/a late"
+  })
+}
