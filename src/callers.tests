@@ -31,6 +31,10 @@ pub fn Caller.ask(self, paths: [Str], within: Duration = 1m) {
   @socket.add(asks.join("\n") + "\n")
 }
 
+pub fn Caller.collect(self, names: [Text]) {
+  @socket.add(names.map(name => json.object().put("request", name).finish() + "\n").join(""))
+}
+
 pub fn Caller.next(edit self) -> Message? {
   if not tasks.limit_waits(1h, () => @socket.next_line(edit @lines)) { return none }
   json.decode<Message>(@lines.line())

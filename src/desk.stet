@@ -1,10 +1,12 @@
 // The state that the callers' sessions share with the tasks that run purges and save them. No
 // method waits, so each happens all at once.
 import tasks
+import server/config
+import ./collectors { Collectors }
 import ./condenser { Answer, Condenser, Order, OverQuota, Report, Retries }
 import ./customers { Customers, Denial }
 import ./jobs { Number, Origin, SavedRequest }
-import ./ledger { Ending, Entry, Ledger, Mark, Progress, SavedRun }
+import ./ledger { Ending, Entry, Found, Kept, Ledger, Mark, Progress, SavedRun }
 import ./targets { Target }
 
 pub const work_added = tasks.Notify.new()
@@ -19,6 +21,7 @@ pub shared port Desk = State {
   join,
   leave,
   admit,
+  collect,
   unanswered_count,
   reserved_memory,
   has_work,
@@ -37,19 +40,28 @@ pub shared port Desk = State {
 }
 
 // What a session has to tell its caller.
-pub type Reply = accepted(origin: Origin, number: Number, path: Text) | answered(Answer)
+pub type Reply =
+  | accepted(origin: Origin, number: Number, path: Text)
+  | answered(Answer)
+  | collected(origin: Origin, kept: Frozen<Kept>)
 
 fn Reply.origin(self) -> Origin {
   match self {
-    :accepted(origin, _, _) => origin
+    :accepted(origin, _, _) | :collected(origin, _) => origin
     :answered(answer) => answer.request.origin
   }
+}
+
+spec fn Reply.is_for(self, user: u32) -> Bool {
+  if self is :collected(_, kept) { kept.request.user == user } else { true }
 }
 
 // Whether it's the answer to the line's own request.
 spec fn Reply.answers(self, origin: Origin) -> Bool {
   self is :answered(answer) and answer.request.origin == origin
 }
+
+data Outbox { user: u32, replies: Deque<Reply> = Deque() }
 
 pub type Keep = Int where it >= 1
 
@@ -61,19 +73,25 @@ data Batch { entries: List<Entry> = [], replies: List<Reply> = [] }
 
 pub type State {
   condenser: Condenser,
-  outboxes: Map<Int, Deque<Reply>> = Map(),
+  outboxes: Map<Int, Outbox> = Map(),
   last_caller: Int = 0,
   reserved_bytes: Int = 0,  // The sum of `memory_to_finish` for the unanswered requests.
   saving: Saving? = none,
   ledger: Ledger = Ledger(),  // A change only gets here once it's safe on disk.
   unsaved: Batch = Batch {},
   being_saved: Batch = Batch {},
+  collectors: Collectors = Collectors(),
 }
   claim every method { @last_caller >= old @last_caller }
 
   // An answer only waits for the caller that asked.
   claim every caller, outbox in @outboxes {
-    caller <= @last_caller and every reply in outbox { reply.origin().caller == caller }
+    caller <= @last_caller and every reply in outbox.replies { reply.origin().caller == caller }
+  }
+
+  // Only the user who asked collects an answer.
+  claim every _, outbox in @outboxes {
+    every reply in outbox.replies { reply.is_for(outbox.user) }
   }
 
   // An id is never used again, so nobody inherits the requests of a caller that has left.
@@ -91,7 +109,7 @@ spec fn State.on_the_way(self, origin: Origin) -> Int {
 // How many answers the line has coming. `admit` adds one, and `take_answers` hands it over.
 spec fn State.owed(self, origin: Origin) -> Int {
   outbox = @outboxes.get(origin.caller) else return 0
-  @on_the_way(origin) + outbox.count(reply => reply.answers(origin))
+  @on_the_way(origin) + outbox.replies.count(reply => reply.answers(origin))
 }
 
 pub fn State.new(take condenser: Condenser) -> State {
@@ -132,6 +150,9 @@ pub fn State.restored(
 // And a retry may give it a job of its own, for which the tree keeps four copies of its path.
 fn memory_to_finish(path: Str) -> Int { 768 + 4 * path.size }
 
+// A collecting line's answer only passes through an outbox, and shares its path with the ledger.
+const memory_to_collect = 320
+
 // This is woken when the caller has an answer to take.
 pub fn answered(caller: Int) -> tasks.Notify { answer_added.derive(caller) }
 
@@ -143,7 +164,7 @@ fn State.join(edit self, user: u32) -> Int? {
 
   if not @condenser.pending.customers.has_user(user) { return none }
   @last_caller += 1
-  @outboxes[@last_caller] = Deque()
+  @outboxes[@last_caller] = Outbox { user }
   @last_caller
 }
 
@@ -155,6 +176,7 @@ fn State.leave(edit self, caller: Int) {
   }
 
   @outboxes.swap_remove(caller)
+  @collectors.remove_caller(caller)
 }
 
 fn State.admit(edit self, origin: Origin, user: u32, path: Target, deadline: MonotonicTime)
@@ -177,10 +199,41 @@ fn State.admit(edit self, origin: Origin, user: u32, path: Target, deadline: Mon
   work_added.wake_all()
 }
 
+pub type CollectError = unknown | short_of_memory
+
+// Has the line answered as the request was, at once or when that's been saved.
+fn State.collect(edit self, origin: Origin, number: Number) fails CollectError {
+  match @find(origin.caller, number) else fail CollectError.unknown {
+    :kept(kept) => @deliver(:collected(origin, kept))
+    :waiting => {
+      // The room that's reserved for a request is enough for one line to collect it.
+      if @collectors.first(number) is not none and not @has_memory() {
+        fail CollectError.short_of_memory
+      }
+
+      @collectors.add(number, origin)
+    }
+  }
+}
+
+fn State.find(self, caller: Int, number: Number) -> Found? {
+  @ledger.find(@outboxes[caller].user, number)
+}
+
+fn State.answer_collectors(edit self, number: Number) {
+  while @collectors.first(number) is some(origin) {
+    @collectors.remove(number, origin)
+    some(:kept(kept)) = @find(origin.caller, number) else panic("its request has been answered")
+    @deliver(:collected(origin, kept))
+  }
+}
+
 fn State.unanswered_count(self) -> i128 { @condenser.unanswered_count() }
 
 // How much memory has to stay free, or the requests that were admitted might not get their answers.
-fn State.reserved_memory(self) -> Int { @reserved_bytes }
+fn State.reserved_memory(self) -> Int { @reserved_bytes + @collectors.size() * memory_to_collect }
+
+fn State.has_memory(self) -> Bool { config.has_memory_for_growth(@reserved_memory()) }
 
 fn State.has_work(self) -> Bool { @condenser.has_work() }
 
@@ -241,11 +294,11 @@ fn State.ending(self, take run: SavedRun, answers: [Answer], first_paused: Size)
 fn State.deliver(edit self, take reply: Reply) {
   caller = reply.origin().caller
   edit outbox = @outboxes.get(caller) else return
-  if outbox.is_empty() { answered(caller).wake_all() }
-  outbox.push_back(reply)
+  if outbox.replies.is_empty() { answered(caller).wake_all() }
+  outbox.replies.push_back(reply)
 }
 
-fn State.has_answers(self, caller: Int) -> Bool { not @outboxes[caller].is_empty() }
+fn State.has_answers(self, caller: Int) -> Bool { not @outboxes[caller].replies.is_empty() }
 
 fn State.take_answers(edit self, caller: Int) -> List<Reply> {
   claim every reply in result { reply.origin().caller == caller }
@@ -254,7 +307,7 @@ fn State.take_answers(edit self, caller: Int) -> List<Reply> {
     @owed(origin) + result.count(reply => reply.answers(origin)) == (old self).owed(origin)
   }
 
-  edit outbox = @outboxes[caller]
+  edit outbox = @outboxes[caller].replies
   var answers = List<Reply>()
   while answers.size < answers_per_write and outbox.pop_front() is some(answer) {
     answers.push(answer)
@@ -285,8 +338,12 @@ fn State.end_save(edit self) {
   Batch { entries, replies } = replace(edit @being_saved, Batch {})
   for entry in entries {
     @ledger.apply(entry) catch _ { panic("the ledger has each request that the condenser has") }
+    if entry is :ended(ending) {
+      for number in ending.answered { @answer_collectors(number) }
+    }
   }
 
+  // Whoever was waiting gets its answer, even one that's forgotten here.
   @ledger.keep_newest(saving.keep)
   for reply in take replies { @deliver(reply) }
   saved.wake_all()

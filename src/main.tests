@@ -563,6 +563,16 @@ test "whenever it's told to stop, no more runs begin, and the log counts all tha
   })
 }
 
+test "without a state folder, no request can be collected" {
+  with_daemon(scene: _ => {
+    var ann = Caller()
+    ann.ask(["/bolt/a"])
+    some(:receipt(receipt)) = ann.next() else panic("there's no receipt")
+    ann.collect([receipt.request])
+    expect ann.hear() == "2 unknown"
+  })
+}
+
 test "a second daemon can't take the socket" {
   with_daemon(scene: _ => { expect run_command(serve_arguments).exit_code == 1 })
 }

@@ -2,6 +2,7 @@
 import json { Json }
 import ./condenser { Answer }
 import ./jobs { Number }
+import ./ledger { Kept }
 import ./targets { Target, covers }
 
 // This leaves room for the longest path, even if JSON spells each of its bytes with six.
@@ -12,6 +13,9 @@ pub const default_deadline = 1m
 pub type Milliseconds = Int where it >= 0
 
 pub data Ask is Json { path: Target, within_ms: Milliseconds = default_deadline.ms() }
+
+// Asks for the answer to an earlier request, by its name.
+pub data Collect is Json { request: Text }
 
 // Each line that a caller sends gets one receipt, failure or refusal, which has that line's number.
 // Before that, a daemon with a state folder says when the line's request is safe on disk.
@@ -42,7 +46,7 @@ pub Receipt is Json
 pub data Acceptance { line: Int, path: Text, request: Text }
 pub data Failure { line: Int, path: Text, run: Text, reason: Text }
 pub data Refusal { line: Int, code: RefusalCode, reason: Text }
-pub type RefusalCode = invalid | denied | busy
+pub type RefusalCode = invalid | denied | busy | unknown
 
 // This is sent now and then to a caller that has finished sending, to see if it's still there.
 pub data Waiting { unanswered: Int }
@@ -60,6 +64,14 @@ pub fn name(launch: Str, number: Number) -> Text {
   claim result[launch.size + 1..].to_int() == number
 
   "{launch}-{number}"
+}
+
+// Returns the number that has exactly this name.
+pub fn number_named(launch: Str, text: Str) -> Number? {
+  claim if result is some(number) { name(launch, number) == text }
+
+  number = try (try text.strip_prefix("{launch}-")).to_int()
+  if name(launch, number) == text { number } else { none }
 }
 
 pub fn message_for(answer: Answer, launch: Str) -> Message {
@@ -98,6 +110,41 @@ pub fn message_for(answer: Answer, launch: Str) -> Message {
       began: run.report.began,
       ended: run.report.ended,
       late: run.report.ended_at > request.deadline,
+    })
+    :failed(reason) =>
+      :failed(Failure { line, path: request.path, run: name(launch, run.number), reason })
+  }
+}
+
+// The answer to a line that collects a request.
+pub fn message_for_kept(kept: Kept, line: Int, launch: Str) -> Message {
+  claim (result is :receipt(_)) == (kept.verdict is :ran(run) and run.outcome is :purged)
+  claim if result is :receipt(receipt) and kept.verdict is :ran(run) {
+    (receipt.line, receipt.path, receipt.purged) == (line, kept.request.path, run.target)
+      and covers(receipt.purged, receipt.path)
+      and (receipt.began, receipt.ended) == (run.began, run.ended)
+      and receipt.late == (kept.request.deadline < run.ended_at)
+      and receipt.request == name(launch, kept.request.number)
+      and receipt.run == name(launch, run.number)
+      and kept.request.number < run.number
+  }
+
+  Kept { request, verdict } = kept
+  run = match verdict {
+    :ran(run) => run
+    :denied(denial) => return :refused(Refusal { line, code: :denied, reason: denial.reason })
+  }
+
+  match run.outcome {
+    :purged => :receipt(Receipt {
+      line,
+      path: request.path,
+      request: name(launch, request.number),
+      run: name(launch, run.number),
+      purged: run.target,
+      began: run.began,
+      ended: run.ended,
+      late: run.ended_at > request.deadline,
     })
     :failed(reason) =>
       :failed(Failure { line, path: request.path, run: name(launch, run.number), reason })

@@ -55,3 +55,10 @@ test "a message takes one line and reads back the same, whatever text it holds" 
   expect message.line().count("\n") == 1 and message.line().ends_with("}\n")
   expect json.decode<Message>(message.line()) == message
 }
+
+test "a number has only one name" {
+  expect number_named("ab", "ab-17") == 17
+  for text in ["ab-017", "ab-+17", "ab-17 ", "AB-17", "cd-17", "ab-", "17", ""] {
+    expect number_named("ab", text) is none
+  }
+}

@@ -3,6 +3,7 @@ import exec { Script }
 import server/scenarios { HostProcess, run_command, start_command, wait, wait_for }
 import ./callers { Caller, purged }
 import ./main
+import ./protocol { Message }
 
 with scenarios
 
@@ -70,6 +71,19 @@ fn hand_over(paths: [Str], within: Duration = 1m) -> List<Text> {
   })
 }
 
+// Collects the answers on one connection, and sums them up.
+fn collect(names: [Text]) -> Text {
+  var caller = Caller()
+  caller.collect(names)
+  caller.hear(names.size)
+}
+
+fn answer_to(name: Text, user: Int = 0) -> Message {
+  var caller = Caller.of_user(user)
+  caller.collect([name])
+  caller.next() else panic("there's no answer")
+}
+
 fn number_in(name: Str) -> Int { name.cut('-').1?.to_int() else panic("{name} isn't a name") }
 
 // The numbers of the runs that the daemon logged.
@@ -113,7 +127,7 @@ test "requests are condensed afresh, and time spent down counts towards their de
   with_machine(() => {
     next_runs([held])
     daemon = start()
-    _ = hand_over(["/acme/hold"], within: 0s)
+    var names = hand_over(["/acme/hold"], within: 0s)
     wait(1s)
     for (path, within) in [
       ("/acme/x", 1h),
@@ -122,12 +136,14 @@ test "requests are condensed afresh, and time spent down counts towards their de
       ("/bolt/b", 10m),
       ("/bolt/c", 3h),
     ] {
-      _ = hand_over([path], within)
+      names += hand_over([path], within)
     }
 
     stop(daemon)
     wait(2s)
     expect runs_after_start().1 == "/acme/hold /acme/y /bolt/ /acme/x"
+    expect collect(names)
+      == "1 /acme/hold late, 2 /acme/x, 3 /acme/y late, 4 /bolt/, 5 /bolt/, 6 /bolt/"
   })
 }
 
@@ -136,10 +152,13 @@ test "a request keeps its failed tries, and gets one more even if --tries is now
   with_machine(() => {
     next_runs([failing, held])
     daemon = start("--tries 2")
-    _ = hand_over(["/acme/a"])
+    name = hand_over(["/acme/a"])[0]
     stop(daemon)
     Exec.register("evict", failing)
-    expect runs_after_start("--tries {tries}").1 == "/acme/a"
+    (second, runs) = runs_after_start("--tries {tries}")
+    expect runs == "/acme/a"
+      and answer_to(name) is :failed(failure)
+      and run_numbers(second) == [number_in(failure.run)]
   })
 }
 
@@ -162,10 +181,11 @@ test "a request that was owed a last run gets just that" {
   with_machine(() => {
     next_runs([failing, held])
     daemon = start("--tries 1")
-    _ = hand_over(["/bolt/a", "/bolt/b", "/bolt/c"])
+    names = hand_over(["/bolt/a", "/bolt/b", "/bolt/c"])
     stop(daemon)
     expect purged() == "/bolt/ /bolt/a"
     expect runs_after_start("--tries 5").1 == "/bolt/a /bolt/b /bolt/c"
+    expect collect(names) == "1 /bolt/a, 2 /bolt/b, 3 /bolt/c"
   })
 }
 
@@ -175,7 +195,7 @@ test "requests come back under the customers as they now are, and a denied one s
     first = start()
     _ = hand_over(["/acme/hold"])
     wait(1s)
-    _ = hand_over(["/acme/shop/", "/acme/shop/x.html", "/bolt/a", "/bolt/b", "/bolt/c"])
+    shop = hand_over(["/acme/shop/", "/acme/shop/x.html", "/bolt/a", "/bolt/b", "/bolt/c"])[0]
     stop(first)
 
     cove =
@@ -183,10 +203,12 @@ test "requests come back under the customers as they now are, and a denied one s
     scenarios.write_file("customers.json", customers.replace("3}", "3, {cove}"))
     (second, runs) = runs_after_start()
     expect runs == "/acme/hold /acme/shop/x.html /bolt/a /bolt/b /bolt/c"
+    denied = answer_to(shop)
+    expect denied is :refused(refusal) and refusal.code is :denied
     stop(second)
 
     scenarios.write_file("customers.json", customers)
-    expect runs_after_start().1 == ""
+    expect runs_after_start().1 == "" and answer_to(shop) == denied
   })
 }
 
@@ -235,5 +257,93 @@ test "a slow disk only delays things" {
     ann.ask(["/acme/a"])
     expect ann.hear() == "1 accepted" and Clock.monotonic() - asked >= 45s
     expect ann.hear() == "1 /acme/a late"
+  })
+}
+
+test "restored requests fill the quota, which doesn't stop two connections from collecting one" {
+  with_machine(() => {
+    next_runs([held, Script { steps: [:sleep(30s)] }])
+    daemon = start()
+    name = hand_over(["/acme/a", "/acme/b", "/acme/c"])[2]
+    stop(daemon)
+    scenarios.write_file("customers.json", customers.replace("1]", `1], "max_waiting": 2`))
+    _ = start()
+
+    var ann = Caller(), bo = Caller()
+    ann.ask(["/acme/d"])
+    expect ann.hear() == "1 busy"
+    ann.collect([name])
+    bo.collect([name])
+    Net.shutdown(bo.socket)
+    expect bo.hear() == "waiting for 1"
+    (some(first), some(second)) = (ann.next(), bo.next()) else panic("one got no answer")
+    expect first is :receipt(receipt) and (receipt.line, receipt.request) == (2, name)
+    expect second.line() == first.line().replace(`"line":2`, `"line":1`)
+    expect purged() == "/acme/a /acme/a /acme/b /acme/c"
+  })
+}
+
+test "a collected answer is the one that was sent, whatever the date does meanwhile" {
+  script = each(succeeding, failing)
+  within = each(0s, 1m, Duration.from_ms(Int.max_value()))
+  with_machine(() => {
+    Exec.register("evict", script)
+    var daemon = start("--tries 1"), ann = Caller()
+    ann.ask(["/acme/a"], within)
+    some(:accepted(accepted)) = ann.next() else panic("it wasn't accepted")
+    answer = ann.next()
+    for jump in [24h, -48h] {
+      expect answer_to(accepted.request) == answer
+      scenarios.move_clock(jump)
+      stop(daemon)
+      daemon = start()
+    }
+
+    expect answer_to(accepted.request) == answer
+  })
+}
+
+test "only the newest answers are kept, and only for the user who asked" {
+  with_machine(() => {
+    var daemon = start("--keep 2"), names = List<Text>()
+    for path in ["/acme/a", "/acme/b", "/acme/c"] {
+      names += hand_over([path])
+      wait(1s)
+    }
+
+    for flags in ["--keep 2", "--keep 3", "--keep 1"] {
+      expect collect(names) == "1 unknown, 2 /acme/b, 3 /acme/c"
+      unknown = answer_to(names[0])
+      expect answer_to("made-up") == unknown and answer_to(names[2], user: 1) == unknown
+      stop(daemon)
+      daemon = start(flags)
+    }
+
+    expect collect(names) == "1 unknown, 2 unknown, 3 /acme/c"
+  })
+}
+
+test "lines that are waiting get their answers, though the run has more than are kept" {
+  with_machine(() => {
+    _ = start("--keep 1 --gather 5s")
+    names = hand_over(["/acme/x/b", "/acme/x/", "/acme/x/a"])
+    expect answer_to(names[0], user: 1) == answer_to("made-up")
+    leaver = Caller()
+    leaver.collect(names)
+    wait(1s)
+    Net.close(leaver.socket)
+    expect collect(names) == "1 /acme/x/, 2 /acme/x/, 3 /acme/x/"
+    expect collect(names) == "1 unknown, 2 unknown, 3 /acme/x/"
+  })
+}
+
+test "a line that collects has no other field" {
+  other = each(`"path":"/acme/a"`, `"within_ms":5`, `"x":null`)
+  with_machine(() => {
+    _ = start()
+    name = hand_over(["/acme/a"])[0]
+    var ann = Caller()
+    ann.socket.add("\{\"request\":\"{name}\",{other}}\n")
+    expect ann.hear() == "1 invalid"
   })
 }

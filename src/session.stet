@@ -8,7 +8,7 @@ import ./condenser { OverQuota }
 import ./customers { Denial }
 import ./desk { Desk, Reply }
 import ./jobs { Origin }
-import ./protocol { Acceptance, Ask, Closing, Message, Refusal, Waiting }
+import ./protocol { Acceptance, Ask, Closing, Collect, Message, Refusal, Waiting }
 
 // A caller may write this much before it reads anything, and neither side waits for the other.
 const max_unread_bytes = 64 << 20
@@ -41,6 +41,7 @@ pub fn serve(edit connection: Connection, launch: Str) {
 
   // It gets its own answers, and leaves other callers' alone.
   claim before Desk.take_answers(caller) { has_joined_as(caller) }
+  claim before Desk.collect(origin, _) { has_joined_as(origin.caller) }
   claim if succeeds {
     after Desk.join returned some(id) {
       every Desk.leave(caller) returned _ { caller == id }
@@ -61,7 +62,7 @@ pub fn serve(edit connection: Connection, launch: Str) {
   var session = Session { caller: Caller { id }, user }
   loop {
     session.send_answers(edit connection, launch)
-    session.read_request(edit connection) catch :closed { break }
+    session.read_request(edit connection, launch) catch :closed { break }
   }
 
   session.finish(edit connection, launch)
@@ -122,11 +123,12 @@ fn message_for(reply: Reply, launch: Str) -> Message {
     :accepted(origin, number, path) =>
       :accepted(Acceptance { line: origin.line, path, request: protocol.name(launch, number) })
     :answered(answer) => protocol.message_for(answer, launch)
+    :collected(origin, kept) => protocol.message_for_kept(kept, origin.line, launch)
   }
 }
 
 // Handles the next line, or returns early if there's an answer to send.
-fn Session.read_request(edit self, edit connection: Connection) {
+fn Session.read_request(edit self, edit connection: Connection, launch: Str) {
   caller = @caller.id
   connection.mark_idle()
   connection.read_timeout = if @owed > 0 { forever } else { stall_limit }
@@ -150,7 +152,7 @@ fn Session.read_request(edit self, edit connection: Connection) {
   }
 
   @lines_read += 1
-  @submit(line) catch refusal { send(edit connection, Message.refused(refusal).line()) }
+  @submit(line, launch) catch refusal { send(edit connection, Message.refused(refusal).line()) }
 }
 
 fn Session.refuse_unread_line(edit self, edit connection: Connection, reason: Str) {
@@ -161,8 +163,9 @@ fn Session.refuse_unread_line(edit self, edit connection: Connection, reason: St
   )
 }
 
-fn Session.submit(edit self, text: [u8]) fails Refusal {
-  // The line is either admitted as it was asked, or refused under its own number.
+fn Session.submit(edit self, text: [u8], launch: Str) fails Refusal {
+  // The line is admitted as it was asked, or collects an answer, or is refused under its own
+  // number.
   claim before Desk.admit(origin, _, path, deadline) {
     origin.line == old @lines_read
       and last json.decode_strict<Ask>(decoded) returned ask
@@ -171,18 +174,21 @@ fn Session.submit(edit self, text: [u8]) fails Refusal {
       and (path, deadline) == (ask.path, now + Duration.from_ms(ask.within_ms))
   }
 
-  claim Desk.admit.calls.size <= 1 and succeeds == Desk.admit returned _
+  claim Desk.admit.calls.size + Desk.collect.calls.size <= 1
+  claim succeeds == (Desk.admit returned _ or Desk.collect returned _)
   claim if fails Refusal { line: refused, .. } { refused == old @lines_read }
   claim identical(self, Session { ..old self, owed: old @owed + Int(succeeds) })
 
   line = @lines_read
   ask = json.decode_strict<Ask>(text) catch e {
-    fail Refusal { line, code: :invalid, reason: "{e}" }
+    wanted = json.decode_strict<Collect>(text) catch _ {
+      fail Refusal { line, code: :invalid, reason: "{e}" }
+    }
+
+    return @collect(wanted.request, launch)
   }
 
-  if not config.has_memory_for_growth(Desk.reserved_memory()) {
-    fail Refusal { line, code: :busy, reason: "the daemon is short of memory" }
-  }
+  if not config.has_memory_for_growth(Desk.reserved_memory()) { fail short_of_memory(line) }
 
   deadline = Clock.monotonic() + Duration.from_ms(ask.within_ms)
   Desk.admit(Origin { caller: @caller.id, line }, @user, ask.path, deadline) catch e {
@@ -197,6 +203,26 @@ fn Session.submit(edit self, text: [u8]) fails Refusal {
   }
 
   @owed += 1
+}
+
+fn Session.collect(edit self, name: Str, launch: Str) fails Refusal {
+  line = @lines_read
+
+  // It's the same whatever the cause, so that nobody learns of other users' requests.
+  unknown = Refusal { line, code: :unknown, reason: "this user has no such request" }
+  number = protocol.number_named(launch, name) else fail unknown
+  Desk.collect(Origin { caller: @caller.id, line }, number) catch e {
+    fail match e {
+      :unknown => unknown
+      :short_of_memory => short_of_memory(line)
+    }
+  }
+
+  @owed += 1
+}
+
+fn short_of_memory(line: Int) -> Refusal {
+  Refusal { line, code: :busy, reason: "the daemon is short of memory" }
 }
 
 fn send(edit connection: Connection, lines: Str) {
