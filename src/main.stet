@@ -1,5 +1,6 @@
 // condenser serve --socket FILE --customers FILE --run PROGRAM
 // condenser purge --socket FILE PATH...
+// condenser receipt --socket FILE NAME...
 import cli
 import codec
 import error
@@ -29,8 +30,9 @@ claim never uses Desk.leave except [session.serve]
 
 // Condenses purge requests into fewer commands, and gives each caller a receipt.
 type Command =
-  | serve(Serve)                // run the daemon
-  | purge(paths: Paths, Purge)  // ask the daemon to purge some paths, and print the receipts
+  | serve(Serve)                    // run the daemon
+  | purge(paths: Paths, Purge)      // ask the daemon to purge some paths, and print the receipts
+  | receipt(names: Names, Receipt)  // wait for earlier requests' answers, and print the receipts
 
 data Serve {
   socket: cli.File,        // the Unix socket to listen on
@@ -47,9 +49,15 @@ data Serve {
 data Purge {
   socket: cli.File,                           // the daemon's socket
   within: Delay = protocol.default_deadline,  // how soon the purges should be over
+  detach: Bool,                               // only wait until the daemon has saved the requests
+}
+
+data Receipt {
+  socket: cli.File,  // the daemon's socket
 }
 
 type Paths = List<Target> where it.size > 0
+type Names = List<Text> where it.size > 0
 type Timeout = Duration where it > 0s
 type Delay = Duration where it >= 0s
 
@@ -122,8 +130,9 @@ fn main() -> u8 {
     :serve(options) => serve(options)
     :purge(paths, options) => {
       asks = paths.map(path => Ask { path, within_ms: options.within.ms() })
-      if not client.purge(options.socket.path(), asks) { return 1 }
+      if not client.purge(options.socket.path(), asks, options.detach) { return 1 }
     }
+    :receipt(names, options) => if not client.collect(options.socket.path(), names) { return 1 }
   }
 
   0

@@ -618,6 +618,18 @@ test "the client names the paths that a dying daemon leaves unanswered" {
   })
 }
 
+test "against a daemon with no state folder, --detach waits for the receipts" {
+  with_daemon("--tries 1", scene: _ => {
+    good = purge("--detach /bolt/a")
+    expect good.exit_code == 0 and good.stdout.starts_with(`{"type":"receipt"`)
+    expect good.stdout.lines().size == 1
+
+    Exec.register("evict", Script { code: 3 }, ["/bolt/b"])
+    mixed = purge("--detach /bolt/a /bolt/b")
+    expect mixed.exit_code == 1 and mixed.stderr.contains("/bolt/b: run ")
+  })
+}
+
 test "the client fails if it can't print a receipt" {
   with_daemon(scene: _ => {
     publisher = start_command("purge --socket purge.sock /bolt/a")

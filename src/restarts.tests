@@ -1,5 +1,7 @@
 // These tests run the real main with a state folder on a simulated disk, and restart it.
 import exec { Script }
+import json
+import net
 import server/scenarios { HostProcess, run_command, start_command, wait, wait_for }
 import ./callers { Caller, purged }
 import ./main
@@ -84,6 +86,21 @@ fn answer_to(name: Text, user: Int = 0) -> Message {
   caller.next() else panic("there's no answer")
 }
 
+fn client(arguments: Str) -> scenarios.CommandResult {
+  run_command("{arguments} --socket purge.sock")
+}
+
+fn messages_in(output: Str) -> List<Message> {
+  output.lines().map(line => json.decode<Message>(line))
+}
+
+fn names_accepted_in(output: Str) -> List<Text> {
+  messages_in(output).map(message => {
+    :accepted(accepted) = message else panic("the client printed {message.line()}")
+    copy accepted.request
+  })
+}
+
 fn number_in(name: Str) -> Int { name.cut('-').1?.to_int() else panic("{name} isn't a name") }
 
 // The numbers of the runs that the daemon logged.
@@ -159,6 +176,8 @@ test "a request keeps its failed tries, and gets one more even if --tries is now
     expect runs == "/acme/a"
       and answer_to(name) is :failed(failure)
       and run_numbers(second) == [number_in(failure.run)]
+    collected = client("receipt {name}")
+    expect collected.exit_code == 1 and collected.stderr.contains("{name}: run ")
   })
 }
 
@@ -217,7 +236,7 @@ test "a second daemon can't use the folder, and the first goes on serving" {
     _ = start()
     second = run_command("{serve_arguments} --socket other.sock")
     expect second.exit_code == 1 and second.stderr.contains("another process is using")
-    expect run_command("purge --socket purge.sock /acme/a").exit_code == 0
+    expect client("purge /acme/a").exit_code == 0
   })
 }
 
@@ -345,5 +364,72 @@ test "a line that collects has no other field" {
     var ann = Caller()
     ann.socket.add("\{\"request\":\"{name}\",{other}}\n")
     expect ann.hear() == "1 invalid"
+  })
+}
+
+test "a publisher hands over its purges, and collects the same receipts after each restart" {
+  how = each(Stop.all)
+  with_machine(() => {
+    next_runs([held])
+    first = start()
+    detached = client("purge --detach /acme/a /acme/b")
+    names = names_accepted_in(detached.stdout)
+    expect (detached.exit_code, names.size, detached.stderr) == (0, 2, "")
+    stop(first, how)
+
+    second = start()
+    collected = client("receipt {names.join(" ")}")
+    expect collected.exit_code == 0 and messages_in(collected.stdout).size == 2
+    for at, message in messages_in(collected.stdout) {
+      expect message is :receipt(receipt) and receipt.request == names[at]
+    }
+
+    stop(second, how)
+    expect runs_after_start().1 == "" and client("receipt {names.join(" ")}") == collected
+
+    mixed = client("receipt made-up {names[0]}")
+    expect mixed.exit_code == 1 and mixed.stdout.lines().size == 1
+    expect mixed.stderr.starts_with("condenser: made-up: refused: ")
+  })
+}
+
+test "--detach fails unless every path is accepted" {
+  with_machine(() => {
+    _ = start()
+    detached = client("purge --detach /nobody/a /acme/a")
+    expect detached.exit_code == 1 and names_accepted_in(detached.stdout).size == 1
+    expect detached.stderr.contains("/nobody/a: refused: ")
+  })
+}
+
+test "--detach ignores an answer that comes before the last path is accepted" {
+  answer = each(
+    `{"type":"failed","line":1,"path":"/a","run":"ab-2","reason":"no"}`,
+    `{"type":"receipt","line":1,"path":"/a","request":"ab-1","run":"ab-2","purged":"/a",`
+      + `"began":"2027-01-07T10:00:00Z","ended":"2027-01-07T10:00:01Z","late":false}`,
+  )
+  first = `{"type":"accepted","line":1,"path":"/a","request":"ab-1"}`
+  second = `{"type":"accepted","line":2,"path":"/b","request":"ab-3"}`
+  with_machine(() => {
+    stand_in = scenarios.main_host().run_function(() => net.listen_at("purge.sock"))
+    publisher = start_command("purge --detach --socket purge.sock /a /b")
+    :ok(socket) = stand_in.next_client() else panic("the client didn't connect")
+    socket.add("{first}\n{answer}\n{second}\n")
+    expect publisher.wait_for_exit(5s) == 0 and publisher.stdout() == "{first}\n{second}\n"
+  })
+}
+
+test "plain purge prints only receipts, and names an accepted request that gets no answer" {
+  with_machine(() => {
+    next_runs([succeeding, held])
+    daemon = start()
+    publisher = start_command("purge --socket purge.sock /acme/a /acme/b")
+    stop(daemon, each(:kill, :term))
+    expect publisher.wait_for_exit(5s) == 1 and messages_in(publisher.stdout()) is [:receipt(_)]
+
+    (_, some(name)) = publisher.stderr().cut_text("/acme/b: no answer yet for request ")
+      else panic("it said {publisher.stderr()}")
+    _ = start()
+    expect collect([name.trim()]) == "1 /acme/b"
   })
 }
