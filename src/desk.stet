@@ -23,7 +23,7 @@ pub shared port Desk = State {
   admit,
   collect,
   unanswered_count,
-  reserved_memory,
+  make_room,
   has_work,
   next_retry,
   begin_run,
@@ -126,6 +126,10 @@ pub fn State.restored(
   take ledger: Ledger,
   take saving: Saving,
 ) -> State {
+  var bytes_needed = 0
+  for (_, request) in ledger.waiting.pairs() { bytes_needed += memory_to_finish(request.path) }
+  _ = ledger.make_room(bytes_needed)  // The requests come back whether or not there's room.
+
   var condenser = Condenser(known, retries, ledger.next_number)
   var denials = List<(Number, Denial)>(), reserved_bytes = 0
   for (number, request) in ledger.waiting.pairs() {
@@ -234,6 +238,10 @@ fn State.unanswered_count(self) -> i128 { @condenser.unanswered_count() }
 fn State.reserved_memory(self) -> Int { @reserved_bytes + @collectors.size() * memory_to_collect }
 
 fn State.has_memory(self) -> Bool { config.has_memory_for_growth(@reserved_memory()) }
+
+// Says whether there's memory for another request. Kept answers give way to it, and do so early.
+// They leave gaps that count as used, until the requests that come after them have filled those.
+fn State.make_room(edit self) -> Bool { @ledger.make_room(2 * @reserved_memory()) or @has_memory() }
 
 fn State.has_work(self) -> Bool { @condenser.has_work() }
 

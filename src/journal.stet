@@ -26,6 +26,7 @@ pub fn open(folder: Path) -> Opened {
       if entry is :mark(mark) { last_mark = mark }
     }
 
+    _ = ledger.make_room(0)  // The memory limit may be lower than it was.
     true
   }) catch e {
     fail error.other("can't use the state folder {folder}: {e}")

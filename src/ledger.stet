@@ -4,6 +4,7 @@ must only panic explicitly
 
 import bytes { Bytes }
 import sorted { SortedMap }
+import server/config
 import ./condenser { Outcome }
 import ./customers { Denial }
 import ./jobs { Number, SavedRequest }
@@ -117,8 +118,24 @@ fn Ledger.answer(edit self, number: Number, take verdict: Verdict) fails Mismatc
 
 // Forgets all but this many answers.
 pub fn Ledger.keep_newest(edit self, count: Int) {
-  while @by_age.size > count and @by_age.pop_front() is some(oldest) { _ = @kept.remove(oldest) }
+  while @by_age.size > count and @forget_oldest() {}
+}
+
+// Forgets answers until this much more memory can be used. Returns false if that isn't enough.
+pub fn Ledger.make_room(edit self, bytes_needed: Int) -> Bool {
+  while not config.has_memory_for_growth(bytes_needed) {
+    if not @forget_oldest() { return false }
+  }
+
+  true
+}
+
+// Returns false if no answer is left to forget.
+fn Ledger.forget_oldest(edit self) -> Bool {
+  oldest = @by_age.pop_front() else return false
+  _ = @kept.remove(oldest)
   if @by_age.is_empty() { @by_age.shrink_to_fit() }
+  true
 }
 
 pub type Found = waiting | kept(Frozen<Kept>)

@@ -2,7 +2,6 @@
 import json
 import net
 import sockets
-import server/config
 import server/listener { Connection, EndReason }
 import ./condenser { OverQuota }
 import ./customers { Denial }
@@ -188,7 +187,7 @@ fn Session.submit(edit self, text: [u8], launch: Str) fails Refusal {
     return @collect(wanted.request, launch)
   }
 
-  if not config.has_memory_for_growth(Desk.reserved_memory()) { fail short_of_memory(line) }
+  if not Desk.make_room() { fail short_of_memory(line) }
 
   deadline = Clock.monotonic() + Duration.from_ms(ask.within_ms)
   Desk.admit(Origin { caller: @caller.id, line }, @user, ask.path, deadline) catch e {

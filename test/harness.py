@@ -1,8 +1,11 @@
 """Starts the built daemon, $PROGRAM, and talks to it, for the scripts beside this file."""
 import json
 import os
+import shutil
+import signal
 import socket
 import subprocess
+import threading
 import time
 from contextlib import contextmanager
 from pathlib import Path
@@ -51,8 +54,8 @@ def hold_up_runs():
 
 
 @contextmanager
-def idle_daemon(customers=CUSTOMERS, evict=EVICT, flags="", **options):
-    """Starts a daemon. The options are Popen's."""
+def idle_daemon(customers=CUSTOMERS, evict=EVICT, flags="", crashes=False, **options):
+    """Starts a daemon, which ends by `kill -9` if it crashes. The options are Popen's."""
     Path("customers.json").write_text(json.dumps(customers))
     Path("runs").write_text("")
     Path("evict").write_text(evict)
@@ -65,8 +68,8 @@ def idle_daemon(customers=CUSTOMERS, evict=EVICT, flags="", **options):
         daemon.stdout.readline()
         yield daemon
     finally:
-        daemon.terminate()
-        assert daemon.wait(20) == 0
+        daemon.send_signal(signal.SIGKILL if crashes else signal.SIGTERM)
+        assert daemon.wait(20) == (-signal.SIGKILL if crashes else 0)
 
 
 @contextmanager
@@ -75,3 +78,42 @@ def busy_daemon(customers=CUSTOMERS, **environment):
     with idle_daemon(customers, env=os.environ | environment) as daemon:
         hold_up_runs()
         yield daemon
+
+
+def saving_daemon(flags="", customers=CUSTOMERS, **environment):
+    """Starts a daemon on the folder `state`, and ends it by `kill -9`."""
+    return idle_daemon(
+        customers, flags=f"--state state {flags}", crashes=True, env=os.environ | environment
+    )
+
+
+def start_afresh():
+    shutil.rmtree("state", ignore_errors=True)
+    hold.unlink(missing_ok=True)
+
+
+def replies_to(lines):
+    """Sends the lines on a new connection, and returns the first reply to each, in their order."""
+    with connect() as caller:
+        sender = threading.Thread(target=caller.sendall, args=["".join(lines).encode()])
+        sender.start()
+        replies, first_replies = map(json.loads, caller.makefile("rb")), {}
+        while len(first_replies) < len(lines):
+            reply = next(replies)
+            first_replies.setdefault(reply["line"], reply)
+        sender.join()
+        return [first_replies[at + 1] for at in range(len(lines))]
+
+
+def hand_over(paths):
+    """Returns the names of the requests that are accepted."""
+    replies = replies_to([f'{{"path":"{path}"}}\n' for path in paths])
+    return [reply["request"] for reply in replies if reply["type"] == "accepted"]
+
+
+def collecting_lines(names):
+    return [f'{{"request":"{name}"}}\n' for name in names]
+
+
+def collect(names):
+    return replies_to(collecting_lines(names))
