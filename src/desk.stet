@@ -34,6 +34,7 @@ pub shared port Desk = State {
   begin_save,
   end_save,
   has_saved,
+  saved_bytes,
   mark,
   summarize,
   entries_being_saved,
@@ -359,6 +360,8 @@ fn State.end_save(edit self) {
 
 // Whether a restart would know of the run's number, and of all that came before it.
 fn State.has_saved(self, run: Number) -> Bool { @saving is none or run < @ledger.next_number }
+
+fn State.saved_bytes(self) -> Int { @ledger.saved_bytes }
 
 fn State.mark(self, date: Moment, now: MonotonicTime) -> Mark {
   saving = @saving else panic("only a daemon with a state folder saves")

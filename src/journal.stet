@@ -11,6 +11,9 @@ import ./ledger { Entry, Ledger, Mark, Progress }
 // Entries are joined into records of about this size, since each record takes a system call.
 const record_bytes = 64 << 10
 
+// The log isn't rewritten to save less than this.
+const slack_bytes = 256 << 10
+
 // `wal.wait_synced` gives up after this long, even on a disk that's only slow.
 const sync_patience = 30s
 
@@ -46,6 +49,7 @@ fn entries_in(record: [u8]) -> List<Entry>? {
 
 // Saves the desk's changes for as long as `serve` runs. If a save fails, so does this.
 pub fn save_during(edit log: wal.Writer, serve: concurrent fn()) {
+  log.set_checkpoint_size(slack_bytes)
   with wal.Wal = edit log {
     tasks.cancel_when(
       () => {
@@ -60,8 +64,17 @@ pub fn save_during(edit log: wal.Writer, serve: concurrent fn()) {
 }
 
 fn keep_saving() {
+  var most_bytes = Desk.saved_bytes()
   while desk.changed.wait_until(forever, () => Desk.has_unsaved()) and not tasks.is_canceled() {
     save()
+
+    // The log is rewritten by itself once it has doubled, but can't tell that the ledger has
+    // shrunk.
+    most_bytes = max(most_bytes, Desk.saved_bytes())
+    if most_bytes > 2 * Desk.saved_bytes() + slack_bytes {
+      most_bytes = Desk.saved_bytes()
+      rewrite()
+    }
   }
 }
 

@@ -68,9 +68,12 @@ pub type Ledger {
   pub readonly kept: SortedMap<Number, Frozen<Kept>> = SortedMap.new(),
   pub readonly by_age: Deque<Number> = Deque(),  // The kept answers, from the oldest.
   pub readonly next_number: Number = 1,
+  pub readonly saved_bytes: Int = 0,  // About how large a summary would be.
 }
 
 pub fn Ledger.new() -> Ledger { Ledger {} }
+
+fn bytes_to_save(request: SavedRequest) -> Int { 32 + request.path.size }
 
 pub fn Ledger.apply(edit self, entry: Entry) fails Mismatch {
   match entry {
@@ -78,6 +81,7 @@ pub fn Ledger.apply(edit self, entry: Entry) fails Mismatch {
       if @waiting.has(request.number) or @kept.has(request.number) { fail Mismatch {} }
       @use_number(request.number)
       _ = @waiting.put(request.number, request)
+      @saved_bytes += bytes_to_save(request)
     }
     :began(run) => @use_number(run)
     :ended(ending) => @end_run(ending)
@@ -133,7 +137,8 @@ pub fn Ledger.make_room(edit self, bytes_needed: Int) -> Bool {
 // Returns false if no answer is left to forget.
 fn Ledger.forget_oldest(edit self) -> Bool {
   oldest = @by_age.pop_front() else return false
-  _ = @kept.remove(oldest)
+  kept = @kept.remove(oldest) else panic("only kept answers have an age")
+  @saved_bytes -= bytes_to_save(kept.request)
   if @by_age.is_empty() { @by_age.shrink_to_fit() }
   true
 }

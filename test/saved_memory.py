@@ -77,7 +77,7 @@ def answers_give_way_to_purges(limit, padding):
         # These are small, so that it's answers that fill the memory.
         size, names = len(floods[0]) // 5, []
         for _ in range(35):
-            hold.touch()
+            hold_up_runs()
             names += hand_over(["/bolt/"] + [pattern.format(n) for n in range(size - 1)])
             hold.unlink()
             assert kinds_of(collect(names[-1:])) == {"receipt"}
