@@ -80,8 +80,12 @@ def other_customers_cost_a_request_little(pattern, others):
 
 
 def a_deep_path_costs_little_more_than_a_long_one():
-    long = seconds_to_admit([f"/acme/{n}" + "/" + "a" * 3999 for n in range(20_000)], CUSTOMERS)
-    deep = seconds_to_admit([f"/acme/{n}" + "/a" * 2000 for n in range(20_000)], CUSTOMERS)
+    # The other scripts run meanwhile, and can treble the time that one try takes.
+    def least_seconds(ending):
+        paths = [f"/acme/{n}{ending}" for n in range(20_000)]
+        return min(seconds_to_admit(paths, CUSTOMERS) for _ in range(3))
+
+    long, deep = least_seconds("/" + "a" * 3999), least_seconds("/a" * 2000)
     assert deep < 3 * long + 1, f"deep paths took {deep} s, and long ones {long} s"
 
 
