@@ -28,13 +28,23 @@ fn evict(_program: Str) -> u8 {
   0
 }
 
-fn with_daemon(scene: fn()) {
+const serve_arguments =
+  "serve --socket purge.sock --customers customers.json --run evict --tries 100 --pause 1s"
+
+fn with_machine(scene: fn()) {
   files = [("customers.json", samples.customers_json.bytes)]
-  scenarios.run(main.main, autostart: false, files: files, other_programs: evict, () => {
-    daemon = start_command(
-      "serve --socket purge.sock --customers customers.json --run evict --tries 100 --pause 1s"
-    )
-    wait_for(5s, () => daemon.stdout() != "")
+  scenarios.run(main.main, autostart: false, files: files, other_programs: evict, scene)
+}
+
+fn start_daemon(flags: Str = "") -> scenarios.HostProcess {
+  daemon = start_command("{serve_arguments} {flags}")
+  wait_for(1m, () => daemon.stdout() != "")
+  daemon
+}
+
+fn with_daemon(scene: fn()) {
+  with_machine(() => {
+    _ = start_daemon()
     scene()
   })
 }
@@ -54,11 +64,11 @@ type Wishes = List<(Wish, Delay)> where it.size <= 6
 
 data Attempt { wish: Wish, asked: Int, ended: CommandResult }
 
-fn publish(wishes: [(Wish, Delay)]) -> List<Attempt> {
+fn publish(wishes: [(Wish, Delay)], flags: Str = "") -> List<Attempt> {
   tasks.map(wishes, ((wish, delay)) => {
     wait(delay * 1s)
     asked = steady_micros()
-    Attempt { wish, asked, ended: run_command("purge --socket purge.sock {wish.paths}") }
+    Attempt { wish, asked, ended: run_command("purge --socket purge.sock {flags} {wish.paths}") }
   })
 }
 
@@ -99,5 +109,99 @@ test "no receipt is false, and no client claims more than it got, whatever fails
       is_honored = attempt.is_wholly_honored()
       expect is_honored or attempt.ended.exit_code != 0
     }
+  })
+}
+
+// Asks for the answers to the requests that a detached attempt was told were accepted.
+fn Attempt.collected(self) -> Attempt {
+  names = @ended.stdout.lines().map(line => {
+    :accepted(accepted) = json.decode<Message>(line) else panic("the client printed {line}")
+    copy accepted.request
+  })
+
+  if names.is_empty() { return Attempt { ..self, ended: CommandResult {} } }
+  Attempt { ..self, ended: run_command("receipt --socket purge.sock {names.join(" ")}") }
+}
+
+// Starts the daemon again after each power cut, and expects the same true receipts each time.
+fn expect_lasting_receipts(attempts: [Attempt]) {
+  scenarios.power_loss()
+  _ = start_daemon("--state state")
+  collected = attempts.map(attempt => attempt.collected())
+  for at, attempt in collected {
+    expect attempt.ended.exit_code == 0
+    expect attempt.honored_paths().size == attempts[at].ended.stdout.lines().size
+    expect attempt.is_wholly_honored() or attempts[at].ended.exit_code != 0
+  }
+
+  scenarios.power_loss()
+  _ = start_daemon("--state state")
+  for at, attempt in attempts {
+    expect attempt.collected().ended.stdout.lines().sorted()
+      == collected[at].ended.stdout.lines().sorted()
+  }
+}
+
+test "every accepted request gets one true receipt, whatever fails" {
+  set_time_limit(120s)
+  with_machine(() => {
+    _ = start_daemon("--state state")
+    attempts = simulate(() => {
+      detached = publish([(:site, 0), (:styles, 0), (:page, 1)], "--detach")
+      wait(5s)
+      detached
+    })
+
+    expect_lasting_receipts(attempts)
+  })
+}
+
+test "a receipt that was sent is the one that's collected, whatever fails" {
+  set_time_limit(120s)
+  with_machine(() => {
+    _ = start_daemon("--state state")
+    attempts = simulate(() => publish([(:page, 0), (:styles, 1)]))
+    scenarios.power_loss()
+    _ = start_daemon("--state state")
+    for line in attempts.flat_map(attempt => attempt.ended.stdout.lines()) {
+      :receipt(receipt) = json.decode<Message>(line) else panic("the client printed {line}")
+      expect run_command("receipt --socket purge.sock {receipt.request}").stdout
+        == line.replace("\"line\":{receipt.line}", `"line":1`) + "\n"
+    }
+  })
+}
+
+test "accepted requests outlast a restart that fails too" {
+  set_time_limit(120s)
+  with_machine(() => {
+    _ = start_daemon("--state state")
+    attempts = publish([(:site, 0), (:styles, 0)], "--detach")
+    scenarios.power_loss()
+    simulate(() => {
+      _ = start_command("{serve_arguments} --state state")
+      wait(3s)
+    })
+
+    expect_lasting_receipts(attempts)
+  })
+}
+
+test "SIGTERM stops the daemon cleanly at any point in a save" {
+  set_time_limit(120s)
+  delay = each(0..12) * 500ms
+  with_machine(() => {
+    daemon = start_daemon("--state state")
+    scenarios.set_disk_fault(:slow(500ms))
+    (attempts, _) = tasks.all(
+      () => publish([(:page, 0), (:more, 1)], "--detach"),
+      () => {
+        wait(delay + 10ms)
+        daemon.signal(:term)
+      },
+    )
+
+    expect daemon.wait_for_exit(1m) == 0
+    scenarios.set_disk_fault(:ok)
+    expect_lasting_receipts(attempts)
   })
 }
