@@ -94,6 +94,8 @@ pub type State {
   claim every _, outbox in @outboxes {
     every reply in outbox.replies { reply.is_for(outbox.user) }
   }
+  claim every reply in @unsaved.replies { reply is not :collected(_, _) }
+  claim every reply in @being_saved.replies { reply is not :collected(_, _) }
 
   // An id is never used again, so nobody inherits the requests of a caller that has left.
   claim every origin: Origin {
@@ -193,6 +195,20 @@ fn State.admit(edit self, origin: Origin, user: u32, path: Target, deadline: Mon
     @owed(each) == (old self).owed(each) + Int(succeeds and each == origin)
   }
 
+  // With a state folder, the request is to be saved as it was asked, and nobody is told yet.
+  claim identical(@outboxes, old @outboxes)
+  claim if succeeds and @saving is some(saving) {
+    @unsaved.entries
+      == old @unsaved.entries + [
+        :admitted(SavedRequest {
+          number: old @condenser.next_number,
+          user,
+          path,
+          deadline: deadline - saving.epoch,
+        }),
+      ]
+  }
+
   number = @condenser.next_number
   @condenser.admit(origin, user, path, deadline)
   @reserved_bytes += memory_to_finish(path)
@@ -208,6 +224,9 @@ pub type CollectError = unknown | short_of_memory
 
 // Has the line answered as the request was, at once or when that's been saved.
 fn State.collect(edit self, origin: Origin, number: Number) fails CollectError {
+  claim identical(@condenser, old @condenser) and identical(@ledger, old @ledger)
+  claim every each: Origin { @owed(each) == (old self).owed(each) }
+
   match @find(origin.caller, number) else fail CollectError.unknown {
     :kept(kept) => @deliver(:collected(origin, kept))
     :waiting => {
@@ -226,7 +245,13 @@ fn State.find(self, caller: Int, number: Number) -> Found? {
 }
 
 fn State.answer_collectors(edit self, number: Number) {
+  claim identical(self, State { ..old self, outboxes: @outboxes, collectors: @collectors })
+  claim every caller: Int { @outboxes.has(caller) == (old @outboxes).has(caller) }
+  claim every each: Origin { @owed(each) == (old self).owed(each) }
+
   while @collectors.first(number) is some(origin) {
+    invariant every each: Origin { @owed(each) == (old self).owed(each) }
+
     @collectors.remove(number, origin)
     some(:kept(kept)) = @find(origin.caller, number) else panic("its request has been answered")
     @deliver(:collected(origin, kept))
@@ -264,6 +289,18 @@ fn State.end_run(edit self, take report: Report) {
   claim Condenser.end_run.calls.size == 1
   claim every origin: Origin { @owed(origin) == (old self).owed(origin) }
 
+  // With a state folder, how the run went is to be saved, and nobody is told yet.
+  claim if @saving is some(saving) and old @condenser.running is some(run) {
+    identical(@outboxes, old @outboxes)
+      and @unsaved.entries.last() is some(:ended(ending))
+      and (ending.run.number, ending.run.target) == (run.number, run.job.target)
+      and ending.run.outcome == (old report).outcome
+      and (ending.run.began, ending.run.ended) == ((old report).began, (old report).ended)
+      and ending.run.ended_at == (old report).ended_at - saving.epoch
+      and last Condenser.end_run returned answers
+      and ending.answered == answers.map(answer => answer.request.number)
+  }
+
   run = @condenser.running else panic("a run has begun")
   saved_run = @saving.map(saving => SavedRun {
     number: run.number,
@@ -277,11 +314,43 @@ fn State.end_run(edit self, take report: Report) {
   paused_before = @condenser.paused.size
   answers = @condenser.end_run(report)
   @reserved_bytes -= answers.sum(answer => memory_to_finish(answer.request.path))
-  if take saved_run is some(ended) {
-    @record(:ended(@ending(ended, answers, paused_before)))
-    for answer in take answers { @unsaved.replies.push(:answered(answer)) }
-  } else {
-    for answer in take answers { @deliver(:answered(answer)) }
+  if take saved_run is some(ended) { @record(:ended(@ending(ended, answers, paused_before))) }
+  @pass_on(answers)
+}
+
+// Delivers the answers, unless they have to be saved first.
+fn State.pass_on(edit self, take answers: List<Answer>) {
+  proved require every answer in answers { answer.request.origin.caller <= @last_caller }
+  claim identical(@condenser, old @condenser) and @unsaved.entries == old @unsaved.entries
+  claim if @saving is not none { identical(@outboxes, old @outboxes) }
+  claim every origin: Origin {
+    @owed(origin)
+      == (old self).owed(origin)
+        + if (old @outboxes).has(origin.caller) {
+          (old answers).count(answer => answer.request.origin == origin)
+        } else {
+          0
+        }
+  }
+
+  for at, answer in take answers {
+    invariant if @saving is not none { identical(@outboxes, old @outboxes) }
+    invariant every origin: Origin {
+      @outboxes.has(origin.caller) == (old @outboxes).has(origin.caller)
+        and @owed(origin)
+          == (old self).owed(origin)
+            + if @outboxes.has(origin.caller) {
+              (old answers)[..at].count(each => each.request.origin == origin)
+            } else {
+              0
+            }
+    }
+
+    if @saving is none {
+      @deliver(:answered(answer))
+    } else {
+      @unsaved.replies.push(:answered(answer))
+    }
   }
 }
 
@@ -301,6 +370,17 @@ fn State.ending(self, take run: SavedRun, answers: [Answer], first_paused: Size)
 }
 
 fn State.deliver(edit self, take reply: Reply) {
+  proved require if @outboxes.get(reply.origin().caller) is some(outbox) {
+    reply.is_for(outbox.user)
+  }
+
+  claim identical(self, State { ..old self, outboxes: @outboxes })
+  claim every caller: Int { @outboxes.has(caller) == (old @outboxes).has(caller) }
+  claim every origin: Origin {
+    @owed(origin)
+      == (old self).owed(origin) + Int(@outboxes.has(origin.caller) and (old reply).answers(origin))
+  }
+
   caller = reply.origin().caller
   edit outbox = @outboxes.get(caller) else return
   if outbox.replies.is_empty() { answered(caller).wake_all() }
@@ -336,6 +416,10 @@ fn State.has_unsaved(self) -> Bool { not @unsaved.entries.is_empty() }
 
 // Returns the entries to write. Call `end_save` once they're safe on disk.
 fn State.begin_save(edit self) -> List<Entry> {
+  claim result == old @unsaved.entries and @being_saved.entries == old @being_saved.entries + result
+  claim @being_saved.replies == old @being_saved.replies + old @unsaved.replies
+  claim every origin: Origin { @owed(origin) == (old self).owed(origin) }
+
   Batch { entries, replies } = replace(edit @unsaved, Batch {})
   @being_saved.entries.extend(entries)
   @being_saved.replies.append(replies)
@@ -343,18 +427,38 @@ fn State.begin_save(edit self) -> List<Entry> {
 }
 
 fn State.end_save(edit self) {
+  claim identical(@unsaved, old @unsaved)
+  claim every origin: Origin { @owed(origin) == (old self).owed(origin) }
+
   saving = @saving else panic("only a daemon with a state folder saves")
-  Batch { entries, replies } = replace(edit @being_saved, Batch {})
-  for entry in entries {
+  for entry in replace(edit @being_saved.entries, []) {
+    invariant every origin: Origin { @owed(origin) == (old self).owed(origin) }
+
     @ledger.apply(entry) catch _ { panic("the ledger has each request that the condenser has") }
-    if entry is :ended(ending) {
-      for number in ending.answered { @answer_collectors(number) }
+    :ended(ending) = entry else continue
+    for number in ending.answered {
+      invariant every origin: Origin { @owed(origin) == (old self).owed(origin) }
+
+      @answer_collectors(number)
     }
   }
 
-  // Whoever was waiting gets its answer, even one that's forgotten here.
+  // Whoever was waiting has its answer, even one that's forgotten here.
   @ledger.keep_newest(saving.keep)
-  for reply in take replies { @deliver(reply) }
+  replies = replace(edit @being_saved.replies, [])
+  spec to_deliver = replies
+  for at, reply in take replies {
+    invariant every origin: Origin {
+      @outboxes.has(origin.caller) == (old @outboxes).has(origin.caller)
+        and if @outboxes.has(origin.caller) {
+          @owed(origin) + to_deliver[at..].count(each => each.answers(origin))
+            == (old self).owed(origin)
+        }
+    }
+
+    @deliver(reply)
+  }
+
   saved.wake_all()
 }
 

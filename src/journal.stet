@@ -80,13 +80,22 @@ fn keep_saving() {
 
 // Saves every change so far. Those that are made meanwhile share the next sync.
 fn save() {
-  for record in records_of(Desk.begin_save()) { write(record) }
+  // Nobody hears of a change until it has been written and synced.
+  claim before Desk.end_save { last wal.wait_synced returned true }
+  claim before wal.wait_synced(record) {
+    last wal.last_seq returned newest
+      and record == newest
+      and last Desk.begin_save returned entries
+      and write_all(entries) returned _
+  }
+
+  write_all(Desk.begin_save())
   if not wait_for_sync() { return }
   Desk.end_save()
 
   // The log takes damage in its last sync's records for a write that was cut short. With this
   // record after them, it doesn't.
-  write(bytes.encode(mark()))
+  write_all([mark()])
 }
 
 fn records_of(entries: [Entry]) -> List<List<u8>> {
@@ -99,8 +108,10 @@ fn records_of(entries: [Entry]) -> List<List<u8>> {
   records
 }
 
-fn write(record: [u8]) {
-  _ = wal.write(record) catch e { fail error.other("can't save to the state folder: {e}") }
+fn write_all(entries: [Entry]) {
+  for record in records_of(entries) {
+    _ = wal.write(record) catch e { fail error.other("can't save to the state folder: {e}") }
+  }
 }
 
 // Returns false if the daemon stopped first.

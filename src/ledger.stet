@@ -70,18 +70,54 @@ pub type Ledger {
   pub readonly next_number: Number = 1,
   pub readonly saved_bytes: Int = 0,  // About how large a summary would be.
 }
+  claim @waiting.is_valid() and @kept.is_valid()
+  claim every entry in @waiting.entries() {
+    entry.value.number == entry.key and entry.key < @next_number
+  }
+  claim every entry in @kept.entries() { entry.value.request.number == entry.key }
+
+  // A request that has an answer never runs again.
+  claim every number: Number { not (@waiting.has(number) and @kept.has(number)) }
+
+  claim every method { @next_number >= old @next_number }
+
+  // An answer may be forgotten, but never changes.
+  claim every method {
+    every number: Number {
+      if (old @kept).has(number) and @kept.has(number) {
+        @kept.get(number) == (old @kept).get(number)
+      }
+    }
+  }
+
+// The request as its user asked for it, if it's waiting or its answer is kept.
+spec fn Ledger.asked(self, number: Number) -> (u32, Text, Duration)? {
+  request = @waiting.get(number) else (try @kept.get(number)).request
+  (request.user, request.path, request.deadline)
+}
+
+// Whether each request that was waiting in `earlier` is still here, as it was asked.
+spec fn Ledger.has_lost_nothing_of(self, earlier: Ledger) -> Bool {
+  every number: Number {
+    if earlier.waiting.has(number) { @asked(number) == earlier.asked(number) }
+  }
+}
 
 pub fn Ledger.new() -> Ledger { Ledger {} }
 
 fn bytes_to_save(request: SavedRequest) -> Int { 32 + request.path.size }
 
 pub fn Ledger.apply(edit self, entry: Entry) fails Mismatch {
+  claim if succeeds { @has_lost_nothing_of(old self) }
+  claim if succeeds and entry is :admitted(request) { @waiting.get(request.number) == request }
+  claim if succeeds and entry is :began(run) { run < @next_number }
+
   match entry {
     :admitted(request) => {
       if @waiting.has(request.number) or @kept.has(request.number) { fail Mismatch {} }
       @use_number(request.number)
       _ = @waiting.put(request.number, request)
-      @saved_bytes += bytes_to_save(request)
+      @add_saved_bytes(bytes_to_save(request))
     }
     :began(run) => @use_number(run)
     :ended(ending) => @end_run(ending)
@@ -93,24 +129,64 @@ pub fn Ledger.apply(edit self, entry: Entry) fails Mismatch {
   }
 }
 
+fn Ledger.add_saved_bytes(edit self, change: Int) {
+  @saved_bytes = @saved_bytes.checked_add(change) else panic("all that's counted is in memory")
+}
+
 fn Ledger.use_number(edit self, number: Number) fails Mismatch {
   @next_number = max(@next_number, number.checked_add(1) else fail Mismatch {})
 }
 
 fn Ledger.end_run(edit self, ending: Ending) fails Mismatch {
+  claim if succeeds { @has_lost_nothing_of(old self) }
+
   run = Frozen.of(ending.run)
-  for number in ending.answered.sorted() { @answer(number, :ran(run)) }
-  for number in ending.retried { @fail_try(number, stranded_by: none) }
-  for number in ending.stranded { @fail_try(number, stranded_by: run.number) }
+  for number in ending.answered.sorted() {
+    invariant every each: Number { @asked(each) == (old self).asked(each) }
+    invariant every each: Number {
+      if (old @kept).has(each) { @kept.get(each) == (old @kept).get(each) }
+    }
+
+    @answer(number, :ran(run))
+  }
+
+  for number in ending.retried {
+    invariant every each: Number { @asked(each) == (old self).asked(each) }
+    invariant every each: Number {
+      if (old @kept).has(each) { @kept.get(each) == (old @kept).get(each) }
+    }
+
+    @fail_try(number, stranded_by: none)
+  }
+
+  for number in ending.stranded {
+    invariant every each: Number { @asked(each) == (old self).asked(each) }
+    invariant every each: Number {
+      if (old @kept).has(each) { @kept.get(each) == (old @kept).get(each) }
+    }
+
+    @fail_try(number, stranded_by: run.number)
+  }
 }
 
 fn Ledger.fail_try(edit self, number: Number, stranded_by: Number?) fails Mismatch {
+  claim identical(@kept, old @kept)
+    and every each: Number { @asked(each) == (old self).asked(each) }
+
   edit request = @waiting.get(number) else fail Mismatch {}
   request.failed_tries = request.failed_tries.checked_add(1) else fail Mismatch {}
   request.stranded_by = stranded_by
 }
 
 fn Ledger.answer(edit self, number: Number, take verdict: Verdict) fails Mismatch {
+  claim if succeeds {
+    every each: Number { @asked(each) == (old self).asked(each) }
+  }
+
+  claim every each: Number {
+    if (old @kept).has(each) { @kept.get(each) == (old @kept).get(each) }
+  }
+
   request = @waiting.remove(number) else fail Mismatch {}
   if verdict is :ran(run) and not (covers(run.target, request.path) and number < run.number) {
     fail Mismatch {}
@@ -122,11 +198,16 @@ fn Ledger.answer(edit self, number: Number, take verdict: Verdict) fails Mismatc
 
 // Forgets all but this many answers.
 pub fn Ledger.keep_newest(edit self, count: Int) {
+  claim identical(@waiting, old @waiting)
+
   while @by_age.size > count and @forget_oldest() {}
 }
 
 // Forgets answers until this much more memory can be used. Returns false if that isn't enough.
 pub fn Ledger.make_room(edit self, bytes_needed: Int) -> Bool {
+  claim identical(@waiting, old @waiting)
+  claim result or @by_age.is_empty()
+
   while not config.has_memory_for_growth(bytes_needed) {
     if not @forget_oldest() { return false }
   }
@@ -138,7 +219,7 @@ pub fn Ledger.make_room(edit self, bytes_needed: Int) -> Bool {
 fn Ledger.forget_oldest(edit self) -> Bool {
   oldest = @by_age.pop_front() else return false
   kept = @kept.remove(oldest) else panic("only kept answers have an age")
-  @saved_bytes -= bytes_to_save(kept.request)
+  @add_saved_bytes(-bytes_to_save(kept.request))
   if @by_age.is_empty() { @by_age.shrink_to_fit() }
   true
 }
@@ -147,6 +228,11 @@ pub type Found = waiting | kept(Frozen<Kept>)
 
 // To any other user, a request doesn't exist.
 pub fn Ledger.find(self, user: u32, number: Number) -> Found? {
+  claim (result is not none) == (@asked(number) is some((asker, _, _)) and asker == user)
+  claim if result is some(:kept(kept)) {
+    kept.request.user == user and kept.request.number == number
+  }
+
   if @waiting.get(number) is some(request) and request.user == user { return :waiting }
   kept = try @kept.get(number)
   if kept.request.user == user { :kept(kept) } else { none }

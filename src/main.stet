@@ -27,6 +27,7 @@ claim never uses Desk.admit except [session.serve]
 claim never uses Desk.collect except [session.serve]
 claim never uses Desk.take_answers except [session.serve]
 claim never uses Desk.leave except [session.serve]
+claim never uses Desk.end_save except [journal.save]
 
 // Condenses purge requests into fewer commands, and gives each caller a receipt.
 type Command =

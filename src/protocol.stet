@@ -129,6 +129,16 @@ pub fn message_for_kept(kept: Kept, line: Int, launch: Str) -> Message {
       and kept.request.number < run.number
   }
 
+  claim if kept.verdict is :ran(run) and run.outcome is :failed(reason) {
+    result is :failed(failure)
+      and (failure.line, failure.path, failure.reason) == (line, kept.request.path, reason)
+      and failure.run == name(launch, run.number)
+  }
+
+  claim if kept.verdict is :denied(_) {
+    result is :refused(refusal) and refusal.line == line and refusal.code is :denied
+  }
+
   Kept { request, verdict } = kept
   run = match verdict {
     :ran(run) => run
