@@ -250,8 +250,6 @@ fn State.answer_collectors(edit self, number: Number) {
   claim every each: Origin { @owed(each) == (old self).owed(each) }
 
   while @collectors.first(number) is some(origin) {
-    invariant every each: Origin { @owed(each) == (old self).owed(each) }
-
     @collectors.remove(number, origin)
     some(:kept(kept)) = @find(origin.caller, number) else panic("its request has been answered")
     @deliver(:collected(origin, kept))

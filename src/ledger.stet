@@ -142,7 +142,6 @@ fn Ledger.end_run(edit self, ending: Ending) fails Mismatch {
 
   run = Frozen.of(ending.run)
   for number in ending.answered.sorted() {
-    invariant every each: Number { @asked(each) == (old self).asked(each) }
     invariant every each: Number {
       if (old @kept).has(each) { @kept.get(each) == (old @kept).get(each) }
     }
@@ -150,23 +149,9 @@ fn Ledger.end_run(edit self, ending: Ending) fails Mismatch {
     @answer(number, :ran(run))
   }
 
-  for number in ending.retried {
-    invariant every each: Number { @asked(each) == (old self).asked(each) }
-    invariant every each: Number {
-      if (old @kept).has(each) { @kept.get(each) == (old @kept).get(each) }
-    }
+  for number in ending.retried { @fail_try(number, stranded_by: none) }
 
-    @fail_try(number, stranded_by: none)
-  }
-
-  for number in ending.stranded {
-    invariant every each: Number { @asked(each) == (old self).asked(each) }
-    invariant every each: Number {
-      if (old @kept).has(each) { @kept.get(each) == (old @kept).get(each) }
-    }
-
-    @fail_try(number, stranded_by: run.number)
-  }
+  for number in ending.stranded { @fail_try(number, stranded_by: run.number) }
 }
 
 fn Ledger.fail_try(edit self, number: Number, stranded_by: Number?) fails Mismatch {
