@@ -31,8 +31,8 @@
 - Time spent down is measured by the date. If that has gone back, none has passed.
 - A forgotten answer stays forgotten if `--keep` is raised. Collecting an answer doesn't make it newer.
 - Requests that a restart refuses count towards `--keep`, as the newest answers, in order of arrival.
-- Answers start to go a little before memory is short for a purge. So a flood that takes over half of
-  the room for requests can push out all of them.
+- Answers go well before memory is short for a purge. They take at most about half of the limit, and a
+  flood that takes over half of the room for requests pushes out all of them.
 - Collecting never makes the daemon forget an answer. It's only refused as `busy` if the request is
   unanswered and another line is already waiting to collect it.
 - A disk that's only slow holds up `accepted`, answers and runs for as long as it takes.

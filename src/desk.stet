@@ -160,6 +160,9 @@ fn memory_to_finish(path: Str) -> Int { 768 + 4 * path.size }
 // A collecting line's answer only passes through an outbox, and shares its path with the ledger.
 const memory_to_collect = 320
 
+// About how much more an answer takes in memory than on disk.
+const memory_to_keep = 100
+
 // This is woken when the caller has an answer to take.
 pub fn answered(caller: Int) -> tasks.Notify { answer_added.derive(caller) }
 
@@ -264,8 +267,16 @@ fn State.reserved_memory(self) -> Int { @reserved_bytes + @collectors.size() * m
 fn State.has_memory(self) -> Bool { config.has_memory_for_growth(@reserved_memory()) }
 
 // Says whether there's memory for another request. Kept answers give way to it, and do so early.
-// They leave gaps that count as used, until the requests that come after them have filled those.
-fn State.make_room(edit self) -> Bool { @ledger.make_room(2 * @reserved_memory()) or @has_memory() }
+fn State.make_room(edit self) -> Bool {
+  // Answers leave gaps that count as used, until the requests that come after them have filled
+  // those.
+  for_requests = 2 * @reserved_memory()
+
+  // A caller that writes before it reads needs a buffer, so a third of the ledger's room stays
+  // free.
+  for_callers = (@ledger.saved_bytes + @ledger.by_age.size * memory_to_keep) / 2
+  @ledger.make_room(for_requests + for_callers) or @has_memory()
+}
 
 fn State.has_work(self) -> Bool { @condenser.has_work() }
 

@@ -1,12 +1,13 @@
 #!/usr/bin/env python3
 """Tries the built daemon, with a state folder, at the limit of its memory."""
 import json
+import socket
 import sys
 from pathlib import Path
 
 sys.dont_write_bytecode = True
 from harness import (
-    CUSTOMERS, collect, collecting_lines, connect, hand_over, hold, hold_up_runs, runs,
+    CUSTOMERS, ask, collect, collecting_lines, connect, hand_over, hold, hold_up_runs, runs,
     saving_daemon, start_afresh,
 )
 
@@ -76,12 +77,12 @@ def answers_give_way_to_purges(limit, padding):
 
         # These are small, so that it's answers that fill the memory.
         size, names = len(floods[0]) // 5, []
-        for _ in range(35):
+        for _ in range(25):
             hold_up_runs()
             names += hand_over(["/bolt/"] + [pattern.format(n) for n in range(size - 1)])
             hold.unlink()
             assert kinds_of(collect(names[-1:])) == {"receipt"}
-        assert len(names) == 35 * size
+        assert len(names) == 25 * size
 
         kept = [answer["type"] == "receipt" for answer in collect(names[::50])]
         assert kept == sorted(kept) and len(kept) / 4 < sum(kept) < len(kept)
@@ -91,6 +92,19 @@ def answers_give_way_to_purges(limit, padding):
 
     with saving_daemon(STET_MEMORY="16M"):
         assert kinds_of(collect(names[-1:])) == {"receipt"}
+
+
+def answers_leave_room_for_a_caller_that_writes_before_it_reads():
+    start_afresh()
+    path = "/bolt/" + "x" * 4000
+    with saving_daemon("--gather 0s", STET_MEMORY="48M"):
+        for _ in range(200):
+            collect(hand_over([path] * 50)[-1:])
+        with connect() as caller:
+            caller.settimeout(20)
+            ask(caller, [path] * 1000)
+            caller.shutdown(socket.SHUT_WR)
+            assert sum(b'"receipt"' in line for line in caller.makefile("rb")) == 1000
 
 
 def a_flood_of_collecting_is_refused_and_leaves_nothing_behind():
@@ -118,4 +132,5 @@ for limit, padding in [("100M", 0), ("100M", 200), ("48M", 4000)]:
     a_denied_folder_may_split_at_the_limit(limit, padding)
 for padding in [0, 4000]:
     answers_give_way_to_purges("100M", padding)
+answers_leave_room_for_a_caller_that_writes_before_it_reads()
 a_flood_of_collecting_is_refused_and_leaves_nothing_behind()
