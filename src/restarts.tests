@@ -363,7 +363,9 @@ test "a line that collects has no other field" {
     name = hand_over(["/acme/a"])[0]
     var ann = Caller()
     ann.socket.add("\{\"request\":\"{name}\",{other}}\n")
-    expect ann.hear() == "1 invalid"
+    expect ann.next() is some(:refused(refusal))
+      and refusal.code is :invalid
+      and refusal.reason.contains("any other field")
   })
 }
 

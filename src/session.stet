@@ -181,7 +181,9 @@ fn Session.submit(edit self, text: [u8], launch: Str) fails Refusal {
   line = @lines_read
   ask = json.decode_strict<Ask>(text) catch e {
     wanted = json.decode_strict<Collect>(text) catch _ {
-      fail Refusal { line, code: :invalid, reason: "{e}" }
+      has_request = json.try_decode<Collect>(text.utf8_lossy()) is not none
+      reason = if has_request { "a line with a request can't have any other field" } else { "{e}" }
+      fail Refusal { line, code: :invalid, reason }
     }
 
     return @collect(wanted.request, launch)
