@@ -30,3 +30,95 @@ test "memory is reserved for as long as a request is unanswered" (steps: List<St
   while desk.unanswered_count() > 0 { desk.run(:purged) }
   expect desk.reserved_memory() == 0
 }
+
+// A desk, with a plain list for its journal.
+type Daemon {
+  desk: State,
+  caller: Int,
+  journal: List<Entry> = [],
+  accepted: List<Number> = [],
+  saved_runs: Map<Number, Int> = Map(),  // For each request, how many of its runs' ends were saved.
+}
+
+const tries = 2
+
+fn desk_from(journal: [Entry]) -> State {
+  var ledger = Ledger()
+  for entry in journal { ledger.apply(entry) }
+  saving = Saving { launch: "ab", epoch: at(0), keep: 1000 }
+  State.restored(samples.customers(), Retries { tries, pause: 0s }, ledger, saving)
+}
+
+fn Daemon.restart(edit self) {
+  @desk = desk_from(@journal)
+  @caller = @desk.join(0) else panic("root is listed")
+}
+
+fn Daemon.write(edit self) {
+  for entry in @desk.begin_save() {
+    @journal.push(entry)
+    :ended(ending) = entry else continue
+    for number in ending.answered + ending.retried + ending.stranded {
+      @saved_runs.increment(number)
+    }
+  }
+}
+
+fn Daemon.sync(edit self) {
+  @desk.end_save()
+  for reply in @desk.take_answers(@caller) {
+    if reply is :accepted(_, number, _) { @accepted.push(number) }
+  }
+}
+
+fn Daemon.rewrite(edit self) {
+  var progress = Progress {}, part: List<Entry> = [:mark(@desk.mark(Moment.epoch(), at(0)))]
+  @journal.clear()
+  while not part.is_empty() {
+    @journal.append(part)
+    part = @desk.summarize(edit progress)
+  }
+
+  @journal.append(@desk.entries_being_saved())
+}
+
+// Three of the files are widened, and the folder absorbs them.
+table Asked | path: Str {
+  a         | "/acme/css/a"
+  b         | "/acme/css/b"
+  c         | "/acme/css/c"
+  css       | "/acme/css/"
+}
+
+type Event = ask(Asked) | run(Outcome) | write | sync | rewrite | restart
+type Events = List<Event> where it.size <= 60
+
+test "wherever restarts fall, an accepted request gets its tries and one answer" (events: Events) {
+  var daemon = Daemon { desk: desk_from([]), caller: 0 }
+  daemon.restart()
+  for line, event in events {
+    match event {
+      :ask(asked) => daemon.desk.admit(Origin { caller: daemon.caller, line }, 0, asked.path, at(0))
+      :run(outcome) => daemon.desk.run(outcome)
+      :write => daemon.write()
+      :sync => daemon.sync()
+      :rewrite => daemon.rewrite()
+      :restart => daemon.restart()
+    }
+  }
+
+  while daemon.desk.unanswered_count() > 0 { daemon.desk.run(:failed("no")) }
+  daemon.write()
+  daemon.sync()
+  answers = daemon.desk.ledger.kept.values()
+  daemon.restart()
+  expect daemon.desk.ledger.kept.values() == answers and daemon.desk.unanswered_count() == 0
+  expect Set.of(daemon.accepted).size == daemon.accepted.size
+  for number in daemon.accepted {
+    expect daemon.desk.find(daemon.caller, number) is some(:kept(kept))
+      and kept.verdict is :ran(run)
+      and daemon.saved_runs[number] <= tries + 1
+      and (run.outcome is :purged
+        or (run.target == kept.request.path and daemon.saved_runs[number] >= tries))
+  }
+}
