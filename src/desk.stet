@@ -94,6 +94,11 @@ pub type State {
   claim every _, outbox in @outboxes {
     every reply in outbox.replies { reply.is_for(outbox.user) }
   }
+  claim every method {
+    every caller, outbox in @outboxes {
+      if (old @outboxes).get(caller) is some(earlier) { outbox.user == earlier.user }
+    }
+  }
   claim every reply in @unsaved.replies { reply is not :collected(_, _) }
   claim every reply in @being_saved.replies { reply is not :collected(_, _) }
 
@@ -170,6 +175,7 @@ pub fn answered(caller: Int) -> tasks.Notify { answer_added.derive(caller) }
 fn State.join(edit self, user: u32) -> Int? {
   claim (result is not none) == @condenser.pending.customers.has_user(user)
   claim if result is some(caller) { caller > old @last_caller and @outboxes.has(caller) }
+  claim if result is some(caller) { @outboxes[caller].user == user }
   claim every origin: Origin { @owed(origin) == (old self).owed(origin) }
 
   if not @condenser.pending.customers.has_user(user) { return none }
@@ -227,6 +233,7 @@ pub type CollectError = unknown | short_of_memory
 
 // Has the line answered as the request was, at once or when that's been saved.
 fn State.collect(edit self, origin: Origin, number: Number) fails CollectError {
+  claim (fails :unknown) == ((old self).find(origin.caller, number) is none)
   claim identical(@condenser, old @condenser) and identical(@ledger, old @ledger)
   claim every each: Origin { @owed(each) == (old self).owed(each) }
 
@@ -268,12 +275,10 @@ fn State.has_memory(self) -> Bool { config.has_memory_for_growth(@reserved_memor
 
 // Says whether there's memory for another request. Kept answers give way to it, and do so early.
 fn State.make_room(edit self) -> Bool {
-  // Answers leave gaps that count as used, until the requests that come after them have filled
-  // those.
+  // Forgotten answers leave gaps that count as used, until later requests have filled them.
   for_requests = 2 * @reserved_memory()
 
-  // A caller that writes before it reads needs a buffer, so a third of the ledger's room stays
-  // free.
+  // A caller that writes before it reads needs a buffer, so answers leave some of their room free.
   for_callers = (@ledger.saved_bytes + @ledger.by_age.size * memory_to_keep) / 2
   @ledger.make_room(for_requests + for_callers) or @has_memory()
 }

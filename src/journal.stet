@@ -68,8 +68,7 @@ fn keep_saving() {
   while desk.changed.wait_until(forever, () => Desk.has_unsaved()) and not tasks.is_canceled() {
     save()
 
-    // The log is rewritten by itself once it has doubled, but can't tell that the ledger has
-    // shrunk.
+    // The log rewrites itself once it has doubled, but can't tell that the ledger has shrunk.
     most_bytes = max(most_bytes, Desk.saved_bytes())
     if most_bytes > 2 * Desk.saved_bytes() + slack_bytes {
       most_bytes = Desk.saved_bytes()
