@@ -21,8 +21,36 @@ Build it with `stet build`, which writes tmp/main. Then:
     kill $!
 
 The three files take one run, on `/acme/css/`. `purge` prints the receipts, and exits with 0 only if
-every path has one. **No receipt, no promise:** the daemon saves nothing, so ask again for any path
-that didn't get one.
+every path has one. **No receipt, no promise:** without `--state` the daemon saves nothing, so ask
+again for any path that didn't get one.
+
+## Handing a purge over
+With `serve --state FOLDER`, the daemon saves each request and then tells its caller `accepted`. From
+then on, no stop, crash or power cut loses it. Answers are saved before they're sent, too.
+
+    ./condenser purge --socket purge.sock --detach /acme/css/a    # prints `accepted`, with a name
+    ./condenser receipt --socket purge.sock 9f3b1498b3189616-1    # waits, and prints the receipt
+
+`purge --detach` exits with 0 once every path is accepted, and acts as plain `purge` if the daemon has
+no `--state`. Plain `purge` names the request of any accepted path that it got no answer for.
+`receipt` exits with 0 only if every name has a receipt.
+
+Only the user who asked can collect an answer. The newest `--keep` (1,000,000) are kept, of all
+customers together, and the oldest go sooner if memory is short.
+
+After a restart, each unanswered request is back with its name, path, deadline and failed tries.
+- Time spent down counts towards the deadline, and pauses are over. A run whose end wasn't saved
+  counts for nothing.
+- A request that was owed a last run gets just that. The others get at least one more try, and are
+  condensed afresh under the customers as they now are.
+- One whose user may no longer purge its path never runs, and its answer is `refused`, as `denied`.
+  The rest count towards `max_waiting`, and stay even if they exceed it.
+
+A missing folder is made, for the daemon's user alone. The daemon says why and exits with 1 if the
+folder is damaged, another daemon is using it, or a save fails. A write that a crash cut short is
+dropped, and **after a crash, a journal that has lost its end looks the same.** So stop the daemon
+before you copy the folder. The journal is rewritten at each start, and whenever it has doubled or
+most of what it holds has been forgotten, which takes room on the disk for a second copy.
 
 ## Customers
 | Field | Meaning |
@@ -69,6 +97,9 @@ sets the deadline, and is 60,000 if it's left out.
 
     {"path":"/acme/css/a","within_ms":30000}
 
+Or send `{"request":"NAME"}`, with no other field, to collect that request's answer, at once or when
+it comes. It's the same each time, apart from `line`.
+
 Each line gets one `receipt`, `failed` or `refused`, in any order. `line` counts the connection's
 lines from 1.
 
@@ -79,19 +110,20 @@ the request arrived, whatever the clock says.
 
 | Other `type` | Fields | Meaning |
 |-|-|-|
+| `accepted` | `line`, `path`, `request` | With `--state`, the request is safe on disk. Its answer is still to come |
 | `failed` | `line`, `path`, `run`, `reason` | Its last try failed, and so did its last run, if it had one |
-| `refused` | `line`, `code`, `reason` | It wasn't queued. The code is `invalid`, `denied` or `busy` |
+| `refused` | `line`, `code`, `reason` | It wasn't queued, a restart denied it, or it can't be collected. The code is `invalid`, `denied`, `busy` or `unknown` |
 | `waiting` | `unanswered` | You've closed your sending side, and answers are still to come |
 | `closing` | `reason` | The connection is ending, and no more answers will come |
 
 ## What's proved
 **Receipts**
-- A receipt is only made for a run that was reported as a success, that covers the request's path,
+- The receipt for a line that asks for a purge is only made for a run that was reported as a success, that covers the request's path,
   and whose job left the queue after the request was admitted. The command is started after that,
   with the run's path as its only argument and the run's name in `PURGE_RUN`. A run is a success exactly
   when it exits with 0, in time and leaving nothing behind. Nothing else starts a program.
-- Every field of a `receipt` and of a `failed` answer comes from that request and that run's report.
-  The number in a receipt's `run` is higher than the one in its `request`.
+- Every field of that `receipt`, or of a `failed` answer, comes from that request and that run's
+  report. The number in a receipt's `run` is higher than the one in its `request`.
 
 **Customers**
 - A request is checked against the user id that the kernel gave for its connection.
@@ -113,7 +145,8 @@ the request arrived, whatever the clock says.
   paused request keeps its path, its deadline and its caller.
 
 **Failures**
-- A request is never failed before it has had `--tries` runs, and is in at most one more.
+- A request is never failed before it has had `--tries` runs, and is in at most one more. After a
+  restart, that goes by its saved count, as below.
 - Only a run of exactly its path fails it, unless more than 100 paths would have needed a last run.
   Then they all fail with the wider run.
 - A last run is on exactly the path of each of its requests, and has none that still has a try left.
@@ -122,6 +155,23 @@ the request arrived, whatever the clock says.
 - An admitted line is owed exactly one answer, until its own connection's session takes that or
   ends. No other session is given it, even one that connects later.
 - What a session takes, it passes on to be sent once, unless its connection fails.
+
+**Saving and restarts**
+- With `--state`, admitting a request and ending a run tell nobody anything. They leave an entry to be
+  saved, with that request as it was asked, or with that run's report and the requests it answered.
+- A save only ends, and releases what it held back, once writing its entries has succeeded and the
+  journal has confirmed a sync. A command doesn't start until the desk says its run is saved.
+- No entry removes or changes an unanswered request's user, path or deadline, except by answering it.
+  Only answers are forgotten. A kept answer never changes, and its request is no longer waiting.
+- A saved request is taken back exactly when its user may still purge its path, with its number, path
+  and deadline. It gets just a last run if it was owed one, and otherwise the tries it has left, or else
+  one. All that's proved above of runs then holds for it, under the customers as they now are.
+
+**Collecting**
+- A request is found exactly when it's waiting or kept, and the connection's user asked for it. A
+  collected answer only goes to a connection of that user. Collecting changes no work.
+- A collected receipt comes from a saved run that succeeded, covers its path and has a higher number.
+  That much is checked as each entry is applied, and again when it's read back.
 
 The proofs are about each step, and don't say that the next step ever comes. They take the kernel,
 the libraries and the command at their word. "Covers" means the same path, or one inside a folder,
@@ -137,8 +187,16 @@ going by whole names (src/targets.stet).
 - That a failed run's requests for one path share one last run, which no other failed run's join, and
   that jobs with the same deadline go by their paths. Runs and answers are compared with plain lists.
 - Reading the options and the customers, splitting and numbering a caller's lines, refusals, turning
-  answers into JSON and writing them to the socket, and the `purge` client.
-- The clock: a receipt's times, and the timing of `--gather`, `--pause` and `--timeout`.
+  answers into JSON and writing them to the socket, and the `purge` and `receipt` clients.
+- That what's saved is what comes back: writing and reading the entries, counting failed tries and
+  last runs in them, rewriting the journal, and offering every saved request to be taken back. So it's
+  also only tested that no name is used twice. Simulations kill the daemon, cut
+  its power and fail its disk at each write, and compare collected receipts with the command's diary
+  and with those that were sent. test/restarts.py kills it and damages its journal on a real disk.
+- That `accepted` comes before the answer, that every collecting line gets the answer for its name,
+  which answers are forgotten, and the folder's size.
+- The clock: a receipt's times, time spent down, and the timing of `--gather`, `--pause` and
+  `--timeout`.
 - Shutting down, and that strangers can't take up the daemon's connections.
 - Callers with other user ids, in simulation alone. The scripts run as one user.
 - Real sockets, processes and signals (test/run.sh), and a million waiting requests (test/flood.py).
@@ -148,7 +206,12 @@ going by whole names (src/targets.stet).
   for it is an estimate, so admitting a million takes a memory limit of about 1.6 GB. The limit is
   `STET_MEMORY`, or else the container's or the machine's. Once a flood has been answered, its room
   is free again.
+- With `--state`, that a million short requests are accepted and come back (test/restarts.py). Each
+  took about 10 s and 440 MB, and the folder 45 MB. A million kept answers take about 150 MB. What was
+  accepted at a memory limit comes back under it, and kept answers give way to purges
+  (test/saved_memory.py).
 
 ## What's checked at run time
 A path's spelling is checked as it's read. Guards check that each run ends before the next begins,
-and that a session still has its outbox when it asks for a purge or takes an answer.
+and that a session still has its outbox when it asks for a purge or takes an answer. Each saved
+entry is checked against the ledger, so one that doesn't follow from those before it stops the daemon.
