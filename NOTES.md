@@ -1,20 +1,24 @@
 # Notes
 
 ## Open questions about the spec
-- May a user whom no customer lists any more still collect its answers? For now it's cut off like any
-  stranger, so it only hears that its request was `denied` if it's listed for some customer again.
+- May a star after part of a name purge its folder where widening is forbidden? `/acme/img/logo-*`
+  would purge all of /acme/img/, which nobody asked for. The ticket on stars makes no exception, but
+  doesn't lift rule 3 either. So for now it's refused as `denied` if the customer has no `widen_at`,
+  or if that folder is in, on or around a protected one. `/acme/img/*` asks for the whole folder, so
+  it isn't affected.
 
 ## Rules that must always hold
 1. My receipt names a purge that succeeded, that began after my request arrived, and that covers my
-   path, across restarts too.
+   path, across restarts too. If my path ends in a star, it covers every path that the star stands
+   for, unless the answer was saved before stars had that meaning.
 2. Nobody else's request purges my files, whether it's widened or not. No run's path reaches them,
    even with a slash added. After a restart, that goes by the customers as they now are.
 3. Widening never touches a protected folder, and only happens if I permit it. That too goes by the
-   customers as they now are.
+   customers as they now are. Purging a folder for a star after part of a name is widening.
 4. Merging never makes my request less urgent: merged work has the earliest deadline of its parts.
 5. My request is never forgotten. While the daemon runs and I'm connected, I get exactly one answer.
 6. Only a run of exactly my path fails my request, unless more than 100 paths would have needed a run
-   of their own.
+   of their own. For a path that ends in a star, the star's folder counts as exactly my path.
 7. My request is in at most `--tries` runs and one more. A run whose end wasn't saved doesn't count,
    and if a restart lowers `--tries`, I still get one more try, or the last run that I was owed.
 8. Once I'm told `accepted`, no stop, crash or power cut loses my request. It gets one answer, which
@@ -22,6 +26,7 @@
 9. Nobody else can collect my answer, or tell my request's name from one that never existed.
 10. No name is used twice.
 11. Kept answers never get a purge refused.
+12. The purge command is never given a path that ends in a star.
 
 ## Other rules
 - Without `--state`, nothing outlasts a restart, and `--keep` does nothing. The receipt is then the
@@ -41,7 +46,12 @@
 - Customers share memory and connections. One listed user can hold every connection, or fill memory
   within `max_waiting` if its paths are long, and the others are then turned away.
 - Protection only stops widening. A publisher may name a protected folder, a path in it or a folder
-  around it.
+  around it, and may put a star after that folder's slash.
+- A star after part of a name is refused where its folder can't be widened to, even if a job for that
+  folder is waiting, or the star stands for all of the protected folder. One that's waiting at a
+  restart is denied for the same reasons.
+- A starred request that was saved before stars had a meaning keeps its failed tries. If it was owed a
+  last run, that's on its folder.
 - A folder that has another customer's root inside it is refused as `denied`.
 - A run doesn't satisfy a request that's pausing, so a request can fail though its folder was purged
   meanwhile.
@@ -62,7 +72,8 @@
   that begins with an HTTP request is closed without an answer.
 - A line of more than 32 KiB is refused as `invalid`, and all of it is dropped.
 - The socket is open to every user, and one whom no customer lists is told so and cut off at once,
-  even root.
+  even root. The owner has decided that this goes for a user who used to be listed too, so it can't
+  collect its answers.
 - A request is refused as `busy` if the daemon is short of memory. That counts the room that it keeps
   free to retry and answer what it has admitted, which is about 800 bytes for a short path.
 - After SIGTERM or Ctrl-C, no run begins. The callers are told, and then the running command is
