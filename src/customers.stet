@@ -3,7 +3,7 @@ must only panic explicitly
 
 import json { Json }
 import ./folder_index { FolderIndex }
-import ./targets { Folder, covers, is_folder, overlaps, reaches }
+import ./targets { Folder, covers, is_folder, needs_widening, overlaps, reaches, target_of }
 
 pub type Crowd = Int where it >= 2
 pub type Quota = Int where it >= 1
@@ -85,22 +85,33 @@ pub table Denial     | reason: Str {
   not_yours          | "the path doesn't belong to a customer of this user's"
   has_other_customer | "another customer's files are inside the folder"
   names_other_folder | "with a slash added, the path is another customer's root or a folder around one"
+  may_not_widen      | "a star after part of a name would widen the purge to a folder where that isn't permitted"
 }
 
-pub spec fn Customers.may_purge(self, user: u32, target: Str) -> Bool {
+pub spec fn Customers.may_purge(self, user: u32, path: Str) -> Bool {
+  target = target_of(path)
   @is_within_one_customer(target)
+    and (not needs_widening(path) or @permits_widening(target))
     and any owner in 0..@all.size { @owns(owner, target) and @all[owner].users.has(user) }
 }
 
-// Returns the customer for whom this user may purge the target.
-pub fn Customers.authorize(self, user: u32, target: Str) -> Size fails Denial {
-  claim if succeeds { @owns(result, target) and @all[result].users.has(user) }
-  claim succeeds == @may_purge(user, target)
+// Returns the customer for whom this user may purge the path.
+pub fn Customers.authorize(self, user: u32, path: Str) -> Size fails Denial {
+  claim if succeeds {
+    @owns(result, target_of(path)) and @all[result].users.has(user)
+  }
 
+  claim succeeds == @may_purge(user, path)
+
+  target = target_of(path)
   owner = @owner(target) else fail Denial.not_yours
   if not @all[owner].users.has(user) { fail Denial.not_yours }
   if @reaches_other_root(target) {
     fail if is_folder(target) { Denial.has_other_customer } else { Denial.names_other_folder }
+  }
+
+  if needs_widening(path) and (@all[owner].widen_at is none or @overlaps_protected(target)) {
+    fail Denial.may_not_widen
   }
 
   owner
@@ -140,10 +151,11 @@ pub fn Customers.should_widen(self, folder: Str, siblings: Int) -> Bool {
 
   owner = @owner(folder) else return false
   crowd = @all[owner].widen_at else return false
-  siblings >= crowd
-    and not @reaches_other_root(folder)
-    and not @protected.has_inside(folder)
-    and @protected.innermost_over(folder) is none
+  siblings >= crowd and not @reaches_other_root(folder) and not @overlaps_protected(folder)
+}
+
+fn Customers.overlaps_protected(self, folder: Str) -> Bool {
+  @protected.has_inside(folder) or @protected.innermost_over(folder) is not none
 }
 
 // Everything that such a purge could remove belongs to the target's owner, and to nobody else.

@@ -21,6 +21,29 @@ test "a publisher may ask for what's protected" {
   expect samples.customers().authorize(1, target) == 0
 }
 
+test "a starred path is refused if its folder would be" {
+  known = samples.customers()
+  ending = each("*", "x*", "cove*")
+  for folder in ["/", "/bolt/", "/acme/hosted/cove/"] {
+    expect known.authorize(1, "{folder}{ending}") fails :not_yours
+  }
+
+  for folder in ["/acme/", "/acme/hosted/"] {
+    expect known.authorize(1, "{folder}{ending}") fails :has_other_customer
+  }
+
+  expect known.authorize(1, "/acme/css/{ending}") == 0
+  expect known.authorize(3, "/acme/hosted/cove/{ending}") == 2
+}
+
+test "where widening is forbidden, a star may follow a slash, but not part of a name" {
+  known = samples.customers()
+  folder = each("/bolt/", "/bolt/a/", "/acme/media/", "/acme/media/video/", "/acme/media/video/hd/")
+  expect known.authorize(0, "{folder}*") succeeds
+  expect known.authorize(0, "{folder}a*.css") succeeds
+  expect known.authorize(0, folder + each("logo-*", "v*", "**")) fails :may_not_widen
+}
+
 fn widens(folder: Str, siblings: Int) -> Bool { samples.customers().should_widen(folder, siblings) }
 
 test widens {

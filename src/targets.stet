@@ -1,6 +1,7 @@
-// The paths that can be purged. One that ends in a slash is a folder, and any other is a file.
+// The paths that can be purged. One that ends in a slash is a folder, one that ends in a star
+// stands for all that begin with the rest of it, and any other is a file.
 //
-// Every rule compares paths as text, so each has only one spelling. Nothing is decoded or expanded.
+// Every rule compares paths as text, so each has only one spelling. Nothing is decoded.
 must only panic explicitly
 
 pub const max_bytes = 4096  // This is Linux's PATH_MAX.
@@ -29,6 +30,17 @@ fn has_escaped_byte(path: Str) -> Bool {
 }
 
 pub fn is_folder(path: Str) -> Bool { path.ends_with("/") }
+
+pub fn is_starred(path: Str) -> Bool { path.ends_with("*") }
+
+// Says whether a star follows part of a name, so that its folder holds more than was asked for.
+pub fn needs_widening(path: Str) -> Bool { is_starred(path) and not path.ends_with("/*") }
+
+// Returns the narrowest purge that satisfies a request for the path. The command can't match part
+// of a name, so for a star that's the folder that it's in.
+pub fn target_of(path: Str) -> Str {
+  if is_starred(path) and parent(path) is some(folder) { folder } else { path }
+}
 
 // Says whether a purge of `wide` removes everything that `path` names.
 pub fn covers(wide: Str, path: Str) -> Bool {

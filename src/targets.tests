@@ -52,3 +52,25 @@ test parent {
   "/a"     => "/"
   "/"      => none
 }
+
+test target_of {
+  "/a/b/*"   => "/a/b/"
+  "/a/b/c-*" => "/a/b/"
+  "/a/é*"    => "/a/"
+  "/a/b**"   => "/a/"
+  "/a/..*"   => "/a/"
+  "/a/*/*"   => "/a/*/"
+  "/a*"      => "/"
+  "/*"       => "/"
+  "/a/*.css" => "/a/*.css"
+  "/a/*/"    => "/a/*/"
+  "/a/b"     => "/a/b"
+}
+
+test needs_widening {
+  "/a/b*"  => true
+  "/a/**"  => true
+  "/a/*"   => false
+  "/a/b*c" => false
+  "/a/b*/" => false
+}
