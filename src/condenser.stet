@@ -1,6 +1,7 @@
 // The life of a request: it's admitted to the tree, leaves it in a run, and is answered when that
 // run ends. If the run fails, the request pauses, and then goes back to the tree or to a last run
-// of its own path. Nothing here reads a clock or starts a program.
+// of its own path. A starred request counts as one for its folder throughout. Nothing here reads a
+// clock or starts a program.
 must only panic explicitly
 
 import ./customers { Customers, Denial }
@@ -19,26 +20,26 @@ const max_last_runs = 100
 spec fn Retries.is_final(self, request: Request, job: Job, outcome: Outcome) -> Bool {
   outcome is :purged
     or (request.failed_runs + 1 >= @tries
-      and (request.path == job.target or @stranded_paths(job) > max_last_runs))
+      and (request.target() == job.target or @stranded_paths(job) > max_last_runs))
 }
 
 // Whether the job's failure would use up the request's tries, though it asked for less.
 spec fn Retries.is_stranded(self, request: Request, job: Job) -> Bool {
-  request.failed_runs + 1 >= @tries and request.path != job.target
+  request.failed_runs + 1 >= @tries and request.target() != job.target
 }
 
-// How many different paths the job's stranded requests have.
+// How many different targets the job's stranded requests have.
 spec fn Retries.stranded_paths(self, job: Job) -> Int {
   opaque
   range_list(0, job.requests.size).count(at => @is_first_stranded(job, at))
 }
 
-// Whether the request at this position is stranded, and no earlier one with its path is.
+// Whether the request at this position is stranded, and no earlier one with its target is.
 spec fn Retries.is_first_stranded(self, job: Job, at: Int) -> Bool {
   job.requests.get(at) is some(request)
     and @is_stranded(request, job)
     and not any earlier in job.requests[..at] {
-      @is_stranded(earlier, job) and earlier.path == request.path
+      @is_stranded(earlier, job) and earlier.target() == request.target()
     }
 }
 
@@ -50,11 +51,15 @@ fn Retries.strands_too_many(self, job: Job) -> Bool {
     invariant paths.size <= max_last_runs
     invariant paths.size == range_list(0, at).count(each => @is_first_stranded(job, each))
     invariant every path: Text {
-      paths.has(path)
-        == any earlier in job.requests[..at] { @is_stranded(earlier, job) and earlier.path == path }
+      paths.has(path) == any earlier in job.requests[..at] {
+        @is_stranded(earlier, job) and earlier.target() == path
+      }
     }
 
-    if request.failed_runs >= @tries - 1 and request.path != job.target { paths.add(request.path) }
+    if request.failed_runs >= @tries - 1 and request.target() != job.target {
+      paths.add(request.target())
+    }
+
     if paths.size > max_last_runs { return true }
   }
 
@@ -91,7 +96,7 @@ pub type Condenser {
   claim if @running is some(run) {
     every request in run.job.requests {
       @has_admitted(request)
-        and (request.failed_runs < @retries.tries or request.path == run.job.target)
+        and (request.failed_runs < @retries.tries or request.target() == run.job.target)
     }
   }
   claim every each in @paused { @has_admitted(each.request) }
@@ -349,7 +354,7 @@ pub fn Condenser.end_run(edit self, take report: Report) -> List<Answer> {
   // Only a run of exactly its path fails a request, unless over 100 paths would need their own.
   claim if old @running is some(run) and (old report).outcome is :failed(_) {
     every answer in result {
-      answer.request.path == run.job.target or @retries.stranded_paths(run.job) > 100
+      answer.request.target() == run.job.target or @retries.stranded_paths(run.job) > 100
     }
   }
 
@@ -418,7 +423,7 @@ pub fn Condenser.end_run(edit self, take report: Report) -> List<Answer> {
           })
 
     is_out_of_tries = request.failed_runs >= @retries.tries - 1
-    if is_purged or (is_out_of_tries and (request.path == job.target or strands_too_many)) {
+    if is_purged or (is_out_of_tries and (request.target() == job.target or strands_too_many)) {
       @unanswered[request.customer] -= 1
       answers.push(Answer { request, run: finished })
     } else {

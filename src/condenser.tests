@@ -82,13 +82,20 @@ test "a customer's quota counts its own requests until they're answered" {
 }
 
 // Three of the files in /acme/css/ are widened, and either folder absorbs what's in it.
-table Asked | path: Str {
-  a         | "/acme/css/a"
-  b         | "/acme/css/b"
-  c         | "/acme/css/c"
-  css       | "/acme/css/"
-  old_css   | "/acme/css/old/"
-  old_file  | "/acme/css/old/a"
+table Asked | path: Str          | own_run: Str {
+  a         | "/acme/css/a"      | "/acme/css/a"
+  b         | "/acme/css/b"      | "/acme/css/b"
+  c         | "/acme/css/c"      | "/acme/css/c"
+  css       | "/acme/css/"       | "/acme/css/"
+  old_css   | "/acme/css/old/"   | "/acme/css/old/"
+  old_file  | "/acme/css/old/a"  | "/acme/css/old/a"
+  css_star  | "/acme/css/a*"     | "/acme/css/"
+  old_star  | "/acme/css/old/*"  | "/acme/css/old/"
+  old_names | "/acme/css/old/b*" | "/acme/css/old/"
+}
+
+fn own_run(request: Request) -> Str {
+  Asked.all.first_where(asked => asked.path == request.path)?.own_run else panic("nobody asked")
 }
 
 type Due = Int where 0 <= it <= 2
@@ -143,7 +150,7 @@ test "each request gets one answer in a bounded number of runs, and only its own
   for (answer, runs) in answers {
     expect runs <= tries + 1
     if answer.run.report.outcome is :failed(_) {
-      expect answer.run.target == answer.request.path and runs >= tries
+      expect answer.run.target == own_run(answer.request) and runs >= tries
     }
   }
 }
@@ -191,8 +198,8 @@ fn Model.end(edit self, outcome: Outcome, now: Int) -> List<Int> {
     tried = Request { ..request, failed_runs: request.failed_runs + 1 }
     if outcome is :failed(_) and tried.failed_runs < @tries {
       @pausing.push((now + 1, :in_tree(tried)))
-    } else if outcome is :failed(_) and request.path != run.target {
-      narrower.get_or_insert(request.path, []).push(tried)
+    } else if outcome is :failed(_) and own_run(request) != run.target {
+      narrower.get_or_insert(own_run(request), []).push(tried)
     } else {
       answered.push(request.origin.line)
     }
@@ -250,6 +257,27 @@ test "only the paths that would need a last run count towards the limit of 100" 
   condenser.resume(at(10))
   expect condenser.begin() == "/bolt/"
   expect condenser.end(:failed("no")) == List.filled_by(if count == 100 { 1 } else { 102 }, n => n)
+}
+
+test "a folder and its starred requests count as one path towards the limit of 100" {
+  count = each(100, 101)
+  bolt = Customer { name: "bolt", root: "/bolt/", users: [0], widen_at: 3 }
+  var condenser = Condenser(Customers([bolt]), Retries { tries: 1, pause: 0s })
+  condenser.ask(0, "/bolt/x*")
+  for line in 1..=count {
+    for ending in ["", "*", "a*", "b*"] { condenser.ask(line, "/bolt/{line}/{ending}") }
+  }
+
+  expect condenser.begin() == "/bolt/"
+  expect condenser.end(:failed("no")).size == if count == 100 { 1 } else { 1 + 4 * count }
+  condenser.resume(at(0))
+  if count == 100 {
+    for line in 1..=count {
+      expect condenser.begin() == "/bolt/{line}/" and condenser.end(:purged) == List.filled(4, line)
+    }
+  }
+
+  expect condenser.begin() is none
 }
 
 test "a last run has only its own requests, which count towards the quota until it ends" {

@@ -1,7 +1,7 @@
 // A job is one purge that's waiting to run, with the requests that it will satisfy.
 must only panic explicitly
 
-import ./targets { Target, covers }
+import ./targets { Target, covers, needs_widening, target_of }
 
 // Requests and runs take their numbers from one counter, so a higher number came later.
 pub type Number = Int
@@ -16,10 +16,13 @@ pub data Request {
   number: Number,
   origin: Origin,
   customer: Size,
-  path: Target,
+  path: Target,  // As it was sent, with any star.
   deadline: MonotonicTime,
   failed_runs: Int = 0,
 }
+
+// What a run of exactly this request purges.
+pub fn Request.target(self) -> Str { target_of(@path) }
 
 pub type Failures = Int where it >= 0
 
@@ -57,10 +60,10 @@ pub type Job {
   claim any request in @requests { @deadline == request.deadline }
 
 pub fn Job.of(take request: Request) -> Job {
-  claim result.target == (old request).path and result.requests == [old request]
+  claim result.target == (old request).target() and result.requests == [old request]
   claim every group: Group { result.count(group) == Int(group.has(old request)) }
 
-  Job { target: request.path, deadline: request.deadline, requests: [request] }
+  Job { target: request.target(), deadline: request.deadline, requests: [request] }
 }
 
 pub fn Job.absorb(edit self, take other: Job) {
@@ -85,10 +88,12 @@ pub spec fn Job.count(self, group: Group) -> Int { @requests.count(request => gr
 
 // Whether one of its requests asked for the whole target, so that nothing extra is purged.
 pub spec fn Job.is_requested(self) -> Bool {
-  any request in @requests { request.path == @target }
+  any request in @requests {
+    request.target() == @target and not needs_widening(request.path)
+  }
 }
 
-// Whether all of its requests asked for the whole target.
+// Whether none of its requests could have a narrower run.
 pub spec fn Job.is_exact(self) -> Bool {
-  every request in @requests { request.path == @target }
+  every request in @requests { request.target() == @target }
 }

@@ -86,6 +86,9 @@ table Leaf | text: Str {
   c        | "c"
   a_folder | "a/"
   b_folder | "b/"
+  star     | "*"
+  a_star   | "a/*"
+  mid_star | "*a"
 }
 
 type Due = Int where 0 <= it <= 5
@@ -106,7 +109,8 @@ fn merge(edit model: List<Purge>, target: Str) {
 }
 
 fn add_to_model(edit model: List<Purge>, path: Str, deadline: Int, number: Int) {
-  model.push(Purge { target: path, deadline, numbers: [number] })
+  own_target = if path.ends_with("*") { "{path.cut_last('/').0}/" } else { copy path }
+  model.push(Purge { target: own_target, deadline, numbers: [number] })
   for target in model.map(purge => copy purge.target).sorted().reversed() {
     merge(edit model, target)
   }
