@@ -1,7 +1,7 @@
 // A job is one purge that's waiting to run, with the requests that it will satisfy.
 must only panic explicitly
 
-import ./targets { Target, covers, needs_widening, target_of }
+import ./targets { Target, covers, is_starred, needs_widening, target_of }
 
 // Requests and runs take their numbers from one counter, so a higher number came later.
 pub type Number = Int
@@ -63,7 +63,9 @@ pub fn Job.of(take request: Request) -> Job {
   claim result.target == (old request).target() and result.requests == [old request]
   claim every group: Group { result.count(group) == Int(group.has(old request)) }
 
-  Job { target: request.target(), deadline: request.deadline, requests: [request] }
+  // Making a Target from a Str checks its spelling again, which only a starred path should pay for.
+  target: Target = if is_starred(request.path) { request.target() } else { request.path }
+  Job { target, deadline: request.deadline, requests: [request] }
 }
 
 pub fn Job.absorb(edit self, take other: Job) {
