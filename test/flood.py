@@ -80,12 +80,12 @@ def other_customers_cost_a_request_little(pattern, others):
 
 
 def a_deep_path_costs_little_more_than_a_long_one():
-    # The other scripts run meanwhile, and can treble the time that one try takes.
-    def least_seconds(ending):
-        paths = [f"/acme/{n}{ending}" for n in range(20_000)]
-        return min(seconds_to_admit(paths, CUSTOMERS) for _ in range(3))
+    def seconds(ending):
+        return seconds_to_admit([f"/acme/{n}{ending}" for n in range(20_000)], CUSTOMERS)
 
-    long, deep = least_seconds("/" + "a" * 3999), least_seconds("/a" * 2000)
+    # The other scripts can treble the time that one try takes, so the two kinds take turns.
+    tries = [(seconds("/" + "a" * 3999), seconds("/a" * 2000)) for _ in range(3)]
+    long, deep = map(min, zip(*tries))
     assert deep < 3 * long + 1, f"deep paths took {deep} s, and long ones {long} s"
 
 
@@ -104,10 +104,12 @@ a_caller_may_write_everything_before_it_reads()
 for chatter in [b"", b"x", b'{"path":"/acme/a"}\n', b"GET / HTTP/1.1\r\n"]:
     strangers_take_no_room(chatter)
 
-a_deep_path_costs_little_more_than_a_long_one()
 many_roots = [{"name": f"c{n}", "root": f"/c{n}/", "users": []} for n in range(50_000)]
 many_protected = [{**many_roots[0], "protected": [f"/c0/{n}/" for n in range(50_000)]}]
 for others in [many_roots, many_protected]:
     # These are files, folders, and files that are widened.
     for pattern in ["/bolt/{n}", "/bolt/{n}/", "/acme/{group}/x/{n}"]:
         other_customers_cost_a_request_little(pattern, others)
+
+# This comes last, when the other scripts are likeliest to have finished.
+a_deep_path_costs_little_more_than_a_long_one()
