@@ -82,12 +82,13 @@ fn Daemon.rewrite(edit self) {
   @journal.append(@desk.entries_being_saved())
 }
 
-// Three of the files are widened, and the folder absorbs them.
+// Three of the files are widened, and the folder absorbs them, as the star does.
 table Asked | path: Str {
   a         | "/acme/css/a"
   b         | "/acme/css/b"
   c         | "/acme/css/c"
   css       | "/acme/css/"
+  star      | "/acme/css/a*"
 }
 
 type Event = ask(Asked) | run(Outcome) | write | sync | rewrite | restart
@@ -119,6 +120,7 @@ test "wherever restarts fall, an accepted request gets its tries and one answer"
       and kept.verdict is :ran(run)
       and daemon.saved_runs[number] <= tries + 1
       and (run.outcome is :purged
-        or (run.target == kept.request.path and daemon.saved_runs[number] >= tries))
+        or (run.target == kept.request.path.replace("a*", "")
+          and daemon.saved_runs[number] >= tries))
   }
 }

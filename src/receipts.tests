@@ -55,6 +55,7 @@ table Wish | paths: Str                                     | folder: Str {
   more     | "/acme/css/c"                                  | "/acme/css/"
   videos   | "/acme/media/video/a /acme/media/a /acme/media/b /acme/media/c" | ""
   hosted   | "/acme/hosted/a /acme/hosted/b /acme/hosted/c" | ""
+  themes   | "/acme/css/theme-* /acme/css/*"                | "/acme/css/"
   page     | "/bolt/a"                                      | "/bolt/"
   site     | "/bolt/"                                       | ""
 }
@@ -78,6 +79,7 @@ fn Attempt.honored_paths(self) -> List<Text> {
     :receipt(receipt) = json.decode<Message>(line) else panic("the client printed {line}")
     entry = json.decode<DiaryEntry>(read_file(receipt.run) else panic("that run didn't succeed"))
     expect entry.target == receipt.purged and entry.began >= @asked
+    expect not entry.target.ends_with("*")
     expect entry.target == receipt.path or entry.target == @wish.folder
     copy receipt.path
   })

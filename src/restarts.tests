@@ -1,9 +1,14 @@
 // These tests run the real main with a state folder on a simulated disk, and restart it.
+import bytes
 import exec { Script }
 import json
 import net
 import server/scenarios { HostProcess, run_command, start_command, wait, wait_for }
+import server/wal
 import ./callers { Caller, purged }
+import ./condenser { Outcome }
+import ./jobs { SavedRequest }
+import ./ledger { Ending, Entry, Mark, SavedRun }
 import ./main
 import ./protocol { Message }
 
@@ -433,5 +438,94 @@ test "plain purge prints only receipts, and names an accepted request that gets 
       else panic("it said {publisher.stderr()}")
     _ = start()
     expect collect([name.trim()]) == "1 /acme/b"
+  })
+}
+
+test "a starred request comes back as its folder, and is collected with its star" {
+  how = each(Stop.all)
+  with_machine(() => {
+    next_runs([held])
+    first = start()
+    _ = hand_over(["/acme/hold"], within: 0s)
+    wait(1s)
+    [:accepted(accepted)] =
+      messages_in(client("purge --detach /bolt/img/logo-*").stdout) else panic("it wasn't accepted")
+    expect accepted.path == "/bolt/img/logo-*"
+    stop(first, how)
+
+    (second, runs) = runs_after_start()
+    collected = client("receipt {accepted.request}")
+    expect runs == "/acme/hold /bolt/img/"
+    expect messages_in(collected.stdout) is [:receipt(receipt)]
+      and (receipt.path, receipt.purged) == ("/bolt/img/logo-*", "/bolt/img/")
+
+    stop(second, how)
+    expect runs_after_start().1 == "" and client("receipt {accepted.request}") == collected
+  })
+}
+
+test "a star after part of a name is denied at a restart if its folder may no longer be widened" {
+  policy = each(`"protected": []`, `"widen_at": 3, "protected": ["/bolt/img/big/"]`)
+  with_machine(() => {
+    next_runs([held])
+    first = start()
+    names = hand_over(["/bolt/img/logo-*", "/bolt/js/*"])
+    stop(first)
+    scenarios.write_file("customers.json", customers.replace(`"widen_at": 3`, policy))
+    expect runs_after_start().1 == "/bolt/js/" and collect(names) == "1 denied, 2 /bolt/js/"
+  })
+}
+
+fn admitted(number: Int, path: Str) -> Entry {
+  :admitted(SavedRequest { number, user: 0, path, deadline: 1h })
+}
+
+fn saved_run(number: Int, target: Str, outcome: Outcome) -> SavedRun {
+  SavedRun { number, target, outcome, began: Moment.epoch(), ended: Moment.epoch(), ended_at: 0s }
+}
+
+// Writes the journal that was left by a version that took every star for an ordinary character.
+fn write_journal_from_before_stars() {
+  failed = Outcome.failed("no")
+  entries: List<Entry> = [
+    admitted(1, "/acme/done-*"),
+    :ended(Ending { run: saved_run(2, "/acme/done-*", :purged), answered: [1] }),
+    admitted(3, "/bolt/failed-*"),
+    :ended(Ending { run: saved_run(4, "/bolt/failed-*", failed), answered: [3] }),
+    admitted(5, "/bolt/a/x*"),
+    admitted(6, "/bolt/a/y*"),
+    admitted(7, "/bolt/a/z"),
+    :ended(Ending { run: saved_run(8, "/bolt/a/", failed), answered: [], stranded: [5, 6, 7] }),
+    admitted(9, "/bolt/b/x*"),
+    :ended(Ending { run: saved_run(10, "/bolt/b/x*", failed), answered: [], retried: [9] }),
+    admitted(11, "/acme/img/*"),
+    admitted(12, "/acme/img/logo-*"),
+    :began(13),
+    :mark(Mark {
+      launch: "ab",
+      next_number: 14,
+      kept_count: 2,
+      date: Clock.now(),
+      since_epoch: 0s,
+    }),
+  ]
+
+  scenarios.main_host().run_function(() => {
+    var log = wal.open_blocking("state", "journal", _ => true)
+    for entry in entries { log.append(bytes.encode(entry)) }
+  })
+}
+
+test "from before stars had a meaning, answers stay, and waiting requests follow the new rule" {
+  with_machine(() => {
+    write_journal_from_before_stars()
+    for expected_runs in ["/acme/img/ /bolt/a/ /bolt/a/z /bolt/b/", ""] {
+      (daemon, runs) = runs_after_start()
+      expect runs == expected_runs
+      expect collect([1, 3, 5, 6, 7, 9, 11, 12].map(number => "ab-{number}"))
+        == "1 /acme/done-*, 2 failed: no, 3 /bolt/a/, 4 /bolt/a/, 5 /bolt/a/z, 6 /bolt/b/, "
+          + "7 /acme/img/, 8 denied"
+      stop(daemon)
+    }
   })
 }

@@ -99,6 +99,10 @@ flood([f"/bolt/{n % 1000}/{n}" for n in range(QUOTA - 1)] + ["/bolt/"], "/bolt/a
 deep = [f"/bolt/{n:04}" + "/a" * 2043 for n in range(2000)]
 flood(deep + ["/bolt/"], deep[0] + "a", "invalid", "/bolt/")
 
+# A whole quota of stars shares one job, and the longest starred paths are absorbed as their folders.
+flood([f"/acme/img/{n}-*" for n in range(QUOTA - 1)], "", "invalid", "/acme/img/")
+flood([path[:-1] + "*" for path in deep] + ["/bolt/*"], deep[0] + "*", "invalid", "/bolt/")
+
 callers_that_leave_free_their_sockets()
 a_caller_may_write_everything_before_it_reads()
 for chatter in [b"", b"x", b'{"path":"/acme/a"}\n', b"GET / HTTP/1.1\r\n"]:
