@@ -7,7 +7,7 @@ must only panic explicitly
 import ./customers { Customers, Denial }
 import ./jobs { Group, Job, Number, Origin, Request, SavedRequest }
 import ./last_runs { LastRuns }
-import ./targets { Target, covers }
+import ./targets { Target, covers, is_starred, needs_widening, target_of }
 import ./tree { Tree, is_justified }
 
 pub type Tries = Int where it >= 1
@@ -113,8 +113,9 @@ pub type Condenser {
 spec fn Condenser.has_admitted(self, request: Request) -> Bool {
   request.number < @next_number
     and 0 <= request.failed_runs <= @retries.tries
-    and @pending.customers.owns(request.customer, request.path)
-    and @pending.customers.is_within_one_customer(request.path)
+    and @pending.customers.owns(request.customer, request.target())
+    and @pending.customers.is_within_one_customer(request.target())
+    and (not needs_widening(request.path) or @pending.customers.permits_widening(request.target()))
 }
 
 // How many of the group's requests are pending, running or paused.
@@ -135,6 +136,7 @@ pub data FinishedRun { number: Number, target: Target, report: Report }
 // The last word on a request. It's a receipt if the run succeeded.
 pub type Answer { pub readonly request: Request, pub readonly run: Frozen<FinishedRun> }
   claim covers(@run.target, @request.path) and @request.number < @run.number
+  claim not is_starred(@run.target)
 
 pub data OverQuota {}
 
@@ -170,7 +172,7 @@ pub fn Condenser.admit(
   spec known = old @pending.customers
   claim (fails Denial) == not known.may_purge(user, path)
   claim every owner in 0..known.all.size {
-    if known.may_purge(user, path) and known.owns(owner, path) {
+    if known.may_purge(user, path) and known.owns(owner, target_of(path)) {
       succeeds == ((old self).count(:of_customer(owner)) < known.all[owner].max_waiting)
     }
   }
@@ -181,7 +183,7 @@ pub fn Condenser.admit(
       request.number == old @next_number
         and request.failed_runs == 0
         and (request.origin, request.path, request.deadline) == (origin, path, deadline)
-        and known.owns(request.customer, path)
+        and known.owns(request.customer, target_of(path))
         and known.all[request.customer].users.has(user)
         and @pending.count(:copies(request)) == 1
         and every group: Group {
@@ -213,7 +215,7 @@ pub fn Condenser.restore(edit self, saved: SavedRequest, epoch: MonotonicTime) {
       (request.number, request.path) == (saved.number, saved.path)
         and request.deadline == epoch + saved.deadline
         and request.origin == jobs.nobody
-        and known.owns(request.customer, saved.path)
+        and known.owns(request.customer, target_of(saved.path))
         and @retries.tries - request.failed_runs
           == (if saved.stranded_by is none {
             max(@retries.tries - saved.failed_tries, 1)
@@ -246,7 +248,12 @@ pub fn Condenser.restore(edit self, saved: SavedRequest, epoch: MonotonicTime) {
 pub fn Condenser.unanswered_count(self) -> i128 { @unanswered.sum(count => i128(count)) }
 
 // What the purge command is to do in a run.
-pub data Order { number: Number, target: Target, request_count: Size }
+pub type Order {
+  pub readonly number: Number,
+  pub readonly target: Target,
+  pub readonly request_count: Size,
+}
+  claim not is_starred(@target)
 
 pub fn Condenser.has_work(self) -> Bool {
   not (@pending.jobs.is_empty() and @last_runs.jobs.is_empty())

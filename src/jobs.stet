@@ -55,6 +55,9 @@ pub type Job {
   // It covers all of its requests.
   claim every request in @requests { covers(@target, request.path) }
 
+  // The command would take a star for part of a file's name.
+  claim not is_starred(@target)
+
   // It has the earliest of their deadlines.
   claim every request in @requests { @deadline <= request.deadline }
   claim any request in @requests { @deadline == request.deadline }

@@ -3,7 +3,7 @@ import json { Json }
 import ./condenser { Answer }
 import ./jobs { Number }
 import ./ledger { Kept }
-import ./targets { Target, covers }
+import ./targets { Target, covers, is_starred, stands_for }
 
 // This leaves room for the longest path, even if JSON spells each of its bytes with six.
 pub const max_line_bytes = 8 * targets.max_bytes
@@ -74,6 +74,13 @@ pub fn number_named(launch: Str, text: Str) -> Number? {
   if name(launch, number) == text { number } else { none }
 }
 
+// Whether the receipt's run removed every path that its request stands for.
+spec fn is_wholly_purged(receipt: Receipt) -> Bool {
+  every path: Text {
+    if stands_for(receipt.path, path) { covers(receipt.purged, path) }
+  }
+}
+
 pub fn message_for(answer: Answer, launch: Str) -> Message {
   claim (result is :receipt(_)) == (answer.run.report.outcome is :purged)
   claim if result is :receipt(receipt) {
@@ -83,6 +90,8 @@ pub fn message_for(answer: Answer, launch: Str) -> Message {
       and (receipt.began, receipt.ended) == (answer.run.report.began, answer.run.report.ended)
       and receipt.late == (answer.request.deadline < answer.run.report.ended_at)
   }
+
+  claim if result is :receipt(receipt) { is_wholly_purged(receipt) }
 
   // A caller compares these two names to see that the run began after its request arrived.
   claim if result is :receipt(receipt) {
@@ -128,6 +137,9 @@ pub fn message_for_kept(kept: Kept, line: Int, launch: Str) -> Message {
       and receipt.run == name(launch, run.number)
       and kept.request.number < run.number
   }
+
+  // Only a run that was saved before stars had a meaning can be on a starred path.
+  claim if result is :receipt(receipt) { is_wholly_purged(receipt) or is_starred(receipt.purged) }
 
   claim if kept.verdict is :ran(run) and run.outcome is :failed(reason) {
     result is :failed(failure)

@@ -31,6 +31,8 @@ fn run_next(command: Purger, launch: Str) {
       and run_name == protocol.name(launch, order.number)
   }
 
+  claim before Purger.purge(_, target, _) { not target.ends_with("*") }
+
   // A restart has to know of the run's number, and of how the run before it ended.
   claim before Purger.purge(_, _, _) {
     last Desk.begin_run returned some(order) and Desk.has_saved(order.number) returned true

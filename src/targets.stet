@@ -33,12 +33,26 @@ pub fn is_folder(path: Str) -> Bool { path.ends_with("/") }
 
 pub fn is_starred(path: Str) -> Bool { path.ends_with("*") }
 
+// Whether a request for `asked` is a request to purge `path`.
+pub spec fn stands_for(asked: Str, path: Str) -> Bool {
+  if asked.bytes.last() == '*' {
+    asked.bytes[..asked.size - 1].is_prefix_of(path.bytes)
+  } else {
+    covers(asked, path)
+  }
+}
+
 // Says whether a star follows part of a name, so that its folder holds more than was asked for.
 pub fn needs_widening(path: Str) -> Bool { is_starred(path) and not path.ends_with("/*") }
 
 // Returns the narrowest purge that satisfies a request for the path. The command can't match part
 // of a name, so for a star that's the folder that it's in.
 pub fn target_of(path: Str) -> Str {
+  claim covers(result, path) and (is_starred(path) or result == path)
+  claim if path.starts_with("/") and is_starred(path) {
+    is_folder(result) and not path.bytes[result.size..].has('/')
+  }
+
   if is_starred(path) and parent(path) is some(folder) { folder } else { path }
 }
 
@@ -70,6 +84,20 @@ pub fn parent(path: Str) -> Str? {
   if path.is_empty() { return none }
   slash = try path.bytes[..path.size - 1].find_last('/')
   path[..slash + 1]
+}
+
+// Only a purge of a file with a star in its name could cover a starred path and miss what it means.
+pub proof fn stars_are_covered(target: Str, asked: Str, path: Str) {
+  require covers(target, asked), not is_starred(target)
+
+  claim if stands_for(asked, path) { covers(target, path) }
+}
+
+// A request's own run removes more than it stands for only if that counts as widening.
+pub proof fn only_widening_purges_more(asked: Target, path: Str) {
+  require not needs_widening(asked)
+
+  claim covers(target_of(asked), path) == stands_for(asked, path)
 }
 
 // This is why work can be merged again and again, and still cover each of its requests.

@@ -7,7 +7,7 @@ must only panic explicitly
 import sorted { SortedMap }
 import ./customers { Customers }
 import ./jobs { Group, Job, Request }
-import ./targets { Target, covers }
+import ./targets { Target, covers, needs_widening }
 
 pub type Tree {
   pub readonly customers: Customers,
@@ -58,6 +58,7 @@ spec fn Tree.jobs_directly_in(self, folder: Str) -> Int {
 // Adds a request to the job that covers it, or else as a new job that absorbs those below it. A new
 // job may crowd its folder, and once that's widened, it may crowd the folder above.
 pub fn Tree.add(edit self, take request: Request) {
+  proved require if needs_widening(request.path) { @customers.permits_widening(request.target()) }
   claim every group: Group {
     @count(group) == (old self).count(group) + Int(group.has(old request))
   }
