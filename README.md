@@ -61,21 +61,36 @@ most of what it holds has been forgotten, which takes room on the disk for a sec
 | `protected` | Folders that a widened purge is never in, on or around |
 | `max_waiting` | How many of its requests may be unanswered at once. The default is 1,000,000 |
 
-A path that ends in a slash is a folder, and any other is one file. It starts with a slash, has at
-most 4,096 bytes of UTF-8, and has no ASCII control character and no empty, `.` or `..` part. The
-private-use characters U+10FE80 to U+10FEFF are refused too. To purge a file whose name can't be
-written this way, purge its folder.
+A path that ends in a slash is a folder, one that ends in a star is described below, and any other is
+one file. It starts with a slash, has at most 4,096 bytes of UTF-8, and has no ASCII control character
+and no empty, `.` or `..` part. The private-use characters U+10FE80 to U+10FEFF are refused too. To
+purge a file whose name can't be written this way, purge its folder.
 
 A file is refused as `denied` if its path, with a slash added, is another customer's root or a folder
 around one. With a customer at /acme/hosted/cove/, those are /acme/hosted and /acme/hosted/cove. **A
 real file of such a name can't be purged through the daemon,** since its folder is refused too.
 
+## Paths that end in a star
+`/acme/img/*` or `/acme/img/logo-*` stands for every path that begins with what comes before the last
+star. Quote it in a shell. A star anywhere else is an ordinary character.
+
+The purge command can't match part of a name, so both of those purge the folder /acme/img/. The request
+is refused if that folder would be, condenses as it would, and has it as its own path for tries and
+last runs. Its answers have `path` as it was sent.
+
+**A star after part of a name is a widening,** since `logo-*` removes the folder's other files too. It
+doesn't wait for `widen_at` siblings, but it's refused as `denied` if the customer has no `widen_at`,
+or the folder is in, on or around a protected one. Ask for the whole folder then, or name the files.
+
+In a state folder from before stars had this meaning, waiting requests follow these rules, and saved
+answers stay as they are. A receipt whose `purged` ends in a star is one of those, and was for one file.
+
 ## The purge command
-It's run as `PROGRAM PATH`, one run at a time, with the run's name in `PURGE_RUN`. It has to take the
-path literally, with no URL decoding or wildcards, or a caller could reach other customers' files. If
-it takes a path with no final slash for a folder, as `rm -rf "$ROOT$1"` does, it may remove more than
-was asked, but only of that customer's files. It has the daemon's rights, and can't gain more with
-sudo.
+It's run as `PROGRAM PATH`, one run at a time, with the run's name in `PURGE_RUN`. The path never ends
+in a star, but may have one elsewhere. The command has to take the path literally, with no URL
+decoding or wildcards, or a caller could reach other customers' files. If it takes a path with no
+final slash for a folder, as `rm -rf "$ROOT$1"` does, it may remove more than was asked, but only of
+that customer's files. It has the daemon's rights, and can't gain more with sudo.
 
 A run succeeds if it exits with 0 within `--timeout` (10m) and leaves no process behind. After a
 failure, each request waits for `--pause` (10s), and gets `--tries` (5) tries in all. An idle daemon
@@ -124,17 +139,22 @@ the request arrived, whatever the clock says.
   when it exits with 0, in time and leaving nothing behind. Nothing else starts a program.
 - Every field of that `receipt`, or of a `failed` answer, comes from that request and that run's
   report. The number in a receipt's `run` is higher than the one in its `request`.
+- If the request's path ends in a star, that run covers every path that the star stands for. The
+  command is never given a path that ends in a star.
+
+Under the next three headings, a starred request's path means the folder that its star is in.
 
 **Customers**
 - A request is checked against the user id that the kernel gave for its connection.
 - Once it has been read, and unless memory is short, it's admitted exactly when that user is listed
   for the path's owner, no other customer is inside the path, even with a slash added, and the owner
   is under `max_waiting`. The count for that is always the owner's waiting, running and paused
-  requests, with those in last runs.
+  requests, with those in last runs. For a star after part of a name, the folder also has to be one
+  that may be widened to.
 - Everything that a run covers, even with a slash added to its path, belongs to the customer of each
   of its requests.
 - A run's path is either one that was asked for, or a folder whose owner permits widening and that
-  shares nothing with any protected folder.
+  shares nothing with any protected folder. A star only asks for its folder if it follows the slash.
 
 **Condensing**
 - Apart from last runs, no waiting job covers another, and no folder that may be widened has
@@ -171,7 +191,8 @@ the request arrived, whatever the clock says.
 - A request is found exactly when it's waiting or kept, and the connection's user asked for it. A
   collected answer only goes to a connection of that user. Collecting changes no work.
 - A collected receipt comes from a saved run that succeeded, covers its path and has a higher number.
-  That much is checked as each entry is applied, and again when it's read back.
+  That much is checked as each entry is applied, and again when it's read back. It covers all that a
+  starred path stands for, unless its `purged` ends in a star, as no new run's does.
 
 The proofs are about each step, and don't say that the next step ever comes. They take the kernel,
 the libraries and the command at their word. "Covers" means the same path, or one inside a folder,
@@ -183,7 +204,7 @@ going by whole names (src/targets.stet).
   asking at once, and with faults.
 - That the rules for spelling a path leave it only one spelling, which reaches the command unchanged.
   The proofs compare paths as text, so they rely on this.
-- That nothing is widened before `widen_at`. The tree is compared with a plain list.
+- That siblings aren't widened before `widen_at`. The tree is compared with a plain list.
 - That a failed run's requests for one path share one last run, which no other failed run's join, and
   that jobs with the same deadline go by their paths. Runs and answers are compared with plain lists.
 - Reading the options and the customers, splitting and numbering a caller's lines, refusals, turning
@@ -193,6 +214,7 @@ going by whole names (src/targets.stet).
   also only tested that no name is used twice. Simulations kill the daemon, cut
   its power and fail its disk at each write, and compare collected receipts with the command's diary
   and with those that were sent. test/restarts.py kills it and damages its journal on a real disk.
+- That a journal from before stars had a meaning is read back with the same answers.
 - That `accepted` comes before the answer, that every collecting line gets the answer for its name,
   which answers are forgotten, and the folder's size.
 - The clock: a receipt's times, time spent down, and the timing of `--gather`, `--pause` and
