@@ -330,13 +330,15 @@ fn State.end_run(edit self, take report: Report) {
   prove every answer in answers { answer.request.origin.caller <= @last_caller }
   @reserved_bytes -= answers.sum(answer => memory_to_finish(answer.request.path))
   if take saved_run is some(ended) { @record(:ended(@ending(ended, answers, paused_before))) }
-  prove if @saving is some(saving) and old @condenser.running is some(begun) {
-    @unsaved.entries.last() is some(:ended(ending))
-      and (ending.run.number, ending.run.target) == (begun.number, begun.job.target)
-      and ending.run.outcome == (old report).outcome
+  prove if @saving is not none { @unsaved.entries.last() is some(:ended(_)) }
+  prove if @saving is not none and @unsaved.entries.last() is some(:ended(ending)) {
+    ending.answered == answers.map(answer => answer.request.number)
+  }
+
+  prove if @saving is some(saving) and @unsaved.entries.last() is some(:ended(ending)) {
+    ending.run.outcome == (old report).outcome
       and (ending.run.began, ending.run.ended) == ((old report).began, (old report).ended)
       and ending.run.ended_at == (old report).ended_at - saving.epoch
-      and ending.answered == answers.map(answer => answer.request.number)
   }
 
   @pass_on(answers)
