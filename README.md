@@ -132,71 +132,75 @@ the request arrived, whatever the clock says.
 | `closing` | `reason` | The connection is ending, and no more answers will come |
 
 ## What's proved
-**Receipts**
-- The receipt for a line that asks for a purge is only made for a run that was reported as a success, that covers the request's path,
-  and whose job left the queue after the request was admitted. The command is started after that,
-  with the run's path as its only argument and the run's name in `PURGE_RUN`. A run is a success exactly
-  when it exits with 0, in time and leaving nothing behind. Nothing else starts a program.
-- Every field of that `receipt`, or of a `failed` answer, comes from that request and that run's
-  report. The number in a receipt's `run` is higher than the one in its `request`.
-- If the request's path ends in a star, that run covers every path that the star stands for. The
-  command is never given a path that ends in a star.
+The proofs are about each step, and don't say that the next step ever comes. They take the kernel,
+the libraries and the command at their word. "Covers" means the same path, or one inside a folder,
+going by whole names (src/targets.stet).
 
-Under the next three headings, a starred request's path means the folder that its star is in.
+**Receipts**, as they're sent to the caller that asked for the purge
+- A receipt names a run that succeeded, that covers the request's path, and whose command started
+  after the request was admitted. The number in its `run` is higher than the one in its `request`.
+- If the path ends in a star, that run covers every path that the star stands for.
+- Every field of a `receipt` or a `failed` answer comes from that request and that run.
+- The command gets the run's path as its only argument, and the run's name in `PURGE_RUN`. That path
+  never ends in a star. Nothing else starts a program.
+- A run succeeds exactly when the command exits with 0, in time and leaving no process behind.
 
 **Customers**
 - A request is checked against the user id that the kernel gave for its connection.
-- Once it has been read, and unless memory is short, it's admitted exactly when that user is listed
-  for the path's owner, no other customer is inside the path, even with a slash added, and the owner
-  is under `max_waiting`. The count for that is always the owner's waiting, running and paused
-  requests, with those in last runs. For a star after part of a name, the folder also has to be one
-  that may be widened to.
-- Everything that a run covers, even with a slash added to its path, belongs to the customer of each
-  of its requests.
-- A run's path is either one that was asked for, or a folder whose owner permits widening and that
-  shares nothing with any protected folder. A star only asks for its folder if it follows the slash.
+- It passes that check exactly when all of these hold. A starred path is checked as its folder. That
+  every valid line gets as far as the check, unless memory is short, is only tested.
+  - The user is listed for the path's owner.
+  - No other customer's root is inside the path, even with a slash added.
+  - The owner has fewer than `max_waiting` requests waiting, running or pausing.
+  - If a star follows part of a name, its folder may be widened to.
+- A run only covers files of the customer whose requests it's for, even with a slash added to its path.
+- A run is on a path that was asked for, or on a folder that may be widened to: its owner permits
+  widening, and it isn't in, on or around a protected folder. Here `/acme/img/*` asks for /acme/img/,
+  and `/acme/img/logo-*` doesn't.
 
 **Condensing**
-- Apart from last runs, no waiting job covers another, and no folder that may be widened has
+- Apart from last runs, no waiting job covers another, and no folder that may be widened to has
   `widen_at` jobs directly in it.
 - A job has the earliest deadline of its requests, and no waiting job, last runs included, is due
   before the one that's chosen to run.
 - Merging, widening, starting a run and pausing for a retry neither lose nor duplicate a request. A
   paused request keeps its path, its deadline and its caller.
 
-**Failures**
+**Failures**, where a starred request's path means its folder
 - A request is never failed before it has had `--tries` runs, and is in at most one more. After a
   restart, that goes by its saved count, as below.
 - Only a run of exactly its path fails it, unless more than 100 paths would have needed a last run.
   Then they all fail with the wider run.
-- A last run is on exactly the path of each of its requests, and has none that still has a try left.
+- A last run is on exactly the path of each of its requests, and none of them has a try left.
 
 **Answers**
-- An admitted line is owed exactly one answer, until its own connection's session takes that or
-  ends. No other session is given it, even one that connects later.
-- What a session takes, it passes on to be sent once, unless its connection fails.
+- An admitted request is owed exactly one answer, until its connection takes that or ends. No other
+  connection gets it, except by collecting.
+- An answer that a connection takes is passed on to be sent once, unless the connection fails.
 
 **Saving and restarts**
-- With `--state`, admitting a request and ending a run tell nobody anything. They leave an entry to be
-  saved, with that request as it was asked, or with that run's report and the requests it answered.
-- A save only ends, and releases what it held back, once writing its entries has succeeded and the
-  journal has confirmed a sync. A command doesn't start until the desk says its run is saved.
-- No entry removes or changes an unanswered request's user, path or deadline, except by answering it.
-  Only answers are forgotten. A kept answer never changes, and its request is no longer waiting.
-- A saved request is taken back exactly when its user may still purge its path, with its number, path
-  and deadline. It gets just a last run if it was owed one, and otherwise the tries it has left, or else
-  one. All that's proved above of runs then holds for it, under the customers as they now are.
+
+That an accepted request outlasts a restart, with an answer that never changes, is **only tested** as
+a whole. So is that a run is saved before its command starts. These parts are proved:
+- With `--state`, admitting a request or ending a run sends nothing. It queues a record of that
+  request as it was asked, or of how the run went and which requests it answered.
+- A save only finishes, and releases the messages it held back, once the journal has confirmed a sync.
+  That the save wrote every queued record is only tested.
+- While the daemon runs, a saved request keeps its user, path and deadline, and isn't forgotten
+  before it's answered. A kept answer never changes.
+- A request that a restart reads back and checks is queued exactly when its user may still purge its
+  path. It keeps its number, path and saved deadline. It gets just a last run if it was owed one, and
+  otherwise the tries it has left, or else one. The rules above then hold for it, under the customers
+  as they now are.
 
 **Collecting**
-- A request is found exactly when it's waiting or kept, and the connection's user asked for it. A
-  collected answer only goes to a connection of that user. Collecting changes no work.
+- A collected answer only goes to a connection of the user who asked. That a name finds its own
+  request, and that another user's looks like one that never existed, is only tested.
+- Collecting doesn't change what's purged.
 - A collected receipt comes from a saved run that succeeded, covers its path and has a higher number.
-  That much is checked as each entry is applied, and again when it's read back. It covers all that a
-  starred path stands for, unless its `purged` ends in a star, as no new run's does.
-
-The proofs are about each step, and don't say that the next step ever comes. They take the kernel,
-the libraries and the command at their word. "Covers" means the same path, or one inside a folder,
-going by whole names (src/targets.stet).
+  The path and the number are checked each time an answer is saved or read back.
+- It covers all that a starred path stands for, unless its `purged` ends in a star. Only a receipt
+  from before stars had a meaning can have that.
 
 ## What's only tested
 - That every request does get its answer in the end: the tasks wake each other, and a session stays
@@ -215,8 +219,8 @@ going by whole names (src/targets.stet).
   its power and fail its disk at each write, and compare collected receipts with the command's diary
   and with those that were sent. test/restarts.py kills it and damages its journal on a real disk.
 - That a journal from before stars had a meaning is read back with the same answers.
-- That `accepted` comes before the answer, that every collecting line gets the answer for its name,
-  which answers are forgotten, and the folder's size.
+- That `accepted` has the request's name and path and comes before the answer, that every collecting
+  line gets the answer for its name, which answers are forgotten, and the folder's size.
 - The clock: a receipt's times, time spent down, and the timing of `--gather`, `--pause` and
   `--timeout`.
 - Shutting down, and that strangers can't take up the daemon's connections.
