@@ -80,3 +80,71 @@ I saw each of these. The first four aren't written down anywhere.
   stars. Links to the socket, the customers and the command, and a second daemon on one socket.
 
 I didn't try a power cut, a reboot, a change of the date, or a caller with another user id.
+
+## 2027-01-07, at 12653b6
+This review looked where the one above didn't, with the same customers. The code hasn't changed since,
+so its two bugs stand. I found two more. I saw no receipt for a purge that didn't happen, no accepted
+request lost, and no panic.
+
+### Bug 1: a purge waits until its caller reads, and its receipt then says that it wasn't late
+Start with `--state`.
+1. On one connection, write `{"path":"/bolt/a/N","within_ms":3000}` for N from 0 to 49,999. That's
+   2 MB, and the daemon takes it all in under 0.1 s.
+2. Read nothing for 10 s, and then read the answers. NOTES.md allows a caller 60 s and 64 MiB.
+
+**Right:** all 50,000 are purged at once, as they are without `--state`. Failing that, a receipt whose
+run ended 10 s after a request for 3 s has `"late":true`.
+
+**Seen:** 2,726 are purged at once (5,760 on another try). The daemon then sits idle, and purges the
+other 47,274 when the caller reads, 7 s past their deadline. Every receipt has `"late":false`. If the
+caller doesn't read for 70 s, the rest are never purged, and it isn't told `accepted` for them.
+
+It happens without `--state` too. Ask for 2,000 paths and leave their receipts unread. A second later,
+ask for /acme/urgent within 1,000 ms, and read 10 s after that. Its run ended 10.1 s after it was sent,
+with `"late":false`.
+
+### Bug 2: a folder that absorbs a very large backlog costs its caller every answer
+1. Give acme a `max_waiting` of 4,000,000, and hold.
+2. Ask for /acme/img/N/a.png, for 3,000,000 values of N in shuffled order. None is refused.
+3. On the same connection, ask for /acme/. Let go, and read.
+
+**Right:** 3,000,001 receipts, by rule 5. With /acme/ asked for first, 4,000,001 all came.
+
+**Seen:** nobody is served for 18 s. Then that connection is closed with no receipt and no `closing`,
+though the daemon goes on and the run on /acme/ succeeds. The log says "task stopped: it used its 10000
+ms of processor time". The connection is closed with `--state` too.
+
+How many it takes depends on the machine. Here 2,000,000 were just enough. Within the default
+`max_waiting`, 999,000 paths padded to 1,500 bytes did it (8 GB), and 999,000 of 70 to 310 bytes only
+stopped the daemon for 5 to 7 s. Widening does it as well: with 3,000,000 waiting in folders under
+/bolt/a/, another caller's `purge /bolt/a/x /bolt/a/y /bolt/a/z` got "no answer" for all three.
+
+### For the owner to decide
+- **With `--state`, a caller that writes and hangs up loses most of its lines.** Of 1,000 written in
+  one go, 255 were purged, and of 3,000, 191. Without `--state`, all were. NOTES.md permits this, but
+  turning on `--state` would silently break such a publisher.
+- **A date that's changed while the daemon is up can count as time spent down.** With a request due in
+  10 min, I put the date forward an hour and restarted at once. Its receipt, 2 s old, was `late`.
+- SIGHUP ends the daemon as `kill -9` does, with nothing logged. An operator may send it to have the
+  customers read again.
+- With `ulimit -Hn` at 64 or less, idle connections left no file for the command, and all 3,000 accepted
+  requests failed for good (`--tries 1`). At 256, all got receipts.
+- On a terminal with `stty tostop`, a command that prints anything fails.
+
+### What I tried, and found sound
+- The date, as the daemon alone saw it: moved an hour, 56 years back and 100 forward, eight times back
+  and forth across restarts, and 30 days spent down. Order, `late` and saved answers held.
+- A limit on file size that's reached in a flood. The daemon exited with 1, and all that it had accepted
+  came back. In a trace of its system calls, new folders and the journal are synced before `accepted`.
+- Each file of the state folder removed or emptied, after a stop and after a kill. The daemon refused
+  to start, or lost nothing. Copying, hard-linking or touching the files while it runs does no harm.
+- SIGTERM to the daemon and its command together (50 times, with no try used up), a daemon frozen past
+  `--timeout`, its program replaced while it runs, and a new daemon started while the old one stops.
+- Starting with closed standard streams, blocked signals or SIGCHLD ignored. The command's environment
+  and open files, a command that prints 1 MB to a slow log, and one that calls `purge --detach` itself.
+- Every allowed character, from `purge` to the command and back from `receipt` after a restart. Odd
+  names, extreme options, odd customers files, and 80,000 paths in one `purge`.
+- 50,000 connections and 55,560 runs. Memory, open files and the folder stayed level, and every run was
+  logged. At `STET_MEMORY=100M`, 20 callers that never read cost another none of its 40,000 receipts.
+
+I didn't try a real power cut, a reboot, or a caller with another user id.
