@@ -1,11 +1,7 @@
 # Notes
 
 ## Open questions about the spec
-- May a star after part of a name purge its folder where widening is forbidden? `/acme/img/logo-*`
-  would purge all of /acme/img/, which nobody asked for. The ticket on stars makes no exception, but
-  doesn't lift rule 3 either. So for now it's refused as `denied` if the customer has no `widen_at`,
-  or if that folder is in, on or around a protected one. `/acme/img/*` asks for the whole folder, so
-  it isn't affected.
+None.
 
 ## Rules that must always hold
 1. My receipt names a purge that succeeded, that began after my request arrived, and that covers my
@@ -47,9 +43,9 @@
   within `max_waiting` if its paths are long, and the others are then turned away.
 - Protection only stops widening. A publisher may name a protected folder, a path in it or a folder
   around it, and may put a star after that folder's slash.
-- A star after part of a name is refused where its folder can't be widened to, even if a job for that
-  folder is waiting, or the star stands for all of the protected folder. One that's waiting at a
-  restart is denied for the same reasons.
+- The owner has decided that a star after part of a name stays refused where its folder can't be
+  widened to. That's so even if a job for that folder is waiting, or the star stands for all of the
+  protected folder. One that's waiting at a restart is denied for the same reasons.
 - A starred request that was saved before stars had a meaning keeps its failed tries. If it was owed a
   last run, that's on its folder.
 - A folder that has another customer's root inside it is refused as `denied`.
