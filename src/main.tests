@@ -99,6 +99,29 @@ test "a bad request is refused, and the connection carries on" {
   })
 }
 
+// Sends the text as a connection's tenth line, and returns why it's invalid.
+fn reason_for_tenth_line(text: Str) -> Text {
+  var ann = Caller()
+  ann.socket.add("\n".repeat(9) + text + "\n")
+  _ = ann.hear(9)
+  some(:refused(refusal)) = ann.next() else panic("it wasn't refused")
+  expect refusal.line == 10 and refusal.code is :invalid
+  copy refusal.reason
+}
+
+test "a refusal says which field is wrong, and how" {
+  with_daemon(scene: _ => {
+    for (line, reason) in [
+      (`{"path":5}`, `"path": must be a string`),
+      (`{"request":5}`, `"request": must be a string`),
+      (`{"request":null}`, `"request": must be a string`),
+      (`{"path":"/acme/x","id":1}`, `the field "id" isn't allowed here`),
+    ] {
+      expect reason_for_tenth_line(line) == reason
+    }
+  })
+}
+
 test "a path is refused if the command would be given other bytes for it" {
   with_daemon(scene: _ => {
     var ann = Caller()
