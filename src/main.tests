@@ -122,6 +122,50 @@ test "a refusal says which field is wrong, and how" {
   })
 }
 
+type Field = path | within_ms | request | id | paths
+
+table Value | text: Str {
+  target    | `"/acme/x"`
+  number    | "5"
+  null      | "null"
+  list      | `["/acme/x"]`
+  half_pair | `"/acme/\ud800"`
+}
+
+type Fields = List<(Field, Value)> where it.size <= 3
+
+// Everything that could truly be said against a line with these fields. A reason has to say one.
+fn faults_of(fields: [(Field, Value)]) -> List<Text> {
+  names = fields.map(field => field.0)
+  var faults = List<Text>()
+  for (name, value) in fields {
+    quoted = json.quote(name.name)
+    if name is :id | :paths { faults.push("the field {quoted} isn't allowed") }
+    if names.count(other => other == name) > 1 { faults.push("{quoted}: appears twice") }
+    if name is not :request and names.has(:request) { faults.push("can't have any other field") }
+    if value is :half_pair { faults.push("has half of a surrogate pair") }
+    match (name, value) {
+      (:path | :within_ms, :null) => faults.push("{quoted}: is null")
+      (:path | :request, :number | :null | :list) => faults.push("{quoted}: must be a string")
+      (:within_ms, :target | :list | :half_pair) => faults.push("{quoted}: must be a whole number")
+      else => {}
+    }
+  }
+
+  if not names.has(:path) and not names.has(:request) { faults.push(`"path": is needed`) }
+  faults
+}
+
+test "the reason for an invalid line is true of it, and names no other line" (fields: Fields) {
+  faults = faults_of(fields)
+  if faults.is_empty() { return }
+  members = fields.map(((name, value)) => "{json.quote(name.name)}:{value.text}")
+  with_daemon(scene: _ => {
+    reason = reason_for_tenth_line("\{{members.join(",")}}")
+    expect faults.any(fault => reason.contains(fault)) and not reason.contains("line 1")
+  })
+}
+
 test "a path is refused if the command would be given other bytes for it" {
   with_daemon(scene: _ => {
     var ann = Caller()
