@@ -17,6 +17,33 @@ pub data Ask is Json { path: Target, within_ms: Milliseconds = default_deadline.
 // Asks for the answer to an earlier request, by its name.
 pub data Collect is Json { request: Text }
 
+// Says what's wrong with a line that's neither an Ask nor a Collect. `decode_strict` would place an
+// unknown name on "line 1", so it's only asked once the names are known to be right.
+pub fn fault_in(line: [u8]) -> Text {
+  options = json.Options { allow_duplicates: true, keep_deeper_raw: true }
+  doc = json.parse_with(line, options) catch e { return e.public_message() }
+  :object(fields) = doc.root().value() else return "must be an object"
+  if not fields.any(field => field.name == "request") {
+    doc.deny_unknown_names(["path", "within_ms"]) catch e {
+      return "the field {json.quote(e.path)} {e.reason}"
+    }
+
+    return fault_as<Ask>(line)
+  }
+
+  if fields.any(field => field.name != "request") {
+    return "a line with a request can't have any other field"
+  }
+
+  if fields.any(field => field.value.as_text() is none) { return `"request": must be a string` }
+  fault_as<Collect>(line)
+}
+
+fn fault_as<T: Json + Owned>(line: [u8]) -> Text {
+  _ = json.decode_strict<T>(line) catch e { return e.public_message() }
+  panic("the line is invalid")
+}
+
 // Each line that a caller sends gets one receipt, failure or refusal, which has that line's number.
 // Before that, a daemon with a state folder says when the line's request is safe on disk.
 pub type Message =

@@ -179,11 +179,9 @@ fn Session.submit(edit self, text: [u8], launch: Str) fails Refusal {
   claim identical(self, Session { ..old self, owed: old @owed + Int(succeeds) })
 
   line = @lines_read
-  ask = json.decode_strict<Ask>(text) catch e {
+  ask = json.decode_strict<Ask>(text) catch _ {
     wanted = json.decode_strict<Collect>(text) catch _ {
-      has_request = json.try_decode<Collect>(text.utf8_lossy()) is not none
-      reason = if has_request { "a line with a request can't have any other field" } else { "{e}" }
-      fail Refusal { line, code: :invalid, reason }
+      fail Refusal { line, code: :invalid, reason: protocol.fault_in(text) }
     }
 
     return @collect(wanted.request, launch)
