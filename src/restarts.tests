@@ -529,3 +529,41 @@ test "from before stars had a meaning, answers stay, and waiting requests follow
     }
   })
 }
+
+const journal_files: List<Text> = ["state/journal.0", "state/journal.1"]
+
+fn back_up() -> List<List<u8>> {
+  journal_files.map(file => scenarios.read_file_bytes(file) else panic("there's no {file}"))
+}
+
+fn put_back(backup: [List<u8>]) {
+  for at, file in journal_files { scenarios.write_file(file, backup[at]) }
+}
+
+test "a request that a backup doesn't hold is unknown for good, and the others keep their receipts" {
+  is_folder_older = each(false, true)
+  with_machine(() => {
+    if is_folder_older { write_journal_from_before_stars() }
+    var daemon = start()
+    first = if is_folder_older { "ab-1" } else { hand_over(["/acme/first"])[0] }
+    receipt = client("receipt {first}")
+    expect receipt.exit_code == 0
+    stop(daemon, :term)
+    backup = back_up()
+
+    daemon = start()
+    mine = names_accepted_in(client("purge --detach /acme/mine").stdout)[0]
+    stop(daemon, :term)
+    put_back(backup)
+    daemon = start()
+    others = List.filled_by(100, n => "/acme/{n}").join(" ")
+    expect client("purge /acme/other {others}").exit_code == 0
+
+    for _ in 0..2 {
+      expect collect([mine]) == "1 unknown" and client("receipt {mine}").exit_code == 1
+      expect client("receipt {first}") == receipt
+      stop(daemon, :term)
+      daemon = start()
+    }
+  })
+}
