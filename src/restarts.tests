@@ -1,6 +1,7 @@
 // These tests run the real main with a state folder on a simulated disk, and restart it.
 import bytes
 import exec { Script }
+import io
 import json
 import net
 import server/scenarios { HostProcess, run_command, start_command, wait, wait_for }
@@ -530,14 +531,20 @@ test "from before stars had a meaning, answers stay, and waiting requests follow
   })
 }
 
-const journal_files: List<Text> = ["state/journal.0", "state/journal.1"]
-
-fn back_up() -> List<List<u8>> {
-  journal_files.map(file => scenarios.read_file_bytes(file) else panic("there's no {file}"))
+// Returns the contents of each file in the state folder.
+fn back_up() -> Map<Text, List<u8>> {
+  var backup = scenarios.main_host().edit_disk(disk => copy disk.files)
+  backup.retain((file, _) => file.contains("state/"))
+  backup
 }
 
-fn put_back(backup: [List<u8>]) {
-  for at, file in journal_files { scenarios.write_file(file, backup[at]) }
+fn put_back(backup: Map<Text, List<u8>>) {
+  scenarios.main_host().run_function(() => {
+    io.remove_tree("state")
+    io.make_private_folders("state")
+  })
+
+  for file, contents in backup { scenarios.write_file(file, contents) }
 }
 
 test "a request that a backup doesn't hold is unknown for good, and the others keep their receipts" {
@@ -564,6 +571,50 @@ test "a request that a backup doesn't hold is unknown for good, and the others k
       expect client("receipt {first}") == receipt
       stop(daemon, :term)
       daemon = start()
+    }
+  })
+}
+
+type Which = Int where 0 <= it <= 2
+type Chore = purge | restart(Stop) | back_up | put_back(Which)
+type Chores = List<Chore> where it.size <= 12
+
+test "whichever backups are put back, a name only ever stands for one thing" (chores: Chores) {
+  set_time_limit(120s)
+  with_machine(() => {
+    var daemon = start(), used = Set<Text>(), receipts = Map<Text, Message>()
+
+    // The requests that the folder holds, and those that each backup does.
+    var in_folder = Set<Text>(), backups = List.filled(1, (back_up(), in_folder))
+    for at, chore in chores + [:purge] {
+      match chore {
+        :purge => {
+          name = hand_over(["/acme/{at}"])[0]
+          :receipt(receipt) = answer_to(name) else panic("there's no receipt")
+          expect (receipt.path, receipt.request) == ("/acme/{at}", name)
+          expect used.add(name) and used.add(receipt.run)
+          expect number_in(name) < number_in(receipt.run)
+          receipts[name] = :receipt(receipt)
+          in_folder.add(name)
+        }
+        :restart(how) => {
+          stop(daemon, how)
+          daemon = start()
+        }
+        :back_up => backups.push((back_up(), in_folder))
+        :put_back(which) => {
+          stop(daemon, :term)
+          (files, requests) = backups[which % backups.size]
+          put_back(files)
+          in_folder = requests
+          daemon = start()
+        }
+      }
+    }
+
+    unknown = answer_to("made-up")
+    for name, receipt in receipts {
+      expect answer_to(name) == if in_folder.has(name) { receipt } else { unknown }
     }
   })
 }
