@@ -20,7 +20,7 @@ None.
 8. Once I'm told `accepted`, no stop, crash or power cut loses my request. It gets one answer, which
    is saved before it's sent, and never changes.
 9. Nobody else can collect my answer, or tell my request's name from one that never existed.
-10. No name is used twice.
+10. No name is used twice, even after a backup is put back, so mine never collects another's answer.
 11. Kept answers never get a purge refused.
 12. The purge command is never given a path that ends in a star.
 
@@ -28,7 +28,8 @@ None.
 - Without `--state`, nothing outlasts a restart, and `--keep` does nothing. The receipt is then the
   only promise, so a caller whose connection ends without one has to ask again.
 - A request whose `accepted` never arrived may have been saved all the same, and is then purged.
-- The names of one state folder all begin with the same id.
+- After a backup is put back, a request that was waiting in it runs again, and may get a different
+  answer from the one that it got before. Numbers are then used again, under a new id.
 - Time spent down is measured by the date. If that has gone back, none has passed.
 - A forgotten answer stays forgotten if `--keep` is raised. Collecting an answer doesn't make it newer.
 - Requests that a restart refuses count towards `--keep`, as the newest answers, in order of arrival.

@@ -52,6 +52,10 @@ dropped, and **after a crash, a journal that has lost its end looks the same.** 
 before you copy the folder. The journal is rewritten at each start, and whenever it has doubled or
 most of what it holds has been forgotten, which takes room on the disk for a second copy.
 
+A name is the random id of the start that gave it out, and a number. So if a copy of the folder is put
+back, a request that it doesn't hold is `unknown` for good. A folder from before each start had an id
+keeps its names, but that version can't open the folder again.
+
 ## Customers
 | Field | Meaning |
 |-|-|

@@ -7,6 +7,7 @@ import tasks
 import server/wal
 import ./desk { Desk }
 import ./ledger { Entry, Ledger, Mark, Progress }
+import ./names { Launch, Names }
 
 // Entries are joined into records of about this size, since each record takes a system call.
 const record_bytes = 64 << 10
@@ -17,16 +18,17 @@ const slack_bytes = 256 << 10
 // `wal.wait_synced` gives up after this long, even on a disk that's only slow.
 const sync_patience = 30s
 
-pub data Opened { log: wal.Writer, ledger: Ledger, last_mark: Mark? }
+pub data Opened { log: wal.Writer, ledger: Ledger, last_mark: Mark?, later_launches: List<Launch> }
 
 // Reads the folder back, and keeps other daemons out of it.
 pub fn open(folder: Path) -> Opened {
   io.make_private_folders(folder)
-  var ledger = Ledger(), last_mark: Mark? = none
+  var ledger = Ledger(), last_mark: Mark? = none, later_launches = List<Launch>()
   log = wal.open(folder, "journal", record => {
     for entry in entries_in(record) else return false {
       ledger.apply(entry) catch _ { return false }
       if entry is :mark(mark) { last_mark = mark }
+      if entry is :launched(launch) { later_launches.push(launch) }
     }
 
     _ = ledger.make_room(0)  // The memory limit may be lower than it was.
@@ -35,7 +37,7 @@ pub fn open(folder: Path) -> Opened {
     fail error.other("can't use the state folder {folder}: {e}")
   }
 
-  Opened { log, ledger, last_mark }
+  Opened { log, ledger, last_mark, later_launches }
 }
 
 fn entries_in(record: [u8]) -> List<Entry>? {
@@ -48,17 +50,20 @@ fn entries_in(record: [u8]) -> List<Entry>? {
 }
 
 // Saves the desk's changes for as long as `serve` runs. If a save fails, so does this.
-pub fn save_during(edit log: wal.Writer, serve: concurrent fn()) {
+pub fn save_during(edit log: wal.Writer, names: Names, serve: concurrent fn()) {
   log.set_checkpoint_size(slack_bytes)
   with wal.Wal = edit log {
     tasks.cancel_when(
       () => {
-        // This saves what the restart decided, before anyone can hear of it.
+        // This saves the launch and what the restart decided, before anyone can hear of it.
         rewrite()
         tasks.cancel_when(keep_saving, serve)
         if Desk.has_unsaved() { save() }
       },
-      () => wal.run_writer(put_summary, record => entries_in(record) is not none),
+      () => wal.run_writer(
+        checkpoint => put_summary(checkpoint, names),
+        record => entries_in(record) is not none,
+      ),
     )
   }
 }
@@ -134,9 +139,9 @@ fn rewrite() {
 }
 
 // This takes the place of every record so far.
-fn put_summary(checkpoint: wal.Checkpoint) -> Bool {
+fn put_summary(checkpoint: wal.Checkpoint, names: Names) -> Bool {
   atomic Desk {
-    var part: List<Entry> = [mark()], progress = Progress {}
+    var part = [mark()] + names.later.map(launch => Entry.launched(launch)), progress = Progress {}
     while not part.is_empty() {
       for record in records_of(part) { checkpoint.put(record) }
       part = Desk.summarize(edit progress)

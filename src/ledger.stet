@@ -8,6 +8,7 @@ import server/config
 import ./condenser { Outcome }
 import ./customers { Denial }
 import ./jobs { Number, SavedRequest }
+import ./names { Launch }
 import ./targets { Target, covers }
 
 // Each entry is saved whole or not at all.
@@ -17,6 +18,7 @@ pub type Entry =
   | ended(Ending)
   | denied(request: Number, denial: Denial)  // A restart found that its user had lost the right.
   | mark(Mark)
+  | launched(Launch)  // A summary has one for each launch after the first.
 
 pub Entry is Bytes { is_saved = true }
 
@@ -39,7 +41,7 @@ pub data Ending {
 
 // Where the daemon stood, apart from its requests.
 pub data Mark {
-  launch: Text,  // Every name begins with the id of the folder's first launch.
+  launch: Text,  // The id in the oldest names, up to those of the first `launched` entry.
   next_number: Number,
   kept_count: Size,  // Any older answers have been forgotten.
   date: Moment,
@@ -126,6 +128,7 @@ pub fn Ledger.apply(edit self, entry: Entry) fails Mismatch {
       @next_number = max(@next_number, mark.next_number)
       @keep_newest(mark.kept_count)
     }
+    :launched(_) => {}
   }
 }
 
@@ -207,6 +210,11 @@ fn Ledger.forget_oldest(edit self) -> Bool {
   @add_saved_bytes(-bytes_to_save(kept.request))
   if @by_age.is_empty() { @by_age.shrink_to_fit() }
   true
+}
+
+// Neither a request nor a run that it holds has a lower number.
+pub fn Ledger.oldest_number(self) -> Number {
+  min(@waiting.first()?.key else @next_number, @kept.first()?.key else @next_number)
 }
 
 pub type Found = waiting | kept(Frozen<Kept>)

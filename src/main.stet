@@ -13,6 +13,7 @@ import ./condenser { Condenser, Retries, Tries }
 import ./customers { Customer, Customers }
 import ./desk { Desk, Keep, Saving }
 import ./journal
+import ./names { Launch, Names }
 import ./protocol { Ask }
 import ./purger { Purger }
 import ./runner
@@ -31,9 +32,9 @@ claim never uses Desk.end_save except [journal.save]
 
 // Condenses purge requests into fewer commands, and gives each caller a receipt.
 type Command =
-  | serve(Serve)                    // run the daemon
-  | purge(paths: Paths, Purge)      // ask the daemon to purge some paths, and print the receipts
-  | receipt(names: Names, Receipt)  // wait for earlier requests' answers, and print the receipts
+  | serve(Serve)                       // run the daemon
+  | purge(paths: Paths, Purge)         // ask the daemon to purge some paths, and print the receipts
+  | receipt(names: Requests, Receipt)  // wait for earlier requests' answers, and print the receipts
 
 data Serve {
   socket: cli.File,        // the Unix socket to listen on
@@ -58,7 +59,7 @@ data Receipt {
 }
 
 type Paths = List<Target> where it.size > 0
-type Names = List<Text> where it.size > 0
+type Requests = List<Text> where it.size > 0
 type Timeout = Duration where it > 0s
 type Delay = Duration where it >= 0s
 
@@ -83,21 +84,29 @@ fn load_customers(file: Path) -> Customers {
 fn serve(options: Serve) {
   known = load_customers(options.customers.path())
   retries = Retries { tries: options.tries, pause: options.pause }
-  new_launch = codec.hex(Random.bytes(8))
+  id = codec.hex(Random.bytes(8))
   folder = options.state else {
     socket = listen(options)
-    with Desk = desk.State(Condenser(known, retries)) { serve_callers(socket, options, new_launch) }
+    with Desk = desk.State(Condenser(known, retries)) {
+      serve_callers(socket, options, Names { first: id })
+    }
+
     return
   }
 
   var opened = journal.open(folder.path())
-  launch = opened.last_mark?.launch else new_launch
+  var names = Names { first: opened.last_mark?.launch else id, later: opened.later_launches }
+  names.relaunch(
+    Launch { id, first_number: opened.ledger.next_number },
+    opened.ledger.oldest_number(),
+  )
+
   now = Clock.monotonic()
   epoch = opened.last_mark.map(mark => mark.epoch(Clock.now(), now)) else now
-  saving = Saving { launch, epoch, keep: options.keep }
+  saving = Saving { launch: names.first, epoch, keep: options.keep }
   with Desk = desk.State.restored(known, retries, take opened.ledger, saving) {
     socket = listen(options)
-    journal.save_during(edit opened.log, () => serve_callers(socket, options, launch))
+    journal.save_during(edit opened.log, names, () => serve_callers(socket, options, names))
   }
 }
 
@@ -111,16 +120,16 @@ fn listen(options: Serve) -> net.Conn {
   socket
 }
 
-fn serve_callers(socket: net.Conn, options: Serve, launch: Str) {
+fn serve_callers(socket: net.Conn, options: Serve, names: Names) {
   command = Purger { program: options.run, timeout: options.timeout }
   Console.line("listening on {options.socket}")
   listener.serve_on(
     socket,
     session.options,
     () => Net.accept(socket),
-    connection => session.serve(edit connection, launch),
+    connection => session.serve(edit connection, names),
     session.say_goodbye,
-    background: () => runner.feed(command, options.gather, launch),
+    background: () => runner.feed(command, options.gather, names),
   )
 
   Log.line("stopped (unanswered requests: {Desk.unanswered_count()})")

@@ -1,8 +1,8 @@
 // What's said on the socket: one JSON object on each line, in both directions.
 import json { Json }
 import ./condenser { Answer }
-import ./jobs { Number }
 import ./ledger { Kept }
+import ./names { Names }
 import ./targets { Target, covers, is_starred, stands_for }
 
 // This leaves room for the longest path, even if JSON spells each of its bytes with six.
@@ -83,24 +83,6 @@ pub data Closing { reason: Text }
 
 pub fn Message.line(self) -> Text { json.encode(self) + "\n" }
 
-// Numbers start again at each launch, so a name also has that launch's random id. With a state
-// folder, they go on rising, and the id stays that of the folder's first launch.
-pub fn name(launch: Str, number: Number) -> Text {
-  // A caller can read the number back, so no two numbers share a name.
-  claim result.starts_with(launch) and result[launch.size] == '-'
-  claim result[launch.size + 1..].to_int() == number
-
-  "{launch}-{number}"
-}
-
-// Returns the number that has exactly this name.
-pub fn number_named(launch: Str, text: Str) -> Number? {
-  claim if result is some(number) { name(launch, number) == text }
-
-  number = try (try text.strip_prefix("{launch}-")).to_int()
-  if name(launch, number) == text { number } else { none }
-}
-
 // Whether the receipt's run removed every path that its request stands for.
 spec fn is_wholly_purged(receipt: Receipt) -> Bool {
   every path: Text {
@@ -108,7 +90,7 @@ spec fn is_wholly_purged(receipt: Receipt) -> Bool {
   }
 }
 
-pub fn message_for(answer: Answer, launch: Str) -> Message {
+pub fn message_for(answer: Answer, names: Names) -> Message {
   claim (result is :receipt(_)) == (answer.run.report.outcome is :purged)
   claim if result is :receipt(receipt) {
     (receipt.line, receipt.path) == (answer.request.origin.line, answer.request.path)
@@ -122,15 +104,15 @@ pub fn message_for(answer: Answer, launch: Str) -> Message {
 
   // A caller compares these two names to see that the run began after its request arrived.
   claim if result is :receipt(receipt) {
-    receipt.request == name(launch, answer.request.number)
-      and receipt.run == name(launch, answer.run.number)
+    receipt.request == names.name(answer.request.number)
+      and receipt.run == names.name(answer.run.number)
       and answer.request.number < answer.run.number
   }
 
   claim if answer.run.report.outcome is :failed(reason) {
     result is :failed(failure)
       and (failure.line, failure.path) == (answer.request.origin.line, answer.request.path)
-      and failure.run == name(launch, answer.run.number)
+      and failure.run == names.name(answer.run.number)
       and failure.reason == reason
   }
 
@@ -140,28 +122,28 @@ pub fn message_for(answer: Answer, launch: Str) -> Message {
     :purged => :receipt(Receipt {
       line,
       path: request.path,
-      request: name(launch, request.number),
-      run: name(launch, run.number),
+      request: names.name(request.number),
+      run: names.name(run.number),
       purged: run.target,
       began: run.report.began,
       ended: run.report.ended,
       late: run.report.ended_at > request.deadline,
     })
     :failed(reason) =>
-      :failed(Failure { line, path: request.path, run: name(launch, run.number), reason })
+      :failed(Failure { line, path: request.path, run: names.name(run.number), reason })
   }
 }
 
 // The answer to a line that collects a request.
-pub fn message_for_kept(kept: Kept, line: Int, launch: Str) -> Message {
+pub fn message_for_kept(kept: Kept, line: Int, names: Names) -> Message {
   claim (result is :receipt(_)) == (kept.verdict is :ran(run) and run.outcome is :purged)
   claim if result is :receipt(receipt) and kept.verdict is :ran(run) {
     (receipt.line, receipt.path, receipt.purged) == (line, kept.request.path, run.target)
       and covers(receipt.purged, receipt.path)
       and (receipt.began, receipt.ended) == (run.began, run.ended)
       and receipt.late == (kept.request.deadline < run.ended_at)
-      and receipt.request == name(launch, kept.request.number)
-      and receipt.run == name(launch, run.number)
+      and receipt.request == names.name(kept.request.number)
+      and receipt.run == names.name(run.number)
       and kept.request.number < run.number
   }
 
@@ -171,7 +153,7 @@ pub fn message_for_kept(kept: Kept, line: Int, launch: Str) -> Message {
   claim if kept.verdict is :ran(run) and run.outcome is :failed(reason) {
     result is :failed(failure)
       and (failure.line, failure.path, failure.reason) == (line, kept.request.path, reason)
-      and failure.run == name(launch, run.number)
+      and failure.run == names.name(run.number)
   }
 
   claim if kept.verdict is :denied(_) {
@@ -188,14 +170,14 @@ pub fn message_for_kept(kept: Kept, line: Int, launch: Str) -> Message {
     :purged => :receipt(Receipt {
       line,
       path: request.path,
-      request: name(launch, request.number),
-      run: name(launch, run.number),
+      request: names.name(request.number),
+      run: names.name(run.number),
       purged: run.target,
       began: run.began,
       ended: run.ended,
       late: run.ended_at > request.deadline,
     })
     :failed(reason) =>
-      :failed(Failure { line, path: request.path, run: name(launch, run.number), reason })
+      :failed(Failure { line, path: request.path, run: names.name(run.number), reason })
   }
 }

@@ -19,8 +19,8 @@ fn told(outcome: Outcome, ended_at: Int) -> Text {
   var answers = state.end_run(report)
   state.resume(at(ended_at))
   if state.begin_run() is not none { answers.append(state.end_run(report)) }
-  message_for(answers.first_where(answer => answer.request.number == 1) else panic("lost"), "ab")
-    .line()
+  answer = answers.first_where(each => each.request.number == 1) else panic("lost")
+  message_for(answer, Names { first: "ab" }).line()
 }
 
 test "a receipt names the run and what it purged" {
@@ -54,11 +54,4 @@ test "a message takes one line and reads back the same, whatever text it holds" 
   message = Message.failed(Failure { line: 1, path: text, run: "ab-2", reason: "one\n{text}\r\n" })
   expect message.line().count("\n") == 1 and message.line().ends_with("}\n")
   expect json.decode<Message>(message.line()) == message
-}
-
-test "a number has only one name" {
-  expect number_named("ab", "ab-17") == 17
-  for text in ["ab-017", "ab-+17", "ab-17 ", "AB-17", "cd-17", "ab-", "17", ""] {
-    expect number_named("ab", text) is none
-  }
 }

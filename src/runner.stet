@@ -3,11 +3,11 @@ import tasks
 import server/listener
 import ./condenser { Report }
 import ./desk { Desk }
-import ./protocol
+import ./names { Names }
 import ./purger { Purger }
 
 // Runs until the daemon is told to stop.
-pub fn feed(command: Purger, gather: Duration, launch: Str) {
+pub fn feed(command: Purger, gather: Duration, names: Names) {
   while not tasks.is_canceled() {
     if not Desk.has_work() {
       patience = if Desk.next_retry() is some(time) { time - Clock.monotonic() } else { forever }
@@ -19,16 +19,16 @@ pub fn feed(command: Purger, gather: Duration, launch: Str) {
 
     // This task isn't canceled until the callers have been seen off, which can take seconds.
     if listener.is_stopping() { return }
-    run_next(command, launch)
+    run_next(command, names)
   }
 }
 
-fn run_next(command: Purger, launch: Str) {
+fn run_next(command: Purger, names: Names) {
   // The command starts once its job has left the queue, and it's given that run's target and name.
   claim before Purger.purge(_, target, run_name) {
     last Desk.begin_run returned some(order)
       and order.target == target
-      and run_name == protocol.name(launch, order.number)
+      and run_name == names.name(order.number)
   }
 
   claim before Purger.purge(_, target, _) { not target.ends_with("*") }
@@ -58,7 +58,7 @@ fn run_next(command: Purger, launch: Str) {
     if is_stopping() { return }
   }
 
-  name = protocol.name(launch, order.number)
+  name = names.name(order.number)
   began = Clock.now()
   outcome = command.purge(order.target, name)
   count = order.request_count

@@ -7,6 +7,7 @@ import ./condenser { OverQuota }
 import ./customers { Denial }
 import ./desk { Desk, Reply }
 import ./jobs { Origin }
+import ./names { Names }
 import ./protocol { Acceptance, Ask, Closing, Collect, Message, Refusal, Waiting }
 
 // A caller may write this much before it reads anything, and neither side waits for the other.
@@ -32,7 +33,7 @@ type Session {
   is_dropping_line: Bool = false,  // The next input is the rest of a line that was too long.
 }
 
-pub fn serve(edit connection: Connection, launch: Str) {
+pub fn serve(edit connection: Connection, names: Names) {
   // Each request is checked against the user at the other end of this connection.
   claim before Sockets.peer_credentials(socket) { socket == (old connection).socket }
   claim before Desk.join(user) { is_peer(user) }
@@ -60,11 +61,11 @@ pub fn serve(edit connection: Connection, launch: Str) {
 
   var session = Session { caller: Caller { id }, user }
   loop {
-    session.send_answers(edit connection, launch)
-    session.read_request(edit connection, launch) catch :closed { break }
+    session.send_answers(edit connection, names)
+    session.read_request(edit connection, names) catch :closed { break }
   }
 
-  session.finish(edit connection, launch)
+  session.finish(edit connection, names)
 }
 
 spec fn is_peer(user: u32) -> Bool {
@@ -75,7 +76,7 @@ spec fn has_joined_as(caller: Int) -> Bool { last Desk.join returned some(id) an
 
 // The caller has finished sending. Only a write shows whether it's still listening, and without one
 // a caller that has gone would keep its place until its purge was over.
-fn Session.finish(edit self, edit connection: Connection, launch: Str) {
+fn Session.finish(edit self, edit connection: Connection, names: Names) {
   if connection.buffered_size() > 0 and not @is_dropping_line {
     @refuse_unread_line(edit connection, "the line doesn't end with a newline")
   }
@@ -91,14 +92,14 @@ fn Session.finish(edit self, edit connection: Connection, launch: Str) {
 
     // A shutdown doesn't end this wait, so it's short.
     _ = connection.wait_for(desk.answered(caller), 1s, () => Desk.has_answers(caller))
-    @send_answers(edit connection, launch)
+    @send_answers(edit connection, names)
   }
 }
 
-fn Session.send_answers(edit self, edit connection: Connection, launch: Str) {
+fn Session.send_answers(edit self, edit connection: Connection, names: Names) {
   // Whatever it takes from the desk is sent once, unless the connection fails.
   claim before send(_, lines) {
-    last Desk.take_answers returned answers and lines == lines_for(answers, launch)
+    last Desk.take_answers returned answers and lines == lines_for(answers, names)
   }
 
   claim if succeeds { send.calls.size == Desk.take_answers.calls.size }
@@ -109,25 +110,25 @@ fn Session.send_answers(edit self, edit connection: Connection, launch: Str) {
   while Desk.has_answers(@caller.id) {
     answers = Desk.take_answers(@caller.id)
     @owed -= answers.count(reply => reply is not :accepted(_, _, _))
-    send(edit connection, lines_for(answers, launch))
+    send(edit connection, lines_for(answers, names))
   }
 }
 
-fn lines_for(replies: [Reply], launch: Str) -> Text {
-  replies.map(reply => message_for(reply, launch).line()).join("")
+fn lines_for(replies: [Reply], names: Names) -> Text {
+  replies.map(reply => message_for(reply, names).line()).join("")
 }
 
-fn message_for(reply: Reply, launch: Str) -> Message {
+fn message_for(reply: Reply, names: Names) -> Message {
   match reply {
     :accepted(origin, number, path) =>
-      :accepted(Acceptance { line: origin.line, path, request: protocol.name(launch, number) })
-    :answered(answer) => protocol.message_for(answer, launch)
-    :collected(origin, kept) => protocol.message_for_kept(kept, origin.line, launch)
+      :accepted(Acceptance { line: origin.line, path, request: names.name(number) })
+    :answered(answer) => protocol.message_for(answer, names)
+    :collected(origin, kept) => protocol.message_for_kept(kept, origin.line, names)
   }
 }
 
 // Handles the next line, or returns early if there's an answer to send.
-fn Session.read_request(edit self, edit connection: Connection, launch: Str) {
+fn Session.read_request(edit self, edit connection: Connection, names: Names) {
   caller = @caller.id
   connection.mark_idle()
   connection.read_timeout = if @owed > 0 { forever } else { stall_limit }
@@ -151,7 +152,7 @@ fn Session.read_request(edit self, edit connection: Connection, launch: Str) {
   }
 
   @lines_read += 1
-  @submit(line, launch) catch refusal { send(edit connection, Message.refused(refusal).line()) }
+  @submit(line, names) catch refusal { send(edit connection, Message.refused(refusal).line()) }
 }
 
 fn Session.refuse_unread_line(edit self, edit connection: Connection, reason: Str) {
@@ -162,7 +163,7 @@ fn Session.refuse_unread_line(edit self, edit connection: Connection, reason: St
   )
 }
 
-fn Session.submit(edit self, text: [u8], launch: Str) fails Refusal {
+fn Session.submit(edit self, text: [u8], names: Names) fails Refusal {
   // The line is admitted as it was asked, or collects an answer, or is refused under its own
   // number.
   claim before Desk.admit(origin, _, path, deadline) {
@@ -184,7 +185,7 @@ fn Session.submit(edit self, text: [u8], launch: Str) fails Refusal {
       fail Refusal { line, code: :invalid, reason: protocol.fault_in(text) }
     }
 
-    return @collect(wanted.request, launch)
+    return @collect(wanted.request, names)
   }
 
   if not Desk.make_room() { fail short_of_memory(line) }
@@ -204,12 +205,12 @@ fn Session.submit(edit self, text: [u8], launch: Str) fails Refusal {
   @owed += 1
 }
 
-fn Session.collect(edit self, name: Str, launch: Str) fails Refusal {
+fn Session.collect(edit self, name: Str, names: Names) fails Refusal {
   line = @lines_read
 
   // It's the same whatever the cause, so that nobody learns of other users' requests.
   unknown = Refusal { line, code: :unknown, reason: "this user has no such request" }
-  number = protocol.number_named(launch, name) else fail unknown
+  number = names.number_named(name) else fail unknown
   Desk.collect(Origin { caller: @caller.id, line }, number) catch e {
     fail match e {
       :unknown => unknown
