@@ -89,6 +89,11 @@ or the folder is in, on or around a protected one. Ask for the whole folder then
 In a state folder from before stars had this meaning, waiting requests follow these rules, and saved
 answers stay as they are. A receipt whose `purged` ends in a star is one of those, and was for one file.
 
+## Huge merges
+A folder or a widening takes in its whole backlog in one step, and **the daemon serves nobody else
+meanwhile.** That took about 5 s for each million jobs. Every line still gets its answer, but one
+that's sent during that time only counts as having arrived when it's over.
+
 ## The purge command
 It's run as `PROGRAM PATH`, one run at a time, with the run's name in `PURGE_RUN`. The path never ends
 in a star, but may have one elsewhere. The command has to take the path literally, with no URL

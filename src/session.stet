@@ -2,6 +2,7 @@
 import json
 import net
 import sockets
+import tasks
 import server/listener { Connection, EndReason }
 import ./condenser { OverQuota }
 import ./customers { Denial }
@@ -20,6 +21,9 @@ pub const options: listener.Options = listener.Options {
   idle_timeout: forever,
   read_timeout: stall_limit,
   files_per_connection: 0,
+
+  // One line may merge the whole backlog, which mustn't be cut short however long it takes.
+  limits: tasks.Limits { cpu: :per_slice(forever) },
 }
 
 // However the session ends, dropping this frees its outbox.
