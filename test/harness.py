@@ -60,7 +60,8 @@ def idle_daemon(customers=CUSTOMERS, evict=EVICT, flags="", crashes=False, **opt
     Path("runs").write_text("")
     Path("evict").write_text(evict)
     Path("evict").chmod(0o755)
-    arguments = f"serve --socket purge.sock --customers customers.json --run ./evict --pause 0s {flags}"
+    pause = "" if "--pause" in flags else "--pause 0s"
+    arguments = f"serve --socket purge.sock --customers customers.json --run ./evict {pause} {flags}"
     daemon = subprocess.Popen(
         [os.environ["PROGRAM"], *arguments.split()], stdout=subprocess.PIPE, **options
     )
