@@ -2,11 +2,15 @@
 """Checks that the built daemon accepts about as many purges whatever answers it has been keeping."""
 import json
 import os
+import random
 import sys
+import tempfile
 import time
+from concurrent.futures import ProcessPoolExecutor
+from functools import partial
 
 sys.dont_write_bytecode = True
-from harness import ask, connect, hand_over, hold, hold_up_runs, idle_daemon, start_afresh
+from harness import ask, connect, hand_over, hold, hold_up_runs, idle_daemon
 
 CUSTOMERS = [
     {"name": "acme", "root": "/acme/", "users": [os.getuid()]},
@@ -20,27 +24,27 @@ case $1 in /acme/bad/*) exit 1 ;; esac
 
 
 def purge_together(paths):
-    """Waits for the receipts for bolt's paths. The others are left to pause."""
+    """Waits for the receipts, apart from those for the bad paths, which are left to pause."""
     hold_up_runs()
     with connect() as caller, caller.makefile("rb") as lines:
         ask(caller, paths)
         replies = map(json.loads, lines)
         assert all(next(replies)["type"] == "accepted" for _ in paths)
         hold.unlink()
-        assert all(next(replies)["type"] == "receipt" for path in paths if path.startswith("/bolt/"))
+        assert all(next(replies)["type"] == "receipt" for path in paths if "/bad/" not in path)
 
 
-def room_after(rounds, flags):
-    """Returns how many new purges are accepted after the rounds."""
-    start_afresh()
+def room_after(rounds, limit, pauses, flags):
+    """Returns how many new purges are accepted after the rounds, in a flood after each pause."""
+    os.chdir(tempfile.mkdtemp(dir="."))
     flags = f"--state state --gather 0s --pause 1h {flags}"
-    with idle_daemon(CUSTOMERS, EVICT, flags, env=os.environ | {"STET_MEMORY": "100M"}):
+    with idle_daemon(CUSTOMERS, EVICT, flags, env=os.environ | {"STET_MEMORY": limit}):
         for paths in rounds:
             purge_together(paths)
 
         hold_up_runs()
         count = 0
-        for pause in [0, 2, 2, 2]:
+        for pause in pauses:
             time.sleep(pause)
             accepted = 500
             while accepted == 500:
@@ -49,11 +53,27 @@ def room_after(rounds, flags):
         return count
 
 
-def some_requests_wait_among_answered_ones():
-    paths = [f"/bolt/a/{n}" if n % 20 else f"/acme/bad/{n}" for n in range(2000)]
-    rounds = [["/acme/bad/"] + [path.ljust(310, "x") for path in paths]] * 50
-    keeping_one, keeping_many = room_after(rounds, "--keep 1"), room_after(rounds, "")
-    assert keeping_one > 50_000 and keeping_many >= 0.95 * keeping_one, (keeping_one, keeping_many)
+def keeping_costs_no_room(rounds, limit, pauses, at_least):
+    with ProcessPoolExecutor(2) as processes:
+        one, many = processes.map(partial(room_after, rounds, limit, pauses), ["--keep 1", ""])
+    assert one > at_least and many >= 0.95 * one, f"{many} were accepted, and {one} with --keep 1"
 
 
-some_requests_wait_among_answered_ones()
+def batch(count, one_in, size, folder="/bolt/a/"):
+    """Returns paths of `size()` bytes, of which one in so many will wait."""
+    paths = [f"{folder}{n}" if n % one_in else f"/acme/bad/{n}" for n in range(count)]
+    return ["/acme/bad/"] + [path.ljust(size(), "x") for path in paths]
+
+
+keeping_costs_no_room([batch(2000, 20, lambda: 310)] * 50, "100M", [0, 2, 2, 2], at_least=50_000)
+
+draw = random.Random(1)
+for rounds in [
+    # The paths are short, or as large as the rest of an answer, or of any size.
+    [batch(2000, 50, lambda: 0)] * 40,
+    [batch(2000, 50, lambda: 100)] * 40,
+    [batch(500, 20, lambda: draw.randrange(2000)) for _ in range(40)],
+    # Each answer has a run of its own.
+    [batch(50, 10, lambda: 4000, "/acme/a/")] * 40,
+]:
+    keeping_costs_no_room(rounds, "64M", [0], at_least=20_000)
