@@ -165,7 +165,7 @@ fn memory_to_finish(path: Str) -> Int { 768 + 4 * path.size }
 // A collecting line's answer only passes through an outbox, and shares its path with the ledger.
 const memory_to_collect = 320
 
-// About how much more an answer takes in memory than on disk.
+// About how much an answer takes in memory, apart from its path and its run's.
 const memory_to_keep = 100
 
 // This is woken when the caller has an answer to take.
@@ -279,7 +279,7 @@ fn State.make_room(edit self) -> Bool {
   for_requests = 2 * @reserved_memory()
 
   // A caller that writes before it reads needs a buffer, so answers leave some of their room free.
-  for_callers = (@ledger.saved_bytes + @ledger.by_age.size * memory_to_keep) / 2
+  for_callers = (2 * @ledger.saved_bytes + @ledger.by_age.size * memory_to_keep) / 2
   @ledger.make_room(for_requests + for_callers) or @has_memory()
 }
 

@@ -82,6 +82,10 @@ fn Daemon.rewrite(edit self) {
   @journal.append(@desk.entries_being_saved())
 }
 
+fn Daemon.kept_answers(self) -> List<Kept?> {
+  @desk.ledger.by_age.map(number => @desk.ledger.answer_to(number))
+}
+
 // Three of the files are widened, and the folder absorbs them, as the star does.
 table Asked | path: Str {
   a         | "/acme/css/a"
@@ -111,9 +115,9 @@ test "wherever restarts fall, an accepted request gets its tries and one answer"
   while daemon.desk.unanswered_count() > 0 { daemon.desk.run(:failed("no")) }
   daemon.write()
   daemon.sync()
-  answers = daemon.desk.ledger.kept.values()
+  answers = daemon.kept_answers()
   daemon.restart()
-  expect daemon.desk.ledger.kept.values() == answers and daemon.desk.unanswered_count() == 0
+  expect daemon.kept_answers() == answers and daemon.desk.unanswered_count() == 0
   expect Set.of(daemon.accepted).size == daemon.accepted.size
   for number in daemon.accepted {
     expect daemon.desk.find(daemon.caller, number) is some(:kept(kept))

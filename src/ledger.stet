@@ -9,6 +9,7 @@ import ./condenser { Outcome }
 import ./customers { Denial }
 import ./jobs { Number, SavedRequest }
 import ./names { Launch }
+import ./shelf { Place, Shelf }
 import ./targets { Target, covers }
 
 // Each entry is saved whole or not at all.
@@ -62,12 +63,15 @@ pub type Kept { pub readonly request: SavedRequest, pub readonly verdict: Verdic
     covers(run.target, @request.path) and @request.number < run.number
   }
 
+pub Kept is Bytes
+
 // An entry doesn't follow from those before it.
 pub data Mismatch {}
 
 pub type Ledger {
   pub readonly waiting: SortedMap<Number, SavedRequest> = SortedMap.new(),
-  pub readonly kept: SortedMap<Number, Frozen<Kept>> = SortedMap.new(),
+  kept: SortedMap<Number, Place> = SortedMap.new(),
+  shelf: Shelf = Shelf(),                        // The kept answers, as bytes.
   pub readonly by_age: Deque<Number> = Deque(),  // The kept answers, from the oldest.
   pub readonly next_number: Number = 1,
   pub readonly saved_bytes: Int = 0,  // About how large a summary would be.
@@ -76,7 +80,10 @@ pub type Ledger {
   claim every entry in @waiting.entries() {
     entry.value.number == entry.key and entry.key < @next_number
   }
-  claim every entry in @kept.entries() { entry.value.request.number == entry.key }
+  claim every entry in @kept.entries() { @shelf.is_used(entry.value) }
+  claim every number: Number {
+    if @answer_to(number) is some(kept) { kept.request.number == number }
+  }
 
   // A request that has an answer never runs again.
   claim every number: Number { not (@waiting.has(number) and @kept.has(number)) }
@@ -86,15 +93,15 @@ pub type Ledger {
   // An answer may be forgotten, but never changes.
   claim every method {
     every number: Number {
-      if (old @kept).has(number) and @kept.has(number) {
-        @kept.get(number) == (old @kept).get(number)
+      if (old self).answer_to(number) is some(earlier) and @answer_to(number) is some(kept) {
+        kept == earlier
       }
     }
   }
 
 // The request as its user asked for it, if it's waiting or its answer is kept.
 spec fn Ledger.asked(self, number: Number) -> (u32, Text, Duration)? {
-  request = @waiting.get(number) else (try @kept.get(number)).request
+  request = @waiting.get(number) else (try @answer_to(number)).request
   (request.user, request.path, request.deadline)
 }
 
@@ -106,6 +113,10 @@ spec fn Ledger.has_lost_nothing_of(self, earlier: Ledger) -> Bool {
 }
 
 pub fn Ledger.new() -> Ledger { Ledger {} }
+
+pub fn Ledger.answer_to(self, number: Number) -> Kept? {
+  bytes.try_decode<Kept>(try @shelf.get(try @kept.get(number)))
+}
 
 fn bytes_to_save(request: SavedRequest) -> Int { 32 + request.path.size }
 
@@ -146,7 +157,7 @@ fn Ledger.end_run(edit self, ending: Ending) fails Mismatch {
   run = Frozen.of(ending.run)
   for number in ending.answered.sorted() {
     invariant every each: Number {
-      if (old @kept).has(each) { @kept.get(each) == (old @kept).get(each) }
+      if (old self).answer_to(each) is some(kept) { @answer_to(each) == kept }
     }
 
     @answer(number, :ran(run))
@@ -159,6 +170,7 @@ fn Ledger.end_run(edit self, ending: Ending) fails Mismatch {
 
 fn Ledger.fail_try(edit self, number: Number, stranded_by: Number?) fails Mismatch {
   claim identical(@kept, old @kept)
+    and identical(@shelf, old @shelf)
     and every each: Number { @asked(each) == (old self).asked(each) }
 
   edit request = @waiting.get(number) else fail Mismatch {}
@@ -172,7 +184,7 @@ fn Ledger.answer(edit self, number: Number, take verdict: Verdict) fails Mismatc
   }
 
   claim every each: Number {
-    if (old @kept).has(each) { @kept.get(each) == (old @kept).get(each) }
+    if (old self).answer_to(each) is some(kept) { @answer_to(each) == kept }
   }
 
   request = @waiting.remove(number) else fail Mismatch {}
@@ -180,7 +192,7 @@ fn Ledger.answer(edit self, number: Number, take verdict: Verdict) fails Mismatc
     fail Mismatch {}
   }
 
-  _ = @kept.put(number, Frozen.of(Kept { request, verdict }))
+  _ = @kept.put(number, @shelf.add(bytes.encode(Kept { request, verdict })))
   @by_age.push_back(number)
 }
 
@@ -206,7 +218,8 @@ pub fn Ledger.make_room(edit self, bytes_needed: Int) -> Bool {
 // Returns false if no answer is left to forget.
 fn Ledger.forget_oldest(edit self) -> Bool {
   oldest = @by_age.pop_front() else return false
-  kept = @kept.remove(oldest) else panic("only kept answers have an age")
+  kept = @answer_to(oldest) else panic("only kept answers have an age")
+  if @kept.remove(oldest) is some(place) { @shelf.drop_oldest(place) }
   @add_saved_bytes(-bytes_to_save(kept.request))
   if @by_age.is_empty() { @by_age.shrink_to_fit() }
   true
@@ -227,8 +240,8 @@ pub fn Ledger.find(self, user: u32, number: Number) -> Found? {
   }
 
   if @waiting.get(number) is some(request) and request.user == user { return :waiting }
-  kept = try @kept.get(number)
-  if kept.request.user == user { :kept(kept) } else { none }
+  kept = try @answer_to(number)
+  if kept.request.user == user { :kept(Frozen.of(kept)) } else { none }
 }
 
 // A summary comes in parts, so that it needs little memory.
@@ -257,18 +270,20 @@ pub fn Ledger.summarize(self, edit progress: Progress) -> List<Entry> {
 }
 
 fn Ledger.summarize_answers(self, first: Size, end: Size) -> List<Entry> {
-  proved require end <= @by_age.size
+  proved require first <= end <= @by_age.size
+
+  answers = List.filled_by(end - first, at => {
+    @answer_to(@by_age[first + at]) else panic("only kept answers have an age")
+  })
 
   var entries = List<Entry>(), answered = List<Number>()
-  for at in first..end {
-    number = @by_age[at]
-    kept = @kept.get(number) else panic("only kept answers have an age")
+  for at, kept in answers {
     entries.push(:admitted(kept.request))
     match kept.verdict {
-      :denied(denial) => entries.push(:denied(number, denial))
+      :denied(denial) => entries.push(:denied(kept.request.number, denial))
       :ran(run) => {
-        answered.push(number)
-        if at + 1 == end or @run_at(at + 1) != run.number {
+        answered.push(kept.request.number)
+        if answers.get(at + 1)?.verdict is not some(:ran(next)) or next.number != run.number {
           entries.push(:ended(Ending { run: run.value, answered: replace(edit answered, []) }))
         }
       }
@@ -276,10 +291,4 @@ fn Ledger.summarize_answers(self, first: Size, end: Size) -> List<Entry> {
   }
 
   entries
-}
-
-// Returns the run that gave the answer at this place in `by_age`.
-fn Ledger.run_at(self, at: Int) -> Number? {
-  kept = try @kept.get(try @by_age.get(at))
-  if kept.verdict is :ran(run) { run.number } else { none }
 }

@@ -76,7 +76,8 @@ fn Ledger.read_back(self) -> Ledger {
 
 fn Ledger.holds_the_same_as(self, other: Ledger) -> Bool {
   @waiting.values() == other.waiting.values()
-    and @kept.values() == other.kept.values()
+    and @kept.keys() == other.kept.keys()
+    and @by_age.all(number => @answer_to(number) == other.answer_to(number))
     and @by_age == other.by_age
 }
 
