@@ -34,9 +34,10 @@ None.
 - A forgotten answer stays forgotten if `--keep` is raised. Collecting an answer doesn't make it newer.
 - Requests that a restart refuses count towards `--keep`, as the newest answers, in order of arrival.
 - Answers go well before memory is short for a purge. They take at most about half of the limit, and a
-  flood that takes over half of the room for requests pushes out all of them.
+  flood that takes over two thirds of the room for requests pushes out all of them.
 - Collecting never makes the daemon forget an answer. It's only refused as `busy` if the request is
-  unanswered and another line is already waiting to collect it.
+  unanswered, another line is already waiting to collect it, and memory is short or callers have used
+  the fifth of it that answers leave free for them.
 - A disk that's only slow holds up `accepted`, answers and runs for as long as it takes.
 - A deadline only sets the order of the runs, and `late`. Customers don't take turns, so one with a
   long backlog of early deadlines delays the others.

@@ -1,5 +1,6 @@
 // The state that the callers' sessions share with the tasks that run purges and save them. No
 // method waits, so each happens all at once.
+import runtime
 import tasks
 import server/config
 import ./collectors { Collectors }
@@ -62,6 +63,14 @@ spec fn Reply.answers(self, origin: Origin) -> Bool {
   self is :answered(answer) and answer.request.origin == origin
 }
 
+// About how much memory a reply takes in an outbox, apart from what its request had reserved.
+fn Reply.memory(self) -> Int {
+  match self {
+    :accepted(_, _, _) | :answered(_) => 0
+    :collected(_, kept) => memory_to_collect + 2 * kept.request.path.size
+  }
+}
+
 data Outbox { user: u32, replies: Deque<Reply> = Deque() }
 
 pub type Keep = Int where it >= 1
@@ -77,6 +86,7 @@ pub type State {
   outboxes: Map<Int, Outbox> = Map(),
   last_caller: Int = 0,
   reserved_bytes: Int = 0,  // The sum of `memory_to_finish` for the unanswered requests.
+  unsent_bytes: Int = 0,    // The sum of `Reply.memory` for the outboxes.
   saving: Saving? = none,
   ledger: Ledger = Ledger(),  // A change only gets here once it's safe on disk.
   unsaved: Batch = Batch {},
@@ -162,11 +172,12 @@ pub fn State.restored(
 // And a retry may give it a job of its own, for which the tree keeps four copies of its path.
 fn memory_to_finish(path: Str) -> Int { 768 + 4 * path.size }
 
-// A collecting line's answer only passes through an outbox, and shares its path with the ledger.
+// A line that waits to collect takes about this much, and then its answer passes through an outbox.
+const memory_to_wait = 128
 const memory_to_collect = 320
 
-// About how much an answer takes in memory, apart from its path and its run's.
-const memory_to_keep = 100
+// Kept answers leave this much free for collecting, so that it needn't push any of them out.
+fn room_for_callers() -> Int { (runtime.read(:memory_limit) else Size.max_items()) / 5 }
 
 // This is woken when the caller has an answer to take.
 pub fn answered(caller: Int) -> tasks.Notify { answer_added.derive(caller) }
@@ -191,7 +202,10 @@ fn State.leave(edit self, caller: Int) {
     origin.caller == caller or @owed(origin) == (old self).owed(origin)
   }
 
-  @outboxes.swap_remove(caller)
+  if @outboxes.swap_remove(caller) is some(outbox) {
+    for reply in outbox.replies { @unsent_bytes -= reply.memory() }
+  }
+
   @collectors.remove_caller(caller)
 }
 
@@ -241,7 +255,7 @@ fn State.collect(edit self, origin: Origin, number: Number) fails CollectError {
     :kept(kept) => @deliver(:collected(origin, kept))
     :waiting => {
       // The room that's reserved for a request is enough for one line to collect it.
-      if @collectors.first(number) is not none and not @has_memory() {
+      if @collectors.first(number) is not none and not @has_room_for_callers() {
         fail CollectError.short_of_memory
       }
 
@@ -255,13 +269,22 @@ fn State.find(self, caller: Int, number: Number) -> Found? {
 }
 
 fn State.answer_collectors(edit self, number: Number) {
-  claim identical(self, State { ..old self, outboxes: @outboxes, collectors: @collectors })
+  claim identical(self, State {
+    ..old self,
+    outboxes: @outboxes,
+    unsent_bytes: @unsent_bytes,
+    collectors: @collectors,
+  })
+
   claim every caller: Int { @outboxes.has(caller) == (old @outboxes).has(caller) }
   claim every each: Origin { @owed(each) == (old self).owed(each) }
 
+  // However many lines are waiting, they share one copy of the answer.
+  first = @collectors.first(number) else return
+  some(:kept(kept)) = @find(first.caller, number) else panic("its request has been answered")
   while @collectors.first(number) is some(origin) {
+    if @outboxes[origin.caller].user != kept.request.user { panic("only its user could find it") }
     @collectors.remove(number, origin)
-    some(:kept(kept)) = @find(origin.caller, number) else panic("its request has been answered")
     @deliver(:collected(origin, kept))
   }
 }
@@ -273,14 +296,18 @@ fn State.reserved_memory(self) -> Int { @reserved_bytes + @collectors.size() * m
 
 fn State.has_memory(self) -> Bool { config.has_memory_for_growth(@reserved_memory()) }
 
-// Says whether there's memory for another request. Kept answers give way to it, and do so early.
-fn State.make_room(edit self) -> Bool {
-  // Forgotten answers leave gaps that count as used, until later requests have filled them.
-  for_requests = 2 * @reserved_memory()
+// How much of `room_for_callers` is in use.
+fn State.callers_memory(self) -> Int { @unsent_bytes + @collectors.size() * memory_to_wait }
 
-  // A caller that writes before it reads needs a buffer, so answers leave some of their room free.
-  for_callers = (2 * @ledger.saved_bytes + @ledger.by_age.size * memory_to_keep) / 2
-  @ledger.make_room(for_requests + for_callers) or @has_memory()
+fn State.has_room_for_callers(self) -> Bool {
+  @callers_memory() + @collectors.size() * memory_to_collect < room_for_callers() and @has_memory()
+}
+
+// Says whether there's memory for another request. Kept answers give way to it, by the same amount
+// however much of their room the callers are using.
+fn State.make_room(edit self) -> Bool {
+  for_callers = max(room_for_callers() - @callers_memory(), 0)
+  @ledger.make_room(@reserved_bytes + for_callers) or @has_memory()
 }
 
 fn State.has_work(self) -> Bool { @condenser.has_work() }
@@ -400,7 +427,7 @@ fn State.deliver(edit self, take reply: Reply) {
     reply.is_for(outbox.user)
   }
 
-  claim identical(self, State { ..old self, outboxes: @outboxes })
+  claim identical(self, State { ..old self, outboxes: @outboxes, unsent_bytes: @unsent_bytes })
   claim every caller: Int { @outboxes.has(caller) == (old @outboxes).has(caller) }
   claim every origin: Origin {
     @owed(origin)
@@ -410,6 +437,7 @@ fn State.deliver(edit self, take reply: Reply) {
   caller = reply.origin().caller
   edit outbox = @outboxes.get(caller) else return
   if outbox.replies.is_empty() { answered(caller).wake_all() }
+  @unsent_bytes += reply.memory()
   outbox.replies.push_back(reply)
 }
 
@@ -425,6 +453,7 @@ fn State.take_answers(edit self, caller: Int) -> List<Reply> {
   edit outbox = @outboxes[caller].replies
   var answers = List<Reply>()
   while answers.size < answers_per_write and outbox.pop_front() is some(answer) {
+    @unsent_bytes -= answer.memory()
     answers.push(answer)
   }
 

@@ -128,3 +128,35 @@ test "wherever restarts fall, an accepted request gets its tries and one answer"
           and daemon.saved_runs[number] >= tries))
   }
 }
+
+type Visit = ask | run | collect | read | leave
+
+test "callers' memory is counted for as long as a line waits or its reply does" (
+  visits: List<Visit>,
+) {
+  var daemon = Daemon { desk: desk_from([]), caller: 0 }, unread = 0
+  daemon.restart()
+  for line, visit in visits {
+    origin = Origin { caller: daemon.caller, line }
+    match visit {
+      :ask => daemon.desk.admit(origin, 0, "/bolt/a", at(0))
+      :run => daemon.desk.run(:purged)
+      :collect => {
+        daemon.desk.collect(origin, 1) catch :unknown { continue }
+        unread += 1
+      }
+      :read => for reply in daemon.desk.take_answers(daemon.caller) {
+        if reply is :collected(_, _) { unread -= 1 }
+      }
+      :leave => {
+        daemon.desk.leave(daemon.caller)
+        daemon.caller = daemon.desk.join(0) else panic("root is listed")
+        unread = 0
+      }
+    }
+
+    daemon.write()
+    daemon.desk.end_save()
+    expect daemon.desk.callers_memory() >= 0 and (daemon.desk.callers_memory() > 0) == (unread > 0)
+  }
+}
