@@ -1,7 +1,11 @@
 # Notes
 
 ## Open questions about the spec
-None.
+- What should happen to a slow reader's lines when there's no memory for its unread replies? Rule 13
+  can't then be kept along with rules 5 and 14. For now they wait until it reads, and count as having
+  arrived when the wait began, so a receipt may be `late` when it wasn't. The other choice is to refuse
+  its purges as `busy`. Unread replies get a fifth of the memory limit, shared with collecting, and a
+  short one takes about 130 bytes.
 
 ## Rules that must always hold
 1. My receipt names a purge that succeeded, that began after my request arrived, and that covers my
@@ -12,7 +16,8 @@ None.
 3. Widening never touches a protected folder, and only happens if I permit it. That too goes by the
    customers as they now are. Purging a folder for a star after part of a name is widening.
 4. Merging never makes my request less urgent: merged work has the earliest deadline of its parts.
-5. My request is never forgotten. While the daemon runs and I'm connected, I get exactly one answer.
+5. My request is never forgotten. While the daemon runs, and I stay connected and read, I get exactly
+   one answer to each line, however much is merged.
 6. Only a run of exactly my path fails my request, unless more than 100 paths would have needed a run
    of their own. For a path that ends in a star, the star's folder counts as exactly my path.
 7. My request is in at most `--tries` runs and one more. A run whose end wasn't saved doesn't count,
@@ -23,6 +28,8 @@ None.
 10. No name is used twice, even after a backup is put back, so mine never collects another's answer.
 11. Kept answers never get a purge refused.
 12. The purge command is never given a path that ends in a star.
+13. Being slow to read, within 60 s and 64 MiB, doesn't delay my purges, and `late` tells me the truth.
+14. Collecting never makes the daemon forget an answer.
 
 ## Other rules
 - Without `--state`, nothing outlasts a restart, and `--keep` does nothing. The receipt is then the
@@ -35,9 +42,8 @@ None.
 - Requests that a restart refuses count towards `--keep`, as the newest answers, in order of arrival.
 - Answers go well before memory is short for a purge. They take at most about half of the limit, and a
   flood that takes over two thirds of the room for requests pushes out all of them.
-- Collecting never makes the daemon forget an answer. It's only refused as `busy` if the request is
-  unanswered, another line is already waiting to collect it, and memory is short or callers have used
-  the fifth of it that answers leave free for them.
+- Collecting is only refused as `busy` if the request is unanswered, another line is already waiting to
+  collect it, and memory is short or callers have used the fifth of it that answers leave free for them.
 - A disk that's only slow holds up `accepted`, answers and runs for as long as it takes.
 - A deadline only sets the order of the runs, and `late`. Customers don't take turns, so one with a
   long backlog of early deadlines delays the others.

@@ -117,12 +117,17 @@ Keep it in a folder that only the daemon's user can write, since `purge` believe
 there.
 
 Send one JSON object on each line, as many as you like, and read the answers as they come. `within_ms`
-sets the deadline, and is 60,000 if it's left out.
+sets the deadline, which counts from the line's arrival, and is 60,000 if it's left out.
 
     {"path":"/acme/css/a","within_ms":30000}
 
 Or send `{"request":"NAME"}`, with no other field, to collect that request's answer, at once or when
 it comes. It's the same each time, apart from `line`.
+
+You may write 64 MiB, and wait 60 s, before you read anything, and your lines are acted on meanwhile.
+**That takes memory.** If unread replies and collecting lines fill a fifth of the memory limit, the
+lines of a caller that's behind wait until it reads. Their deadlines then count from when that wait
+began. For 64 MiB of short lines with `--state`, allow a limit of 4 GB.
 
 Each line gets one `receipt`, `failed` or `refused`, in any order. `line` counts the connection's
 lines from 1.

@@ -8,6 +8,7 @@ import ./condenser { Answer, Condenser, Order, OverQuota, Report, Retries }
 import ./customers { Customers, Denial }
 import ./jobs { Number, Origin, SavedRequest }
 import ./ledger { Ending, Entry, Found, Kept, Ledger, Mark, Progress, SavedRun }
+import ./protocol { Refusal }
 import ./targets { Target }
 
 pub const work_added = tasks.Notify.new()
@@ -23,6 +24,8 @@ pub shared port Desk = State {
   leave,
   admit,
   collect,
+  refuse,
+  has_room_for_replies,
   unanswered_count,
   make_room,
   has_work,
@@ -46,11 +49,14 @@ pub type Reply =
   | accepted(origin: Origin, number: Number, path: Text)
   | answered(Answer)
   | collected(origin: Origin, kept: Frozen<Kept>)
+  // The lines after the first are refused alike.
+  | refused(caller: Int, first: Refusal, count: Int)
 
 fn Reply.origin(self) -> Origin {
   match self {
     :accepted(origin, _, _) | :collected(origin, _) => origin
     :answered(answer) => answer.request.origin
+    :refused(caller, first, _) => Origin { caller, line: first.line }
   }
 }
 
@@ -63,15 +69,38 @@ spec fn Reply.answers(self, origin: Origin) -> Bool {
   self is :answered(answer) and answer.request.origin == origin
 }
 
-// About how much memory a reply takes in an outbox, apart from what its request had reserved.
+// About how much memory a reply takes in an outbox.
 fn Reply.memory(self) -> Int {
   match self {
-    :accepted(_, _, _) | :answered(_) => 0
+    :accepted(_, _, path) => memory_to_queue + path.size
+    :answered(answer) => memory_to_queue + answer.request.path.size
+    :refused(_, first, _) => memory_to_queue + first.reason.size
     :collected(_, kept) => memory_to_collect + 2 * kept.request.path.size
   }
 }
 
-data Outbox { user: u32, replies: Deque<Reply> = Deque() }
+data Outbox { user: u32, replies: Deque<Reply> = Deque(), bytes: Int = 0 }
+
+// Takes the oldest reply, or the first line's share of one that refuses several.
+fn Outbox.pop(edit self) -> Reply? {
+  claim @user == old @user and (result is none) == (old @replies).is_empty()
+  claim every origin: Origin {
+    @replies.count(reply => reply.answers(origin))
+        + Int(result is some(taken) and taken.answers(origin))
+      == (old @replies).count(reply => reply.answers(origin))
+  }
+
+  if edit @replies.first() is some(:refused(caller, first, count)) and count > 1 {
+    share = Reply.refused(caller, first, count: 1)
+    first.line += 1
+    count -= 1
+    return share
+  }
+
+  reply = try @replies.pop_front()
+  @bytes -= reply.memory()
+  reply
+}
 
 pub type Keep = Int where it >= 1
 
@@ -86,7 +115,7 @@ pub type State {
   outboxes: Map<Int, Outbox> = Map(),
   last_caller: Int = 0,
   reserved_bytes: Int = 0,  // The sum of `memory_to_finish` for the unanswered requests.
-  unsent_bytes: Int = 0,    // The sum of `Reply.memory` for the outboxes.
+  unsent_bytes: Int = 0,    // The sum of the outboxes' `bytes`, which go by `Reply.memory`.
   saving: Saving? = none,
   ledger: Ledger = Ledger(),  // A change only gets here once it's safe on disk.
   unsaved: Batch = Batch {},
@@ -176,7 +205,14 @@ fn memory_to_finish(path: Str) -> Int { 768 + 4 * path.size }
 const memory_to_wait = 128
 const memory_to_collect = 320
 
-// Kept answers leave this much free for collecting, so that it needn't push any of them out.
+// A reply takes about this much in an outbox, apart from its text.
+const memory_to_queue = 112
+
+// An outbox may hold this much, whatever the others hold.
+const outbox_allowance = 16 << 10
+
+// Kept answers leave this much free for collecting and for unread replies, so that those needn't
+// push any of them out.
 fn room_for_callers() -> Int { (runtime.read(:memory_limit) else Size.max_items()) / 5 }
 
 // This is woken when the caller has an answer to take.
@@ -202,10 +238,7 @@ fn State.leave(edit self, caller: Int) {
     origin.caller == caller or @owed(origin) == (old self).owed(origin)
   }
 
-  if @outboxes.swap_remove(caller) is some(outbox) {
-    for reply in outbox.replies { @unsent_bytes -= reply.memory() }
-  }
-
+  if @outboxes.swap_remove(caller) is some(outbox) { @unsent_bytes -= outbox.bytes }
   @collectors.remove_caller(caller)
 }
 
@@ -255,13 +288,29 @@ fn State.collect(edit self, origin: Origin, number: Number) fails CollectError {
     :kept(kept) => @deliver(:collected(origin, kept))
     :waiting => {
       // The room that's reserved for a request is enough for one line to collect it.
-      if @collectors.first(number) is not none and not @has_room_for_callers() {
+      if @collectors.first(number) is not none and not (@has_room_for_callers() and @has_memory()) {
         fail CollectError.short_of_memory
       }
 
       @collectors.add(number, origin)
     }
   }
+}
+
+// A flood of lines is mostly refused for one reason, and then takes up a single reply.
+fn State.refuse(edit self, caller: Int, take refusal: Refusal) {
+  claim identical(@condenser, old @condenser)
+  claim every each: Origin { @owed(each) == (old self).owed(each) }
+
+  edit replies = @outboxes[caller].replies
+  if edit replies.last() is some(:refused(_, first, count))
+      and refusal.line - first.line == count
+      and (refusal.code, refusal.reason) == (first.code, first.reason) {
+    count += 1
+    return
+  }
+
+  @deliver(:refused(caller, refusal, count: 1))
 }
 
 fn State.find(self, caller: Int, number: Number) -> Found? {
@@ -300,7 +349,13 @@ fn State.has_memory(self) -> Bool { config.has_memory_for_growth(@reserved_memor
 fn State.callers_memory(self) -> Int { @unsent_bytes + @collectors.size() * memory_to_wait }
 
 fn State.has_room_for_callers(self) -> Bool {
-  @callers_memory() + @collectors.size() * memory_to_collect < room_for_callers() and @has_memory()
+  @callers_memory() + @collectors.size() * memory_to_collect < room_for_callers()
+}
+
+// Whether more replies may be queued for a caller that isn't reading them.
+fn State.has_room_for_replies(self, caller: Int) -> Bool {
+  @outboxes[caller].bytes < outbox_allowance
+    or (@has_room_for_callers() and config.has_memory_for_growth())
 }
 
 // Says whether there's memory for another request. Kept answers give way to it, by the same amount
@@ -437,6 +492,7 @@ fn State.deliver(edit self, take reply: Reply) {
   caller = reply.origin().caller
   edit outbox = @outboxes.get(caller) else return
   if outbox.replies.is_empty() { answered(caller).wake_all() }
+  outbox.bytes += reply.memory()
   @unsent_bytes += reply.memory()
   outbox.replies.push_back(reply)
 }
@@ -450,15 +506,25 @@ fn State.take_answers(edit self, caller: Int) -> List<Reply> {
     @owed(origin) + result.count(reply => reply.answers(origin)) == (old self).owed(origin)
   }
 
-  edit outbox = @outboxes[caller].replies
+  edit outbox = @outboxes[caller]
   var answers = List<Reply>()
-  while answers.size < answers_per_write and outbox.pop_front() is some(answer) {
-    @unsent_bytes -= answer.memory()
+  @unsent_bytes -= outbox.bytes
+  while answers.size < answers_per_write and outbox.pop() is some(answer) {
+    invariant if answers.is_empty() { outbox.replies.size == (old @outboxes)[caller].replies.size }
+    invariant answers.is_empty() or (old self).has_answers(caller)
+    invariant every origin: Origin {
+      outbox.replies.count(reply => reply.answers(origin))
+          + answers.count(reply => reply.answers(origin))
+        == (old @outboxes)[caller].replies.count(reply => reply.answers(origin))
+    }
+
     answers.push(answer)
   }
 
+  @unsent_bytes += outbox.bytes
+
   // A caller may stay connected for good, and mustn't keep the room that its largest burst took.
-  if outbox.is_empty() { outbox.shrink_to_fit() }
+  if outbox.replies.is_empty() { outbox.replies.shrink_to_fit() }
   answers
 }
 

@@ -129,12 +129,13 @@ test "wherever restarts fall, an accepted request gets its tries and one answer"
   }
 }
 
-type Visit = ask | run | collect | read | leave
+type Visit = ask | run | collect | refuse(is_busy: Bool) | read | leave
+type Visits = List<Visit> where it.size <= 100
 
-test "callers' memory is counted for as long as a line waits or its reply does" (
-  visits: List<Visit>,
+test "each refusal comes once, and memory is counted while a line or a reply waits" (
+  visits: Visits,
 ) {
-  var daemon = Daemon { desk: desk_from([]), caller: 0 }, unread = 0
+  var daemon = Daemon { desk: desk_from([]), caller: 0 }, collecting = 0, refusals = List<Refusal>()
   daemon.restart()
   for line, visit in visits {
     origin = Origin { caller: daemon.caller, line }
@@ -143,20 +144,34 @@ test "callers' memory is counted for as long as a line waits or its reply does" 
       :run => daemon.desk.run(:purged)
       :collect => {
         daemon.desk.collect(origin, 1) catch :unknown { continue }
-        unread += 1
+        collecting += 1
       }
-      :read => for reply in daemon.desk.take_answers(daemon.caller) {
-        if reply is :collected(_, _) { unread -= 1 }
+      :refuse(is_busy) => {
+        refusal = Refusal { line, code: if is_busy { :busy } else { :denied }, reason: "no" }
+        daemon.desk.refuse(daemon.caller, refusal)
+        refusals.push(refusal)
+      }
+      :read => {
+        for reply in daemon.desk.take_answers(daemon.caller) {
+          if reply is :collected(_, _) { collecting -= 1 }
+          if reply is :refused(_, refusal, count) {
+            expect refusal == refusals.remove(0) and count == 1
+          }
+        }
+
+        expect refusals.is_empty()
       }
       :leave => {
         daemon.desk.leave(daemon.caller)
         daemon.caller = daemon.desk.join(0) else panic("root is listed")
-        unread = 0
+        collecting = 0
+        refusals.clear()
       }
     }
 
     daemon.write()
     daemon.desk.end_save()
-    expect daemon.desk.callers_memory() >= 0 and (daemon.desk.callers_memory() > 0) == (unread > 0)
+    is_waiting = collecting > 0 or daemon.desk.has_answers(daemon.caller)
+    expect daemon.desk.callers_memory().sign() == Int(is_waiting)
   }
 }

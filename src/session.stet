@@ -11,8 +11,14 @@ import ./jobs { Origin }
 import ./names { Names }
 import ./protocol { Acceptance, Ask, Closing, Collect, Message, Refusal, Waiting }
 
-// A caller may write this much before it reads anything, and neither side waits for the other.
+// A caller may write this much, and take this long, before it reads anything. Its lines are acted
+// on meanwhile, and neither side waits for the other.
 const max_unread_bytes = 64 << 20
+const read_limit = 60s
+
+// Between two writes, a session acts on at most this many lines, so neither direction starves.
+const lines_per_turn = 64
+
 const notice_interval = 30s
 const stall_limit = 60s  // How long a caller that's owed nothing may stop in the middle of a line.
 
@@ -20,6 +26,7 @@ pub const options: listener.Options = listener.Options {
   // A purge can take any time, and a Unix socket always reports that its caller has gone.
   idle_timeout: forever,
   read_timeout: stall_limit,
+  write_timeout: read_limit,
   files_per_connection: 0,
 
   // One line may merge the whole backlog, which mustn't be cut short however long it takes.
@@ -35,7 +42,12 @@ type Session {
   lines_read: Int = 0,
   owed: Int = 0,
   is_dropping_line: Bool = false,  // The next input is the rest of a line that was too long.
+  has_input_ended: Bool = false,
+  held: Deque<HeldLines> = Deque(),
 }
+
+// Lines that had to wait because memory was short. None of them arrived before `since`.
+data HeldLines { count: Int, since: MonotonicTime }
 
 pub fn serve(edit connection: Connection, names: Names) {
   // Each request is checked against the user at the other end of this connection.
@@ -46,6 +58,7 @@ pub fn serve(edit connection: Connection, names: Names) {
   // It gets its own answers, and leaves other callers' alone.
   claim before Desk.take_answers(caller) { has_joined_as(caller) }
   claim before Desk.collect(origin, _) { has_joined_as(origin.caller) }
+  claim before Desk.refuse(caller, _) { has_joined_as(caller) }
   claim if succeeds {
     after Desk.join returned some(id) {
       every Desk.leave(caller) returned _ { caller == id }
@@ -59,7 +72,8 @@ pub fn serve(edit connection: Connection, names: Names) {
   // Anyone can connect, so a stranger mustn't get to hold a socket or any memory.
   id = Desk.join(user) else {
     reason = "user {user} isn't listed for any customer"
-    send(edit connection, Message.closing(Closing { reason }).line())
+    connection.send_while_reading(Message.closing(Closing { reason }).line(), max_unread_bytes)
+    connection.mark_idle()
     return Net.close(connection.socket)  // The listener would wait for as long as it kept sending.
   }
 
@@ -82,15 +96,19 @@ spec fn has_joined_as(caller: Int) -> Bool { last Desk.join returned some(id) an
 // a caller that has gone would keep its place until its purge was over.
 fn Session.finish(edit self, edit connection: Connection, names: Names) {
   if connection.buffered_size() > 0 and not @is_dropping_line {
-    @refuse_unread_line(edit connection, "the line doesn't end with a newline")
+    @refuse_unread_line("the line doesn't end with a newline")
   }
+
+  connection.skip(connection.buffered_size())
+  @has_input_ended = true
+  @send_answers(edit connection, names)
 
   caller = @caller.id
   var next_notice = Clock.monotonic()
   while @owed > 0 {
     if listener.is_draining() { fail EndReason.draining }
     if Clock.monotonic() >= next_notice {
-      send(edit connection, Message.waiting(Waiting { unanswered: @owed }).line())
+      @send(edit connection, Message.waiting(Waiting { unanswered: @owed }).line(), names)
       next_notice = Clock.monotonic() + notice_interval
     }
 
@@ -102,19 +120,19 @@ fn Session.finish(edit self, edit connection: Connection, names: Names) {
 
 fn Session.send_answers(edit self, edit connection: Connection, names: Names) {
   // Whatever it takes from the desk is sent once, unless the connection fails.
-  claim before send(_, lines) {
+  claim before Session.send(_, _, lines, _) {
     last Desk.take_answers returned answers and lines == lines_for(answers, names)
   }
 
-  claim if succeeds { send.calls.size == Desk.take_answers.calls.size }
+  claim if succeeds { Session.send.calls.size == Desk.take_answers.calls.size }
   claim if succeeds {
     last Desk.has_answers(caller) returned false and caller == @caller.id
   }
 
   while Desk.has_answers(@caller.id) {
     answers = Desk.take_answers(@caller.id)
-    @owed -= answers.count(reply => reply is not :accepted(_, _, _))
-    send(edit connection, lines_for(answers, names))
+    @owed -= answers.count(reply => reply is :answered(_) | :collected(_, _))
+    @send(edit connection, lines_for(answers, names), names)
   }
 }
 
@@ -128,7 +146,81 @@ fn message_for(reply: Reply, names: Names) -> Message {
       :accepted(Acceptance { line: origin.line, path, request: names.name(number) })
     :answered(answer) => protocol.message_for(answer, names)
     :collected(origin, kept) => protocol.message_for_kept(kept, origin.line, names)
+    :refused(_, refusal, _) => :refused(refusal)
   }
+}
+
+// Writes the lines, and acts on the caller's own as they arrive, however slow it is to read.
+fn Session.send(edit self, edit connection: Connection, lines: Str, names: Names) {
+  // The listener doesn't see the writes below, so this tells it that a shutdown should wait.
+  connection.send("")
+  var unsent = lines.bytes, read_by = Clock.monotonic() + read_limit, unread_bytes = 0
+  while Desk.has_room_for_replies(@caller.id) {
+    :sent(count) = Net.write_some(connection.socket, unsent) else fail EndReason.aborted
+    unsent = unsent[count..]
+    if count > 0 {
+      read_by = Clock.monotonic() + read_limit
+      unread_bytes = 0
+    } else if Clock.monotonic() >= read_by {
+      fail EndReason.aborted
+    }
+
+    may_read = unread_bytes < max_unread_bytes and not listener.is_draining()
+    taken = if may_read { @read_arrived_lines(edit connection, names) } else { 0 }
+    unread_bytes += taken
+    if not tasks.yield_now() { fail EndReason.aborted }
+    if unsent.is_empty() { return connection.mark_idle() }
+    if taken == 0 {
+      wait_on(connection.socket, for_input: may_read and not @has_input_ended)
+    }
+  }
+
+  @send_holding_lines(edit connection, unsent, max(max_unread_bytes - unread_bytes, 0))
+}
+
+// Waits for room to write. The system only reports that once the caller has read most of what it
+// was sent, so the wait is short.
+fn wait_on(socket: net.ConnId, for_input: Bool) {
+  to_read: List<net.ConnId> = if for_input { [socket] } else { [] }
+  _ = tasks.limit_waits(1s, () => Net.wait_for_any(to_read, [socket]))
+}
+
+// There's no memory for more replies, so the lines that arrive meanwhile only go into the buffer.
+fn Session.send_holding_lines(edit self, edit connection: Connection, unsent: [u8], room: Size) {
+  since = Clock.monotonic()
+  counted = if @held.is_empty() { 0 } else { connection.buffered_size() }
+  connection.send_while_reading(unsent, room)
+  connection.mark_idle()
+  count = connection.buffered()[counted..].count(byte => byte == '\n')
+  if count > 0 { @held.push_back(HeldLines { count, since }) }
+}
+
+// Handles some of the lines that have arrived, without waiting. Returns how many bytes they had.
+fn Session.read_arrived_lines(edit self, edit connection: Connection, names: Names) -> Int {
+  var taken = 0
+  for _ in 0..lines_per_turn {
+    if not @has_line(edit connection) { break }
+    buffered = connection.buffered_size()
+    match connection.read_line(protocol.max_line_bytes) catch :too_long { none } {
+      some(line) => @handle(line, names)
+      none => @drop_long_line(edit connection)
+    }
+
+    taken += buffered - connection.buffered_size()
+  }
+
+  taken
+}
+
+// Says whether a whole line has arrived, or enough of one to show that it's too long.
+fn Session.has_line(edit self, edit connection: Connection) -> Bool {
+  longest = protocol.max_line_bytes + "\r\n".size
+  while connection.buffered_size() < longest and not connection.buffered().has('\n') {
+    if @has_input_ended or net.read_would_block(connection.socket) { return false }
+    connection.fill_buffer() catch :closed { @has_input_ended = true }
+  }
+
+  true
 }
 
 // Handles the next line, or returns early if there's an answer to send.
@@ -141,30 +233,36 @@ fn Session.read_request(edit self, edit connection: Connection, names: Names) {
     desk.answered(caller),
     () => Desk.has_answers(caller),
   ) catch :too_long {
-    if not @is_dropping_line { @refuse_unread_line(edit connection, "the line is too long") }
-
-    // It's dropped a piece at a time. `skip_line` would hold back answers until the line ended, and
-    // lose them if it never did.
-    @is_dropping_line = true
-    return connection.skip(protocol.max_line_bytes)
+    return @drop_long_line(edit connection)
   }
 
-  line = arrived else return
-  if @is_dropping_line {
-    @is_dropping_line = false
-    return
-  }
-
-  @lines_read += 1
-  @submit(line, names) catch refusal { send(edit connection, Message.refused(refusal).line()) }
+  if arrived is some(line) { @handle(line, names) }
 }
 
-fn Session.refuse_unread_line(edit self, edit connection: Connection, reason: Str) {
+// It's dropped a piece at a time. `skip_line` would hold back answers until the line ended, and
+// lose them if it never did.
+fn Session.drop_long_line(edit self, edit connection: Connection) {
+  if not @is_dropping_line { @refuse_unread_line("the line is too long") }
+  @is_dropping_line = true
+  connection.skip(protocol.max_line_bytes)
+}
+
+fn Session.handle(edit self, line: [u8], names: Names) {
+  if @is_dropping_line {
+    @is_dropping_line = false
+  } else {
+    @lines_read += 1
+    @submit(line, names) catch refusal { Desk.refuse(@caller.id, refusal) }
+  }
+
+  edit oldest = @held.first() else return
+  oldest.count -= 1
+  if oldest.count == 0 { _ = @held.pop_front() }
+}
+
+fn Session.refuse_unread_line(edit self, reason: Str) {
   @lines_read += 1
-  send(
-    edit connection,
-    Message.refused(Refusal { line: @lines_read, code: :invalid, reason }).line(),
-  )
+  Desk.refuse(@caller.id, Refusal { line: @lines_read, code: :invalid, reason })
 }
 
 fn Session.submit(edit self, text: [u8], names: Names) fails Refusal {
@@ -175,7 +273,8 @@ fn Session.submit(edit self, text: [u8], names: Names) fails Refusal {
       and last json.decode_strict<Ask>(decoded) returned ask
       and decoded == text
       and last Clock.monotonic returned now
-      and (path, deadline) == (ask.path, now + Duration.from_ms(ask.within_ms))
+      and path == ask.path
+      and deadline == ((old @held).first()?.since else now) + Duration.from_ms(ask.within_ms)
   }
 
   claim Desk.admit.calls.size + Desk.collect.calls.size <= 1
@@ -194,7 +293,8 @@ fn Session.submit(edit self, text: [u8], names: Names) fails Refusal {
 
   if not Desk.make_room() { fail short_of_memory(line) }
 
-  deadline = Clock.monotonic() + Duration.from_ms(ask.within_ms)
+  now = Clock.monotonic()
+  deadline = (@held.first()?.since else now) + Duration.from_ms(ask.within_ms)
   Desk.admit(Origin { caller: @caller.id, line }, @user, ask.path, deadline) catch e {
     fail match e {
       Denial(denial) => Refusal { line, code: :denied, reason: denial.reason }
@@ -227,11 +327,6 @@ fn Session.collect(edit self, name: Str, names: Names) fails Refusal {
 
 fn short_of_memory(line: Int) -> Refusal {
   Refusal { line, code: :busy, reason: "the daemon is short of memory" }
-}
-
-fn send(edit connection: Connection, lines: Str) {
-  connection.send_while_reading(lines, max_unread_bytes)
-  connection.mark_idle()
 }
 
 pub fn say_goodbye(socket: net.Conn, ending: EndReason) {
