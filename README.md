@@ -206,6 +206,8 @@ a whole. So is that a run is saved before its command starts. These parts are pr
   path. It keeps its number, path and saved deadline. It gets just a last run if it was owed one, and
   otherwise the tries it has left, or else one. The rules above then hold for it, under the customers
   as they now are.
+- Adding a start to a folder's list of them changes no name that's in use, and gives every later number
+  that start's id. Saving the list, and finding the oldest number in use, are only tested.
 
 **Collecting**
 - A collected answer only goes to a connection of the user who asked. That a name finds its own
@@ -227,11 +229,16 @@ a whole. So is that a run is saved before its command starts. These parts are pr
   that jobs with the same deadline go by their paths. Runs and answers are compared with plain lists.
 - Reading the options and the customers, splitting and numbering a caller's lines, refusals, turning
   answers into JSON and writing them to the socket, and the `purge` and `receipt` clients.
+- That a slow reader's lines are acted on as they arrive, and that `late` is true to when they were
+  sent (src/slow_readers.tests, and test/slow_readers.py for 64 MiB and for when memory is short).
+- That every line is answered after a merge of 3,000,000 requests. That takes minutes, so run it by
+  hand, as `PROGRAM=tmp/main slow/huge_merges.py`.
 - That what's saved is what comes back: writing and reading the entries, counting failed tries and
   last runs in them, rewriting the journal, and offering every saved request to be taken back. So it's
-  also only tested that no name is used twice. Simulations kill the daemon, cut
-  its power and fail its disk at each write, and compare collected receipts with the command's diary
-  and with those that were sent. test/restarts.py kills it and damages its journal on a real disk.
+  also only tested that no name is used twice, whichever backups are put back. That relies on two
+  starts never drawing the same 64-bit id. Simulations kill the daemon, cut its power and fail its
+  disk at each write, and compare collected receipts with the command's diary and with those that
+  were sent. test/restarts.py kills it and damages its journal on a real disk.
 - That a journal from before stars had a meaning is read back with the same answers.
 - That `accepted` has the request's name and path and comes before the answer, that every collecting
   line gets the answer for its name, which answers are forgotten, and the folder's size.
@@ -249,9 +256,11 @@ a whole. So is that a run is saved before its command starts. These parts are pr
 - With `--state`, that a million short requests are accepted and come back (test/restarts.py). Each
   took about 10 s and 440 MB, and the folder 45 MB. A million kept answers take about 150 MB. What was
   accepted at a memory limit comes back under it, and kept answers give way to purges
-  (test/saved_memory.py).
+  (test/saved_memory.py). Whatever was kept, as many purges are accepted as with `--keep 1`, to within
+  5% (test/room_for_purges.py), and collecting costs nobody an answer (test/collecting.py).
 
 ## What's checked at run time
 A path's spelling is checked as it's read. Guards check that each run ends before the next begins,
 and that a session still has its outbox when it asks for a purge or takes an answer. Each saved
 entry is checked against the ledger, so one that doesn't follow from those before it stops the daemon.
+A line that has waited to collect is checked again to be the request's own user's.
