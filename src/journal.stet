@@ -24,6 +24,8 @@ pub data Opened { log: wal.Writer, ledger: Ledger, last_mark: Mark?, later_launc
 pub fn open(folder: Path) -> Opened {
   io.make_private_folders(folder)
   var ledger = Ledger(), last_mark: Mark? = none, later_launches = List<Launch>()
+
+  // The compiler's warning about `$--socket` here is a wrong guess, as package.stet explains.
   log = wal.open(folder, "journal", record => {
     for entry in entries_in(record) else return false {
       ledger.apply(entry) catch _ { return false }
