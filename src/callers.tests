@@ -1,4 +1,4 @@
-// What the scenes use to talk to the daemon, and to see what it ran.
+// What the scenes use to talk to the daemon.
 import json
 import net
 import sockets
@@ -57,5 +57,3 @@ pub fn Caller.hear(edit self, count: Size = 1) -> Text {
 
   heard.sorted().join(", ")
 }
-
-pub fn purged() -> Text { Exec.calls.map(call => call[1..].join(" ")).join(" ") }

@@ -3,27 +3,12 @@ import exec { Script }
 import json
 import tasks
 import unix
-import server/scenarios { main_host, run_command, start_command, wait }
-import ./callers { Caller, purged }
+import server/scenarios { main_host, start_command, wait }
+import ./callers { Caller }
+import ./machine { launch, purged, run_client, with_daemon, with_machine }
 import ./samples
 
 with scenarios
-
-const serve_arguments = "serve --socket purge.sock --customers customers.json --run evict"
-
-// Starts the daemon, with a purge command that takes 10 s.
-fn with_daemon(
-  flags: Str = "",
-  config: Str = samples.customers_json,
-  scene: fn(scenarios.HostProcess),
-) {
-  scenarios.run(main, autostart: false, files: [("customers.json", config)], () => {
-    Exec.register("evict", Script { steps: [:sleep(10s)] })
-    daemon = start_command("{serve_arguments} {flags}")
-    scenarios.wait_for(5s, () => daemon.stdout() == "listening on purge.sock\n")
-    scene(daemon)
-  })
-}
 
 test "requests that arrive during a run are condensed, and don't count it" {
   with_daemon(scene: _ => {
@@ -233,20 +218,21 @@ test "a stranger can't keep its connection by going on sending" {
 test "a caller whom the kernel can't name purges nothing" {
   with_daemon(scene: _ => {
     Sockets.peer_credentials.answer_next(:unknown)
-    expect purge("/bolt/a").exit_code == 1 and purged() == ""
+    expect run_client("purge /bolt/a").exit_code == 1 and purged() == ""
   })
 }
 
 test "a user that no customer lists is turned away" {
-  with_daemon(config: samples.customers_json.replace("[0, ", "["), scene: _ => {
+  with_daemon(customers: samples.customers_json.replace("[0, ", "["), scene: _ => {
     var stranger = Caller()
     expect stranger.hear() == "user 0 isn't listed for any customer" and stranger.hear() == "closed"
   })
 }
 
 test "a customer is busy while its quota is used, however those requests end" {
-  config = samples.customers_json.replace(`"root": "/bolt/"`, `"root": "/bolt/", "max_waiting": 2`)
-  with_daemon("--tries 2", config, _ => {
+  customers =
+    samples.customers_json.replace(`"root": "/bolt/"`, `"root": "/bolt/", "max_waiting": 2`)
+  with_daemon("--tries 2", customers, scene: _ => {
     Exec.register("evict", Script { code: 3 }, ["/bolt/fails"])
     var ann = Caller(), bo = Caller()
     bo.ask(["/bolt/fails", "/bolt/a"])
@@ -310,18 +296,9 @@ test "other work goes on while a failed request waits for its next try" {
   })
 }
 
-// Here it's bolt that permits widening. Root is listed for every customer.
-const widening_bolt = `
-  [
-    {"name": "acme", "root": "/acme/", "users": [0, 1]},
-    {"name": "bolt", "root": "/bolt/", "users": [0, 2], "widen_at": 3},
-    {"name": "cove", "root": "/acme/hosted/cove/", "users": [0, 3]}
-  ]
-  `
-
 // Starts the daemon, with a purge command that takes 1 s, and only succeeds for files.
 fn with_failing_folders(flags: Str, scene: fn(scenarios.HostProcess)) {
-  with_daemon(flags, widening_bolt, daemon => {
+  with_daemon(flags, samples.acme_bolt_and_cove, scene: daemon => {
     Exec.register("evict", Script { steps: [:sleep(1s)] })
     for folder in ["/bolt/", "/bolt/img/", "/bolt/x/"] {
       Exec.register("evict", Script { steps: [:sleep(1s)], code: 1 }, [folder])
@@ -332,7 +309,7 @@ fn with_failing_folders(flags: Str, scene: fn(scenarios.HostProcess)) {
 }
 
 test "files are purged though their widened folder keeps timing out" {
-  with_daemon("--timeout 1m", widening_bolt, _ => {
+  with_daemon("--timeout 1m", samples.acme_bolt_and_cove, scene: _ => {
     Exec.register("evict", Script { steps: [:sleep(24h)] }, ["/bolt/"])
     var ann = Caller()
     ann.ask(["/bolt/index.html", "/bolt/feed.xml", "/bolt/sitemap.xml"], within: 1h)
@@ -426,7 +403,10 @@ test "a folder that's more urgent goes before last runs, and doesn't absorb them
 test "callers that ask at the same time share last runs, and each hears only of its own" {
   with_failing_folders("--tries 1", _ => {
     results = simulate(only: [], () => {
-      tasks.map(["/bolt/a /bolt/b", "/bolt/b /bolt/c", "/bolt/"], paths => purge(paths))
+      tasks.map(
+        ["/bolt/a /bolt/b", "/bolt/b /bolt/c", "/bolt/"],
+        paths => run_client("purge {paths}"),
+      )
     })
 
     expect results.map(result => result.exit_code) == [0, 0, 1]
@@ -441,14 +421,6 @@ test "callers that ask at the same time share last runs, and each hears only of 
   })
 }
 
-// Acme doesn't permit widening, and nobody is inside it.
-const acme_and_bolt = `
-  [
-    {"name": "acme", "root": "/acme/", "users": [0]},
-    {"name": "bolt", "root": "/bolt/", "users": [0], "widen_at": 3}
-  ]
-  `
-
 // Returns a caller whose requests will wait for the run of /acme/hold, which another asked for.
 fn caller_while_busy() -> Caller {
   Caller().ask(["/acme/hold"], within: 0s)
@@ -457,8 +429,8 @@ fn caller_while_busy() -> Caller {
 }
 
 test "a starred path purges its folder, and its receipt has both" {
-  with_daemon("--pause 0s", acme_and_bolt, _ => {
-    ended = purge("/acme/img/*")
+  with_daemon("--pause 0s", samples.acme_and_bolt, scene: _ => {
+    ended = run_client("purge /acme/img/*")
     expect ended.exit_code == 0 and purged() == "/acme/img/"
     expect json.decode<protocol.Message>(ended.stdout) is :receipt(receipt)
       and (receipt.path, receipt.purged) == ("/acme/img/*", "/acme/img/")
@@ -466,7 +438,7 @@ test "a starred path purges its folder, and its receipt has both" {
 }
 
 test "a starred request absorbs what's in its folder, with the earliest deadline" {
-  with_daemon("--pause 0s", acme_and_bolt, _ => {
+  with_daemon("--pause 0s", samples.acme_and_bolt, scene: _ => {
     var bolt = caller_while_busy(), acme = Caller(), runs = Set<Text>()
     asks = [("/bolt/img/a.png", 10m), ("/bolt/img/logo-*", 2h), ("/bolt/img/icons/b.png", 3h)]
     for (path, within) in asks { bolt.ask([path], within) }
@@ -487,7 +459,7 @@ test "the starred requests in one folder count as one sibling" {
     ("/bolt/b/x*", "1 /bolt/, 2 /bolt/, 3 /bolt/", "/bolt/"),
     ("/bolt/a/x*", "1 /bolt/a/, 2 /bolt/a/, 3 /bolt/c", "/bolt/a/ /bolt/c"),
   )
-  with_daemon("--pause 0s", acme_and_bolt, _ => {
+  with_daemon("--pause 0s", samples.acme_and_bolt, scene: _ => {
     var bolt = caller_while_busy()
     bolt.ask(["/bolt/a/*", second, "/bolt/c"])
     expect bolt.hear(3) == receipts and purged() == "/acme/hold {runs}"
@@ -495,7 +467,7 @@ test "the starred requests in one folder count as one sibling" {
 }
 
 test "the starred requests in one folder share a last run, which fails each under its own path" {
-  with_daemon("--pause 0s --tries 1", acme_and_bolt, daemon => {
+  with_daemon("--pause 0s --tries 1", samples.acme_and_bolt, scene: daemon => {
     for folder in ["/bolt/", "/bolt/a/"] { Exec.register("evict", Script { code: 1 }, [folder]) }
     var bolt = caller_while_busy()
     paths: [Str] = ["/bolt/a/x*", "/bolt/a/y*", "/bolt/b", "/bolt/c"]
@@ -512,7 +484,7 @@ test "the starred requests in one folder share a last run, which fails each unde
 }
 
 test "only a star at the end is special, and it counts in a path's spelling" {
-  with_daemon("--pause 0s", acme_and_bolt, _ => {
+  with_daemon("--pause 0s", samples.acme_and_bolt, scene: _ => {
     var bolt = Caller()
     for at, (path, answer) in [
       ("/bolt/*.css", "/bolt/*.css"),
@@ -543,7 +515,7 @@ test "a star doesn't widen a purge without permission, or near a protected folde
 
 test "a file is refused if one more slash would take in another customer's root" {
   user = each(1, 0)
-  with_daemon(config: widening_bolt, scene: _ => {
+  with_daemon(customers: samples.acme_bolt_and_cove, scene: _ => {
     var acme = Caller.of_user(user)
     acme.ask(["/acme/hosted", "/acme/hosted/cove"])
     for _ in 0..2 {
@@ -558,7 +530,7 @@ test "a file is refused if one more slash would take in another customer's root"
 }
 
 test "files that are only named much like another customer's folders are purged" {
-  with_daemon(config: widening_bolt, scene: _ => {
+  with_daemon(customers: samples.acme_bolt_and_cove, scene: _ => {
     var acme = Caller.of_user(1), cove = Caller.of_user(3)
     acme.ask(["/acme/host", "/acme/hosted.html", "/acme/hosted/readme", "/acme/hosted/cov"])
     cove.ask(["/acme/hosted/cove/"])
@@ -742,7 +714,7 @@ test "without a state folder, no request can be collected" {
 }
 
 test "a second daemon can't take the socket" {
-  with_daemon(scene: _ => { expect run_command(serve_arguments).exit_code == 1 })
+  with_daemon(scene: _ => { expect launch().wait_for_exit(1m) == 1 })
 }
 
 test "a mistake in the customers stops the daemon from starting" {
@@ -752,26 +724,24 @@ test "a mistake in the customers stops the daemon from starting" {
     (`"/bolt/"`, `"/acme/"`, "two customers have the root"),
     (`/acme/media`, `/media`, "outside its root"),
   )
-  config = samples.customers_json.replace(from, to)
-  scenarios.run(main, autostart: false, files: [("customers.json", config)], () => {
-    ended = run_command(serve_arguments)
-    expect ended.exit_code == 2 and ended.stderr.contains(complaint)
+  customers = samples.customers_json.replace(from, to)
+  with_machine(customers, scene: () => {
+    daemon = launch()
+    expect daemon.wait_for_exit(1m) == 2 and daemon.stderr().contains(complaint)
   })
 }
 
-fn purge(paths: Str) -> scenarios.CommandResult { run_command("purge --socket purge.sock {paths}") }
-
 test "the client prints each receipt, and succeeds only if every path has one" {
   with_daemon("--tries 1", scene: _ => {
-    good = purge("/bolt/a /bolt/b")
+    good = run_client("purge /bolt/a /bolt/b")
     expect (good.exit_code, good.stdout.count(`"type":"receipt"`), good.stderr) == (0, 2, "")
-    expect purge("--within 5s /bolt/a").stdout.contains(`"late":true`)
+    expect run_client("purge --within 5s /bolt/a").stdout.contains(`"late":true`)
 
     Exec.register("evict", Script { code: 3 }, ["/bolt/b"])
-    mixed = purge("/bolt/a /bolt/b /nobody/c")
+    mixed = run_client("purge /bolt/a /bolt/b /nobody/c")
     expect mixed.exit_code == 1 and mixed.stdout.lines().size == 1
     expect mixed.stderr.contains("/bolt/b: run ") and mixed.stderr.contains("/nobody/c: refused: ")
-    expect purge("/bolt/../a").exit_code == 2
+    expect run_client("purge /bolt/../a").exit_code == 2
   })
 }
 
@@ -782,18 +752,18 @@ test "the client names the paths that a dying daemon leaves unanswered" {
     daemon.signal(each(:term, :kill))
     expect publisher.wait_for_exit(5s) == 1 and publisher.stdout().contains(`"path":"/bolt/a"`)
     expect publisher.stderr().ends_with("condenser: /bolt/b: no answer\n")
-    expect purge("/bolt/a").exit_code == 1
+    expect run_client("purge /bolt/a").exit_code == 1
   })
 }
 
 test "against a daemon with no state folder, --detach waits for the receipts" {
   with_daemon("--tries 1", scene: _ => {
-    good = purge("--detach /bolt/a")
+    good = run_client("purge --detach /bolt/a")
     expect good.exit_code == 0 and good.stdout.starts_with(`{"type":"receipt"`)
     expect good.stdout.lines().size == 1
 
     Exec.register("evict", Script { code: 3 }, ["/bolt/b"])
-    mixed = purge("--detach /bolt/a /bolt/b")
+    mixed = run_client("purge --detach /bolt/a /bolt/b")
     expect mixed.exit_code == 1 and mixed.stderr.contains("/bolt/b: run ")
   })
 }
@@ -813,7 +783,7 @@ test "the client rejects an answer to a line that it never sent, and a second on
     (`{"type":"refused","line":3,"code":"invalid","reason":"no"}` + "\n", "answered line 3"),
     ("{receipt}\n{receipt}\n", "answered line 1"),
   )
-  scenarios.run(main, autostart: false, () => {
+  with_machine(scene: () => {
     impostor = main_host().run_function(() => net.listen_at("purge.sock"))
     publisher = start_command("purge --socket purge.sock /bolt/a /bolt/b")
     :ok(socket) = impostor.next_client() else panic("the client didn't connect")

@@ -2,8 +2,8 @@
 import io
 import json { Json }
 import tasks
-import server/scenarios { CommandResult, read_file, run_command, start_command, wait, wait_for }
-import ./main
+import server/scenarios { CommandResult, read_file, wait }
+import ./machine { launch, run_client, start, with_machine }
 import ./protocol { Message }
 import ./samples
 
@@ -28,25 +28,11 @@ fn evict(_program: Str) -> u8 {
   0
 }
 
-const serve_arguments =
-  "serve --socket purge.sock --customers customers.json --run evict --tries 100 --pause 1s"
+const persistent = "--tries 100 --pause 1s"
+const saving = "--state state {persistent}"
 
-fn with_machine(scene: fn()) {
-  files = [("customers.json", samples.customers_json.bytes)]
-  scenarios.run(main.main, autostart: false, files: files, other_programs: evict, scene)
-}
-
-fn start_daemon(flags: Str = "") -> scenarios.HostProcess {
-  daemon = start_command("{serve_arguments} {flags}")
-  wait_for(1m, () => daemon.stdout() != "")
-  daemon
-}
-
-fn with_daemon(scene: fn()) {
-  with_machine(() => {
-    _ = start_daemon()
-    scene()
-  })
+fn with_diary(scene: fn()) {
+  with_machine(samples.customers_json, evict: none, program: evict, scene)
 }
 
 // What a publisher asks for, and the only folder that may be purged in place of those paths.
@@ -69,7 +55,7 @@ fn publish(wishes: [(Wish, Delay)], flags: Str = "") -> List<Attempt> {
   tasks.map(wishes, ((wish, delay)) => {
     wait(delay * 1s)
     asked = steady_micros()
-    Attempt { wish, asked, ended: run_command("purge --socket purge.sock {flags} {wish.paths}") }
+    Attempt { wish, asked, ended: run_client("purge {flags} {wish.paths}") }
   })
 }
 
@@ -90,7 +76,8 @@ fn Attempt.is_wholly_honored(self) -> Bool {
 }
 
 test "every path gets one true receipt, whenever its publisher asks" (wishes: Wishes) {
-  with_daemon(() => {
+  with_diary(() => {
+    _ = start(persistent)
     for attempt in publish(wishes) {
       expect attempt.is_wholly_honored() and attempt.ended.exit_code == 0
     }
@@ -100,13 +87,15 @@ test "every path gets one true receipt, whenever its publisher asks" (wishes: Wi
 const rush: List<(Wish, Delay)> = [(:site, 0), (:styles, 0), (:page, 1), (:more, 2)]
 
 test "every path gets one true receipt, in any order of the tasks" {
-  with_daemon(() => {
+  with_diary(() => {
+    _ = start(persistent)
     for attempt in simulate(only: [], () => publish(rush)) { expect attempt.is_wholly_honored() }
   })
 }
 
 test "no receipt is false, and no client claims more than it got, whatever fails" {
-  with_daemon(() => {
+  with_diary(() => {
+    _ = start(persistent)
     for attempt in simulate(() => publish(rush)) {
       is_honored = attempt.is_wholly_honored()
       expect is_honored or attempt.ended.exit_code != 0
@@ -122,13 +111,13 @@ fn Attempt.collected(self) -> Attempt {
   })
 
   if names.is_empty() { return Attempt { ..self, ended: CommandResult {} } }
-  Attempt { ..self, ended: run_command("receipt --socket purge.sock {names.join(" ")}") }
+  Attempt { ..self, ended: run_client("receipt {names.join(" ")}") }
 }
 
 // Starts the daemon again after each power cut, and expects the same true receipts each time.
 fn expect_lasting_receipts(attempts: [Attempt]) {
   scenarios.power_loss()
-  _ = start_daemon("--state state")
+  _ = start(saving)
   collected = attempts.map(attempt => attempt.collected())
   for at, attempt in collected {
     expect attempt.ended.exit_code == 0
@@ -137,7 +126,7 @@ fn expect_lasting_receipts(attempts: [Attempt]) {
   }
 
   scenarios.power_loss()
-  _ = start_daemon("--state state")
+  _ = start(saving)
   for at, attempt in attempts {
     expect attempt.collected().ended.stdout.lines().sorted()
       == collected[at].ended.stdout.lines().sorted()
@@ -146,8 +135,8 @@ fn expect_lasting_receipts(attempts: [Attempt]) {
 
 test "every accepted request gets one true receipt, whatever fails" {
   set_time_limit(120s)
-  with_machine(() => {
-    _ = start_daemon("--state state")
+  with_diary(() => {
+    _ = start(saving)
     attempts = simulate(() => {
       detached = publish([(:site, 0), (:styles, 0), (:page, 1)], "--detach")
       wait(5s)
@@ -160,14 +149,14 @@ test "every accepted request gets one true receipt, whatever fails" {
 
 test "a receipt that was sent is the one that's collected, whatever fails" {
   set_time_limit(120s)
-  with_machine(() => {
-    _ = start_daemon("--state state")
+  with_diary(() => {
+    _ = start(saving)
     attempts = simulate(() => publish([(:page, 0), (:styles, 1)]))
     scenarios.power_loss()
-    _ = start_daemon("--state state")
+    _ = start(saving)
     for line in attempts.flat_map(attempt => attempt.ended.stdout.lines()) {
       :receipt(receipt) = json.decode<Message>(line) else panic("the client printed {line}")
-      expect run_command("receipt --socket purge.sock {receipt.request}").stdout
+      expect run_client("receipt {receipt.request}").stdout
         == line.replace("\"line\":{receipt.line}", `"line":1`) + "\n"
     }
   })
@@ -175,12 +164,12 @@ test "a receipt that was sent is the one that's collected, whatever fails" {
 
 test "accepted requests outlast a restart that fails too" {
   set_time_limit(120s)
-  with_machine(() => {
-    _ = start_daemon("--state state")
+  with_diary(() => {
+    _ = start(saving)
     attempts = publish([(:site, 0), (:styles, 0)], "--detach")
     scenarios.power_loss()
     simulate(() => {
-      _ = start_command("{serve_arguments} --state state")
+      _ = launch(saving)
       wait(3s)
     })
 
@@ -191,8 +180,8 @@ test "accepted requests outlast a restart that fails too" {
 test "SIGTERM stops the daemon cleanly at any point in a save" {
   set_time_limit(120s)
   delay = each(0..12) * 500ms
-  with_machine(() => {
-    daemon = start_daemon("--state state")
+  with_diary(() => {
+    daemon = start(saving)
     scenarios.set_disk_fault(:slow(500ms))
     (attempts, _) = tasks.all(
       () => publish([(:page, 0), (:more, 1)], "--detach"),

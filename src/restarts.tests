@@ -4,69 +4,20 @@ import exec { Script }
 import io
 import json
 import net
-import server/scenarios { HostProcess, run_command, start_command, wait, wait_for }
+import server/scenarios { HostProcess, run_command, start_command, wait }
 import server/wal
-import ./callers { Caller, purged }
+import ./callers { Caller }
 import ./condenser { Outcome }
 import ./jobs { SavedRequest }
 import ./ledger { Ending, Entry, Mark, SavedRun }
-import ./main
+import ./machine {
+  Stop, failing, held, next_runs, purged, run_client, runs_after_start, serve_arguments,
+  start_saving, stop, succeeding, with_machine,
+}
 import ./protocol { Message }
+import ./samples { acme_and_bolt }
 
 with scenarios
-
-const customers = `
-  [
-    {"name": "acme", "root": "/acme/", "users": [0, 1]},
-    {"name": "bolt", "root": "/bolt/", "users": [0, 2], "widen_at": 3}
-  ]
-  `
-
-const serve_arguments = "serve --customers customers.json --run evict --state state"
-
-const succeeding = Script { steps: [:sleep(10ms)] }
-const failing = Script { steps: [:sleep(10ms)], code: 1 }
-const held = Script { steps: [:sleep(5m)] }
-
-fn start(flags: Str = "") -> HostProcess {
-  pause = if flags.contains("--pause") { "" } else { "--pause 0s" }
-  daemon = start_command("{serve_arguments} --socket purge.sock {pause} {flags}")
-  wait_for(1m, () => daemon.stdout() == "listening on purge.sock\n")
-  daemon
-}
-
-fn with_machine(scene: fn()) {
-  scenarios.run(main.main, autostart: false, files: [("customers.json", customers)], () => {
-    Exec.register("evict", succeeding)
-    scene()
-  })
-}
-
-// Has the next runs go this way, whatever their paths.
-fn next_runs(scripts: [Script]) {
-  for script in scripts { Exec.register_once("evict", script) }
-}
-
-type Stop = kill | term | power_loss
-
-fn stop(daemon: HostProcess, how: Stop = :kill) {
-  wait(1s)
-  match how {
-    :kill => daemon.signal(:kill)
-    :term => daemon.signal(:term)
-    :power_loss => scenarios.power_loss()
-  }
-
-  wait_for(10s, () => daemon.exit_code() is not none)
-}
-
-// Returns the paths that are run in the minute after a restart.
-fn runs_after_start(flags: Str = "") -> (HostProcess, Text) {
-  before = purged().size
-  daemon = start(flags)
-  wait(1m)
-  (daemon, purged()[before..].trim())
-}
 
 // Asks for the paths, and returns their requests' names.
 fn hand_over(paths: [Str], within: Duration = 1m) -> List<Text> {
@@ -92,10 +43,6 @@ fn answer_to(name: Text, user: Int = 0) -> Message {
   caller.next() else panic("there's no answer")
 }
 
-fn client(arguments: Str) -> scenarios.CommandResult {
-  run_command("{arguments} --socket purge.sock")
-}
-
 fn messages_in(output: Str) -> List<Message> {
   output.lines().map(line => json.decode<Message>(line))
 }
@@ -117,8 +64,8 @@ fn run_numbers(daemon: HostProcess) -> List<Int> {
 }
 
 test "a request is accepted before it's answered, under the same name" {
-  with_machine(() => {
-    _ = start()
+  with_machine(scene: () => {
+    _ = start_saving()
     var ann = Caller()
     ann.ask(["/acme/a", "/nobody/a"])
     expect ann.hear() == "2 denied"
@@ -132,9 +79,9 @@ test "a request is accepted before it's answered, under the same name" {
 
 test "accepted requests are purged once after a restart, by runs with higher numbers" {
   how = each(Stop.all)
-  with_machine(() => {
+  with_machine(scene: () => {
     next_runs([held])
-    first = start()
+    first = start_saving()
     expect hand_over(["/acme/a", "/acme/b"]).map(name => number_in(name)) == [1, 2]
     stop(first, how)
     expect purged() == "/acme/a"
@@ -147,9 +94,9 @@ test "accepted requests are purged once after a restart, by runs with higher num
 }
 
 test "requests are condensed afresh, and time spent down counts towards their deadlines" {
-  with_machine(() => {
+  with_machine(scene: () => {
     next_runs([held])
-    daemon = start()
+    daemon = start_saving()
     var names = hand_over(["/acme/hold"], within: 0s)
     wait(1s)
     for (path, within) in [
@@ -172,9 +119,9 @@ test "requests are condensed afresh, and time spent down counts towards their de
 
 test "a request keeps its failed tries, and gets one more even if --tries is now lower" {
   tries = each(2, 1)
-  with_machine(() => {
+  with_machine(scene: () => {
     next_runs([failing, held])
-    daemon = start("--tries 2")
+    daemon = start_saving("--tries 2")
     name = hand_over(["/acme/a"])[0]
     stop(daemon)
     Exec.register("evict", failing)
@@ -182,15 +129,15 @@ test "a request keeps its failed tries, and gets one more even if --tries is now
     expect runs == "/acme/a"
       and answer_to(name) is :failed(failure)
       and run_numbers(second) == [number_in(failure.run)]
-    collected = client("receipt {name}")
+    collected = run_client("receipt {name}")
     expect collected.exit_code == 1 and collected.stderr.contains("{name}: run ")
   })
 }
 
 test "a pause ends at a restart, and a lower --tries in between doesn't change the count" {
-  with_machine(() => {
+  with_machine(scene: () => {
     next_runs([failing, failing, held])
-    first = start("--pause 20s")
+    first = start_saving("--pause 20s")
     _ = hand_over(["/acme/a"])
     wait(21s)
     stop(first)
@@ -203,9 +150,9 @@ test "a pause ends at a restart, and a lower --tries in between doesn't change t
 }
 
 test "a request that was owed a last run gets just that" {
-  with_machine(() => {
+  with_machine(scene: () => {
     next_runs([failing, held])
-    daemon = start("--tries 1")
+    daemon = start_saving("--tries 1")
     names = hand_over(["/bolt/a", "/bolt/b", "/bolt/c"])
     stop(daemon)
     expect purged() == "/bolt/ /bolt/a"
@@ -215,9 +162,9 @@ test "a request that was owed a last run gets just that" {
 }
 
 test "requests come back under the customers as they now are, and a denied one stays denied" {
-  with_machine(() => {
+  with_machine(scene: () => {
     next_runs([held])
-    first = start()
+    first = start_saving()
     _ = hand_over(["/acme/hold"])
     wait(1s)
     shop = hand_over(["/acme/shop/", "/acme/shop/x.html", "/bolt/a", "/bolt/b", "/bolt/c"])[0]
@@ -225,31 +172,31 @@ test "requests come back under the customers as they now are, and a denied one s
 
     cove =
       `"protected": ["/bolt/video/"]}, {"name": "cove", "root": "/acme/shop/cove/", "users": []}`
-    scenarios.write_file("customers.json", customers.replace("3}", "3, {cove}"))
+    scenarios.write_file("customers.json", acme_and_bolt.replace("3}", "3, {cove}"))
     (second, runs) = runs_after_start()
     expect runs == "/acme/hold /acme/shop/x.html /bolt/a /bolt/b /bolt/c"
     denied = answer_to(shop)
     expect denied is :refused(refusal) and refusal.code is :denied
     stop(second)
 
-    scenarios.write_file("customers.json", customers)
+    scenarios.write_file("customers.json", acme_and_bolt)
     expect runs_after_start().1 == "" and answer_to(shop) == denied
   })
 }
 
 test "a second daemon can't use the folder, and the first goes on serving" {
-  with_machine(() => {
-    _ = start()
-    second = run_command("{serve_arguments} --socket other.sock")
+  with_machine(scene: () => {
+    _ = start_saving()
+    second = run_command("{serve_arguments} --state state --socket other.sock")
     expect second.exit_code == 1 and second.stderr.contains("another process is using")
-    expect client("purge /acme/a").exit_code == 0
+    expect run_client("purge /acme/a").exit_code == 0
   })
 }
 
 test "if a save fails, the daemon says why and exits with 1, with nothing accepted or run" {
   fault = each(scenarios.DiskFault.full, :error)
-  with_machine(() => {
-    daemon = start()
+  with_machine(scene: () => {
+    daemon = start_saving()
     var ann = Caller()
     scenarios.set_disk_fault(fault)
     ann.ask(["/acme/a"])
@@ -259,9 +206,9 @@ test "if a save fails, the daemon says why and exits with 1, with nothing accept
 }
 
 test "an answer that can't be saved isn't sent, and its request runs again" {
-  with_machine(() => {
+  with_machine(scene: () => {
     next_runs([Script { steps: [:sleep(10s)] }])
-    daemon = start()
+    daemon = start_saving()
     var ann = Caller()
     ann.ask(["/acme/a"])
     expect ann.hear() == "1 accepted"
@@ -274,8 +221,8 @@ test "an answer that can't be saved isn't sent, and its request runs again" {
 }
 
 test "a slow disk only delays things" {
-  with_machine(() => {
-    _ = start()
+  with_machine(scene: () => {
+    _ = start_saving()
     var ann = Caller()
     scenarios.set_disk_fault(:slow(45s))
     asked = Clock.monotonic()
@@ -286,13 +233,13 @@ test "a slow disk only delays things" {
 }
 
 test "restored requests fill the quota, which doesn't stop two connections from collecting one" {
-  with_machine(() => {
+  with_machine(scene: () => {
     next_runs([held, Script { steps: [:sleep(30s)] }])
-    daemon = start()
+    daemon = start_saving()
     name = hand_over(["/acme/a", "/acme/b", "/acme/c"])[2]
     stop(daemon)
-    scenarios.write_file("customers.json", customers.replace("1]", `1], "max_waiting": 2`))
-    _ = start()
+    scenarios.write_file("customers.json", acme_and_bolt.replace("1]", `1], "max_waiting": 2`))
+    _ = start_saving()
 
     var ann = Caller(), bo = Caller()
     ann.ask(["/acme/d"])
@@ -311,9 +258,9 @@ test "restored requests fill the quota, which doesn't stop two connections from 
 test "a collected answer is the one that was sent, whatever the date does meanwhile" {
   script = each(succeeding, failing)
   within = each(0s, 1m, Duration.from_ms(Int.max_value()))
-  with_machine(() => {
+  with_machine(scene: () => {
     Exec.register("evict", script)
-    var daemon = start("--tries 1"), ann = Caller()
+    var daemon = start_saving("--tries 1"), ann = Caller()
     ann.ask(["/acme/a"], within)
     some(:accepted(accepted)) = ann.next() else panic("it wasn't accepted")
     answer = ann.next()
@@ -321,7 +268,7 @@ test "a collected answer is the one that was sent, whatever the date does meanwh
       expect answer_to(accepted.request) == answer
       scenarios.move_clock(jump)
       stop(daemon)
-      daemon = start()
+      daemon = start_saving()
     }
 
     expect answer_to(accepted.request) == answer
@@ -329,8 +276,8 @@ test "a collected answer is the one that was sent, whatever the date does meanwh
 }
 
 test "only the newest answers are kept, and only for the user who asked" {
-  with_machine(() => {
-    var daemon = start("--keep 2"), names = List<Text>()
+  with_machine(scene: () => {
+    var daemon = start_saving("--keep 2"), names = List<Text>()
     for path in ["/acme/a", "/acme/b", "/acme/c"] {
       names += hand_over([path])
       wait(1s)
@@ -341,7 +288,7 @@ test "only the newest answers are kept, and only for the user who asked" {
       unknown = answer_to(names[0])
       expect answer_to("made-up") == unknown and answer_to(names[2], user: 1) == unknown
       stop(daemon)
-      daemon = start(flags)
+      daemon = start_saving(flags)
     }
 
     expect collect(names) == "1 unknown, 2 unknown, 3 /acme/c"
@@ -349,8 +296,8 @@ test "only the newest answers are kept, and only for the user who asked" {
 }
 
 test "lines that are waiting get their answers, though the run has more than are kept" {
-  with_machine(() => {
-    _ = start("--keep 1 --gather 5s")
+  with_machine(scene: () => {
+    _ = start_saving("--keep 1 --gather 5s")
     names = hand_over(["/acme/x/b", "/acme/x/", "/acme/x/a"])
     expect answer_to(names[0], user: 1) == answer_to("made-up")
     leaver = Caller()
@@ -364,8 +311,8 @@ test "lines that are waiting get their answers, though the run has more than are
 
 test "a line that collects has no other field" {
   other = each(`"path":"/acme/a"`, `"within_ms":5`, `"x":null`)
-  with_machine(() => {
-    _ = start()
+  with_machine(scene: () => {
+    _ = start_saving()
     name = hand_over(["/acme/a"])[0]
     var ann = Caller()
     ann.socket.add("\{\"request\":\"{name}\",{other}}\n")
@@ -377,34 +324,34 @@ test "a line that collects has no other field" {
 
 test "a publisher hands over its purges, and collects the same receipts after each restart" {
   how = each(Stop.all)
-  with_machine(() => {
+  with_machine(scene: () => {
     next_runs([held])
-    first = start()
-    detached = client("purge --detach /acme/a /acme/b")
+    first = start_saving()
+    detached = run_client("purge --detach /acme/a /acme/b")
     names = names_accepted_in(detached.stdout)
     expect (detached.exit_code, names.size, detached.stderr) == (0, 2, "")
     stop(first, how)
 
-    second = start()
-    collected = client("receipt {names.join(" ")}")
+    second = start_saving()
+    collected = run_client("receipt {names.join(" ")}")
     expect collected.exit_code == 0 and messages_in(collected.stdout).size == 2
     for at, message in messages_in(collected.stdout) {
       expect message is :receipt(receipt) and receipt.request == names[at]
     }
 
     stop(second, how)
-    expect runs_after_start().1 == "" and client("receipt {names.join(" ")}") == collected
+    expect runs_after_start().1 == "" and run_client("receipt {names.join(" ")}") == collected
 
-    mixed = client("receipt made-up {names[0]}")
+    mixed = run_client("receipt made-up {names[0]}")
     expect mixed.exit_code == 1 and mixed.stdout.lines().size == 1
     expect mixed.stderr.starts_with("condenser: made-up: refused: ")
   })
 }
 
 test "--detach fails unless every path is accepted" {
-  with_machine(() => {
-    _ = start()
-    detached = client("purge --detach /nobody/a /acme/a")
+  with_machine(scene: () => {
+    _ = start_saving()
+    detached = run_client("purge --detach /nobody/a /acme/a")
     expect detached.exit_code == 1 and names_accepted_in(detached.stdout).size == 1
     expect detached.stderr.contains("/nobody/a: refused: ")
   })
@@ -418,7 +365,7 @@ test "--detach ignores an answer that comes before the last path is accepted" {
   )
   first = `{"type":"accepted","line":1,"path":"/a","request":"ab-1"}`
   second = `{"type":"accepted","line":2,"path":"/b","request":"ab-3"}`
-  with_machine(() => {
+  with_machine(scene: () => {
     stand_in = scenarios.main_host().run_function(() => net.listen_at("purge.sock"))
     publisher = start_command("purge --detach --socket purge.sock /a /b")
     :ok(socket) = stand_in.next_client() else panic("the client didn't connect")
@@ -428,51 +375,51 @@ test "--detach ignores an answer that comes before the last path is accepted" {
 }
 
 test "plain purge prints only receipts, and names an accepted request that gets no answer" {
-  with_machine(() => {
+  with_machine(scene: () => {
     next_runs([succeeding, held])
-    daemon = start()
+    daemon = start_saving()
     publisher = start_command("purge --socket purge.sock /acme/a /acme/b")
     stop(daemon, each(:kill, :term))
     expect publisher.wait_for_exit(5s) == 1 and messages_in(publisher.stdout()) is [:receipt(_)]
 
     (_, some(name)) = publisher.stderr().cut_text("/acme/b: no answer yet for request ")
       else panic("it said {publisher.stderr()}")
-    _ = start()
+    _ = start_saving()
     expect collect([name.trim()]) == "1 /acme/b"
   })
 }
 
 test "a starred request comes back as its folder, and is collected with its star" {
   how = each(Stop.all)
-  with_machine(() => {
+  with_machine(scene: () => {
     next_runs([held])
-    first = start()
+    first = start_saving()
     _ = hand_over(["/acme/hold"], within: 0s)
     wait(1s)
-    [:accepted(accepted)] =
-      messages_in(client("purge --detach /bolt/img/logo-*").stdout) else panic("it wasn't accepted")
+    [:accepted(accepted)] = messages_in(run_client("purge --detach /bolt/img/logo-*").stdout)
+      else panic("it wasn't accepted")
     expect accepted.path == "/bolt/img/logo-*"
     stop(first, how)
 
     (second, runs) = runs_after_start()
-    collected = client("receipt {accepted.request}")
+    collected = run_client("receipt {accepted.request}")
     expect runs == "/acme/hold /bolt/img/"
     expect messages_in(collected.stdout) is [:receipt(receipt)]
       and (receipt.path, receipt.purged) == ("/bolt/img/logo-*", "/bolt/img/")
 
     stop(second, how)
-    expect runs_after_start().1 == "" and client("receipt {accepted.request}") == collected
+    expect runs_after_start().1 == "" and run_client("receipt {accepted.request}") == collected
   })
 }
 
 test "a star after part of a name is denied at a restart if its folder may no longer be widened" {
   policy = each(`"protected": []`, `"widen_at": 3, "protected": ["/bolt/img/big/"]`)
-  with_machine(() => {
+  with_machine(scene: () => {
     next_runs([held])
-    first = start()
+    first = start_saving()
     names = hand_over(["/bolt/img/logo-*", "/bolt/js/*"])
     stop(first)
-    scenarios.write_file("customers.json", customers.replace(`"widen_at": 3`, policy))
+    scenarios.write_file("customers.json", acme_and_bolt.replace(`"widen_at": 3`, policy))
     expect runs_after_start().1 == "/bolt/js/" and collect(names) == "1 denied, 2 /bolt/js/"
   })
 }
@@ -518,7 +465,7 @@ fn write_journal_from_before_stars() {
 }
 
 test "from before stars had a meaning, answers stay, and waiting requests follow the new rule" {
-  with_machine(() => {
+  with_machine(scene: () => {
     write_journal_from_before_stars()
     for expected_runs in ["/acme/img/ /bolt/a/ /bolt/a/z /bolt/b/", ""] {
       (daemon, runs) = runs_after_start()
@@ -549,28 +496,28 @@ fn put_back(backup: Map<Text, List<u8>>) {
 
 test "a request that a backup doesn't hold is unknown for good, and the others keep their receipts" {
   is_folder_older = each(false, true)
-  with_machine(() => {
+  with_machine(scene: () => {
     if is_folder_older { write_journal_from_before_stars() }
-    var daemon = start()
+    var daemon = start_saving()
     first = if is_folder_older { "ab-1" } else { hand_over(["/acme/first"])[0] }
-    receipt = client("receipt {first}")
+    receipt = run_client("receipt {first}")
     expect receipt.exit_code == 0
     stop(daemon, :term)
     backup = back_up()
 
-    daemon = start()
-    mine = names_accepted_in(client("purge --detach /acme/mine").stdout)[0]
+    daemon = start_saving()
+    mine = names_accepted_in(run_client("purge --detach /acme/mine").stdout)[0]
     stop(daemon, :term)
     put_back(backup)
-    daemon = start()
+    daemon = start_saving()
     others = List.filled_by(100, n => "/acme/{n}").join(" ")
-    expect client("purge /acme/other {others}").exit_code == 0
+    expect run_client("purge /acme/other {others}").exit_code == 0
 
     for _ in 0..2 {
-      expect collect([mine]) == "1 unknown" and client("receipt {mine}").exit_code == 1
-      expect client("receipt {first}") == receipt
+      expect collect([mine]) == "1 unknown" and run_client("receipt {mine}").exit_code == 1
+      expect run_client("receipt {first}") == receipt
       stop(daemon, :term)
-      daemon = start()
+      daemon = start_saving()
     }
   })
 }
@@ -581,8 +528,8 @@ type Chores = List<Chore> where it.size <= 12
 
 test "whichever backups are put back, a name only ever stands for one thing" (chores: Chores) {
   set_time_limit(120s)
-  with_machine(() => {
-    var daemon = start(), used = Set<Text>(), receipts = Map<Text, Message>()
+  with_machine(scene: () => {
+    var daemon = start_saving(), used = Set<Text>(), receipts = Map<Text, Message>()
 
     // The requests that the folder holds, and those that each backup does.
     var in_folder = Set<Text>(), backups = List.filled(1, (back_up(), in_folder))
@@ -599,7 +546,7 @@ test "whichever backups are put back, a name only ever stands for one thing" (ch
         }
         :restart(how) => {
           stop(daemon, how)
-          daemon = start()
+          daemon = start_saving()
         }
         :back_up => backups.push((back_up(), in_folder))
         :put_back(which) => {
@@ -607,7 +554,7 @@ test "whichever backups are put back, a name only ever stands for one thing" (ch
           (files, requests) = backups[which % backups.size]
           put_back(files)
           in_folder = requests
-          daemon = start()
+          daemon = start_saving()
         }
       }
     }

@@ -13,6 +13,18 @@ pub const customers_json = `
   ]
   `
 
+// Here it's Bolt that permits widening, and nobody is inside Acme.
+pub const acme_and_bolt = `
+  [
+    {"name": "acme", "root": "/acme/", "users": [0, 1]},
+    {"name": "bolt", "root": "/bolt/", "users": [0, 2], "widen_at": 3}
+  ]
+  `
+
+// Cove is inside that Acme, and root is listed for all three.
+pub const acme_bolt_and_cove: Text =
+  acme_and_bolt.replace("3}", `3}, {"name": "cove", "root": "/acme/hosted/cove/", "users": [0, 3]}`)
+
 pub fn customers() -> Customers {
   Customers(json.decode_strict<List<Customer>>(customers_json))
 }

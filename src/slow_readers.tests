@@ -1,28 +1,16 @@
 // These tests run the real main for callers that write, and are slow to read their replies.
 import exec { Script }
-import server/scenarios { HostProcess, start_command, wait, wait_for }
-import ./callers { Caller, purged }
-import ./main
+import server/scenarios { HostProcess, wait }
+import ./callers { Caller }
+import ./machine { purged, with_daemon }
 import ./protocol { Receipt }
+import ./samples
 
 with scenarios
 
-const customers = `
-  [
-    {"name": "acme", "root": "/acme/", "users": [0]},
-    {"name": "bolt", "root": "/bolt/", "users": [0], "widen_at": 3}
-  ]
-  `
-
-fn with_daemon(is_saving: Bool, scene: fn(HostProcess)) {
-  scenarios.run(main.main, autostart: false, files: [("customers.json", customers)], () => {
-    Exec.register("evict", Script {})
-    state = if is_saving { "--state state" } else { "" }
-    daemon =
-      start_command("serve --socket purge.sock --customers customers.json --run evict {state}")
-    wait_for(1m, () => daemon.stdout() != "")
-    scene(daemon)
-  })
+// The command ends at once, so that replies pile up.
+fn with_instant_runs(is_saving: Bool, scene: fn(HostProcess)) {
+  with_daemon(if is_saving { "--state state" } else { "" }, samples.acme_and_bolt, Script {}, scene)
 }
 
 fn Caller.flood(self, count: Size, padding: Size = 0) {
@@ -40,7 +28,7 @@ fn Caller.receipt_for(edit self, line: Int) -> Receipt {
 test "an urgent request runs behind unread receipts, and is late only if its run is" {
   is_saving = each(false, true)
   is_slow = each(false, true)
-  with_daemon(is_saving, _ => {
+  with_instant_runs(is_saving, _ => {
     if is_slow {
       Exec.register("evict", Script { steps: [:sleep(2s)] }, ["/acme/urgent"])
     }
@@ -99,7 +87,7 @@ test "whatever a caller has left unread, its purges run on time and each line ge
   is_done: Bool,
 ) {
   set_time_limit(120s)
-  with_daemon(is_saving, _ => {
+  with_instant_runs(is_saving, _ => {
     var other = Caller(), ann = Publisher { caller: Caller() }
     other.ask(["/acme/" + "x".repeat(2000)])
     name = other.receipt_for(1).request
@@ -147,7 +135,7 @@ test "whatever a caller has left unread, its purges run on time and each line ge
 test "a caller has 60 s to read, however much it writes meanwhile" {
   delay = each(55, 65)
   is_done = each(false, true)
-  with_daemon(false, _ => {
+  with_instant_runs(false, _ => {
     var ann = Caller()
     ann.flood(50, padding: 2000)
     if is_done { Net.shutdown(ann.socket) }
@@ -170,7 +158,7 @@ test "a caller has 60 s to read, however much it writes meanwhile" {
 }
 
 test "at SIGTERM, a caller that's behind gets the answers that were ready, and is told" {
-  with_daemon(false, daemon => {
+  with_instant_runs(false, daemon => {
     var ann = Caller()
     ann.flood(50, padding: 2000)
     wait(5s)
