@@ -230,7 +230,7 @@ a whole. So is that a run is saved before its command starts. These parts are pr
 - Reading the options and the customers, splitting and numbering a caller's lines, refusals, turning
   answers into JSON and writing them to the socket, and the `purge` and `receipt` clients.
 - That a slow reader's lines are acted on as they arrive, and that `late` is true to when they were
-  sent (src/slow_readers.tests, and test/slow_readers.py for 64 MiB and for when memory is short).
+  sent (src/scenes/slow_readers.tests, and test/slow_readers.py for 64 MiB and for when memory is short).
 - That every line is answered after a merge of 3,000,000 requests. That takes minutes, so run it by
   hand, as `PROGRAM=tmp/main slow/huge_merges.py`.
 - That what's saved is what comes back: writing and reading the entries, counting failed tries and

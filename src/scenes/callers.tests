@@ -5,7 +5,7 @@ import sockets
 import streams
 import tasks
 import server/scenarios { main_host, wait }
-import ./protocol { Message }
+import ../protocol { Message }
 
 with scenarios
 
@@ -57,3 +57,40 @@ pub fn Caller.hear(edit self, count: Size = 1) -> Text {
 
   heard.sorted().join(", ")
 }
+
+// Asks for the paths, and returns their requests' names.
+pub fn hand_over(paths: [Str], within: Duration = 1m) -> List<Text> {
+  var caller = Caller()
+  caller.ask(paths, within)
+  List.filled_by(paths.size, at => {
+    some(:accepted(accepted)) = caller.next() else panic("it wasn't accepted")
+    expect (accepted.line, accepted.path) == (at + 1, paths[at])
+    copy accepted.request
+  })
+}
+
+// Collects the answers on one connection, and sums them up.
+pub fn collect(names: [Text]) -> Text {
+  var caller = Caller()
+  caller.collect(names)
+  caller.hear(names.size)
+}
+
+pub fn answer_to(name: Text, user: Int = 0) -> Message {
+  var caller = Caller.of_user(user)
+  caller.collect([name])
+  caller.next() else panic("there's no answer")
+}
+
+pub fn messages_in(output: Str) -> List<Message> {
+  output.lines().map(line => json.decode<Message>(line))
+}
+
+pub fn names_accepted_in(output: Str) -> List<Text> {
+  messages_in(output).map(message => {
+    :accepted(accepted) = message else panic("the client printed {message.line()}")
+    copy accepted.request
+  })
+}
+
+pub fn number_in(name: Str) -> Int { name.cut('-').1?.to_int() else panic("{name} isn't a name") }

@@ -1,8 +1,8 @@
 // Sets up the simulated machine on which the scenes run the real main, and starts and stops it.
 import exec { Script }
 import server/scenarios { CommandResult, HostProcess, run_command, start_command, wait, wait_for }
-import ./main
-import ./samples
+import ../main
+import ../samples
 
 with scenarios
 

@@ -4,8 +4,8 @@ import json { Json }
 import tasks
 import server/scenarios { CommandResult, read_file, wait }
 import ./machine { launch, run_client, start, with_machine }
-import ./protocol { Message }
-import ./samples
+import ../protocol { Message }
+import ../samples
 
 with scenarios
 

@@ -3,8 +3,8 @@ import exec { Script }
 import server/scenarios { HostProcess, wait }
 import ./callers { Caller }
 import ./machine { purged, with_daemon }
-import ./protocol { Receipt }
-import ./samples
+import ../protocol { Receipt }
+import ../samples
 
 with scenarios
 
