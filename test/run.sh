@@ -33,6 +33,7 @@ cat > evict <<'END'
 echo $$ > pid
 printf '%s %s\n' "$PURGE_RUN" "$1" >> runs
 case $1 in
+  /acme/a) echo "out ${EDGE-} $1"; echo "err $1" >&2 ;;
   /acme/hangs) sleep 60 ;;
   /acme/killed) kill -KILL $$ ;;
   /acme/unfinished) sleep 60 & ;;
@@ -82,9 +83,15 @@ eventually is_gone "$(cat pid)"
 rm hold
 
 # The next daemon replaces the stale socket, and doesn't reuse a run's name.
+export EDGE=west
 start_daemon
-purge /acme/a > out
+purge /acme/a > out 2> err
 [ -z "$(cut -d ' ' -f 1 runs | sort | uniq -d)" ] || fail "two runs have the same name"
+
+# That command had the daemon's environment and its output, and the caller only saw the receipt.
+grep -qx "out west /acme/a" ready || fail "the daemon printed: $(cat ready)"
+grep -qx "err /acme/a" log || fail "the command's errors aren't in the log"
+[ "$(cut -d , -f 1 out err)" = '{"type":"receipt"' ] || fail "purge printed: $(cat out err)"
 
 kill -TERM "$daemon"
 wait "$daemon" || fail "the daemon didn't stop cleanly"

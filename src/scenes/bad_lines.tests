@@ -127,6 +127,32 @@ test "no part of an overlong line passes for a request" {
   })
 }
 
+test "a line may end in a carriage return, which doesn't count towards its length" {
+  request = `{"path":"/acme/a"}`
+  lines: List<Text> = [request, request.pad_start(32_768), request.pad_start(32_769), "[]", request]
+  with_daemon(scene: _ => {
+    var ann = Caller()
+    ann.socket.add(lines.join("\r\n") + "\r\n")
+    for (line, reason) in [(3, "the line is too long"), (4, "must be an object")] {
+      expect ann.next() is some(:refused(refusal))
+        and refusal.code is :invalid
+        and (refusal.line, refusal.reason) == (line, reason)
+    }
+
+    expect ann.hear(3) == "1 /acme/a, 2 /acme/a, 5 /acme/a"
+  })
+}
+
+test "a connection that begins with an HTTP request is closed, and purges nothing" {
+  with_daemon(scene: _ => {
+    var browser = Caller(), ann = Caller()
+    browser.socket.add("POST / HTTP/1.1\r\nHost: x\r\n\r\n" + `{"path":"/acme/a"}` + "\n")
+    expect browser.hear() == "closed"
+    ann.ask(["/acme/b"])
+    expect ann.hear() == "1 /acme/b" and purged() == "/acme/b"
+  })
+}
+
 test "a line that collects has no other field" {
   other = each(`"path":"/acme/a"`, `"within_ms":5`, `"x":null`)
   with_machine(scene: () => {

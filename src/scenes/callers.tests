@@ -1,4 +1,5 @@
 // What the scenes use to talk to the daemon.
+import exec { Script }
 import json
 import net
 import sockets
@@ -6,6 +7,7 @@ import streams
 import tasks
 import server/scenarios { main_host, wait }
 import ../protocol { Message }
+import ./machine { next_runs, purged }
 
 with scenarios
 
@@ -67,6 +69,13 @@ pub fn hand_over(paths: [Str], within: Duration = 1m) -> List<Text> {
     expect (accepted.line, accepted.path) == (at + 1, paths[at])
     copy accepted.request
   })
+}
+
+// Hands over /acme/hold, and waits for its run to start. It ends by itself after 30 s.
+pub fn hold() {
+  next_runs([Script { steps: [:sleep(30s)] }])
+  _ = hand_over(["/acme/hold"], within: 0s)
+  scenarios.wait_for(5s, () => purged().ends_with("/acme/hold"))
 }
 
 // Collects the answers on one connection, and sums them up.

@@ -2,7 +2,7 @@
 import exec { Script }
 import net
 import server/scenarios { main_host, start_command, wait }
-import ./callers { collect, messages_in, names_accepted_in }
+import ./callers { collect, hand_over, hold, messages_in, names_accepted_in }
 import ./machine {
   Stop, held, next_runs, purged, run_client, runs_after_start, start_saving, stop, succeeding,
   with_daemon, with_machine,
@@ -94,6 +94,20 @@ test "a publisher hands over its purges, and collects the same receipts after ea
     mixed = run_client("receipt made-up {names[0]}")
     expect mixed.exit_code == 1 and mixed.stdout.lines().size == 1
     expect mixed.stderr.starts_with("condenser: made-up: refused: ")
+  })
+}
+
+test "a name that's given twice gets its receipt twice, from one run" {
+  with_machine(scene: () => {
+    _ = start_saving()
+    hold()
+    name = hand_over(["/acme/a"])[0]
+    collected = run_client("receipt {name} {name}")
+    [first, second] = collected.stdout.lines() else panic("it printed {collected.stdout}")
+    expect messages_in(first) is [:receipt(receipt)]
+      and (receipt.line, receipt.request) == (1, name)
+    expect second == first.replace(`"line":1`, `"line":2`)
+    expect collected.exit_code == 0 and purged() == "/acme/hold /acme/a"
   })
 }
 

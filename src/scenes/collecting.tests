@@ -85,6 +85,23 @@ test "only the newest answers are kept, and only for the user who asked" {
   })
 }
 
+test "requests that a restart denies are the newest answers, in order of arrival" {
+  with_machine(scene: () => {
+    first = start_saving("--keep 2")
+    var names = hand_over(["/acme/old"])
+    expect collect(names) == "1 /acme/old"
+    stop(first, :term)
+
+    second = start_saving("--keep 2 --gather 1h")
+    names += hand_over(["/bolt/c/1", "/bolt/b/1", "/bolt/a/1"])
+    stop(second, :term)
+
+    scenarios.write_file("customers.json", `[{"name": "acme", "root": "/acme/", "users": [0]}]`)
+    _ = start_saving("--keep 2 --gather 1h")
+    expect collect(names) == "1 unknown, 2 unknown, 3 denied, 4 denied"
+  })
+}
+
 test "lines that are waiting get their answers, though the run has more than are kept" {
   with_machine(scene: () => {
     _ = start_saving("--keep 1 --gather 5s")

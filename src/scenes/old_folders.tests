@@ -1,14 +1,17 @@
 // State folders that an earlier version wrote, or that were put back from a backup.
 import bytes
 import io
+import json
 import server/scenarios
 import server/wal
 import ../condenser { Outcome }
 import ../jobs { SavedRequest }
 import ../ledger { Ending, Entry, Mark, SavedRun }
 import ../protocol { Message }
-import ./callers { answer_to, collect, hand_over, names_accepted_in, number_in }
-import ./machine { Stop, run_client, runs_after_start, start_saving, stop, with_machine }
+import ./callers { answer_to, collect, hand_over, hold, names_accepted_in, number_in }
+import ./machine {
+  Stop, failing, purged, run_client, runs_after_start, start_saving, stop, with_machine,
+}
 
 with scenarios
 
@@ -151,5 +154,83 @@ test "whichever backups are put back, a name only ever stands for one thing" (ch
     for name, receipt in receipts {
       expect answer_to(name) == if in_folder.has(name) { receipt } else { unknown }
     }
+  })
+}
+
+test "a request that's waiting in a backup runs again, under a new run's name" {
+  with_machine(scene: () => {
+    first = start_saving("--gather 2s")
+    name = hand_over(["/acme/a"])[0]
+    stop(first, :term)
+    expect purged() == ""
+    backup = back_up()
+
+    second = start_saving("--gather 2s")
+    :receipt(earlier) = answer_to(name) else panic("there's no receipt")
+    stop(second, :term)
+    put_back(backup)
+    _ = start_saving("--gather 2s")
+    :receipt(later) = answer_to(name) else panic("there's no receipt")
+    expect purged() == "/acme/a /acme/a"
+    expect earlier.request == name and later.request == name and earlier.run != later.run
+  })
+}
+
+// What three starts left: a receipt, a failure and a request that's waiting.
+data History { names: List<Text>, answers: List<Message> }
+
+fn make_three_starts() -> History {
+  Exec.register("evict", failing, ["/acme/bad/b"])
+  var history = History { names: [], answers: [] }
+  for path in ["/acme/a", "/acme/bad/b"] {
+    daemon = start_saving("--tries 1")
+    name = hand_over([path])[0]
+    history.answers.push(answer_to(name))
+    history.names.push(name)
+    stop(daemon, :term)
+  }
+
+  daemon = start_saving("--tries 1")
+  hold()
+  history.names += hand_over(["/acme/c"])
+  stop(daemon, :term)
+  history
+}
+
+// The built program made the same three starts in January 2027, and left this folder.
+const three_starts: [(Str, [u8])] = embed "three_starts/"
+
+fn put_back_three_starts() -> History {
+  put_back(Map.of(three_starts, ((file, contents)) => ("state/{file}", copy contents)))
+  answers = [
+    `{"type":"receipt","line":1,"path":"/acme/a","request":"851d12a9f3912b6e-1",`
+      + `"run":"851d12a9f3912b6e-2","purged":"/acme/a","began":"2027-01-07T19:28:01.184455Z",`
+      + `"ended":"2027-01-07T19:28:01.186225Z","late":false}`,
+    `{"type":"failed","line":1,"path":"/acme/bad/b","run":"c23748cfbb21cbf2-4",`
+      + `"reason":"it exited with 1"}`,
+  ]
+
+  History {
+    names: ["851d12a9f3912b6e-1", "c23748cfbb21cbf2-3", "d27f5d7b17bc156b-7"],
+    answers: answers.map(line => json.decode<Message>(line)),
+  }
+}
+
+test "each name keeps the id of the start that gave it out, whichever version that was" {
+  is_folder_older = each(false, true)
+  with_machine(scene: () => {
+    History { names, answers } = if is_folder_older {
+      put_back_three_starts()
+    } else {
+      make_three_starts()
+    }
+
+    expect answers is [:receipt(_), :failed(_)]
+
+    _ = start_saving("--tries 1")
+    expect names[..2].map(name => answer_to(name)) == answers
+    :receipt(receipt) = answer_to(names[2]) else panic("there's no receipt")
+    expect receipt.request == names[2] and number_in(receipt.run) > number_in(names[2])
+    expect Set.of((names + [receipt.run]).map(name => copy name.cut('-').0)).size == 4
   })
 }

@@ -1,0 +1,3 @@
+
+967408041 728 9 4 419
+
