@@ -1,6 +1,5 @@
 #!/usr/bin/env python3
 """Floods the built daemon, $PROGRAM, with the largest loads that its default limits allow."""
-import json
 import os
 import resource
 import socket
@@ -9,23 +8,22 @@ from contextlib import ExitStack, suppress
 from pathlib import Path
 
 sys.dont_write_bytecode = True
-from harness import CUSTOMERS, ask, busy_daemon, connect, eventually, hold, idle_daemon, runs
+from harness import (
+    CUSTOMERS, Publisher, ask, busy_daemon, connect, customer, eventually, hold, idle_daemon, runs,
+)
 
 QUOTA = 1_000_000
 
 
-def flood(paths, last_line, refusal, folder):
-    """Checks that the paths need one run. `last_line` is refused, which shows that all were read."""
-    with busy_daemon(), connect() as caller:
-        ask(caller, [*paths, last_line])
-        answers = map(json.loads, caller.makefile("rb"))
-        assert next(answers)["code"] == refusal
+def flood(paths, folder, then_refused={}):
+    """Checks that the paths need one run, and that each that follows is refused with its code."""
+    with busy_daemon(), Publisher() as publisher:
+        refusals = publisher.ask([*paths, *then_refused])
+        expected = list(enumerate(then_refused.values(), start=len(paths) + 1))
+        assert [(refusal["line"], refusal["code"]) for refusal in refusals] == expected
         hold.unlink()
-        unanswered = dict(enumerate(paths, start=1))
-        while unanswered:
-            receipt = next(answers)
-            assert (receipt["type"], receipt["purged"]) == ("receipt", folder), receipt
-            assert receipt["path"] == unanswered.pop(receipt["line"])
+        for path, receipt in publisher.answers():
+            assert (receipt["type"], receipt["path"], receipt["purged"]) == ("receipt", path, folder)
         assert runs() == ["/acme/first", folder]
 
 
@@ -39,7 +37,7 @@ def callers_that_leave_free_their_sockets():
 
 def strangers_take_no_room(chatter):
     """More strangers connect than the daemon has room for, and it never says that it's full."""
-    customers = [{"name": "acme", "root": "/acme/", "users": [os.getuid() + 1]}]
+    customers = [customer("acme", users=[os.getuid() + 1])]
 
     def allow_few_files():
         resource.setrlimit(resource.RLIMIT_NOFILE, (256, 256))
@@ -65,9 +63,8 @@ def a_caller_may_write_everything_before_it_reads():
 
 def seconds_to_admit(paths, customers):
     """Returns the daemon's processor time, from its start until it has admitted the paths."""
-    with busy_daemon(customers) as daemon, connect() as caller:
-        ask(caller, [*paths, ""])
-        assert json.loads(caller.recv(200))["code"] == "invalid"
+    with busy_daemon(customers) as daemon, Publisher() as publisher:
+        assert not publisher.ask(paths)
         user, system = Path(f"/proc/{daemon.pid}/stat").read_text().split()[13:15]
         return (int(user) + int(system)) / os.sysconf("SC_CLK_TCK")
 
@@ -90,25 +87,25 @@ def a_deep_path_costs_little_more_than_a_long_one():
 
 
 # Widening condenses a whole site's files.
-flood([f"/acme/{n % 100}/{n}" for n in range(100_000)], "", "invalid", "/acme/")
+flood([f"/acme/{n % 100}/{n}" for n in range(100_000)], "/acme/")
 
 # Without it, the tree holds a whole quota of jobs until a folder absorbs them.
-flood([f"/bolt/{n % 1000}/{n}" for n in range(QUOTA - 1)] + ["/bolt/"], "/bolt/a", "busy", "/bolt/")
+flood([f"/bolt/{n % 1000}/{n}" for n in range(QUOTA - 1)] + ["/bolt/"], "/bolt/", {"/bolt/a": "busy"})
 
 # These paths are as long and as deep as they can be, and the last is a byte too long.
 deep = [f"/bolt/{n:04}" + "/a" * 2043 for n in range(2000)]
-flood(deep + ["/bolt/"], deep[0] + "a", "invalid", "/bolt/")
+flood(deep + ["/bolt/"], "/bolt/", {deep[0] + "a": "invalid"})
 
 # A whole quota of stars shares one job, and the longest starred paths are absorbed as their folders.
-flood([f"/acme/img/{n}-*" for n in range(QUOTA - 1)], "", "invalid", "/acme/img/")
-flood([path[:-1] + "*" for path in deep] + ["/bolt/*"], deep[0] + "*", "invalid", "/bolt/")
+flood([f"/acme/img/{n}-*" for n in range(QUOTA - 1)], "/acme/img/")
+flood([path[:-1] + "*" for path in deep] + ["/bolt/*"], "/bolt/", {deep[0] + "*": "invalid"})
 
 callers_that_leave_free_their_sockets()
 a_caller_may_write_everything_before_it_reads()
 for chatter in [b"", b"x", b'{"path":"/acme/a"}\n', b"GET / HTTP/1.1\r\n"]:
     strangers_take_no_room(chatter)
 
-many_roots = [{"name": f"c{n}", "root": f"/c{n}/", "users": []} for n in range(50_000)]
+many_roots = [customer(f"c{n}", users=[]) for n in range(50_000)]
 many_protected = [{**many_roots[0], "protected": [f"/c0/{n}/" for n in range(50_000)]}]
 for others in [many_roots, many_protected]:
     # These are files, folders, and files that are widened.

@@ -1,28 +1,23 @@
 #!/usr/bin/env python3
 """Fills a folder with a whole quota of requests in the built daemon, and fails its only try."""
-import json
 import sys
 from pathlib import Path
 
 sys.dont_write_bytecode = True
-from harness import ask, connect, hold, hold_up_runs, idle_daemon, runs
+from harness import Publisher, hold, hold_up_runs, idle_daemon, runs
 
 QUOTA = 1_000_000
 
 
 def a_failed_folder_leads_to(last_runs, path_count):
     Path("fail-once").touch()
-    with idle_daemon(flags="--tries 1"), connect() as caller:
+    with idle_daemon(flags="--tries 1"), Publisher() as publisher:
         hold_up_runs()
         paths = ["/bolt/"] + [f"/bolt/{n % path_count}" for n in range(QUOTA - 1)]
-        ask(caller, [*paths, "/bolt/a"])
-        answers = map(json.loads, caller.makefile("rb"))
-        assert next(answers)["code"] == "busy"
+        [refusal] = publisher.ask([*paths, "/bolt/a"])
+        assert (refusal["line"], refusal["code"]) == (QUOTA + 1, "busy")
         hold.unlink()
-        unanswered = dict(enumerate(paths, start=1))
-        while unanswered:
-            answer = next(answers)
-            path = unanswered.pop(answer["line"])
+        for path, answer in publisher.answers():
             if path in last_runs:
                 assert (answer["type"], answer["purged"]) == ("receipt", path), answer
             else:

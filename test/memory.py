@@ -1,47 +1,13 @@
 #!/usr/bin/env python3
 """Tries the built daemon at the limit of its memory."""
-import json
 import os
 import sys
 from pathlib import Path
 
 sys.dont_write_bytecode = True
-from harness import ask, busy_daemon, connect, eventually, hold, hold_up_runs, idle_daemon, runs
-
-
-class Publisher:
-    """A caller that keeps track of which of its lines were admitted."""
-
-    def __init__(self):
-        self.socket = connect()
-        self.answers = map(json.loads, self.socket.makefile("rb"))
-        self.lines_sent = 0
-        self.admitted = set()
-
-    def ask(self, paths):
-        """Returns false if memory was short. No run may end meanwhile."""
-        # A path that's denied ends the batch, so its refusal shows that the batch was read.
-        ask(self.socket, [*paths, "/nobody/a"])
-        self.admitted.update(range(self.lines_sent + 1, self.lines_sent + len(paths) + 2))
-        self.lines_sent += len(paths) + 1
-        has_room = True
-        while self.lines_sent in self.admitted:
-            refusal = next(self.answers)
-            self.admitted.remove(refusal["line"])
-            has_room = has_room and refusal["reason"] != "the daemon is short of memory"
-        return has_room
-
-    def fill_memory(self, pattern):
-        """Asks for numbered paths until memory is short, and returns how many are waiting."""
-        while self.ask([pattern.format(self.lines_sent + n) for n in range(99)]):
-            pass
-        return len(self.admitted)
-
-    def expect_receipts(self):
-        while self.admitted:
-            receipt = next(self.answers)
-            assert receipt["type"] == "receipt", receipt
-            self.admitted.remove(receipt["line"])
+from harness import (
+    Publisher, ask, busy_daemon, eventually, fill_memory, hold, hold_up_runs, idle_daemon, runs,
+)
 
 
 def a_shortage_of_memory_loses_no_request(limit, padding):
@@ -49,12 +15,12 @@ def a_shortage_of_memory_loses_no_request(limit, padding):
     Path("fail-once").touch()
     with busy_daemon(STET_MEMORY=limit):
         publisher = Publisher()
-        publisher.ask(["/bolt/"])
-        assert publisher.fill_memory("/bolt/a/{}" + padding) > 1000
+        assert not publisher.ask(["/bolt/"])
+        assert len(fill_memory(publisher.admit, "/bolt/a/{}" + padding)) > 1000
         hold.unlink()
         publisher.expect_receipts()
         ask(publisher.socket, ["/bolt/a"])
-        assert next(publisher.answers)["type"] == "receipt"
+        assert next(publisher.incoming)["type"] == "receipt"
 
 
 def a_failed_folder_may_split_at_the_limit():
@@ -68,18 +34,17 @@ esac
 """
     hold.touch()
     environment = os.environ | {"STET_MEMORY": "48M"}
-    with idle_daemon(evict=evict, flags="--tries 2", env=environment), connect() as other:
-        ask(other, ["/bolt/"])
+    with idle_daemon(evict=evict, flags="--tries 2", env=environment), Publisher() as other:
+        assert not other.ask(["/bolt/"])
         eventually(runs)
 
-        # This runs between the folder's two tries. The blank line's refusal shows that it was read.
-        other.sendall(b'{"path":"/acme/first","within_ms":0}\n\n')
-        assert json.loads(other.recv(200))["code"] == "invalid"
+        # This runs between the folder's two tries.
+        assert not other.ask(["/acme/first"], within_ms=0)
         Path("fail").touch()
         eventually(lambda: runs() == ["/bolt/", "/acme/first"])
 
         publisher = Publisher()
-        count = publisher.fill_memory("/bolt/{}" + "x" * 4000 + "/a")
+        count = len(fill_memory(publisher.admit, "/bolt/{}" + "x" * 4000 + "/a"))
         hold.unlink()
         publisher.expect_receipts()
         assert count > 1000 and len(runs()) == 3 + count
@@ -96,9 +61,9 @@ case $1 in */) exit 1 ;; esac
     with idle_daemon(evict=evict, flags="--tries 1", env=environment):
         hold_up_runs()
         publisher = Publisher()
-        while publisher.ask([pattern.format(batch=publisher.lines_sent, n=n) for n in range(100)]):
+        while not publisher.ask([pattern.format(at=publisher.lines_sent, n=n) for n in range(100)]):
             pass
-        assert len(publisher.admitted) > 1000
+        assert len(publisher.unanswered) > 1000
         hold.unlink()
         publisher.expect_receipts()
 
@@ -108,7 +73,7 @@ def callers_that_stay_connected_leave_room_for_others():
         publishers = [Publisher() for _ in range(20)]
         for at, publisher in enumerate(publishers):
             hold.touch()
-            assert publisher.ask(["/bolt/a"] * 10_000), f"memory is short after {at} callers"
+            assert not publisher.ask(["/bolt/a"] * 10_000), f"memory is short after {at} callers"
             hold.unlink()
             publisher.expect_receipts()
 
@@ -119,7 +84,7 @@ LARGE_LIMIT = "400M"
 
 def room_in_a_new_daemon():
     with busy_daemon(STET_MEMORY=LARGE_LIMIT):
-        return Publisher().fill_memory("/bolt/a")
+        return len(fill_memory(Publisher().admit, "/bolt/a"))
 
 
 def answered_requests_leave_no_memory_behind(before, pattern, has_failed_run):
@@ -128,14 +93,14 @@ def answered_requests_leave_no_memory_behind(before, pattern, has_failed_run):
         publisher = Publisher()
 
         # The folder comes last, so until then the paths may have jobs of their own.
-        assert publisher.ask([pattern.format(n) for n in range(before // 2)] + ["/bolt/"])
+        assert not publisher.ask([pattern.format(n) for n in range(before // 2)] + ["/bolt/"])
         if has_failed_run:
             Path("fail-once").touch()
         hold.unlink()
         publisher.expect_receipts()
 
         hold_up_runs()
-        after = publisher.fill_memory("/bolt/a")
+        after = len(fill_memory(publisher.admit, "/bolt/a"))
         assert after > 0.99 * before, f"room for {before} requests, and then for {after}"
 
 
@@ -144,7 +109,7 @@ for limit, padding in [("100M", 0), ("200M", 200), ("48M", 4000)]:
 a_failed_folder_may_split_at_the_limit()
 
 # All the requests share 100 last runs, or else each needs its own.
-for pattern in ["/acme/x/{n}", "/acme/{batch}/x/{n}" + "x" * 4000]:
+for pattern in ["/acme/x/{n}", "/acme/{at}/x/{n}" + "x" * 4000]:
     last_runs_may_begin_at_the_limit(pattern)
 
 callers_that_stay_connected_leave_room_for_others()

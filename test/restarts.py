@@ -14,7 +14,7 @@ from pathlib import Path
 sys.dont_write_bytecode = True
 from harness import (
     ask, collect, connect, eventually, hand_over, hold, hold_up_runs, runs,
-    saving_daemon, start_afresh,
+    saving_daemon, serve_command, start_afresh,
 )
 
 state = Path("state")
@@ -66,12 +66,9 @@ def damage_stops_the_daemon():
         hand_over(["/bolt/a", "/bolt/last"])
     journal = max(state.iterdir(), key=lambda file: file.stat().st_size)
     whole = journal.read_bytes()
-    arguments = "serve --socket purge.sock --customers customers.json --run ./evict --state state"
     for damaged in [whole.replace(b"/last", b"/lost"), whole.replace(b"/first", b"/worst"), b"junk"]:
         journal.write_bytes(damaged)
-        ended = subprocess.run(
-            [os.environ["PROGRAM"], *arguments.split()], capture_output=True, timeout=20
-        )
+        ended = subprocess.run(serve_command("--state state"), capture_output=True, timeout=20)
         assert ended.returncode == 1 and b"can't use the state folder" in ended.stderr, ended
 
 
@@ -120,10 +117,9 @@ def a_failed_save_loses_nothing():
     def limit_file_size():
         resource.setrlimit(resource.RLIMIT_FSIZE, (200_000, 200_000))
 
-    arguments = "serve --socket purge.sock --customers customers.json --run ./evict --state state"
     hold.touch()
     with subprocess.Popen(
-        [os.environ["PROGRAM"], *arguments.split()],
+        serve_command("--state state"),
         stdout=subprocess.PIPE,
         stderr=subprocess.PIPE,
         preexec_fn=limit_file_size,

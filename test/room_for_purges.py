@@ -1,6 +1,5 @@
 #!/usr/bin/env python3
 """Checks that the built daemon accepts about as many purges whatever answers it has been keeping."""
-import json
 import os
 import random
 import sys
@@ -10,12 +9,8 @@ from concurrent.futures import ProcessPoolExecutor
 from functools import partial
 
 sys.dont_write_bytecode = True
-from harness import ask, connect, hand_over, hold, hold_up_runs, idle_daemon
+from harness import WIDENING_BOLT, fill_memory, hand_over, hold_up_runs, idle_daemon, purge_together
 
-CUSTOMERS = [
-    {"name": "acme", "root": "/acme/", "users": [os.getuid()]},
-    {"name": "bolt", "root": "/bolt/", "users": [os.getuid()], "widen_at": 3},
-]
 EVICT = """#!/bin/sh
 echo "$1" >> runs
 while [ -e hold ]; do sleep 0.01; done
@@ -23,22 +18,11 @@ case $1 in /acme/bad/*) exit 1 ;; esac
 """
 
 
-def purge_together(paths):
-    """Waits for the receipts, apart from those for the bad paths, which are left to pause."""
-    hold_up_runs()
-    with connect() as caller, caller.makefile("rb") as lines:
-        ask(caller, paths)
-        replies = map(json.loads, lines)
-        assert all(next(replies)["type"] == "accepted" for _ in paths)
-        hold.unlink()
-        assert all(next(replies)["type"] == "receipt" for path in paths if "/bad/" not in path)
-
-
 def room_after(rounds, limit, pauses, flags):
     """Returns how many new purges are accepted after the rounds, in a flood after each pause."""
     os.chdir(tempfile.mkdtemp(dir="."))
     flags = f"--state state --gather 0s --pause 1h {flags}"
-    with idle_daemon(CUSTOMERS, EVICT, flags, env=os.environ | {"STET_MEMORY": limit}):
+    with idle_daemon(WIDENING_BOLT, EVICT, flags, env=os.environ | {"STET_MEMORY": limit}):
         for paths in rounds:
             purge_together(paths)
 
@@ -46,10 +30,7 @@ def room_after(rounds, limit, pauses, flags):
         count = 0
         for pause in pauses:
             time.sleep(pause)
-            accepted = 500
-            while accepted == 500:
-                accepted = len(hand_over([f"/bolt/a/{count + n}" for n in range(500)]))
-                count += accepted
+            count += len(fill_memory(hand_over, "/bolt/a/{}", batch=500, first=count))
         return count
 
 

@@ -1,7 +1,6 @@
 #!/usr/bin/env python3
 """Tries the built daemon with callers that write, and are slow to read their replies."""
 import json
-import os
 import socket
 import sys
 import time
@@ -11,24 +10,18 @@ from itertools import islice
 
 sys.dont_write_bytecode = True
 from harness import (
-    ask, collect, collecting_lines, connect, eventually, hand_over, runs, saving_daemon, start_afresh,
+    WIDENING_BOLT, ask, asking_lines, collect, collecting_lines, connect, eventually, hand_over,
+    runs, saving_daemon, send, start_afresh,
 )
-
-CUSTOMERS = [
-    {"name": "acme", "root": "/acme/", "users": [os.getuid()]},
-    {"name": "bolt", "root": "/bolt/", "users": [os.getuid()], "widen_at": 3},
-]
 
 
 def a_flood_is_purged_before_its_caller_reads():
     start_afresh()
-    with saving_daemon(customers=CUSTOMERS), connect() as caller, caller.makefile("rb") as lines:
-        asks = (f'{{"path":"/bolt/a/{n}","within_ms":3000}}\n' for n in range(50_000))
-        caller.sendall("".join(asks).encode())
+    with saving_daemon(customers=WIDENING_BOLT), connect() as caller:
+        send(caller, asking_lines([f"/bolt/a/{n}" for n in range(50_000)], within_ms=3000))
         time.sleep(10)
         runs_before_reading, accepted, answered = runs(), set(), set()
-        for _ in range(100_000):
-            reply = json.loads(next(lines))
+        for reply in map(json.loads, islice(caller.makefile("rb"), 100_000)):
             if reply["type"] == "accepted":
                 accepted.add(reply["line"])
             else:
@@ -52,7 +45,7 @@ def a_caller_may_write_64_mib_and_no_more():
     line = b'{"path":"/bolt/a/' + b"x" * 236 + b'"}\n'
     count = (64 << 20) // len(line) - 1
     start_afresh()
-    with saving_daemon(customers=CUSTOMERS), connect() as caller:
+    with saving_daemon(customers=WIDENING_BOLT), connect() as caller:
         caller.sendall(line * count)
         ask(caller, ["/acme/urgent"])
         eventually(lambda: "/acme/urgent" in runs())
@@ -70,7 +63,7 @@ def a_caller_may_write_64_mib_and_no_more():
 def late_is_true_though_memory_is_short(filler):
     """The replies need more memory than there is, so the last line may have to wait."""
     start_afresh()
-    with saving_daemon(customers=CUSTOMERS, STET_MEMORY="48M"), connect() as caller:
+    with saving_daemon(customers=WIDENING_BOLT, STET_MEMORY="48M"), connect() as caller:
         [name] = hand_over(["/acme/kept"])
         collect([name])
         lines = filler.replace("NAME", name) * 50_000
@@ -90,7 +83,7 @@ def late_is_true_though_memory_is_short(filler):
 
 def callers_that_never_read_cost_others_nothing():
     start_afresh()
-    with saving_daemon(customers=CUSTOMERS, STET_MEMORY="100M"), ExitStack() as stack:
+    with saving_daemon(customers=WIDENING_BOLT, STET_MEMORY="100M"), ExitStack() as stack:
         kept = hand_over([f"/bolt/kept/{n}" for n in range(1000)])
         collect(kept)
         floods = ["\n" * 100_000, "x\n\n" * 50_000, "".join(collecting_lines(kept * 10))]
@@ -101,8 +94,22 @@ def callers_that_never_read_cost_others_nothing():
         assert [answer["type"] for answer in collect(kept + names)] == ["receipt"] * 21_000
 
 
+def answers_leave_room_for_a_caller_that_writes_before_it_reads():
+    start_afresh()
+    path = "/bolt/" + "x" * 4000
+    with saving_daemon("--gather 0s", STET_MEMORY="48M"):
+        for _ in range(200):
+            collect(hand_over([path] * 50)[-1:])
+        with connect() as caller:
+            caller.settimeout(20)
+            ask(caller, [path] * 1000)
+            caller.shutdown(socket.SHUT_WR)
+            assert sum(b'"receipt"' in line for line in caller.makefile("rb")) == 1000
+
+
 a_flood_is_purged_before_its_caller_reads()
 a_caller_may_write_64_mib_and_no_more()
 for filler in ["x\n\n" * 2, '{"request":"NAME"}\n']:
     late_is_true_though_memory_is_short(filler)
 callers_that_never_read_cost_others_nothing()
+answers_leave_room_for_a_caller_that_writes_before_it_reads()
