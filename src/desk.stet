@@ -8,16 +8,13 @@ import ./condenser { Answer, Condenser, Order, OverQuota, Report, Retries }
 import ./customers { Customers, Denial }
 import ./jobs { Number, Origin, SavedRequest }
 import ./ledger { Ending, Entry, Found, Kept, Ledger, Mark, Progress, SavedRun }
+import ./outboxes { Outboxes, Reply, memory_to_collect }
 import ./protocol { Refusal }
 import ./targets { Target }
 
 pub const work_added = tasks.Notify.new()
 pub const changed = tasks.Notify.new()
 pub const saved = tasks.Notify.new()
-const answer_added = tasks.Notify.new()
-
-// A run may answer a million requests, and a session sends them a few at a time.
-const answers_per_write = 256
 
 pub shared port Desk = State {
   join,
@@ -32,8 +29,8 @@ pub shared port Desk = State {
   next_retry,
   begin_run,
   end_run,
-  has_answers,
-  take_answers,
+  has_replies,
+  take_replies,
   has_unsaved,
   begin_save,
   end_save,
@@ -42,64 +39,6 @@ pub shared port Desk = State {
   mark,
   summarize,
   entries_being_saved,
-}
-
-// What a session has to tell its caller.
-pub type Reply =
-  | accepted(origin: Origin, number: Number, path: Text)
-  | answered(Answer)
-  | collected(origin: Origin, kept: Frozen<Kept>)
-  // The lines after the first are refused alike.
-  | refused(caller: Int, first: Refusal, count: Int)
-
-fn Reply.origin(self) -> Origin {
-  match self {
-    :accepted(origin, _, _) | :collected(origin, _) => origin
-    :answered(answer) => answer.request.origin
-    :refused(caller, first, _) => Origin { caller, line: first.line }
-  }
-}
-
-spec fn Reply.is_for(self, user: u32) -> Bool {
-  if self is :collected(_, kept) { kept.request.user == user } else { true }
-}
-
-// Whether it's the answer to the line's own request.
-spec fn Reply.answers(self, origin: Origin) -> Bool {
-  self is :answered(answer) and answer.request.origin == origin
-}
-
-// About how much memory a reply takes in an outbox.
-fn Reply.memory(self) -> Int {
-  match self {
-    :accepted(_, _, path) => memory_to_queue + path.size
-    :answered(answer) => memory_to_queue + answer.request.path.size
-    :refused(_, first, _) => memory_to_queue + first.reason.size
-    :collected(_, kept) => memory_to_collect + 2 * kept.request.path.size
-  }
-}
-
-data Outbox { user: u32, replies: Deque<Reply> = Deque(), bytes: Int = 0 }
-
-// Takes the oldest reply, or the first line's share of one that refuses several.
-fn Outbox.pop(edit self) -> Reply? {
-  claim @user == old @user and (result is none) == (old @replies).is_empty()
-  claim every origin: Origin {
-    @replies.count(reply => reply.answers(origin))
-        + Int(result is some(taken) and taken.answers(origin))
-      == (old @replies).count(reply => reply.answers(origin))
-  }
-
-  if edit @replies.first() is some(:refused(caller, first, count)) and count > 1 {
-    share = Reply.refused(caller, first, count: 1)
-    first.line += 1
-    count -= 1
-    return share
-  }
-
-  reply = try @replies.pop_front()
-  @bytes -= reply.memory()
-  reply
 }
 
 pub type Keep = Int where it >= 1
@@ -112,30 +51,20 @@ data Batch { entries: List<Entry> = [], replies: List<Reply> = [] }
 
 pub type State {
   condenser: Condenser,
-  outboxes: Map<Int, Outbox> = Map(),
-  last_caller: Int = 0,
+  outboxes: Outboxes = Outboxes(),
   reserved_bytes: Int = 0,  // The sum of `memory_to_finish` for the unanswered requests.
-  unsent_bytes: Int = 0,    // The sum of the outboxes' `bytes`, which go by `Reply.memory`.
   saving: Saving? = none,
   ledger: Ledger = Ledger(),  // A change only gets here once it's safe on disk.
   unsaved: Batch = Batch {},
   being_saved: Batch = Batch {},
   collectors: Collectors = Collectors(),
 }
-  claim every method { @last_caller >= old @last_caller }
+  claim every method { @outboxes.last_caller >= old @outboxes.last_caller }
 
-  // An answer only waits for the caller that asked.
-  claim every caller, outbox in @outboxes {
-    caller <= @last_caller and every reply in outbox.replies { reply.origin().caller == caller }
-  }
-
-  // Only the user who asked collects an answer.
-  claim every _, outbox in @outboxes {
-    every reply in outbox.replies { reply.is_for(outbox.user) }
-  }
+  // A caller's user never changes, and that's whose answers it may collect.
   claim every method {
-    every caller, outbox in @outboxes {
-      if (old @outboxes).get(caller) is some(earlier) { outbox.user == earlier.user }
+    every caller, outbox in @outboxes.by_caller {
+      if (old @outboxes).by_caller.get(caller) is some(earlier) { outbox.user == earlier.user }
     }
   }
   claim every reply in @unsaved.replies { reply is not :collected(_, _) }
@@ -143,7 +72,7 @@ pub type State {
 
   // An id is never used again, so nobody inherits the requests of a caller that has left.
   claim every origin: Origin {
-    if origin.caller > @last_caller { @on_the_way(origin) == 0 }
+    if origin.caller > @outboxes.last_caller { @on_the_way(origin) == 0 }
   }
 
 // How many answers to the line have yet to reach an outbox.
@@ -153,10 +82,9 @@ spec fn State.on_the_way(self, origin: Origin) -> Int {
     + @being_saved.replies.count(reply => reply.answers(origin))
 }
 
-// How many answers the line has coming. `admit` adds one, and `take_answers` hands it over.
+// How many answers the line has coming. `admit` adds one, and `take_replies` hands it over.
 spec fn State.owed(self, origin: Origin) -> Int {
-  outbox = @outboxes.get(origin.caller) else return 0
-  @on_the_way(origin) + outbox.replies.count(reply => reply.answers(origin))
+  if @outboxes.has(origin.caller) { @on_the_way(origin) + @outboxes.count(origin) } else { 0 }
 }
 
 pub fn State.new(take condenser: Condenser) -> State {
@@ -203,10 +131,6 @@ fn memory_to_finish(path: Str) -> Int { 768 + 4 * path.size }
 
 // A line that waits to collect takes about this much, and then its answer passes through an outbox.
 const memory_to_wait = 128
-const memory_to_collect = 320
-
-// A reply takes about this much in an outbox, apart from its text.
-const memory_to_queue = 112
 
 // An outbox may hold this much, whatever the others hold.
 const outbox_allowance = 16 << 10
@@ -215,20 +139,15 @@ const outbox_allowance = 16 << 10
 // push any of them out.
 fn room_for_callers() -> Int { (runtime.read(:memory_limit) else Size.max_items()) / 5 }
 
-// This is woken when the caller has an answer to take.
-pub fn answered(caller: Int) -> tasks.Notify { answer_added.derive(caller) }
-
 // Returns an id for the caller, or none if its user can't purge anything.
 fn State.join(edit self, user: u32) -> Int? {
   claim (result is not none) == @condenser.pending.customers.has_user(user)
-  claim if result is some(caller) { caller > old @last_caller and @outboxes.has(caller) }
-  claim if result is some(caller) { @outboxes[caller].user == user }
+  claim if result is some(caller) { caller > old @outboxes.last_caller and @outboxes.has(caller) }
+  claim if result is some(caller) { @outboxes.user_of(caller) == user }
   claim every origin: Origin { @owed(origin) == (old self).owed(origin) }
 
   if not @condenser.pending.customers.has_user(user) { return none }
-  @last_caller += 1
-  @outboxes[@last_caller] = Outbox { user }
-  @last_caller
+  @outboxes.open(user)
 }
 
 // The caller's requests are still purged, though nobody hears of it.
@@ -238,7 +157,7 @@ fn State.leave(edit self, caller: Int) {
     origin.caller == caller or @owed(origin) == (old self).owed(origin)
   }
 
-  if @outboxes.swap_remove(caller) is some(outbox) { @unsent_bytes -= outbox.bytes }
+  @outboxes.close(caller)
   @collectors.remove_caller(caller)
 }
 
@@ -285,7 +204,7 @@ fn State.collect(edit self, origin: Origin, number: Number) fails CollectError {
   claim every each: Origin { @owed(each) == (old self).owed(each) }
 
   match @find(origin.caller, number) else fail CollectError.unknown {
-    :kept(kept) => @deliver(:collected(origin, kept))
+    :kept(kept) => @outboxes.deliver(:collected(origin, kept))
     :waiting => {
       // The room that's reserved for a request is enough for one line to collect it.
       if @collectors.first(number) is not none and not (@has_room_for_callers() and @has_memory()) {
@@ -297,44 +216,33 @@ fn State.collect(edit self, origin: Origin, number: Number) fails CollectError {
   }
 }
 
-// A flood of lines is mostly refused for one reason, and then takes up a single reply.
 fn State.refuse(edit self, caller: Int, take refusal: Refusal) {
   claim identical(@condenser, old @condenser)
   claim every each: Origin { @owed(each) == (old self).owed(each) }
 
-  edit replies = @outboxes[caller].replies
-  if edit replies.last() is some(:refused(_, first, count))
-      and refusal.line - first.line == count
-      and (refusal.code, refusal.reason) == (first.code, first.reason) {
-    count += 1
-    return
-  }
-
-  @deliver(:refused(caller, refusal, count: 1))
+  @outboxes.refuse(caller, refusal)
 }
 
 fn State.find(self, caller: Int, number: Number) -> Found? {
-  @ledger.find(@outboxes[caller].user, number)
+  @ledger.find(@outboxes.user_of(caller), number)
 }
 
 fn State.answer_collectors(edit self, number: Number) {
-  claim identical(self, State {
-    ..old self,
-    outboxes: @outboxes,
-    unsent_bytes: @unsent_bytes,
-    collectors: @collectors,
-  })
+  claim identical(self, State { ..old self, outboxes: @outboxes, collectors: @collectors })
 
-  claim every caller: Int { @outboxes.has(caller) == (old @outboxes).has(caller) }
+  claim @outboxes.has_the_callers_of(old @outboxes)
   claim every each: Origin { @owed(each) == (old self).owed(each) }
 
   // However many lines are waiting, they share one copy of the answer.
   first = @collectors.first(number) else return
   some(:kept(kept)) = @find(first.caller, number) else panic("its request has been answered")
   while @collectors.first(number) is some(origin) {
-    if @outboxes[origin.caller].user != kept.request.user { panic("only its user could find it") }
+    if @outboxes.user_of(origin.caller) != kept.request.user {
+      panic("only its user could find it")
+    }
+
     @collectors.remove(number, origin)
-    @deliver(:collected(origin, kept))
+    @outboxes.deliver(:collected(origin, kept))
   }
 }
 
@@ -346,7 +254,9 @@ fn State.reserved_memory(self) -> Int { @reserved_bytes + @collectors.size() * m
 fn State.has_memory(self) -> Bool { config.has_memory_for_growth(@reserved_memory()) }
 
 // How much of `room_for_callers` is in use.
-fn State.callers_memory(self) -> Int { @unsent_bytes + @collectors.size() * memory_to_wait }
+fn State.callers_memory(self) -> Int {
+  @outboxes.unsent_bytes + @collectors.size() * memory_to_wait
+}
 
 fn State.has_room_for_callers(self) -> Bool {
   @callers_memory() + @collectors.size() * memory_to_collect < room_for_callers()
@@ -354,7 +264,7 @@ fn State.has_room_for_callers(self) -> Bool {
 
 // Whether more replies may be queued for a caller that isn't reading them.
 fn State.has_room_for_replies(self, caller: Int) -> Bool {
-  @outboxes[caller].bytes < outbox_allowance
+  @outboxes.by_caller[caller].bytes < outbox_allowance
     or (@has_room_for_callers() and config.has_memory_for_growth())
 }
 
@@ -409,7 +319,7 @@ fn State.end_run(edit self, take report: Report) {
 
   paused_before = @condenser.paused.size
   answers = @condenser.end_run(report)
-  prove every answer in answers { answer.request.origin.caller <= @last_caller }
+  prove every answer in answers { answer.request.origin.caller <= @outboxes.last_caller }
   @reserved_bytes -= answers.sum(answer => memory_to_finish(answer.request.path))
   if take saved_run is some(ended) { @record(:ended(@ending(ended, answers, paused_before))) }
   prove if @saving is not none { @unsaved.entries.last() is some(:ended(_)) }
@@ -428,7 +338,7 @@ fn State.end_run(edit self, take report: Report) {
 
 // Delivers the answers, unless they have to be saved first.
 fn State.pass_on(edit self, take answers: List<Answer>) {
-  proved require every answer in answers { answer.request.origin.caller <= @last_caller }
+  proved require every answer in answers { answer.request.origin.caller <= @outboxes.last_caller }
   claim identical(@condenser, old @condenser) and @unsaved.entries == old @unsaved.entries
   claim if @saving is not none { identical(@outboxes, old @outboxes) }
   claim every origin: Origin {
@@ -455,7 +365,7 @@ fn State.pass_on(edit self, take answers: List<Answer>) {
     }
 
     if @saving is none {
-      @deliver(:answered(answer))
+      @outboxes.deliver(:answered(answer))
     } else {
       @unsaved.replies.push(:answered(answer))
     }
@@ -477,55 +387,16 @@ fn State.ending(self, take run: SavedRun, answers: [Answer], first_paused: Size)
   ending
 }
 
-fn State.deliver(edit self, take reply: Reply) {
-  proved require if @outboxes.get(reply.origin().caller) is some(outbox) {
-    reply.is_for(outbox.user)
-  }
+fn State.has_replies(self, caller: Int) -> Bool { @outboxes.has_replies(caller) }
 
-  claim identical(self, State { ..old self, outboxes: @outboxes, unsent_bytes: @unsent_bytes })
-  claim every caller: Int { @outboxes.has(caller) == (old @outboxes).has(caller) }
-  claim every origin: Origin {
-    @owed(origin)
-      == (old self).owed(origin) + Int(@outboxes.has(origin.caller) and (old reply).answers(origin))
-  }
-
-  caller = reply.origin().caller
-  edit outbox = @outboxes.get(caller) else return
-  if outbox.replies.is_empty() { answered(caller).wake_all() }
-  outbox.bytes += reply.memory()
-  @unsent_bytes += reply.memory()
-  outbox.replies.push_back(reply)
-}
-
-fn State.has_answers(self, caller: Int) -> Bool { not @outboxes[caller].replies.is_empty() }
-
-fn State.take_answers(edit self, caller: Int) -> List<Reply> {
+fn State.take_replies(edit self, caller: Int) -> List<Reply> {
   claim every reply in result { reply.origin().caller == caller }
-  claim result.is_empty() == not (old self).has_answers(caller)
+  claim result.is_empty() == not (old self).has_replies(caller)
   claim every origin: Origin {
     @owed(origin) + result.count(reply => reply.answers(origin)) == (old self).owed(origin)
   }
 
-  edit outbox = @outboxes[caller]
-  var answers = List<Reply>()
-  @unsent_bytes -= outbox.bytes
-  while answers.size < answers_per_write and outbox.pop() is some(answer) {
-    invariant if answers.is_empty() { outbox.replies.size == (old @outboxes)[caller].replies.size }
-    invariant answers.is_empty() or (old self).has_answers(caller)
-    invariant every origin: Origin {
-      outbox.replies.count(reply => reply.answers(origin))
-          + answers.count(reply => reply.answers(origin))
-        == (old @outboxes)[caller].replies.count(reply => reply.answers(origin))
-    }
-
-    answers.push(answer)
-  }
-
-  @unsent_bytes += outbox.bytes
-
-  // A caller may stay connected for good, and mustn't keep the room that its largest burst took.
-  if outbox.replies.is_empty() { outbox.replies.shrink_to_fit() }
-  answers
+  @outboxes.take_replies(caller)
 }
 
 fn State.record(edit self, take entry: Entry) {
@@ -577,7 +448,7 @@ fn State.end_save(edit self) {
         }
     }
 
-    @deliver(reply)
+    @outboxes.deliver(reply)
   }
 
   saved.wake_all()

@@ -66,7 +66,7 @@ fn Daemon.write(edit self) {
 
 fn Daemon.sync(edit self) {
   @desk.end_save()
-  for reply in @desk.take_answers(@caller) {
+  for reply in @desk.take_replies(@caller) {
     if reply is :accepted(_, number, _) { @accepted.push(number) }
   }
 }
@@ -152,7 +152,7 @@ test "each refusal comes once, and memory is counted while a line or a reply wai
         refusals.push(refusal)
       }
       :read => {
-        for reply in daemon.desk.take_answers(daemon.caller) {
+        for reply in daemon.desk.take_replies(daemon.caller) {
           if reply is :collected(_, _) { collecting -= 1 }
           if reply is :refused(_, refusal, count) {
             expect refusal == refusals.remove(0) and count == 1
@@ -171,7 +171,7 @@ test "each refusal comes once, and memory is counted while a line or a reply wai
 
     daemon.write()
     daemon.desk.end_save()
-    is_waiting = collecting > 0 or daemon.desk.has_answers(daemon.caller)
+    is_waiting = collecting > 0 or daemon.desk.has_replies(daemon.caller)
     expect daemon.desk.callers_memory().sign() == Int(is_waiting)
   }
 }

@@ -27,7 +27,7 @@ claim never uses Desk.end_run except [runner.run_next]
 claim never uses Desk.admit except [session.serve]
 claim never uses Desk.collect except [session.serve]
 claim never uses Desk.refuse except [session.serve]
-claim never uses Desk.take_answers except [session.serve]
+claim never uses Desk.take_replies except [session.serve]
 claim never uses Desk.leave except [session.serve]
 claim never uses Desk.end_save except [journal.save]
 

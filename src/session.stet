@@ -6,9 +6,10 @@ import tasks
 import server/listener { Connection, EndReason }
 import ./condenser { OverQuota }
 import ./customers { Denial }
-import ./desk { Desk, Reply }
+import ./desk { Desk }
 import ./jobs { Origin }
 import ./names { Names }
+import ./outboxes { Reply }
 import ./protocol { Acceptance, Ask, Closing, Collect, Message, Refusal, Waiting }
 
 // A caller may write this much, and take this long, before it reads anything. Its lines are acted
@@ -56,7 +57,7 @@ pub fn serve(edit connection: Connection, names: Names) {
   claim before Desk.admit(origin, user, _, _) { is_peer(user) and has_joined_as(origin.caller) }
 
   // It gets its own answers, and leaves other callers' alone.
-  claim before Desk.take_answers(caller) { has_joined_as(caller) }
+  claim before Desk.take_replies(caller) { has_joined_as(caller) }
   claim before Desk.collect(origin, _) { has_joined_as(origin.caller) }
   claim before Desk.refuse(caller, _) { has_joined_as(caller) }
   claim if succeeds {
@@ -79,7 +80,7 @@ pub fn serve(edit connection: Connection, names: Names) {
 
   var session = Session { caller: Caller { id }, user }
   loop {
-    session.send_answers(edit connection, names)
+    session.send_replies(edit connection, names)
     session.read_request(edit connection, names) catch :closed { break }
   }
 
@@ -101,7 +102,7 @@ fn Session.finish(edit self, edit connection: Connection, names: Names) {
 
   connection.skip(connection.buffered_size())
   @has_input_ended = true
-  @send_answers(edit connection, names)
+  @send_replies(edit connection, names)
 
   caller = @caller.id
   var next_notice = Clock.monotonic()
@@ -113,26 +114,26 @@ fn Session.finish(edit self, edit connection: Connection, names: Names) {
     }
 
     // A shutdown doesn't end this wait, so it's short.
-    _ = connection.wait_for(desk.answered(caller), 1s, () => Desk.has_answers(caller))
-    @send_answers(edit connection, names)
+    _ = connection.wait_for(outboxes.replied(caller), 1s, () => Desk.has_replies(caller))
+    @send_replies(edit connection, names)
   }
 }
 
-fn Session.send_answers(edit self, edit connection: Connection, names: Names) {
+fn Session.send_replies(edit self, edit connection: Connection, names: Names) {
   // Whatever it takes from the desk is sent once, unless the connection fails.
   claim before Session.send(_, _, lines, _) {
-    last Desk.take_answers returned answers and lines == lines_for(answers, names)
+    last Desk.take_replies returned replies and lines == lines_for(replies, names)
   }
 
-  claim if succeeds { Session.send.calls.size == Desk.take_answers.calls.size }
+  claim if succeeds { Session.send.calls.size == Desk.take_replies.calls.size }
   claim if succeeds {
-    last Desk.has_answers(caller) returned false and caller == @caller.id
+    last Desk.has_replies(caller) returned false and caller == @caller.id
   }
 
-  while Desk.has_answers(@caller.id) {
-    answers = Desk.take_answers(@caller.id)
-    @owed -= answers.count(reply => reply is :answered(_) | :collected(_, _))
-    @send(edit connection, lines_for(answers, names), names)
+  while Desk.has_replies(@caller.id) {
+    replies = Desk.take_replies(@caller.id)
+    @owed -= replies.count(reply => reply is :answered(_) | :collected(_, _))
+    @send(edit connection, lines_for(replies, names), names)
   }
 }
 
@@ -230,8 +231,8 @@ fn Session.read_request(edit self, edit connection: Connection, names: Names) {
   connection.read_timeout = if @owed > 0 { forever } else { stall_limit }
   arrived = connection.read_line_or(
     protocol.max_line_bytes,
-    desk.answered(caller),
-    () => Desk.has_answers(caller),
+    outboxes.replied(caller),
+    () => Desk.has_replies(caller),
   ) catch :too_long {
     return @drop_long_line(edit connection)
   }
