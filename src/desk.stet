@@ -10,10 +10,10 @@ import ./jobs { Number, Origin, SavedRequest }
 import ./ledger { Ending, Entry, Found, Kept, Ledger, Mark, Progress, SavedRun }
 import ./outboxes { Outboxes, Reply, memory_to_collect }
 import ./protocol { Refusal }
+import ./saving { Batch, Keep, Saving }
 import ./targets { Target }
 
 pub const work_added = tasks.Notify.new()
-pub const changed = tasks.Notify.new()
 pub const saved = tasks.Notify.new()
 
 pub shared port Desk = State {
@@ -41,22 +41,11 @@ pub shared port Desk = State {
   entries_being_saved,
 }
 
-pub type Keep = Int where it >= 1
-
-// What only a daemon with a state folder has. Saved times count from `epoch`.
-pub data Saving { launch: Text, epoch: MonotonicTime, keep: Keep }
-
-// Changes that are saved together, and the replies that have to wait for that.
-data Batch { entries: List<Entry> = [], replies: List<Reply> = [] }
-
 pub type State {
   condenser: Condenser,
   outboxes: Outboxes = Outboxes(),
   reserved_bytes: Int = 0,  // The sum of `memory_to_finish` for the unanswered requests.
-  saving: Saving? = none,
-  ledger: Ledger = Ledger(),  // A change only gets here once it's safe on disk.
-  unsaved: Batch = Batch {},
-  being_saved: Batch = Batch {},
+  saving: Saving? = none,   // Only a daemon with a state folder has this.
   collectors: Collectors = Collectors(),
 }
   claim every method { @outboxes.last_caller >= old @outboxes.last_caller }
@@ -67,8 +56,6 @@ pub type State {
       if (old @outboxes).by_caller.get(caller) is some(earlier) { outbox.user == earlier.user }
     }
   }
-  claim every reply in @unsaved.replies { reply is not :collected(_, _) }
-  claim every reply in @being_saved.replies { reply is not :collected(_, _) }
 
   // An id is never used again, so nobody inherits the requests of a caller that has left.
   claim every origin: Origin {
@@ -77,9 +64,7 @@ pub type State {
 
 // How many answers to the line have yet to reach an outbox.
 spec fn State.on_the_way(self, origin: Origin) -> Int {
-  @condenser.count(:from(origin))
-    + @unsaved.replies.count(reply => reply.answers(origin))
-    + @being_saved.replies.count(reply => reply.answers(origin))
+  @condenser.count(:from(origin)) + if @saving is some(saving) { saving.count(origin) } else { 0 }
 }
 
 // How many answers the line has coming. `admit` adds one, and `take_replies` hands it over.
@@ -99,7 +84,9 @@ pub fn State.restored(
   take known: Customers,
   retries: Retries,
   take ledger: Ledger,
-  take saving: Saving,
+  launch: Text,
+  epoch: MonotonicTime,
+  keep: Keep,
 ) -> State {
   var bytes_needed = 0
   for (_, request) in ledger.waiting.pairs() { bytes_needed += memory_to_finish(request.path) }
@@ -108,7 +95,7 @@ pub fn State.restored(
   var condenser = Condenser(known, retries, ledger.next_number)
   var denials = List<(Number, Denial)>(), reserved_bytes = 0
   for (number, request) in ledger.waiting.pairs() {
-    condenser.restore(request, saving.epoch) catch denial {
+    condenser.restore(request, epoch) catch denial {
       denials.push((number, denial))
       continue
     }
@@ -120,8 +107,7 @@ pub fn State.restored(
     ledger.apply(:denied(number, denial)) catch _ { panic("the request is waiting") }
   }
 
-  ledger.keep_newest(saving.keep)
-  State { condenser, reserved_bytes, saving, ledger }
+  State { condenser, reserved_bytes, saving: Saving(ledger, launch, epoch, keep) }
 }
 
 // About how much more memory a request may take after it's admitted. It passes through the paused
@@ -172,24 +158,25 @@ fn State.admit(edit self, origin: Origin, user: u32, path: Target, deadline: Mon
 
   // With a state folder, the request is to be saved as it was asked, and nobody is told yet.
   claim identical(@outboxes, old @outboxes)
-  claim if succeeds and @saving is some(saving) {
-    @unsaved.entries
-      == old @unsaved.entries + [
-        :admitted(SavedRequest {
-          number: old @condenser.next_number,
-          user,
-          path,
-          deadline: deadline - saving.epoch,
-        }),
-      ]
+  claim if succeeds and old @saving is some(earlier) {
+    @saving is some(saving)
+      and saving.unsaved.entries
+        == earlier.unsaved.entries + [
+          :admitted(SavedRequest {
+            number: old @condenser.next_number,
+            user,
+            path,
+            deadline: deadline - saving.epoch,
+          }),
+        ]
   }
 
   number = @condenser.next_number
   @condenser.admit(origin, user, path, deadline)
   @reserved_bytes += memory_to_finish(path)
-  if @saving is some(saving) {
-    @record(:admitted(SavedRequest { number, user, path, deadline: deadline - saving.epoch }))
-    @unsaved.replies.push(:accepted(origin, number, path))
+  if edit @saving is some(saving) {
+    saving.record(:admitted(SavedRequest { number, user, path, deadline: deadline - saving.epoch }))
+    saving.hold_back(:accepted(origin, number, path))
   }
 
   work_added.wake_all()
@@ -200,7 +187,7 @@ pub type CollectError = unknown | short_of_memory
 // Has the line answered as the request was, at once or when that's been saved.
 fn State.collect(edit self, origin: Origin, number: Number) fails CollectError {
   claim (fails :unknown) == ((old self).find(origin.caller, number) is none)
-  claim identical(@condenser, old @condenser) and identical(@ledger, old @ledger)
+  claim identical(@condenser, old @condenser) and identical(@saving, old @saving)
   claim every each: Origin { @owed(each) == (old self).owed(each) }
 
   match @find(origin.caller, number) else fail CollectError.unknown {
@@ -224,7 +211,7 @@ fn State.refuse(edit self, caller: Int, take refusal: Refusal) {
 }
 
 fn State.find(self, caller: Int, number: Number) -> Found? {
-  @ledger.find(@outboxes.user_of(caller), number)
+  (try @saving).ledger.find(@outboxes.user_of(caller), number)
 }
 
 fn State.answer_collectors(edit self, number: Number) {
@@ -272,7 +259,8 @@ fn State.has_room_for_replies(self, caller: Int) -> Bool {
 // however much of their room the callers are using.
 fn State.make_room(edit self) -> Bool {
   for_callers = max(room_for_callers() - @callers_memory(), 0)
-  @ledger.make_room(@reserved_bytes + for_callers) or @has_memory()
+  (edit @saving is some(saving) and saving.make_room(@reserved_bytes + for_callers))
+    or @has_memory()
 }
 
 fn State.has_work(self) -> Bool { @condenser.has_work() }
@@ -286,7 +274,7 @@ fn State.begin_run(edit self, now: MonotonicTime) -> Order? {
 
   @condenser.resume(now)
   order = try @condenser.begin_run()
-  if @saving is not none { @record(:began(order.number)) }
+  if edit @saving is some(saving) { saving.record(:began(order.number)) }
   order
 }
 
@@ -298,7 +286,7 @@ fn State.end_run(edit self, take report: Report) {
   // With a state folder, how the run went is to be saved, and nobody is told yet.
   claim if @saving is some(saving) and old @condenser.running is some(run) {
     identical(@outboxes, old @outboxes)
-      and @unsaved.entries.last() is some(:ended(ending))
+      and saving.unsaved.entries.last() is some(:ended(ending))
       and (ending.run.number, ending.run.target) == (run.number, run.job.target)
       and ending.run.outcome == (old report).outcome
       and (ending.run.began, ending.run.ended) == ((old report).began, (old report).ended)
@@ -321,25 +309,16 @@ fn State.end_run(edit self, take report: Report) {
   answers = @condenser.end_run(report)
   prove every answer in answers { answer.request.origin.caller <= @outboxes.last_caller }
   @reserved_bytes -= answers.sum(answer => memory_to_finish(answer.request.path))
-  if take saved_run is some(ended) { @record(:ended(@ending(ended, answers, paused_before))) }
-  prove if @saving is not none { @unsaved.entries.last() is some(:ended(_)) }
-  prove if @saving is not none and @unsaved.entries.last() is some(:ended(ending)) {
-    ending.answered == answers.map(answer => answer.request.number)
-  }
-
-  prove if @saving is some(saving) and @unsaved.entries.last() is some(:ended(ending)) {
-    ending.run.outcome == (old report).outcome
-      and (ending.run.began, ending.run.ended) == ((old report).began, (old report).ended)
-      and ending.run.ended_at == (old report).ended_at - saving.epoch
-  }
-
+  ending = saved_run.map(ended => @ending(ended, answers, paused_before))
+  if edit @saving is some(saving) and take ending is some(ended) { saving.record(:ended(ended)) }
   @pass_on(answers)
 }
 
 // Delivers the answers, unless they have to be saved first.
 fn State.pass_on(edit self, take answers: List<Answer>) {
   proved require every answer in answers { answer.request.origin.caller <= @outboxes.last_caller }
-  claim identical(@condenser, old @condenser) and @unsaved.entries == old @unsaved.entries
+  claim identical(@condenser, old @condenser)
+    and @saving?.unsaved.entries == (old @saving)?.unsaved.entries
   claim if @saving is not none { identical(@outboxes, old @outboxes) }
   claim every origin: Origin {
     @owed(origin)
@@ -364,10 +343,10 @@ fn State.pass_on(edit self, take answers: List<Answer>) {
             }
     }
 
-    if @saving is none {
-      @outboxes.deliver(:answered(answer))
+    if edit @saving is some(saving) {
+      saving.hold_back(:answered(answer))
     } else {
-      @unsaved.replies.push(:answered(answer))
+      @outboxes.deliver(:answered(answer))
     }
   }
 }
@@ -399,45 +378,37 @@ fn State.take_replies(edit self, caller: Int) -> List<Reply> {
   @outboxes.take_replies(caller)
 }
 
-fn State.record(edit self, take entry: Entry) {
-  if not @has_unsaved() { changed.wake_all() }
-  @unsaved.entries.push(entry)
+// Whether a restart would know of the run's number, and of all that came before it.
+fn State.has_saved(self, run: Number) -> Bool {
+  @saving is not some(saving) or run < saving.ledger.next_number
 }
 
-fn State.has_unsaved(self) -> Bool { not @unsaved.entries.is_empty() }
+// The rest is for the journal, which only a daemon with a state folder has.
+fn present(saving: Saving?) -> edit Saving { saving else panic("there's no state folder") }
+
+fn State.has_unsaved(self) -> Bool { present(@saving).has_unsaved() }
 
 // Returns the entries to write. Call `end_save` once they're safe on disk.
 fn State.begin_save(edit self) -> List<Entry> {
-  claim result == old @unsaved.entries and @being_saved.entries == old @being_saved.entries + result
-  claim @being_saved.replies == old @being_saved.replies + old @unsaved.replies
+  claim last Saving.begin_save returned entries and result == entries
   claim every origin: Origin { @owed(origin) == (old self).owed(origin) }
 
-  Batch { entries, replies } = replace(edit @unsaved, Batch {})
-  @being_saved.entries.extend(entries)
-  @being_saved.replies.append(replies)
-  entries
+  present(edit @saving).begin_save()
 }
 
+// Tells the callers of what has been saved.
 fn State.end_save(edit self) {
-  claim identical(@unsaved, old @unsaved)
+  claim identical(@saving?.unsaved, (old @saving)?.unsaved)
   claim every origin: Origin { @owed(origin) == (old self).owed(origin) }
 
-  saving = @saving else panic("only a daemon with a state folder saves")
-  for entry in replace(edit @being_saved.entries, []) {
-    invariant every origin: Origin { @owed(origin) == (old self).owed(origin) }
-
-    @ledger.apply(entry) catch _ { panic("the ledger has each request that the condenser has") }
+  Batch { entries, replies } = present(edit @saving).end_save()
+  for entry in take entries {
     :ended(ending) = entry else continue
-    for number in ending.answered {
-      invariant every origin: Origin { @owed(origin) == (old self).owed(origin) }
-
-      @answer_collectors(number)
-    }
+    for number in ending.answered { @answer_collectors(number) }
   }
 
   // Whoever was waiting has its answer, even one that's forgotten here.
-  @ledger.keep_newest(saving.keep)
-  replies = replace(edit @being_saved.replies, [])
+  present(edit @saving).forget_old_answers()
   spec to_deliver = replies
   for at, reply in take replies {
     invariant every origin: Origin {
@@ -454,25 +425,13 @@ fn State.end_save(edit self) {
   saved.wake_all()
 }
 
-// Whether a restart would know of the run's number, and of all that came before it.
-fn State.has_saved(self, run: Number) -> Bool { @saving is none or run < @ledger.next_number }
+fn State.saved_bytes(self) -> Int { present(@saving).ledger.saved_bytes }
 
-fn State.saved_bytes(self) -> Int { @ledger.saved_bytes }
-
-fn State.mark(self, date: Moment, now: MonotonicTime) -> Mark {
-  saving = @saving else panic("only a daemon with a state folder saves")
-  Mark {
-    launch: saving.launch,
-    next_number: @ledger.next_number,
-    kept_count: @ledger.by_age.size,
-    date,
-    since_epoch: now - saving.epoch,
-  }
-}
+fn State.mark(self, date: Moment, now: MonotonicTime) -> Mark { present(@saving).mark(date, now) }
 
 fn State.summarize(self, edit progress: Progress) -> List<Entry> {
-  @ledger.summarize(edit progress)
+  present(@saving).ledger.summarize(edit progress)
 }
 
 // These are in the journal already, but not yet in the ledger.
-fn State.entries_being_saved(self) -> List<Entry> { @being_saved.entries }
+fn State.entries_being_saved(self) -> List<Entry> { present(@saving).being_saved.entries }

@@ -45,8 +45,7 @@ const tries = 2
 fn desk_from(journal: [Entry]) -> State {
   var ledger = Ledger()
   for entry in journal { ledger.apply(entry) }
-  saving = Saving { launch: "ab", epoch: at(0), keep: 1000 }
-  State.restored(samples.customers(), Retries { tries, pause: 0s }, ledger, saving)
+  State.restored(samples.customers(), Retries { tries, pause: 0s }, ledger, "ab", at(0), keep: 1000)
 }
 
 fn Daemon.restart(edit self) {
@@ -83,7 +82,7 @@ fn Daemon.rewrite(edit self) {
 }
 
 fn Daemon.kept_answers(self) -> List<Kept?> {
-  @desk.ledger.by_age.map(number => @desk.ledger.answer_to(number))
+  present(@desk.saving).ledger.by_age.map(number => present(@desk.saving).ledger.answer_to(number))
 }
 
 // Three of the files are widened, and the folder absorbs them, as the star does.

@@ -8,6 +8,7 @@ import server/wal
 import ./desk { Desk }
 import ./ledger { Entry, Ledger, Mark, Progress }
 import ./names { Launch, Names }
+import ./saving
 
 // Entries are joined into records of about this size, since each record takes a system call.
 const record_bytes = 64 << 10
@@ -72,7 +73,7 @@ pub fn save_during(edit log: wal.Writer, names: Names, serve: concurrent fn()) {
 
 fn keep_saving() {
   var most_bytes = Desk.saved_bytes()
-  while desk.changed.wait_until(forever, () => Desk.has_unsaved()) and not tasks.is_canceled() {
+  while saving.changed.wait_until(forever, () => Desk.has_unsaved()) and not tasks.is_canceled() {
     save()
 
     // The log rewrites itself once it has doubled, but can't tell that the ledger has shrunk.

@@ -11,12 +11,13 @@ import server/listener
 import ./client
 import ./condenser { Condenser, Retries, Tries }
 import ./customers { Customer, Customers }
-import ./desk { Desk, Keep, Saving }
+import ./desk { Desk }
 import ./journal
 import ./names { Launch, Names }
 import ./protocol { Ask }
 import ./purger { Purger }
 import ./runner
+import ./saving { Keep }
 import ./session
 import ./targets { Target }
 
@@ -104,8 +105,8 @@ fn serve(options: Serve) {
 
   now = Clock.monotonic()
   epoch = opened.last_mark.map(mark => mark.epoch(Clock.now(), now)) else now
-  saving = Saving { launch: names.first, epoch, keep: options.keep }
-  with Desk = desk.State.restored(known, retries, take opened.ledger, saving) {
+  with Desk =
+      desk.State.restored(known, retries, take opened.ledger, names.first, epoch, options.keep) {
     socket = listen(options)
     journal.save_during(edit opened.log, names, () => serve_callers(socket, options, names))
   }
