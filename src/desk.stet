@@ -1,14 +1,13 @@
 // The state that the callers' sessions share with the tasks that run purges and save them. No
 // method waits, so each happens all at once.
-import runtime
 import tasks
-import server/config
+import ./budget { Load, memory_to_finish }
 import ./collectors { Collectors }
 import ./condenser { Answer, Condenser, Order, OverQuota, Report, Retries }
 import ./customers { Customers, Denial }
 import ./jobs { Number, Origin, SavedRequest }
 import ./ledger { Ending, Entry, Found, Kept, Ledger, Mark, Progress, SavedRun }
-import ./outboxes { Outboxes, Reply, memory_to_collect }
+import ./outboxes { Outboxes, Reply }
 import ./protocol { Refusal }
 import ./saving { Batch, Keep, Saving }
 import ./targets { Target }
@@ -24,7 +23,7 @@ pub shared port Desk = State {
   refuse,
   has_room_for_replies,
   unanswered_count,
-  make_room,
+  make_room_for_purge,
   has_work,
   next_retry,
   begin_run,
@@ -44,8 +43,8 @@ pub shared port Desk = State {
 pub type State {
   condenser: Condenser,
   outboxes: Outboxes = Outboxes(),
-  reserved_bytes: Int = 0,  // The sum of `memory_to_finish` for the unanswered requests.
-  saving: Saving? = none,   // Only a daemon with a state folder has this.
+  bytes_to_finish: Int = 0,  // The sum of `memory_to_finish` for the unanswered requests.
+  saving: Saving? = none,    // Only a daemon with a state folder has this.
   collectors: Collectors = Collectors(),
 }
   claim every method { @outboxes.last_caller >= old @outboxes.last_caller }
@@ -93,37 +92,22 @@ pub fn State.restored(
   _ = ledger.make_room(bytes_needed)  // The requests come back whether or not there's room.
 
   var condenser = Condenser(known, retries, ledger.next_number)
-  var denials = List<(Number, Denial)>(), reserved_bytes = 0
+  var denials = List<(Number, Denial)>(), bytes_to_finish = 0
   for (number, request) in ledger.waiting.pairs() {
     condenser.restore(request, epoch) catch denial {
       denials.push((number, denial))
       continue
     }
 
-    reserved_bytes += memory_to_finish(request.path)
+    bytes_to_finish += memory_to_finish(request.path)
   }
 
   for (number, denial) in denials {
     ledger.apply(:denied(number, denial)) catch _ { panic("the request is waiting") }
   }
 
-  State { condenser, reserved_bytes, saving: Saving(ledger, launch, epoch, keep) }
+  State { condenser, bytes_to_finish, saving: Saving(ledger, launch, epoch, keep) }
 }
-
-// About how much more memory a request may take after it's admitted. It passes through the paused
-// requests, its run's answers and an outbox, each of which may have twice the room that it needs.
-// And a retry may give it a job of its own, for which the tree keeps four copies of its path.
-fn memory_to_finish(path: Str) -> Int { 768 + 4 * path.size }
-
-// A line that waits to collect takes about this much, and then its answer passes through an outbox.
-const memory_to_wait = 128
-
-// An outbox may hold this much, whatever the others hold.
-const outbox_allowance = 16 << 10
-
-// Kept answers leave this much free for collecting and for unread replies, so that those needn't
-// push any of them out.
-fn room_for_callers() -> Int { (runtime.read(:memory_limit) else Size.max_items()) / 5 }
 
 // Returns an id for the caller, or none if its user can't purge anything.
 fn State.join(edit self, user: u32) -> Int? {
@@ -173,7 +157,7 @@ fn State.admit(edit self, origin: Origin, user: u32, path: Target, deadline: Mon
 
   number = @condenser.next_number
   @condenser.admit(origin, user, path, deadline)
-  @reserved_bytes += memory_to_finish(path)
+  @bytes_to_finish += memory_to_finish(path)
   if edit @saving is some(saving) {
     saving.record(:admitted(SavedRequest { number, user, path, deadline: deadline - saving.epoch }))
     saving.hold_back(:accepted(origin, number, path))
@@ -193,8 +177,7 @@ fn State.collect(edit self, origin: Origin, number: Number) fails CollectError {
   match @find(origin.caller, number) else fail CollectError.unknown {
     :kept(kept) => @outboxes.deliver(:collected(origin, kept))
     :waiting => {
-      // The room that's reserved for a request is enough for one line to collect it.
-      if @collectors.first(number) is not none and not (@has_room_for_callers() and @has_memory()) {
+      if @collectors.first(number) is not none and not @load().has_room_for_collector() {
         fail CollectError.short_of_memory
       }
 
@@ -235,32 +218,22 @@ fn State.answer_collectors(edit self, number: Number) {
 
 fn State.unanswered_count(self) -> i128 { @condenser.unanswered_count() }
 
-// How much memory has to stay free, or the requests that were admitted might not get their answers.
-fn State.reserved_memory(self) -> Int { @reserved_bytes + @collectors.size() * memory_to_collect }
-
-fn State.has_memory(self) -> Bool { config.has_memory_for_growth(@reserved_memory()) }
-
-// How much of `room_for_callers` is in use.
-fn State.callers_memory(self) -> Int {
-  @outboxes.unsent_bytes + @collectors.size() * memory_to_wait
+fn State.load(self) -> Load {
+  Load {
+    bytes_to_finish: @bytes_to_finish,
+    unsent_bytes: @outboxes.unsent_bytes,
+    collectors: @collectors.size(),
+  }
 }
 
-fn State.has_room_for_callers(self) -> Bool {
-  @callers_memory() + @collectors.size() * memory_to_collect < room_for_callers()
+// Says whether there's memory for another request, once kept answers have given way to it.
+fn State.make_room_for_purge(edit self) -> Bool {
+  load = @load()
+  load.has_room_for_purge(bytes => edit @saving is some(saving) and saving.make_room(bytes))
 }
 
-// Whether more replies may be queued for a caller that isn't reading them.
 fn State.has_room_for_replies(self, caller: Int) -> Bool {
-  @outboxes.by_caller[caller].bytes < outbox_allowance
-    or (@has_room_for_callers() and config.has_memory_for_growth())
-}
-
-// Says whether there's memory for another request. Kept answers give way to it, by the same amount
-// however much of their room the callers are using.
-fn State.make_room(edit self) -> Bool {
-  for_callers = max(room_for_callers() - @callers_memory(), 0)
-  (edit @saving is some(saving) and saving.make_room(@reserved_bytes + for_callers))
-    or @has_memory()
+  @load().has_room_for_replies(@outboxes.by_caller[caller].bytes)
 }
 
 fn State.has_work(self) -> Bool { @condenser.has_work() }
@@ -308,7 +281,7 @@ fn State.end_run(edit self, take report: Report) {
   paused_before = @condenser.paused.size
   answers = @condenser.end_run(report)
   prove every answer in answers { answer.request.origin.caller <= @outboxes.last_caller }
-  @reserved_bytes -= answers.sum(answer => memory_to_finish(answer.request.path))
+  @bytes_to_finish -= answers.sum(answer => memory_to_finish(answer.request.path))
   ending = saved_run.map(ended => @ending(ended, answers, paused_before))
   if edit @saving is some(saving) and take ending is some(ended) { saving.record(:ended(ended)) }
   @pass_on(answers)

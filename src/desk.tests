@@ -24,11 +24,11 @@ test "memory is reserved for as long as a request is unanswered" (steps: List<St
       :run(outcome) => desk.run(outcome)
     }
 
-    expect (desk.reserved_memory() > 0) == (desk.unanswered_count() > 0)
+    expect (desk.load().bytes_to_finish > 0) == (desk.unanswered_count() > 0)
   }
 
   while desk.unanswered_count() > 0 { desk.run(:purged) }
-  expect desk.reserved_memory() == 0
+  expect desk.load().bytes_to_finish == 0
 }
 
 // A desk, with a plain list for its journal.
@@ -171,6 +171,6 @@ test "each refusal comes once, and memory is counted while a line or a reply wai
     daemon.write()
     daemon.desk.end_save()
     is_waiting = collecting > 0 or daemon.desk.has_replies(daemon.caller)
-    expect daemon.desk.callers_memory().sign() == Int(is_waiting)
+    expect daemon.desk.load().share_in_use().sign() == Int(is_waiting)
   }
 }

@@ -1,5 +1,6 @@
 // The replies that are waiting for each caller's session to send them.
 import tasks
+import ./budget { memory_to_collect, memory_to_queue }
 import ./condenser { Answer }
 import ./jobs { Number, Origin }
 import ./ledger { Kept }
@@ -47,9 +48,6 @@ fn Reply.memory(self) -> Int {
     :collected(_, kept) => memory_to_collect + 2 * kept.request.path.size
   }
 }
-
-pub const memory_to_collect = 320
-const memory_to_queue = 112
 
 pub data Outbox { user: u32, replies: Deque<Reply> = Deque(), bytes: Int = 0 }
 

@@ -292,7 +292,7 @@ fn Session.submit(edit self, text: [u8], names: Names) fails Refusal {
     return @collect(wanted.request, names)
   }
 
-  if not Desk.make_room() { fail short_of_memory(line) }
+  if not Desk.make_room_for_purge() { fail short_of_memory(line) }
 
   now = Clock.monotonic()
   deadline = (@held.first()?.since else now) + Duration.from_ms(ask.within_ms)
