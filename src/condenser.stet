@@ -4,6 +4,7 @@
 // clock or starts a program.
 must only panic explicitly
 
+import ./answers { Answer, Ending, FinishedRun, Outcome }
 import ./customers { Customers, Denial }
 import ./jobs { Group, Job, Number, Origin, Request, SavedRequest }
 import ./last_runs { LastRuns }
@@ -126,17 +127,20 @@ pub spec fn Condenser.count(self, group: Group) -> Int {
     + @paused.count(each => group.has(each.request))
 }
 
-pub type Outcome = purged | failed(reason: Text)
-
 // How a run went.
 pub data Report { outcome: Outcome, began: Moment, ended: Moment, ended_at: MonotonicTime }
 
-pub data FinishedRun { number: Number, target: Target, report: Report }
+// An answer, on its way to the line that asked for the purge. Only the end of a run makes one.
+pub type Delivery { pub readonly origin: Origin, pub readonly answer: Answer }
+  claim @answer.verdict is :ran(run) and not is_starred(run.target)
 
-// The last word on a request. It's a receipt if the run succeeded.
-pub type Answer { pub readonly request: Request, pub readonly run: Frozen<FinishedRun> }
-  claim covers(@run.target, @request.path) and @request.number < @run.number
-  claim not is_starred(@run.target)
+// All that it says of its request.
+spec fn Delivery.asked(self) -> (Origin, Number, Text, Duration) {
+  (@origin, @answer.number, @answer.path, @answer.deadline)
+}
+
+// What the end of a run decides: the record to save, and the answers to send.
+pub data Settlement { ending: Ending, deliveries: List<Delivery> }
 
 pub data OverQuota {}
 
@@ -329,22 +333,32 @@ pub fn Condenser.begin_run(edit self) -> Order? {
 
 // Answers the run's requests, apart from those that will be tried again. Each counts its own tries,
 // so one that joined a failing job late still gets all of them.
-pub fn Condenser.end_run(edit self, take report: Report) -> List<Answer> {
+pub fn Condenser.end_run(edit self, report: Report, epoch: MonotonicTime) -> Settlement {
   require @running is not none
   claim @running is none and identical(@pending, old @pending)
   claim identical(@last_runs, old @last_runs)
+
+  // The ending has the run as it went, and lists the requests that get answers, each from that run.
   claim if old @running is some(run) {
-    every answer in result {
-      (answer.run.number, answer.run.target) == (run.number, run.job.target)
-        and answer.run.report == old report
-        and run.job.requests.has(answer.request)
+    result.ending.run == FinishedRun {
+      number: run.number,
+      target: run.job.target,
+      outcome: report.outcome,
+      began: report.began,
+      ended: report.ended,
+      ended_at: report.ended_at - epoch,
     }
+  }
+
+  claim result.ending.answered == result.deliveries.map(each => each.answer.number)
+  claim every each in result.deliveries {
+    each.answer.verdict is :ran(run) and run.value == result.ending.run
   }
 
   // Each request is either answered or paused, and a success answers them all.
   claim if old @running is some(run) {
     every number: Number {
-      result.count(answer => answer.request.number == number)
+      result.deliveries.count(each => each.answer.number == number)
           + @paused.count(each => each.request.number == number)
         == run.job.requests.count(request => request.number == number)
           + (old @paused).count(each => each.request.number == number)
@@ -352,24 +366,25 @@ pub fn Condenser.end_run(edit self, take report: Report) -> List<Answer> {
   }
 
   claim every origin: Origin {
-    @count(:from(origin)) + result.count(answer => answer.request.origin == origin)
+    @count(:from(origin)) + result.deliveries.count(each => each.origin == origin)
       == (old self).count(:from(origin))
   }
 
-  claim if (old report).outcome is :purged { identical(@paused, old @paused) }
+  claim if report.outcome is :purged { identical(@paused, old @paused) }
 
   // Only a run of exactly its path fails a request, unless over 100 paths would need their own.
-  claim if old @running is some(run) and (old report).outcome is :failed(_) {
-    every answer in result {
-      answer.request.target() == run.job.target or @retries.stranded_paths(run.job) > 100
+  claim if old @running is some(run) and report.outcome is :failed(_) {
+    every each in result.deliveries {
+      target_of(each.answer.path) == run.job.target or @retries.stranded_paths(run.job) > 100
     }
   }
 
   // A request is only given up on after its last try, and after a last run if it's owed one.
   claim if old @running is some(run) {
-    result.map(answer => answer.request) == run.job.requests.filter(
-      request => @retries.is_final(request, run.job, (old report).outcome)
-    )
+    result.deliveries.map(each => each.asked())
+      == run.job.requests
+        .filter(request => @retries.is_final(request, run.job, report.outcome))
+        .map(request => (request.origin, request.number, request.path, request.deadline - epoch))
   }
 
   // The others join the end of the paused ones, and only their count of failed runs changes.
@@ -377,9 +392,9 @@ pub fn Condenser.end_run(edit self, take report: Report) -> List<Answer> {
     @paused.items()
       == (old @paused).items()
         + run.job.requests
-          .filter(request => not @retries.is_final(request, run.job, (old report).outcome))
+          .filter(request => not @retries.is_final(request, run.job, report.outcome))
           .map(request => Paused {
-            until: (old report).ended_at + @retries.pause,
+            until: report.ended_at + @retries.pause,
             request: Request { ..request, failed_runs: request.failed_runs + 1 },
             failed_run: run.number,
           })
@@ -387,10 +402,18 @@ pub fn Condenser.end_run(edit self, take report: Report) -> List<Answer> {
 
   Run { number, job } = @running.take() else panic("a run has begun")
   spec requests = job.requests
-  finished = Frozen.of(FinishedRun { number, target: job.target, report })
-  is_purged = finished.report.outcome is :purged
+  finished = Frozen.of(FinishedRun {
+    number,
+    target: job.target,
+    outcome: report.outcome,
+    began: report.began,
+    ended: report.ended,
+    ended_at: report.ended_at - epoch,
+  })
+
+  is_purged = report.outcome is :purged
   strands_too_many = not is_purged and @retries.strands_too_many(job)
-  var answers = List<Answer>()
+  var deliveries = List<Delivery>(), retried = List<Number>(), stranded = List<Number>()
   for at, request in job.requests {
     invariant every customer, count in @unanswered {
       count <= (old @unanswered)[customer]
@@ -402,7 +425,7 @@ pub fn Condenser.end_run(edit self, take report: Report) -> List<Answer> {
     }
 
     invariant every origin: Origin {
-      answers.count(answer => answer.request.origin == origin)
+      deliveries.count(each => each.origin == origin)
           + requests[at..].count(each => Group.from(origin).has(each))
           + @paused.count(each => Group.from(origin).has(each.request))
         == requests.count(each => Group.from(origin).has(each))
@@ -410,21 +433,23 @@ pub fn Condenser.end_run(edit self, take report: Report) -> List<Answer> {
     }
 
     invariant every each_number: Number {
-      answers.count(answer => answer.request.number == each_number)
+      deliveries.count(each => each.answer.number == each_number)
           + @paused.count(each => each.request.number == each_number)
         == requests[..at].count(each => each.number == each_number)
           + (old @paused).count(each => each.request.number == each_number)
     }
 
-    invariant answers.map(answer => answer.request)
-      == requests[..at].filter(each => @retries.is_final(each, job, (old report).outcome))
+    invariant deliveries.map(each => each.asked())
+      == requests[..at]
+        .filter(each => @retries.is_final(each, job, report.outcome))
+        .map(each => (each.origin, each.number, each.path, each.deadline - epoch))
 
     invariant @paused.items()
       == (old @paused).items()
         + requests[..at]
-          .filter(each => not @retries.is_final(each, job, (old report).outcome))
+          .filter(each => not @retries.is_final(each, job, report.outcome))
           .map(each => Paused {
-            until: (old report).ended_at + @retries.pause,
+            until: report.ended_at + @retries.pause,
             request: Request { ..each, failed_runs: each.failed_runs + 1 },
             failed_run: number,
           })
@@ -432,17 +457,20 @@ pub fn Condenser.end_run(edit self, take report: Report) -> List<Answer> {
     is_out_of_tries = request.failed_runs >= @retries.tries - 1
     if is_purged or (is_out_of_tries and (request.target() == job.target or strands_too_many)) {
       @unanswered[request.customer] -= 1
-      answers.push(Answer { request, run: finished })
+      answer = Answer(request.number, request.path, request.deadline - epoch, :ran(finished))
+      deliveries.push(Delivery { origin: request.origin, answer })
     } else {
+      if is_out_of_tries { stranded.push(request.number) } else { retried.push(request.number) }
       @paused.push_back(Paused {
-        until: finished.report.ended_at + @retries.pause,
+        until: report.ended_at + @retries.pause,
         request: Request { ..request, failed_runs: request.failed_runs + 1 },
         failed_run: number,
       })
     }
   }
 
-  answers
+  answered = deliveries.map(each => each.answer.number)
+  Settlement { ending: Ending { run: finished.value, answered, retried, stranded }, deliveries }
 }
 
 // Makes the requests whose pause is over pending again, with the deadlines that they had. A failed

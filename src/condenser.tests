@@ -12,7 +12,7 @@ fn Condenser.begin(edit self) -> Text? { copy @begin_run()?.target }
 // Returns the lines of the requests that are answered.
 fn Condenser.end(edit self, outcome: Outcome, now: Int = 0) -> List<Int> {
   report = Report { outcome, began: Moment.epoch(), ended: Moment.epoch(), ended_at: at(now) }
-  @end_run(report).map(answer => answer.request.origin.line).sorted()
+  @end_run(report, at(0)).deliveries.map(each => each.origin.line).sorted()
 }
 
 test "a request that arrives during a run waits for another, even if that run covers its path" {
@@ -62,6 +62,22 @@ test "a folder that keeps failing doesn't use up the tries of a file that joined
   expect condenser.begin() == "/bolt/a" and condenser.end(:purged) == [2]
 }
 
+test "a run's ending says who is answered, who has a try left, and who is owed a last run" {
+  var condenser = Condenser(samples.customers(), retries)
+  condenser.ask(1, "/bolt/")
+  condenser.ask(2, "/bolt/a")
+  expect condenser.begin() == "/bolt/" and condenser.end(:failed("no")) == []
+  condenser.ask(3, "/bolt/b")
+  condenser.resume(at(10))
+  expect condenser.begin() == "/bolt/"
+
+  date = Moment.epoch()
+  report = Report { outcome: :failed("no"), began: date, ended: date, ended_at: at(12) }
+  ending = condenser.end_run(report, epoch: at(5)).ending
+  expect (ending.answered, ending.retried, ending.stranded) == ([1], [4], [2])
+  expect (ending.run.number, ending.run.ended_at) == (5, 7s)
+}
+
 test "a request that's denied leaves no work" {
   var condenser = Condenser(samples.customers(), retries)
   expect condenser.ask(1, "/acme/hosted/cove/a") fails :not_yours
@@ -94,8 +110,8 @@ table Asked | path: Str          | own_run: Str {
   old_names | "/acme/css/old/b*" | "/acme/css/old/"
 }
 
-fn own_run(request: Request) -> Str {
-  Asked.all.first_where(asked => asked.path == request.path)?.own_run else panic("nobody asked")
+fn own_run(path: Str) -> Str {
+  Asked.all.first_where(asked => asked.path == path)?.own_run else panic("nobody asked")
 }
 
 type Due = Int where 0 <= it <= 2
@@ -108,9 +124,9 @@ fn step_at(steps: [Step], line: Int) -> Step {
 }
 
 // Returns the answers, each with the number of runs that its request was in.
-fn answers_after(steps: [Step], tries: Tries) -> List<(Answer, Int)> {
+fn answers_after(steps: [Step], tries: Tries) -> List<(Delivery, Int)> {
   var condenser = Condenser(samples.customers(), Retries { tries, pause: 1s })
-  var now = 0, runs = Map<Int, Int>(), answers = List<(Answer, Int)>()
+  var now = 0, runs = Map<Int, Int>(), answers = List<(Delivery, Int)>()
   for line in 0..1000 {
     step = step_at(steps, line)
     match step {
@@ -124,8 +140,8 @@ fn answers_after(steps: [Step], tries: Tries) -> List<(Answer, Int)> {
         for request in run.job.requests { runs.increment(request.number) }
         outcome: Outcome = if step is :end_well { :purged } else { :failed("no") }
         report = Report { outcome, began: Moment.epoch(), ended: Moment.epoch(), ended_at: at(now) }
-        for answer in condenser.end_run(report) {
-          answers.push((answer, runs[answer.request.number]))
+        for delivery in condenser.end_run(report, at(0)).deliveries {
+          answers.push((delivery, runs[delivery.answer.number]))
         }
       }
       else => {}
@@ -143,14 +159,14 @@ test "each request gets one answer in a bounded number of runs, and only its own
 ) {
   answers = answers_after(steps, tries)
   for line, step in steps {
-    expect answers.count(((answer, _)) => answer.request.origin.line == line)
-      == Int(step is :ask(_, _))
+    expect answers.count(((delivery, _)) => delivery.origin.line == line) == Int(step is :ask(_, _))
   }
 
-  for (answer, runs) in answers {
+  for (delivery, runs) in answers {
     expect runs <= tries + 1
-    if answer.run.report.outcome is :failed(_) {
-      expect answer.run.target == own_run(answer.request) and runs >= tries
+    :ran(run) = delivery.answer.verdict else panic("only a restart denies a request")
+    if run.outcome is :failed(_) {
+      expect run.target == own_run(delivery.answer.path) and runs >= tries
     }
   }
 }
@@ -198,8 +214,8 @@ fn Model.end(edit self, outcome: Outcome, now: Int) -> List<Int> {
     tried = Request { ..request, failed_runs: request.failed_runs + 1 }
     if outcome is :failed(_) and tried.failed_runs < @tries {
       @pausing.push((now + 1, :in_tree(tried)))
-    } else if outcome is :failed(_) and own_run(request) != run.target {
-      narrower.get_or_insert(own_run(request), []).push(tried)
+    } else if outcome is :failed(_) and own_run(request.path) != run.target {
+      narrower.get_or_insert(own_run(request.path), []).push(tried)
     } else {
       answered.push(request.origin.line)
     }

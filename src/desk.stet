@@ -3,10 +3,10 @@
 import tasks
 import ./budget { Load, memory_to_finish }
 import ./collectors { Collectors }
-import ./condenser { Answer, Condenser, Order, OverQuota, Report, Retries }
+import ./condenser { Condenser, Delivery, Order, OverQuota, Report, Retries, Settlement }
 import ./customers { Customers, Denial }
 import ./jobs { Number, Origin, SavedRequest }
-import ./ledger { Ending, Entry, Found, Kept, Ledger, Mark, Progress, SavedRun }
+import ./ledger { Entry, Found, Ledger, Mark, Progress }
 import ./outboxes { Outboxes, Reply }
 import ./protocol { Refusal }
 import ./saving { Batch, Keep, Saving }
@@ -42,6 +42,7 @@ pub shared port Desk = State {
 
 pub type State {
   condenser: Condenser,
+  epoch: MonotonicTime,  // The times in answers and in the state folder count from this.
   outboxes: Outboxes = Outboxes(),
   bytes_to_finish: Int = 0,  // The sum of `memory_to_finish` for the unanswered requests.
   saving: Saving? = none,    // Only a daemon with a state folder has this.
@@ -71,10 +72,10 @@ spec fn State.owed(self, origin: Origin) -> Int {
   if @outboxes.has(origin.caller) { @on_the_way(origin) + @outboxes.count(origin) } else { 0 }
 }
 
-pub fn State.new(take condenser: Condenser) -> State {
+pub fn State.new(take condenser: Condenser, epoch: MonotonicTime) -> State {
   proved require every origin: Origin { condenser.count(:from(origin)) == 0 }
 
-  State { condenser }
+  State { condenser, epoch }
 }
 
 // Carries on from what a state folder held. A request that the customers no longer permit is
@@ -106,7 +107,7 @@ pub fn State.restored(
     ledger.apply(:denied(number, denial)) catch _ { panic("the request is waiting") }
   }
 
-  State { condenser, bytes_to_finish, saving: Saving(ledger, launch, epoch, keep) }
+  State { condenser, epoch, bytes_to_finish, saving: Saving(ledger, launch, keep) }
 }
 
 // Returns an id for the caller, or none if its user can't purge anything.
@@ -150,7 +151,7 @@ fn State.admit(edit self, origin: Origin, user: u32, path: Target, deadline: Mon
             number: old @condenser.next_number,
             user,
             path,
-            deadline: deadline - saving.epoch,
+            deadline: deadline - @epoch,
           }),
         ]
   }
@@ -159,7 +160,7 @@ fn State.admit(edit self, origin: Origin, user: u32, path: Target, deadline: Mon
   @condenser.admit(origin, user, path, deadline)
   @bytes_to_finish += memory_to_finish(path)
   if edit @saving is some(saving) {
-    saving.record(:admitted(SavedRequest { number, user, path, deadline: deadline - saving.epoch }))
+    saving.record(:admitted(SavedRequest { number, user, path, deadline: deadline - @epoch }))
     saving.hold_back(:accepted(origin, number, path))
   }
 
@@ -207,9 +208,7 @@ fn State.answer_collectors(edit self, number: Number) {
   first = @collectors.first(number) else return
   some(:kept(kept)) = @find(first.caller, number) else panic("its request has been answered")
   while @collectors.first(number) is some(origin) {
-    if @outboxes.user_of(origin.caller) != kept.request.user {
-      panic("only its user could find it")
-    }
+    if @outboxes.user_of(origin.caller) != kept.user { panic("only its user could find it") }
 
     @collectors.remove(number, origin)
     @outboxes.deliver(:collected(origin, kept))
@@ -251,45 +250,29 @@ fn State.begin_run(edit self, now: MonotonicTime) -> Order? {
   order
 }
 
-fn State.end_run(edit self, take report: Report) {
-  claim before Condenser.end_run(_, passed) { passed == old report }
+fn State.end_run(edit self, report: Report) {
+  claim before Condenser.end_run(_, passed, epoch) { passed == report and epoch == old @epoch }
   claim Condenser.end_run.calls.size == 1
   claim every origin: Origin { @owed(origin) == (old self).owed(origin) }
 
   // With a state folder, how the run went is to be saved, and nobody is told yet.
-  claim if @saving is some(saving) and old @condenser.running is some(run) {
+  claim if @saving is some(saving) {
     identical(@outboxes, old @outboxes)
       and saving.unsaved.entries.last() is some(:ended(ending))
-      and (ending.run.number, ending.run.target) == (run.number, run.job.target)
-      and ending.run.outcome == (old report).outcome
-      and (ending.run.began, ending.run.ended) == ((old report).began, (old report).ended)
-      and ending.run.ended_at == (old report).ended_at - saving.epoch
-      and last Condenser.end_run returned answers
-      and ending.answered == answers.map(answer => answer.request.number)
+      and last Condenser.end_run returned settlement
+      and ending == settlement.ending
   }
 
-  run = @condenser.running else panic("a run has begun")
-  saved_run = @saving.map(saving => SavedRun {
-    number: run.number,
-    target: run.job.target,
-    outcome: report.outcome,
-    began: report.began,
-    ended: report.ended,
-    ended_at: report.ended_at - saving.epoch,
-  })
-
-  paused_before = @condenser.paused.size
-  answers = @condenser.end_run(report)
-  prove every answer in answers { answer.request.origin.caller <= @outboxes.last_caller }
-  @bytes_to_finish -= answers.sum(answer => memory_to_finish(answer.request.path))
-  ending = saved_run.map(ended => @ending(ended, answers, paused_before))
-  if edit @saving is some(saving) and take ending is some(ended) { saving.record(:ended(ended)) }
-  @pass_on(answers)
+  Settlement { ending, deliveries } = @condenser.end_run(report, @epoch)
+  prove every each in deliveries { each.origin.caller <= @outboxes.last_caller }
+  @bytes_to_finish -= deliveries.sum(each => memory_to_finish(each.answer.path))
+  if edit @saving is some(saving) { saving.record(:ended(ending)) }
+  @pass_on(deliveries)
 }
 
 // Delivers the answers, unless they have to be saved first.
-fn State.pass_on(edit self, take answers: List<Answer>) {
-  proved require every answer in answers { answer.request.origin.caller <= @outboxes.last_caller }
+fn State.pass_on(edit self, take deliveries: List<Delivery>) {
+  proved require every each in deliveries { each.origin.caller <= @outboxes.last_caller }
   claim identical(@condenser, old @condenser)
     and @saving?.unsaved.entries == (old @saving)?.unsaved.entries
   claim if @saving is not none { identical(@outboxes, old @outboxes) }
@@ -297,46 +280,31 @@ fn State.pass_on(edit self, take answers: List<Answer>) {
     @owed(origin)
       == (old self).owed(origin)
         + if (old @outboxes).has(origin.caller) {
-          (old answers).count(answer => answer.request.origin == origin)
+          (old deliveries).count(each => each.origin == origin)
         } else {
           0
         }
   }
 
-  for at, answer in take answers {
+  for at, delivery in take deliveries {
     invariant if @saving is not none { identical(@outboxes, old @outboxes) }
     invariant every origin: Origin {
       @outboxes.has(origin.caller) == (old @outboxes).has(origin.caller)
         and @owed(origin)
           == (old self).owed(origin)
             + if @outboxes.has(origin.caller) {
-              (old answers)[..at].count(each => each.request.origin == origin)
+              (old deliveries)[..at].count(each => each.origin == origin)
             } else {
               0
             }
     }
 
     if edit @saving is some(saving) {
-      saving.hold_back(:answered(answer))
+      saving.hold_back(:answered(delivery))
     } else {
-      @outboxes.deliver(:answered(answer))
+      @outboxes.deliver(:answered(delivery))
     }
   }
-}
-
-// The run's requests that weren't answered are the paused ones from `first_paused` on.
-fn State.ending(self, take run: SavedRun, answers: [Answer], first_paused: Size) -> Ending {
-  var ending = Ending { run, answered: answers.map(answer => answer.request.number) }
-  for at in first_paused..@condenser.paused.size {
-    request = @condenser.paused[at].request
-    if request.failed_runs < @condenser.retries.tries {
-      ending.retried.push(request.number)
-    } else {
-      ending.stranded.push(request.number)
-    }
-  }
-
-  ending
 }
 
 fn State.has_replies(self, caller: Int) -> Bool { @outboxes.has_replies(caller) }
@@ -400,7 +368,9 @@ fn State.end_save(edit self) {
 
 fn State.saved_bytes(self) -> Int { present(@saving).ledger.saved_bytes }
 
-fn State.mark(self, date: Moment, now: MonotonicTime) -> Mark { present(@saving).mark(date, now) }
+fn State.mark(self, date: Moment, now: MonotonicTime) -> Mark {
+  present(@saving).mark(date, now - @epoch)
+}
 
 fn State.summarize(self, edit progress: Progress) -> List<Entry> {
   present(@saving).ledger.summarize(edit progress)

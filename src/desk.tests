@@ -1,4 +1,5 @@
-import ./condenser { Outcome, Retries }
+import ./answers { Outcome }
+import ./ledger { Kept }
 import ./samples { at }
 
 type Step = ask | ask_longer | ask_denied | leave | run(Outcome)
@@ -9,7 +10,7 @@ fn State.run(edit self, outcome: Outcome) {
 }
 
 test "memory is reserved for as long as a request is unanswered" (steps: List<Step>) {
-  var desk = State(Condenser(samples.customers(), Retries { tries: 2, pause: 0s }))
+  var desk = State(Condenser(samples.customers(), Retries { tries: 2, pause: 0s }), at(0))
   var caller = desk.join(0) else panic("root is listed")
   for line, step in steps {
     origin = Origin { caller, line }
@@ -120,10 +121,10 @@ test "wherever restarts fall, an accepted request gets its tries and one answer"
   expect Set.of(daemon.accepted).size == daemon.accepted.size
   for number in daemon.accepted {
     expect daemon.desk.find(daemon.caller, number) is some(:kept(kept))
-      and kept.verdict is :ran(run)
+      and kept.answer.verdict is :ran(run)
       and daemon.saved_runs[number] <= tries + 1
       and (run.outcome is :purged
-        or (run.target == kept.request.path.replace("a*", "")
+        or (run.target == kept.answer.path.replace("a*", "")
           and daemon.saved_runs[number] >= tries))
   }
 }

@@ -5,12 +5,12 @@ must only panic explicitly
 import bytes { Bytes }
 import sorted { SortedMap }
 import server/config
-import ./condenser { Outcome }
+import ./answers { Answer, Ending, Verdict }
 import ./customers { Denial }
 import ./jobs { Number, SavedRequest }
 import ./names { Launch }
 import ./shelf { Place, Shelf }
-import ./targets { Target, covers }
+import ./targets { covers }
 
 // Each entry is saved whole or not at all.
 pub type Entry =
@@ -22,23 +22,6 @@ pub type Entry =
   | launched(Launch)  // A summary has one for each launch after the first.
 
 pub Entry is Bytes { is_saved = true }
-
-pub data SavedRun {
-  number: Number,
-  target: Target,
-  outcome: Outcome,
-  began: Moment,
-  ended: Moment,
-  ended_at: Duration,
-}
-
-// What became of a run's requests.
-pub data Ending {
-  run: SavedRun,
-  answered: List<Number>,
-  retried: List<Number> = [],
-  stranded: List<Number> = [],  // These are now owed a last run.
-}
 
 // Where the daemon stood, apart from its requests.
 pub data Mark {
@@ -55,13 +38,8 @@ pub fn Mark.epoch(self, date: Moment, now: MonotonicTime) -> MonotonicTime {
   now - max(date - @date, 0s) - @since_epoch
 }
 
-pub type Verdict = ran(Frozen<SavedRun>) | denied(Denial)
-
-// The last word on a request, for its user to collect.
-pub type Kept { pub readonly request: SavedRequest, pub readonly verdict: Verdict }
-  claim if @verdict is :ran(run) {
-    covers(run.target, @request.path) and @request.number < run.number
-  }
+// An answer, and the user who may collect it. It's only written as bytes to save memory.
+pub data Kept { user: u32, answer: Answer }
 
 pub Kept is Bytes
 
@@ -82,7 +60,7 @@ pub type Ledger {
   }
   claim every entry in @kept.entries() { @shelf.is_used(entry.value) }
   claim every number: Number {
-    if @answer_to(number) is some(kept) { kept.request.number == number }
+    if @answer_to(number) is some(kept) { kept.answer.number == number }
   }
 
   // A request that has an answer never runs again.
@@ -101,8 +79,9 @@ pub type Ledger {
 
 // The request as its user asked for it, if it's waiting or its answer is kept.
 spec fn Ledger.asked(self, number: Number) -> (u32, Text, Duration)? {
-  request = @waiting.get(number) else (try @answer_to(number)).request
-  (request.user, request.path, request.deadline)
+  if @waiting.get(number) is some(request) { return (request.user, request.path, request.deadline) }
+  kept = try @answer_to(number)
+  (kept.user, kept.answer.path, kept.answer.deadline)
 }
 
 // Whether each request that was waiting in `earlier` is still here, as it was asked.
@@ -118,7 +97,7 @@ pub fn Ledger.answer_to(self, number: Number) -> Kept? {
   bytes.try_decode<Kept>(try @shelf.get(try @kept.get(number)))
 }
 
-fn bytes_to_save(request: SavedRequest) -> Int { 32 + request.path.size }
+fn bytes_to_save(path: Str) -> Int { 32 + path.size }
 
 pub fn Ledger.apply(edit self, entry: Entry) fails Mismatch {
   claim if succeeds { @has_lost_nothing_of(old self) }
@@ -130,7 +109,7 @@ pub fn Ledger.apply(edit self, entry: Entry) fails Mismatch {
       if @waiting.has(request.number) or @kept.has(request.number) { fail Mismatch {} }
       @use_number(request.number)
       _ = @waiting.put(request.number, request)
-      @add_saved_bytes(bytes_to_save(request))
+      @add_saved_bytes(bytes_to_save(request.path))
     }
     :began(run) => @use_number(run)
     :ended(ending) => @end_run(ending)
@@ -192,7 +171,8 @@ fn Ledger.answer(edit self, number: Number, take verdict: Verdict) fails Mismatc
     fail Mismatch {}
   }
 
-  _ = @kept.put(number, @shelf.add(bytes.encode(Kept { request, verdict })))
+  answer = Answer(number, request.path, request.deadline, verdict)
+  _ = @kept.put(number, @shelf.add(bytes.encode(Kept { user: request.user, answer })))
   @by_age.push_back(number)
 }
 
@@ -220,7 +200,7 @@ fn Ledger.forget_oldest(edit self) -> Bool {
   oldest = @by_age.pop_front() else return false
   kept = @answer_to(oldest) else panic("only kept answers have an age")
   if @kept.remove(oldest) is some(place) { @shelf.drop_oldest(place) }
-  @add_saved_bytes(-bytes_to_save(kept.request))
+  @add_saved_bytes(-bytes_to_save(kept.answer.path))
   if @by_age.is_empty() { @by_age.shrink_to_fit() }
   true
 }
@@ -235,13 +215,11 @@ pub type Found = waiting | kept(Frozen<Kept>)
 // To any other user, a request doesn't exist.
 pub fn Ledger.find(self, user: u32, number: Number) -> Found? {
   claim (result is not none) == (@asked(number) is some((asker, _, _)) and asker == user)
-  claim if result is some(:kept(kept)) {
-    kept.request.user == user and kept.request.number == number
-  }
+  claim if result is some(:kept(kept)) { kept.user == user and kept.answer.number == number }
 
   if @waiting.get(number) is some(request) and request.user == user { return :waiting }
   kept = try @answer_to(number)
-  if kept.request.user == user { :kept(Frozen.of(kept)) } else { none }
+  if kept.user == user { :kept(Frozen.of(kept)) } else { none }
 }
 
 // A summary comes in parts, so that it needs little memory.
@@ -272,18 +250,19 @@ pub fn Ledger.summarize(self, edit progress: Progress) -> List<Entry> {
 fn Ledger.summarize_answers(self, first: Size, end: Size) -> List<Entry> {
   proved require first <= end <= @by_age.size
 
-  answers = List.filled_by(end - first, at => {
+  part = List.filled_by(end - first, at => {
     @answer_to(@by_age[first + at]) else panic("only kept answers have an age")
   })
 
   var entries = List<Entry>(), answered = List<Number>()
-  for at, kept in answers {
-    entries.push(:admitted(kept.request))
-    match kept.verdict {
-      :denied(denial) => entries.push(:denied(kept.request.number, denial))
+  for at, kept in part {
+    Answer { number, path, deadline, verdict } = kept.answer
+    entries.push(:admitted(SavedRequest { number, user: kept.user, path, deadline }))
+    match verdict {
+      :denied(denial) => entries.push(:denied(number, denial))
       :ran(run) => {
-        answered.push(kept.request.number)
-        if answers.get(at + 1)?.verdict is not some(:ran(next)) or next.number != run.number {
+        answered.push(number)
+        if part.get(at + 1)?.answer.verdict is not some(:ran(next)) or next.number != run.number {
           entries.push(:ended(Ending { run: run.value, answered: replace(edit answered, []) }))
         }
       }

@@ -1,10 +1,12 @@
+import ./answers { FinishedRun, Outcome }
+
 fn request(number: Number, path: Str = "/bolt/a") -> SavedRequest {
   SavedRequest { number, user: 2, path, deadline: number * 1s }
 }
 
-fn run(number: Number, target: Str = "/bolt/", outcome: Outcome = :purged) -> SavedRun {
+fn run(number: Number, target: Str = "/bolt/", outcome: Outcome = :purged) -> FinishedRun {
   date = Moment.epoch()
-  SavedRun { number, target, outcome, began: date, ended: date + 1s, ended_at: 5s }
+  FinishedRun { number, target, outcome, began: date, ended: date + 1s, ended_at: 5s }
 }
 
 fn ledger_with(count: Int) -> Ledger {
@@ -16,7 +18,9 @@ fn ledger_with(count: Int) -> Ledger {
 test "a request and its answer are only found for its own user" {
   var ledger = ledger_with(2)
   ledger.apply(:ended(Ending { run: run(3), answered: [1] }))
-  expect ledger.find(2, 1) is some(:kept(kept)) and kept.request == request(1)
+  expect ledger.find(2, 1) is some(:kept(kept))
+    and (kept.user, kept.answer.number, kept.answer.path, kept.answer.deadline)
+      == (2, 1, "/bolt/a", 1s)
   expect ledger.find(2, 2) is some(:waiting)
   for number in 1..=2 { expect ledger.find(0, number) is none }
   expect ledger.find(2, 3) is none

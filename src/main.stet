@@ -89,7 +89,7 @@ fn serve(options: Serve) {
   id = codec.hex(Random.bytes(8))
   folder = options.state else {
     socket = listen(options)
-    with Desk = desk.State(Condenser(known, retries)) {
+    with Desk = desk.State(Condenser(known, retries), Clock.monotonic()) {
       serve_callers(socket, options, Names { first: id })
     }
 

@@ -1,10 +1,11 @@
 // The replies that are waiting for each caller's session to send them.
 import tasks
 import ./budget { memory_to_collect, memory_to_queue }
-import ./condenser { Answer }
+import ./condenser { Delivery }
 import ./jobs { Number, Origin }
 import ./ledger { Kept }
-import ./protocol { Refusal }
+import ./names { Names }
+import ./protocol { Acceptance, Message, Refusal, is_wholly_purged, message_for }
 
 const reply_added = tasks.Notify.new()
 
@@ -17,7 +18,7 @@ const replies_per_write = 256
 // What a session has to tell its caller.
 pub type Reply =
   | accepted(origin: Origin, number: Number, path: Text)
-  | answered(Answer)
+  | answered(Delivery)
   | collected(origin: Origin, kept: Frozen<Kept>)
   // The lines after the first are refused alike.
   | refused(caller: Int, first: Refusal, count: Int)
@@ -25,27 +26,42 @@ pub type Reply =
 pub fn Reply.origin(self) -> Origin {
   match self {
     :accepted(origin, _, _) | :collected(origin, _) => origin
-    :answered(answer) => answer.request.origin
+    :answered(delivery) => delivery.origin
     :refused(caller, first, _) => Origin { caller, line: first.line }
   }
 }
 
 pub spec fn Reply.is_for(self, user: u32) -> Bool {
-  if self is :collected(_, kept) { kept.request.user == user } else { true }
+  if self is :collected(_, kept) { kept.user == user } else { true }
 }
 
 // Whether it's the answer to the line's own request.
 pub spec fn Reply.answers(self, origin: Origin) -> Bool {
-  self is :answered(answer) and answer.request.origin == origin
+  self is :answered(delivery) and delivery.origin == origin
+}
+
+pub fn Reply.message(self, names: Names) -> Message {
+  claim if self is :answered(delivery) {
+    result == message_for(delivery.answer, delivery.origin.line, names)
+      and if result is :receipt(receipt) { is_wholly_purged(receipt) }
+  }
+
+  match self {
+    :accepted(origin, number, path) =>
+      :accepted(Acceptance { line: origin.line, path, request: names.name(number) })
+    :answered(delivery) => message_for(delivery.answer, delivery.origin.line, names)
+    :collected(origin, kept) => message_for(kept.answer, origin.line, names)
+    :refused(_, refusal, _) => :refused(refusal)
+  }
 }
 
 // About how much memory a reply takes in an outbox.
 fn Reply.memory(self) -> Int {
   match self {
     :accepted(_, _, path) => memory_to_queue + path.size
-    :answered(answer) => memory_to_queue + answer.request.path.size
+    :answered(delivery) => memory_to_queue + delivery.answer.path.size
     :refused(_, first, _) => memory_to_queue + first.reason.size
-    :collected(_, kept) => memory_to_collect + 2 * kept.request.path.size
+    :collected(_, kept) => memory_to_collect + 2 * kept.answer.path.size
   }
 }
 

@@ -1,7 +1,6 @@
 // What's said on the socket: one JSON object on each line, in both directions.
 import json { Json }
-import ./condenser { Answer }
-import ./ledger { Kept }
+import ./answers { Answer }
 import ./names { Names }
 import ./targets { Target, covers, is_starred, stands_for }
 
@@ -84,84 +83,43 @@ pub data Closing { reason: Text }
 pub fn Message.line(self) -> Text { json.encode(self) + "\n" }
 
 // Whether the receipt's run removed every path that its request stands for.
-spec fn is_wholly_purged(receipt: Receipt) -> Bool {
+pub spec fn is_wholly_purged(receipt: Receipt) -> Bool {
   every path: Text {
     if stands_for(receipt.path, path) { covers(receipt.purged, path) }
   }
 }
 
-pub fn message_for(answer: Answer, names: Names) -> Message {
-  claim (result is :receipt(_)) == (answer.run.report.outcome is :purged)
-  claim if result is :receipt(receipt) {
-    (receipt.line, receipt.path) == (answer.request.origin.line, answer.request.path)
-      and covers(receipt.purged, receipt.path)
-      and receipt.purged == answer.run.target
-      and (receipt.began, receipt.ended) == (answer.run.report.began, answer.run.report.ended)
-      and receipt.late == (answer.request.deadline < answer.run.report.ended_at)
-  }
-
-  claim if result is :receipt(receipt) { is_wholly_purged(receipt) }
-
-  // A caller compares these two names to see that the run began after its request arrived.
-  claim if result is :receipt(receipt) {
-    receipt.request == names.name(answer.request.number)
-      and receipt.run == names.name(answer.run.number)
-      and answer.request.number < answer.run.number
-  }
-
-  claim if answer.run.report.outcome is :failed(reason) {
-    result is :failed(failure)
-      and (failure.line, failure.path) == (answer.request.origin.line, answer.request.path)
-      and failure.run == names.name(answer.run.number)
-      and failure.reason == reason
-  }
-
-  Answer { request, run } = answer
-  line = request.origin.line
-  match run.report.outcome {
-    :purged => :receipt(Receipt {
-      line,
-      path: request.path,
-      request: names.name(request.number),
-      run: names.name(run.number),
-      purged: run.target,
-      began: run.report.began,
-      ended: run.report.ended,
-      late: run.report.ended_at > request.deadline,
-    })
-    :failed(reason) =>
-      :failed(Failure { line, path: request.path, run: names.name(run.number), reason })
-  }
-}
-
-// The answer to a line that collects a request.
-pub fn message_for_kept(kept: Kept, line: Int, names: Names) -> Message {
-  claim (result is :receipt(_)) == (kept.verdict is :ran(run) and run.outcome is :purged)
-  claim if result is :receipt(receipt) and kept.verdict is :ran(run) {
-    (receipt.line, receipt.path, receipt.purged) == (line, kept.request.path, run.target)
+// Gives the answer to the line that asked for the purge, or to one that collects it.
+pub fn message_for(answer: Answer, line: Int, names: Names) -> Message {
+  claim (result is :receipt(_)) == (answer.verdict is :ran(run) and run.outcome is :purged)
+  claim if result is :receipt(receipt) and answer.verdict is :ran(run) {
+    (receipt.line, receipt.path, receipt.purged) == (line, answer.path, run.target)
       and covers(receipt.purged, receipt.path)
       and (receipt.began, receipt.ended) == (run.began, run.ended)
-      and receipt.late == (kept.request.deadline < run.ended_at)
-      and receipt.request == names.name(kept.request.number)
-      and receipt.run == names.name(run.number)
-      and kept.request.number < run.number
+      and receipt.late == (answer.deadline < run.ended_at)
   }
 
   // Only a run that was saved before stars had a meaning can be on a starred path.
   claim if result is :receipt(receipt) { is_wholly_purged(receipt) or is_starred(receipt.purged) }
 
-  claim if kept.verdict is :ran(run) and run.outcome is :failed(reason) {
+  // A caller compares these two names to see that the run began after its request arrived.
+  claim if result is :receipt(receipt) and answer.verdict is :ran(run) {
+    receipt.request == names.name(answer.number)
+      and receipt.run == names.name(run.number)
+      and answer.number < run.number
+  }
+
+  claim if answer.verdict is :ran(run) and run.outcome is :failed(reason) {
     result is :failed(failure)
-      and (failure.line, failure.path, failure.reason) == (line, kept.request.path, reason)
+      and (failure.line, failure.path, failure.reason) == (line, answer.path, reason)
       and failure.run == names.name(run.number)
   }
 
-  claim if kept.verdict is :denied(_) {
+  claim if answer.verdict is :denied(_) {
     result is :refused(refusal) and refusal.line == line and refusal.code is :denied
   }
 
-  Kept { request, verdict } = kept
-  run = match verdict {
+  run = match answer.verdict {
     :ran(run) => run
     :denied(denial) => return :refused(Refusal { line, code: :denied, reason: denial.reason })
   }
@@ -169,15 +127,15 @@ pub fn message_for_kept(kept: Kept, line: Int, names: Names) -> Message {
   match run.outcome {
     :purged => :receipt(Receipt {
       line,
-      path: request.path,
-      request: names.name(request.number),
+      path: answer.path,
+      request: names.name(answer.number),
       run: names.name(run.number),
       purged: run.target,
       began: run.began,
       ended: run.ended,
-      late: run.ended_at > request.deadline,
+      late: run.ended_at > answer.deadline,
     })
     :failed(reason) =>
-      :failed(Failure { line, path: request.path, run: names.name(run.number), reason })
+      :failed(Failure { line, path: answer.path, run: names.name(run.number), reason })
   }
 }

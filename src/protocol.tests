@@ -1,4 +1,5 @@
-import ./condenser { Condenser, Outcome, Report, Retries }
+import ./answers { Outcome }
+import ./condenser { Condenser, Report, Retries }
 import ./jobs { Origin }
 import ./samples { at }
 
@@ -16,11 +17,11 @@ fn told(outcome: Outcome, ended_at: Int) -> Text {
     ended_at: at(ended_at),
   }
 
-  var answers = state.end_run(report)
+  var deliveries = state.end_run(report, epoch: at(5)).deliveries
   state.resume(at(ended_at))
-  if state.begin_run() is not none { answers.append(state.end_run(report)) }
-  answer = answers.first_where(each => each.request.number == 1) else panic("lost")
-  message_for(answer, Names { first: "ab" }).line()
+  if state.begin_run() is not none { deliveries.append(state.end_run(report, at(5)).deliveries) }
+  delivery = deliveries.first_where(each => each.answer.number == 1) else panic("lost")
+  message_for(delivery.answer, delivery.origin.line, Names { first: "ab" }).line()
 }
 
 test "a receipt names the run and what it purged" {

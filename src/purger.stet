@@ -1,7 +1,7 @@
 // Runs the operator's purge command.
 import cli
 import exec
-import ./condenser { Outcome }
+import ./answers { Outcome }
 import ./targets { Target }
 
 pub data Purger { program: cli.Setting, timeout: Duration }

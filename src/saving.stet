@@ -15,7 +15,6 @@ pub data Batch { entries: List<Entry> = [], replies: List<Reply> = [] }
 
 pub type Saving {
   launch: Text,
-  pub readonly epoch: MonotonicTime,  // Saved times count from this.
   keep: Keep,
   pub readonly ledger: Ledger,  // A change only gets here once it's safe on disk.
   pub readonly unsaved: Batch = Batch {},
@@ -30,8 +29,8 @@ pub spec fn Saving.count(self, origin: Origin) -> Int {
     + @being_saved.replies.count(reply => reply.answers(origin))
 }
 
-pub fn Saving.new(take ledger: Ledger, launch: Text, epoch: MonotonicTime, keep: Keep) -> Saving {
-  var saving = Saving { launch, epoch, keep, ledger }
+pub fn Saving.new(take ledger: Ledger, launch: Text, keep: Keep) -> Saving {
+  var saving = Saving { launch, keep, ledger }
   saving.forget_old_answers()
   saving
 }
@@ -80,12 +79,12 @@ pub fn Saving.forget_old_answers(edit self) { @ledger.keep_newest(@keep) }
 // Forgets answers until this much more memory can be used. Returns false if that isn't enough.
 pub fn Saving.make_room(edit self, bytes_needed: Int) -> Bool { @ledger.make_room(bytes_needed) }
 
-pub fn Saving.mark(self, date: Moment, now: MonotonicTime) -> Mark {
+pub fn Saving.mark(self, date: Moment, since_epoch: Duration) -> Mark {
   Mark {
     launch: @launch,
     next_number: @ledger.next_number,
     kept_count: @ledger.by_age.size,
     date,
-    since_epoch: now - @epoch,
+    since_epoch,
   }
 }

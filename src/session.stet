@@ -10,7 +10,7 @@ import ./desk { Desk }
 import ./jobs { Origin }
 import ./names { Names }
 import ./outboxes { Reply }
-import ./protocol { Acceptance, Ask, Closing, Collect, Message, Refusal, Waiting }
+import ./protocol { Ask, Closing, Collect, Message, Refusal, Waiting }
 
 // A caller may write this much, and take this long, before it reads anything. Its lines are acted
 // on meanwhile, and neither side waits for the other.
@@ -138,17 +138,7 @@ fn Session.send_replies(edit self, edit connection: Connection, names: Names) {
 }
 
 fn lines_for(replies: [Reply], names: Names) -> Text {
-  replies.map(reply => message_for(reply, names).line()).join("")
-}
-
-fn message_for(reply: Reply, names: Names) -> Message {
-  match reply {
-    :accepted(origin, number, path) =>
-      :accepted(Acceptance { line: origin.line, path, request: names.name(number) })
-    :answered(answer) => protocol.message_for(answer, names)
-    :collected(origin, kept) => protocol.message_for_kept(kept, origin.line, names)
-    :refused(_, refusal, _) => :refused(refusal)
-  }
+  replies.map(reply => reply.message(names).line()).join("")
 }
 
 // Writes the lines, and acts on the caller's own as they arrive, however slow it is to read.

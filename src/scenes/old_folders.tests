@@ -4,9 +4,9 @@ import io
 import json
 import server/scenarios
 import server/wal
-import ../condenser { Outcome }
+import ../answers { Ending, FinishedRun, Outcome }
 import ../jobs { SavedRequest }
-import ../ledger { Ending, Entry, Mark, SavedRun }
+import ../ledger { Entry, Mark }
 import ../protocol { Message }
 import ./callers { answer_to, collect, hand_over, hold, names_accepted_in, number_in }
 import ./machine {
@@ -19,8 +19,15 @@ fn admitted(number: Int, path: Str) -> Entry {
   :admitted(SavedRequest { number, user: 0, path, deadline: 1h })
 }
 
-fn saved_run(number: Int, target: Str, outcome: Outcome) -> SavedRun {
-  SavedRun { number, target, outcome, began: Moment.epoch(), ended: Moment.epoch(), ended_at: 0s }
+fn saved_run(number: Int, target: Str, outcome: Outcome) -> FinishedRun {
+  FinishedRun {
+    number,
+    target,
+    outcome,
+    began: Moment.epoch(),
+    ended: Moment.epoch(),
+    ended_at: 0s,
+  }
 }
 
 // Writes the journal that was left by a version that took every star for an ordinary character.
