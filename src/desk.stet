@@ -84,7 +84,6 @@ pub fn State.restored(
   take known: Customers,
   retries: Retries,
   take ledger: Ledger,
-  launch: Text,
   epoch: MonotonicTime,
   keep: Keep,
 ) -> State {
@@ -107,7 +106,7 @@ pub fn State.restored(
     ledger.apply(:denied(number, denial)) catch _ { panic("the request is waiting") }
   }
 
-  State { condenser, epoch, bytes_to_finish, saving: Saving(ledger, launch, keep) }
+  State { condenser, epoch, bytes_to_finish, saving: Saving(ledger, keep) }
 }
 
 // Returns an id for the caller, or none if its user can't purge anything.
@@ -369,7 +368,7 @@ fn State.end_save(edit self) {
 fn State.saved_bytes(self) -> Int { present(@saving).ledger.saved_bytes }
 
 fn State.mark(self, date: Moment, now: MonotonicTime) -> Mark {
-  present(@saving).mark(date, now - @epoch)
+  present(@saving).ledger.mark(date, now - @epoch)
 }
 
 fn State.summarize(self, edit progress: Progress) -> List<Entry> {

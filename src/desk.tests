@@ -44,9 +44,9 @@ type Daemon {
 const tries = 2
 
 fn desk_from(journal: [Entry]) -> State {
-  var ledger = Ledger()
+  var ledger = Ledger("ab")
   for entry in journal { ledger.apply(entry) }
-  State.restored(samples.customers(), Retries { tries, pause: 0s }, ledger, "ab", at(0), keep: 1000)
+  State.restored(samples.customers(), Retries { tries, pause: 0s }, ledger, at(0), keep: 1000)
 }
 
 fn Daemon.restart(edit self) {

@@ -7,7 +7,6 @@ import tasks
 import server/wal
 import ./desk { Desk }
 import ./ledger { Entry, Ledger, Mark, Progress }
-import ./names { Launch, Names }
 import ./saving
 
 // Entries are joined into records of about this size, since each record takes a system call.
@@ -19,19 +18,18 @@ const slack_bytes = 256 << 10
 // `wal.wait_synced` gives up after this long, even on a disk that's only slow.
 const sync_patience = 30s
 
-pub data Opened { log: wal.Writer, ledger: Ledger, last_mark: Mark?, later_launches: List<Launch> }
+pub data Opened { log: wal.Writer, ledger: Ledger, epoch: MonotonicTime }
 
-// Reads the folder back, and keeps other daemons out of it.
-pub fn open(folder: Path) -> Opened {
+// Reads the folder back for the launch with this id, and keeps other daemons out of it.
+pub fn open(folder: Path, launch_id: Str) -> Opened {
   io.make_private_folders(folder)
-  var ledger = Ledger(), last_mark: Mark? = none, later_launches = List<Launch>()
+  var ledger = Ledger(launch_id), last_mark: Mark? = none
 
   // The compiler's warning about `$--socket` here is a wrong guess, as package.stet explains.
   log = wal.open(folder, "journal", record => {
     for entry in entries_in(record) else return false {
       ledger.apply(entry) catch _ { return false }
       if entry is :mark(mark) { last_mark = mark }
-      if entry is :launched(launch) { later_launches.push(launch) }
     }
 
     _ = ledger.make_room(0)  // The memory limit may be lower than it was.
@@ -40,7 +38,9 @@ pub fn open(folder: Path) -> Opened {
     fail error.other("can't use the state folder {folder}: {e}")
   }
 
-  Opened { log, ledger, last_mark, later_launches }
+  ledger.relaunch(launch_id)
+  now = Clock.monotonic()
+  Opened { log, ledger, epoch: last_mark.map(mark => mark.epoch(Clock.now(), now)) else now }
 }
 
 fn entries_in(record: [u8]) -> List<Entry>? {
@@ -53,7 +53,7 @@ fn entries_in(record: [u8]) -> List<Entry>? {
 }
 
 // Saves the desk's changes for as long as `serve` runs. If a save fails, so does this.
-pub fn save_during(edit log: wal.Writer, names: Names, serve: concurrent fn()) {
+pub fn save_during(edit log: wal.Writer, serve: concurrent fn()) {
   log.set_checkpoint_size(slack_bytes)
   with wal.Wal = edit log {
     tasks.cancel_when(
@@ -64,7 +64,7 @@ pub fn save_during(edit log: wal.Writer, names: Names, serve: concurrent fn()) {
         if Desk.has_unsaved() { save() }
       },
       () => wal.run_writer(
-        checkpoint => put_summary(checkpoint, names),
+        checkpoint => put_summary(checkpoint),
         record => entries_in(record) is not none,
       ),
     )
@@ -142,9 +142,9 @@ fn rewrite() {
 }
 
 // This takes the place of every record so far.
-fn put_summary(checkpoint: wal.Checkpoint, names: Names) -> Bool {
+fn put_summary(checkpoint: wal.Checkpoint) -> Bool {
   atomic Desk {
-    var part = [mark()] + names.later.map(launch => Entry.launched(launch)), progress = Progress {}
+    var part: List<Entry> = [mark()], progress = Progress {}
     while not part.is_empty() {
       for record in records_of(part) { checkpoint.put(record) }
       part = Desk.summarize(edit progress)

@@ -1,5 +1,6 @@
-// What a state folder holds: the unanswered requests and the newest answers. It's built up from
-// entries, in the same way as they're saved and as they're read back after a restart.
+// What a state folder holds: the unanswered requests, the newest answers and the launches that
+// named them. It's built up from entries, in the same way as they're saved and as they're read back
+// after a restart.
 must only panic explicitly
 
 import bytes { Bytes }
@@ -8,7 +9,7 @@ import server/config
 import ./answers { Answer, Ending, Verdict }
 import ./customers { Denial }
 import ./jobs { Number, SavedRequest }
-import ./names { Launch }
+import ./names { Launch, Names }
 import ./shelf { Place, Shelf }
 import ./targets { covers }
 
@@ -25,12 +26,14 @@ pub Entry is Bytes { is_saved = true }
 
 // Where the daemon stood, apart from its requests.
 pub data Mark {
-  launch: Text,  // The id in the oldest names, up to those of the first `launched` entry.
+  first_launch: Text,  // This is `Names.first`, and the `launched` entries are `Names.later`.
   next_number: Number,
   kept_count: Size,  // Any older answers have been forgotten.
   date: Moment,
   since_epoch: Duration,  // The same instant as `date`, in the way that deadlines are saved.
 }
+
+pub Mark is Bytes { first_launch as "launch" }
 
 // Returns the epoch by this launch's steady clock. Only the date can say how long the daemon was
 // down, and if that has gone back, no time has passed.
@@ -47,6 +50,7 @@ pub Kept is Bytes
 pub data Mismatch {}
 
 pub type Ledger {
+  pub readonly names: Names,
   pub readonly waiting: SortedMap<Number, SavedRequest> = SortedMap.new(),
   kept: SortedMap<Number, Place> = SortedMap.new(),
   shelf: Shelf = Shelf(),                        // The kept answers, as bytes.
@@ -91,7 +95,10 @@ spec fn Ledger.has_lost_nothing_of(self, earlier: Ledger) -> Bool {
   }
 }
 
-pub fn Ledger.new() -> Ledger { Ledger {} }
+// The id only stays if no mark is applied, as in a new folder.
+pub fn Ledger.new(take first_launch: Text) -> Ledger {
+  Ledger { names: Names { first: first_launch } }
+}
 
 pub fn Ledger.answer_to(self, number: Number) -> Kept? {
   bytes.try_decode<Kept>(try @shelf.get(try @kept.get(number)))
@@ -115,10 +122,11 @@ pub fn Ledger.apply(edit self, entry: Entry) fails Mismatch {
     :ended(ending) => @end_run(ending)
     :denied(number, denial) => @answer(number, :denied(denial))
     :mark(mark) => {
+      @names.first = mark.first_launch
       @next_number = max(@next_number, mark.next_number)
       @keep_newest(mark.kept_count)
     }
-    :launched(_) => {}
+    :launched(launch) => @names.later.push(launch)
   }
 }
 
@@ -205,9 +213,21 @@ fn Ledger.forget_oldest(edit self) -> Bool {
   true
 }
 
-// Neither a request nor a run that it holds has a lower number.
-pub fn Ledger.oldest_number(self) -> Number {
-  min(@waiting.first()?.key else @next_number, @kept.first()?.key else @next_number)
+// Gives this launch's id to the numbers from here on.
+pub fn Ledger.relaunch(edit self, take id: Text) {
+  // Neither a request nor a run that it holds has a lower number.
+  oldest = min(@waiting.first()?.key else @next_number, @kept.first()?.key else @next_number)
+  @names.relaunch(Launch { id, first_number: @next_number }, oldest)
+}
+
+pub fn Ledger.mark(self, date: Moment, since_epoch: Duration) -> Mark {
+  Mark {
+    first_launch: @names.first,
+    next_number: @next_number,
+    kept_count: @by_age.size,
+    date,
+    since_epoch,
+  }
 }
 
 pub type Found = waiting | kept(Frozen<Kept>)
@@ -226,11 +246,16 @@ pub fn Ledger.find(self, user: u32, number: Number) -> Found? {
 const requests_per_part = 256
 
 // How far a summary has come.
-pub data Progress { answers: Size = 0, last_waiting: Number = Int.min_value() }
+pub data Progress { launches: Size = 0, answers: Size = 0, last_waiting: Number = Int.min_value() }
 
-// Returns the next of the entries that make an empty ledger hold the same requests and answers as
-// this one, or no more if that was all. The ledger mustn't change between the parts.
+// Returns the next of the entries that, after a mark, make an empty ledger the same as this one, or
+// no more if that was all. The ledger mustn't change between the parts.
 pub fn Ledger.summarize(self, edit progress: Progress) -> List<Entry> {
+  if progress.launches < @names.later.size {
+    progress.launches = @names.later.size
+    return @names.later.map(launch => Entry.launched(launch))
+  }
+
   if progress.answers < @by_age.size {
     first = progress.answers
     progress.answers = min(first + requests_per_part, @by_age.size)

@@ -10,7 +10,7 @@ fn run(number: Number, target: Str = "/bolt/", outcome: Outcome = :purged) -> Fi
 }
 
 fn ledger_with(count: Int) -> Ledger {
-  var ledger = Ledger()
+  var ledger = Ledger("ab")
   for number in 1..=count { ledger.apply(:admitted(request(number))) }
   ledger
 }
@@ -68,7 +68,8 @@ test "an entry can't answer a request twice, or with a run that's too early or e
 }
 
 fn Ledger.read_back(self) -> Ledger {
-  var again = Ledger(), progress = Progress {}
+  var again = Ledger("other"), progress = Progress {}
+  again.apply(:mark(@mark(Moment.epoch(), 0s)))
   loop {
     part = @summarize(edit progress)
     if part.is_empty() { return again }
@@ -83,14 +84,15 @@ fn Ledger.holds_the_same_as(self, other: Ledger) -> Bool {
     and @kept.keys() == other.kept.keys()
     and @by_age.all(number => @answer_to(number) == other.answer_to(number))
     and @by_age == other.by_age
+    and @names == other.names
 }
 
 type Few = Int where 0 <= it <= 3
-type Step = ask | run(Outcome, Few, Few) | deny | forget(Few)
+type Step = ask | run(Outcome, Few, Few) | deny | forget(Few) | relaunch
 
 test "a summary rebuilds the ledger" (steps: List<Step>) {
-  var ledger = Ledger()
-  for step in steps {
+  var ledger = Ledger("ab")
+  for at, step in steps {
     number = ledger.next_number
     waiting = ledger.waiting.keys().reversed()
     match step {
@@ -106,6 +108,7 @@ test "a summary rebuilds the ledger" (steps: List<Step>) {
       }
       :deny => if waiting.first() is some(newest) { ledger.apply(:denied(newest, :not_yours)) }
       :forget(count) => ledger.keep_newest(count)
+      :relaunch => ledger.relaunch("{at}")
     }
   }
 

@@ -13,7 +13,7 @@ import ./condenser { Condenser, Retries, Tries }
 import ./customers { Customer, Customers }
 import ./desk { Desk }
 import ./journal
-import ./names { Launch, Names }
+import ./names { Names }
 import ./protocol { Ask }
 import ./purger { Purger }
 import ./runner
@@ -86,29 +86,21 @@ fn load_customers(file: Path) -> Customers {
 fn serve(options: Serve) {
   known = load_customers(options.customers.path())
   retries = Retries { tries: options.tries, pause: options.pause }
-  id = codec.hex(Random.bytes(8))
+  launch_id = codec.hex(Random.bytes(8))
   folder = options.state else {
     socket = listen(options)
     with Desk = desk.State(Condenser(known, retries), Clock.monotonic()) {
-      serve_callers(socket, options, Names { first: id })
+      serve_callers(socket, options, Names { first: launch_id })
     }
 
     return
   }
 
-  var opened = journal.open(folder.path())
-  var names = Names { first: opened.last_mark?.launch else id, later: opened.later_launches }
-  names.relaunch(
-    Launch { id, first_number: opened.ledger.next_number },
-    opened.ledger.oldest_number(),
-  )
-
-  now = Clock.monotonic()
-  epoch = opened.last_mark.map(mark => mark.epoch(Clock.now(), now)) else now
-  with Desk =
-      desk.State.restored(known, retries, take opened.ledger, names.first, epoch, options.keep) {
+  var opened = journal.open(folder.path(), launch_id)
+  names = copy opened.ledger.names
+  with Desk = desk.State.restored(known, retries, take opened.ledger, opened.epoch, options.keep) {
     socket = listen(options)
-    journal.save_during(edit opened.log, names, () => serve_callers(socket, options, names))
+    journal.save_during(edit opened.log, () => serve_callers(socket, options, names))
   }
 }
 

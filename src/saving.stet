@@ -2,7 +2,7 @@
 // them. A change is recorded, then written by the journal, and then applied to the ledger.
 import tasks
 import ./jobs { Origin }
-import ./ledger { Entry, Ledger, Mark }
+import ./ledger { Entry, Ledger }
 import ./outboxes { Reply }
 
 // This is woken when there's something to save.
@@ -14,7 +14,6 @@ pub type Keep = Int where it >= 1
 pub data Batch { entries: List<Entry> = [], replies: List<Reply> = [] }
 
 pub type Saving {
-  launch: Text,
   keep: Keep,
   pub readonly ledger: Ledger,  // A change only gets here once it's safe on disk.
   pub readonly unsaved: Batch = Batch {},
@@ -29,8 +28,8 @@ pub spec fn Saving.count(self, origin: Origin) -> Int {
     + @being_saved.replies.count(reply => reply.answers(origin))
 }
 
-pub fn Saving.new(take ledger: Ledger, launch: Text, keep: Keep) -> Saving {
-  var saving = Saving { launch, keep, ledger }
+pub fn Saving.new(take ledger: Ledger, keep: Keep) -> Saving {
+  var saving = Saving { keep, ledger }
   saving.forget_old_answers()
   saving
 }
@@ -78,13 +77,3 @@ pub fn Saving.forget_old_answers(edit self) { @ledger.keep_newest(@keep) }
 
 // Forgets answers until this much more memory can be used. Returns false if that isn't enough.
 pub fn Saving.make_room(edit self, bytes_needed: Int) -> Bool { @ledger.make_room(bytes_needed) }
-
-pub fn Saving.mark(self, date: Moment, since_epoch: Duration) -> Mark {
-  Mark {
-    launch: @launch,
-    next_number: @ledger.next_number,
-    kept_count: @ledger.by_age.size,
-    date,
-    since_epoch,
-  }
-}

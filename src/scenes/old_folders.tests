@@ -48,7 +48,7 @@ fn write_journal_from_before_stars() {
     admitted(12, "/acme/img/logo-*"),
     :began(13),
     :mark(Mark {
-      launch: "ab",
+      first_launch: "ab",
       next_number: 14,
       kept_count: 2,
       date: Clock.now(),
