@@ -16,9 +16,19 @@ pub data Ask is Json { path: Target, within_ms: Milliseconds = default_deadline.
 // Asks for the answer to an earlier request, by its name.
 pub data Collect is Json { request: Text }
 
-// Says what's wrong with a line that's neither an Ask nor a Collect. `decode_strict` would place an
-// unknown name on "line 1", so it's only asked once the names are known to be right.
-pub fn fault_in(line: [u8]) -> Text {
+// What a caller wants of a line.
+pub type Query = purge(Ask) | collect(name: Text) | invalid(reason: Text)
+
+pub fn read_query(line: [u8]) -> Query {
+  not_an_ask = { return :purge(json.decode_strict<Ask>(line)) } catch e { e }
+  not_a_collect = { return :collect(json.decode_strict<Collect>(line).request) } catch e { e }
+  :invalid(fault_in(line, not_an_ask, not_a_collect))
+}
+
+// Says what's wrong with a line, given why it couldn't be decoded as either kind. Those errors
+// would place an unknown name on "line 1", so one is only used once the names are known to be
+// right.
+fn fault_in(line: [u8], not_an_ask: json.Error, not_a_collect: json.Error) -> Text {
   options = json.Options { allow_duplicates: true, keep_deeper_raw: true }
   doc = json.parse_with(line, options) catch e { return e.public_message() }
   :object(fields) = doc.root().value() else return "must be an object"
@@ -27,7 +37,7 @@ pub fn fault_in(line: [u8]) -> Text {
       return "the field {json.quote(e.path)} {e.reason}"
     }
 
-    return fault_as<Ask>(line)
+    return not_an_ask.public_message()
   }
 
   if fields.any(field => field.name != "request") {
@@ -35,12 +45,7 @@ pub fn fault_in(line: [u8]) -> Text {
   }
 
   if fields.any(field => field.value.as_text() is none) { return `"request": must be a string` }
-  fault_as<Collect>(line)
-}
-
-fn fault_as<T: Json + Owned>(line: [u8]) -> Text {
-  _ = json.decode_strict<T>(line) catch e { return e.public_message() }
-  panic("the line is invalid")
+  not_a_collect.public_message()
 }
 
 // Each line that a caller sends gets one receipt, failure or refusal, which has that line's number.

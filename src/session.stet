@@ -10,7 +10,7 @@ import ./desk { Desk }
 import ./jobs { Origin }
 import ./names { Names }
 import ./outboxes { Reply }
-import ./protocol { Ask, Closing, Collect, Message, Refusal, Waiting }
+import ./protocol { Ask, Closing, Message, Refusal, Waiting }
 
 // A caller may write this much, and take this long, before it reads anything. Its lines are acted
 // on meanwhile, and neither side waits for the other.
@@ -40,6 +40,7 @@ unique type Caller { id: Int } cleanup Desk.leave(id)
 type Session {
   caller: Caller,
   user: u32,
+  names: read Names,
   lines_read: Int = 0,
   owed: Int = 0,
   is_dropping_line: Bool = false,  // The next input is the rest of a line that was too long.
@@ -78,13 +79,13 @@ pub fn serve(edit connection: Connection, names: Names) {
     return Net.close(connection.socket)  // The listener would wait for as long as it kept sending.
   }
 
-  var session = Session { caller: Caller { id }, user }
+  var session = Session { caller: Caller { id }, user, names }
   loop {
-    session.send_replies(edit connection, names)
-    session.read_request(edit connection, names) catch :closed { break }
+    session.send_replies(edit connection)
+    session.read_request(edit connection) catch :closed { break }
   }
 
-  session.finish(edit connection, names)
+  session.finish(edit connection)
 }
 
 spec fn is_peer(user: u32) -> Bool {
@@ -95,34 +96,34 @@ spec fn has_joined_as(caller: Int) -> Bool { last Desk.join returned some(id) an
 
 // The caller has finished sending. Only a write shows whether it's still listening, and without one
 // a caller that has gone would keep its place until its purge was over.
-fn Session.finish(edit self, edit connection: Connection, names: Names) {
+fn Session.finish(edit self, edit connection: Connection) {
   if connection.buffered_size() > 0 and not @is_dropping_line {
     @refuse_unread_line("the line doesn't end with a newline")
   }
 
   connection.skip(connection.buffered_size())
   @has_input_ended = true
-  @send_replies(edit connection, names)
+  @send_replies(edit connection)
 
   caller = @caller.id
   var next_notice = Clock.monotonic()
   while @owed > 0 {
     if listener.is_draining() { fail EndReason.draining }
     if Clock.monotonic() >= next_notice {
-      @send(edit connection, Message.waiting(Waiting { unanswered: @owed }).line(), names)
+      @send(edit connection, Message.waiting(Waiting { unanswered: @owed }).line())
       next_notice = Clock.monotonic() + notice_interval
     }
 
     // A shutdown doesn't end this wait, so it's short.
     _ = connection.wait_for(outboxes.replied(caller), 1s, () => Desk.has_replies(caller))
-    @send_replies(edit connection, names)
+    @send_replies(edit connection)
   }
 }
 
-fn Session.send_replies(edit self, edit connection: Connection, names: Names) {
+fn Session.send_replies(edit self, edit connection: Connection) {
   // Whatever it takes from the desk is sent once, unless the connection fails.
-  claim before Session.send(_, _, lines, _) {
-    last Desk.take_replies returned replies and lines == lines_for(replies, names)
+  claim before Session.send(sender, _, lines) {
+    last Desk.take_replies returned replies and lines == lines_for(replies, sender.names)
   }
 
   claim if succeeds { Session.send.calls.size == Desk.take_replies.calls.size }
@@ -133,7 +134,7 @@ fn Session.send_replies(edit self, edit connection: Connection, names: Names) {
   while Desk.has_replies(@caller.id) {
     replies = Desk.take_replies(@caller.id)
     @owed -= replies.count(reply => reply is :answered(_) | :collected(_, _))
-    @send(edit connection, lines_for(replies, names), names)
+    @send(edit connection, lines_for(replies, @names))
   }
 }
 
@@ -142,7 +143,7 @@ fn lines_for(replies: [Reply], names: Names) -> Text {
 }
 
 // Writes the lines, and acts on the caller's own as they arrive, however slow it is to read.
-fn Session.send(edit self, edit connection: Connection, lines: Str, names: Names) {
+fn Session.send(edit self, edit connection: Connection, lines: Str) {
   // The listener doesn't see the writes below, so this tells it that a shutdown should wait.
   connection.send("")
   var unsent = lines.bytes, read_by = Clock.monotonic() + read_limit, unread_bytes = 0
@@ -157,7 +158,7 @@ fn Session.send(edit self, edit connection: Connection, lines: Str, names: Names
     }
 
     may_read = unread_bytes < max_unread_bytes and not listener.is_draining()
-    taken = if may_read { @read_arrived_lines(edit connection, names) } else { 0 }
+    taken = if may_read { @read_arrived_lines(edit connection) } else { 0 }
     unread_bytes += taken
     if not tasks.yield_now() { fail EndReason.aborted }
     if unsent.is_empty() { return connection.mark_idle() }
@@ -187,13 +188,13 @@ fn Session.send_holding_lines(edit self, edit connection: Connection, unsent: [u
 }
 
 // Handles some of the lines that have arrived, without waiting. Returns how many bytes they had.
-fn Session.read_arrived_lines(edit self, edit connection: Connection, names: Names) -> Int {
+fn Session.read_arrived_lines(edit self, edit connection: Connection) -> Int {
   var taken = 0
   for _ in 0..lines_per_turn {
     if not @has_line(edit connection) { break }
     buffered = connection.buffered_size()
     match connection.read_line(protocol.max_line_bytes) catch :too_long { none } {
-      some(line) => @handle(line, names)
+      some(line) => @handle(line)
       none => @drop_long_line(edit connection)
     }
 
@@ -215,7 +216,7 @@ fn Session.has_line(edit self, edit connection: Connection) -> Bool {
 }
 
 // Handles the next line, or returns early if there's an answer to send.
-fn Session.read_request(edit self, edit connection: Connection, names: Names) {
+fn Session.read_request(edit self, edit connection: Connection) {
   caller = @caller.id
   connection.mark_idle()
   connection.read_timeout = if @owed > 0 { forever } else { stall_limit }
@@ -227,7 +228,7 @@ fn Session.read_request(edit self, edit connection: Connection, names: Names) {
     return @drop_long_line(edit connection)
   }
 
-  if arrived is some(line) { @handle(line, names) }
+  if arrived is some(line) { @handle(line) }
 }
 
 // It's dropped a piece at a time. `skip_line` would hold back answers until the line ended, and
@@ -238,12 +239,12 @@ fn Session.drop_long_line(edit self, edit connection: Connection) {
   connection.skip(protocol.max_line_bytes)
 }
 
-fn Session.handle(edit self, line: [u8], names: Names) {
+fn Session.handle(edit self, line: [u8]) {
   if @is_dropping_line {
     @is_dropping_line = false
   } else {
     @lines_read += 1
-    @submit(line, names) catch refusal { Desk.refuse(@caller.id, refusal) }
+    @submit(line) catch refusal { Desk.refuse(@caller.id, refusal) }
   }
 
   edit oldest = @held.first() else return
@@ -256,7 +257,7 @@ fn Session.refuse_unread_line(edit self, reason: Str) {
   Desk.refuse(@caller.id, Refusal { line: @lines_read, code: :invalid, reason })
 }
 
-fn Session.submit(edit self, text: [u8], names: Names) fails Refusal {
+fn Session.submit(edit self, text: [u8]) fails Refusal {
   // The line is admitted as it was asked, or collects an answer, or is refused under its own
   // number.
   claim before Desk.admit(origin, _, path, deadline) {
@@ -273,15 +274,17 @@ fn Session.submit(edit self, text: [u8], names: Names) fails Refusal {
   claim if fails Refusal { line: refused, .. } { refused == old @lines_read }
   claim identical(self, Session { ..old self, owed: old @owed + Int(succeeds) })
 
-  line = @lines_read
-  ask = json.decode_strict<Ask>(text) catch _ {
-    wanted = json.decode_strict<Collect>(text) catch _ {
-      fail Refusal { line, code: :invalid, reason: protocol.fault_in(text) }
-    }
-
-    return @collect(wanted.request, names)
+  match protocol.read_query(text) {
+    :purge(ask) => @ask(ask)
+    :collect(name) => @collect(name)
+    :invalid(reason) => fail Refusal { line: @lines_read, code: :invalid, reason }
   }
 
+  @owed += 1
+}
+
+fn Session.ask(self, ask: Ask) fails Refusal {
+  line = @lines_read
   if not Desk.make_room_for_purge() { fail short_of_memory(line) }
 
   now = Clock.monotonic()
@@ -296,24 +299,20 @@ fn Session.submit(edit self, text: [u8], names: Names) fails Refusal {
       }
     }
   }
-
-  @owed += 1
 }
 
-fn Session.collect(edit self, name: Str, names: Names) fails Refusal {
+fn Session.collect(self, name: Str) fails Refusal {
   line = @lines_read
 
   // It's the same whatever the cause, so that nobody learns of other users' requests.
   unknown = Refusal { line, code: :unknown, reason: "this user has no such request" }
-  number = names.number_named(name) else fail unknown
+  number = @names.number_named(name) else fail unknown
   Desk.collect(Origin { caller: @caller.id, line }, number) catch e {
     fail match e {
       :unknown => unknown
       :short_of_memory => short_of_memory(line)
     }
   }
-
-  @owed += 1
 }
 
 fn short_of_memory(line: Int) -> Refusal {
