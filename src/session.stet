@@ -7,15 +7,12 @@ import server/listener { Connection, EndReason }
 import ./condenser { OverQuota }
 import ./customers { Denial }
 import ./desk { Desk }
+import ./input { Input, Line }
 import ./jobs { Origin }
 import ./names { Names }
 import ./outboxes { Reply }
-import ./protocol { Ask, Closing, Message, Refusal, Waiting }
-
-// A caller may write this much, and take this long, before it reads anything. Its lines are acted
-// on meanwhile, and neither side waits for the other.
-const max_unread_bytes = 64 << 20
-const read_limit = 60s
+import ./output { Output, max_unread_bytes, read_limit }
+import ./protocol { Ask, Closing, Message, Query, Refusal, Waiting }
 
 // Between two writes, a session acts on at most this many lines, so neither direction starves.
 const lines_per_turn = 64
@@ -41,15 +38,9 @@ type Session {
   caller: Caller,
   user: u32,
   names: read Names,
-  lines_read: Int = 0,
-  owed: Int = 0,
-  is_dropping_line: Bool = false,  // The next input is the rest of a line that was too long.
-  has_input_ended: Bool = false,
-  held: Deque<HeldLines> = Deque(),
+  input: Input = Input(),
+  owed: Int = 0,  // How many lines are waiting for an answer.
 }
-
-// Lines that had to wait because memory was short. None of them arrived before `since`.
-data HeldLines { count: Int, since: MonotonicTime }
 
 pub fn serve(edit connection: Connection, names: Names) {
   // Each request is checked against the user at the other end of this connection.
@@ -82,7 +73,9 @@ pub fn serve(edit connection: Connection, names: Names) {
   var session = Session { caller: Caller { id }, user, names }
   loop {
     session.send_replies(edit connection)
-    session.read_request(edit connection) catch :closed { break }
+    connection.mark_idle()
+    connection.read_timeout = if session.owed > 0 { forever } else { stall_limit }
+    session.handle_next_line(edit connection, has_arrived: false) catch :closed { break }
   }
 
   session.finish(edit connection)
@@ -97,12 +90,7 @@ spec fn has_joined_as(caller: Int) -> Bool { last Desk.join returned some(id) an
 // The caller has finished sending. Only a write shows whether it's still listening, and without one
 // a caller that has gone would keep its place until its purge was over.
 fn Session.finish(edit self, edit connection: Connection) {
-  if connection.buffered_size() > 0 and not @is_dropping_line {
-    @refuse_unread_line("the line doesn't end with a newline")
-  }
-
-  connection.skip(connection.buffered_size())
-  @has_input_ended = true
+  if @input.close(edit connection) is some(line) { @handle(line) }
   @send_replies(edit connection)
 
   caller = @caller.id
@@ -142,153 +130,88 @@ fn lines_for(replies: [Reply], names: Names) -> Text {
   replies.map(reply => reply.message(names).line()).join("")
 }
 
-// Writes the lines, and acts on the caller's own as they arrive, however slow it is to read.
+// Writes the lines, and acts on the caller's own as they arrive, however slow it is to read. If
+// there's no memory for the replies to those, they wait until the write is over.
 fn Session.send(edit self, edit connection: Connection, lines: Str) {
-  // The listener doesn't see the writes below, so this tells it that a shutdown should wait.
-  connection.send("")
-  var unsent = lines.bytes, read_by = Clock.monotonic() + read_limit, unread_bytes = 0
+  var sending = Output.begin(edit connection, lines)
   while Desk.has_room_for_replies(@caller.id) {
-    :sent(count) = Net.write_some(connection.socket, unsent) else fail EndReason.aborted
-    unsent = unsent[count..]
-    if count > 0 {
-      read_by = Clock.monotonic() + read_limit
-      unread_bytes = 0
-    } else if Clock.monotonic() >= read_by {
-      fail EndReason.aborted
-    }
-
-    may_read = unread_bytes < max_unread_bytes and not listener.is_draining()
-    taken = if may_read { @read_arrived_lines(edit connection) } else { 0 }
-    unread_bytes += taken
+    sending.write_some(connection.socket)
+    may_read = sending.room_for_input() > 0 and not listener.is_draining()
+    taken = if may_read { @handle_arrived_lines(edit connection) } else { 0 }
+    sending.count_input(taken)
     if not tasks.yield_now() { fail EndReason.aborted }
-    if unsent.is_empty() { return connection.mark_idle() }
+    if sending.is_sent() { return connection.mark_idle() }
     if taken == 0 {
-      wait_on(connection.socket, for_input: may_read and not @has_input_ended)
+      output.wait_for_room(connection.socket, or_input: may_read and not @input.has_ended)
     }
   }
 
-  @send_holding_lines(edit connection, unsent, max(max_unread_bytes - unread_bytes, 0))
-}
-
-// Waits for room to write. The system only reports that once the caller has read most of what it
-// was sent, so the wait is short.
-fn wait_on(socket: net.ConnId, for_input: Bool) {
-  to_read: List<net.ConnId> = if for_input { [socket] } else { [] }
-  _ = tasks.limit_waits(1s, () => Net.wait_for_any(to_read, [socket]))
-}
-
-// There's no memory for more replies, so the lines that arrive meanwhile only go into the buffer.
-fn Session.send_holding_lines(edit self, edit connection: Connection, unsent: [u8], room: Size) {
-  since = Clock.monotonic()
-  counted = if @held.is_empty() { 0 } else { connection.buffered_size() }
-  connection.send_while_reading(unsent, room)
-  connection.mark_idle()
-  count = connection.buffered()[counted..].count(byte => byte == '\n')
-  if count > 0 { @held.push_back(HeldLines { count, since }) }
+  @input.hold_during(edit connection, held => sending.write_rest(edit held))
 }
 
 // Handles some of the lines that have arrived, without waiting. Returns how many bytes they had.
-fn Session.read_arrived_lines(edit self, edit connection: Connection) -> Int {
+fn Session.handle_arrived_lines(edit self, edit connection: Connection) -> Int {
   var taken = 0
   for _ in 0..lines_per_turn {
-    if not @has_line(edit connection) { break }
+    if not @input.has_line(edit connection) { break }
     buffered = connection.buffered_size()
-    match connection.read_line(protocol.max_line_bytes) catch :too_long { none } {
-      some(line) => @handle(line)
-      none => @drop_long_line(edit connection)
-    }
-
+    @handle_next_line(edit connection, has_arrived: true)
     taken += buffered - connection.buffered_size()
   }
 
   taken
 }
 
-// Says whether a whole line has arrived, or enough of one to show that it's too long.
-fn Session.has_line(edit self, edit connection: Connection) -> Bool {
-  longest = protocol.max_line_bytes + "\r\n".size
-  while connection.buffered_size() < longest and not connection.buffered().has('\n') {
-    if @has_input_ended or net.read_would_block(connection.socket) { return false }
-    connection.fill_buffer() catch :closed { @has_input_ended = true }
-  }
-
-  true
-}
-
-// Handles the next line, or returns early if there's an answer to send.
-fn Session.read_request(edit self, edit connection: Connection) {
+// Returns early if it would have to wait for the line, and there's a reply to send.
+fn Session.handle_next_line(edit self, edit connection: Connection, has_arrived: Bool) {
   caller = @caller.id
-  connection.mark_idle()
-  connection.read_timeout = if @owed > 0 { forever } else { stall_limit }
-  arrived = connection.read_line_or(
-    protocol.max_line_bytes,
-    outboxes.replied(caller),
-    () => Desk.has_replies(caller),
-  ) catch :too_long {
-    return @drop_long_line(edit connection)
-  }
-
-  if arrived is some(line) { @handle(line) }
+  replied = outboxes.replied(caller)
+  next = @input.next(edit connection, has_arrived, replied, () => Desk.has_replies(caller))
+  if next is some(line) { @handle(line) }
 }
 
-// It's dropped a piece at a time. `skip_line` would hold back answers until the line ended, and
-// lose them if it never did.
-fn Session.drop_long_line(edit self, edit connection: Connection) {
-  if not @is_dropping_line { @refuse_unread_line("the line is too long") }
-  @is_dropping_line = true
-  connection.skip(protocol.max_line_bytes)
+fn Session.handle(edit self, line: Line) {
+  @submit(line) catch refusal { Desk.refuse(@caller.id, refusal) }
 }
 
-fn Session.handle(edit self, line: [u8]) {
-  if @is_dropping_line {
-    @is_dropping_line = false
-  } else {
-    @lines_read += 1
-    @submit(line) catch refusal { Desk.refuse(@caller.id, refusal) }
-  }
-
-  edit oldest = @held.first() else return
-  oldest.count -= 1
-  if oldest.count == 0 { _ = @held.pop_front() }
-}
-
-fn Session.refuse_unread_line(edit self, reason: Str) {
-  @lines_read += 1
-  Desk.refuse(@caller.id, Refusal { line: @lines_read, code: :invalid, reason })
-}
-
-fn Session.submit(edit self, text: [u8]) fails Refusal {
+fn Session.submit(edit self, line: Line) fails Refusal {
   // The line is admitted as it was asked, or collects an answer, or is refused under its own
   // number.
   claim before Desk.admit(origin, _, path, deadline) {
-    origin.line == old @lines_read
+    origin.line == line.number
       and last json.decode_strict<Ask>(decoded) returned ask
+      and line.content is :whole(text)
       and decoded == text
       and last Clock.monotonic returned now
       and path == ask.path
-      and deadline == ((old @held).first()?.since else now) + Duration.from_ms(ask.within_ms)
+      and deadline == (line.held_since else now) + Duration.from_ms(ask.within_ms)
   }
 
   claim Desk.admit.calls.size + Desk.collect.calls.size <= 1
   claim succeeds == (Desk.admit returned _ or Desk.collect returned _)
-  claim if fails Refusal { line: refused, .. } { refused == old @lines_read }
+  claim if fails Refusal { line: refused, .. } { refused == line.number }
   claim identical(self, Session { ..old self, owed: old @owed + Int(succeeds) })
 
-  match protocol.read_query(text) {
-    :purge(ask) => @ask(ask)
-    :collect(name) => @collect(name)
-    :invalid(reason) => fail Refusal { line: @lines_read, code: :invalid, reason }
+  query: Query = match line.content {
+    :whole(text) => protocol.read_query(text)
+    :too_long => :invalid("the line is too long")
+    :unfinished => :invalid("the line doesn't end with a newline")
+  }
+
+  match take query {
+    :purge(ask) => @ask(line.number, ask, line.held_since)
+    :collect(name) => @collect(line.number, name)
+    :invalid(reason) => fail Refusal { line: line.number, code: :invalid, reason }
   }
 
   @owed += 1
 }
 
-fn Session.ask(self, ask: Ask) fails Refusal {
-  line = @lines_read
+fn Session.ask(self, line: Int, ask: Ask, held_since: MonotonicTime?) fails Refusal {
   if not Desk.make_room_for_purge() { fail short_of_memory(line) }
 
   now = Clock.monotonic()
-  deadline = (@held.first()?.since else now) + Duration.from_ms(ask.within_ms)
+  deadline = (held_since else now) + Duration.from_ms(ask.within_ms)
   Desk.admit(Origin { caller: @caller.id, line }, @user, ask.path, deadline) catch e {
     fail match e {
       Denial(denial) => Refusal { line, code: :denied, reason: denial.reason }
@@ -301,9 +224,7 @@ fn Session.ask(self, ask: Ask) fails Refusal {
   }
 }
 
-fn Session.collect(self, name: Str) fails Refusal {
-  line = @lines_read
-
+fn Session.collect(self, line: Int, name: Str) fails Refusal {
   // It's the same whatever the cause, so that nobody learns of other users' requests.
   unknown = Refusal { line, code: :unknown, reason: "this user has no such request" }
   number = @names.number_named(name) else fail unknown
