@@ -1,5 +1,6 @@
 // The state that the callers' sessions share with the tasks that run purges and save them. No
-// method waits, so each happens all at once.
+// method waits, so each happens all at once. The desk joins up the condenser, the outboxes and
+// what's being saved, and asks src/budget.stet what there's memory for.
 import tasks
 import ./budget { Load, memory_to_finish }
 import ./collectors { Collectors }
@@ -199,7 +200,6 @@ fn State.find(self, caller: Int, number: Number) -> Found? {
 
 fn State.answer_collectors(edit self, number: Number) {
   claim identical(self, State { ..old self, outboxes: @outboxes, collectors: @collectors })
-
   claim @outboxes.has_the_callers_of(old @outboxes)
   claim every each: Origin { @owed(each) == (old self).owed(each) }
 
@@ -208,7 +208,6 @@ fn State.answer_collectors(edit self, number: Number) {
   some(:kept(kept)) = @find(first.caller, number) else panic("its request has been answered")
   while @collectors.first(number) is some(origin) {
     if @outboxes.user_of(origin.caller) != kept.user { panic("only its user could find it") }
-
     @collectors.remove(number, origin)
     @outboxes.deliver(:collected(origin, kept))
   }
@@ -323,7 +322,7 @@ fn State.has_saved(self, run: Number) -> Bool {
   @saving is not some(saving) or run < saving.ledger.next_number
 }
 
-// The rest is for the journal, which only a daemon with a state folder has.
+// The methods below are for the journal, which only runs if there's a state folder.
 fn present(saving: Saving?) -> edit Saving { saving else panic("there's no state folder") }
 
 fn State.has_unsaved(self) -> Bool { present(@saving).has_unsaved() }

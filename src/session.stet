@@ -41,6 +41,7 @@ type Session {
   input: Input = Input(),
   owed: Int = 0,  // How many lines are waiting for an answer.
 }
+  claim every method { identical(@names, old @names) }
 
 pub fn serve(edit connection: Connection, names: Names) {
   // Each request is checked against the user at the other end of this connection.
