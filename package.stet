@@ -12,3 +12,4 @@ limits src/main.stet
   may listen on $--socket
   may run $--run *
   may connect to $--socket
+  only src/condenser, src/ledger may use src/answers.Answer.new

@@ -40,6 +40,7 @@ pub type Answer {
 
 pub Answer is Bytes
 
+// package.stet keeps this to the condenser and the ledger, so no other code can make up a receipt.
 pub fn Answer.new(
   number: Number,
   take path: Target,

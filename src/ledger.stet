@@ -42,7 +42,7 @@ pub fn Mark.epoch(self, date: Moment, now: MonotonicTime) -> MonotonicTime {
 }
 
 // An answer, and the user who may collect it. It's only written as bytes to save memory.
-pub data Kept { user: u32, answer: Answer }
+pub type Kept { pub readonly user: u32, pub readonly answer: Answer }
 
 pub Kept is Bytes
 
