@@ -13,7 +13,9 @@ def a_failed_folder_leads_to(last_runs, path_count):
     Path("fail-once").touch()
     with idle_daemon(flags="--tries 1"), Publisher() as publisher:
         hold_up_runs()
-        paths = ["/bolt/"] + [f"/bolt/{n % path_count}" for n in range(QUOTA - 1)]
+
+        # Lines that arrive in the same microsecond run by path, so these are in that order too.
+        paths = ["/bolt/"] + [f"/bolt/{n % path_count:02}" for n in range(QUOTA - 1)]
         [refusal] = publisher.ask([*paths, "/bolt/a"])
         assert (refusal["line"], refusal["code"]) == (QUOTA + 1, "busy")
         hold.unlink()
@@ -25,5 +27,5 @@ def a_failed_folder_leads_to(last_runs, path_count):
         assert runs() == ["/acme/first", "/bolt/", *last_runs]
 
 
-a_failed_folder_leads_to([f"/bolt/{n}" for n in range(100)], path_count=100)
+a_failed_folder_leads_to([f"/bolt/{n:02}" for n in range(100)], path_count=100)
 a_failed_folder_leads_to([], path_count=QUOTA)
